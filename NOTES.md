@@ -1,0 +1,40 @@
+# Notes
+
+## Open questions about the spec
+- **What does the wrong stacking order do?** We take it to reverse the order of the sheets and leave each one's front facing up, so the center sheet lies on top. (Turning the whole pile over wouldn't scramble a booklet.)
+- **Which flip edge is right?** We take the short edge, as on a landscape sheet with two pages side by side. Flipping on the long edge turns the back half a turn, so its pages are upside down and change places.
+- **What if the sheet is just as it should be?** A combination explains it, so it can't go to the engineers. The agent sends a diagnosis that says that nothing has to change, and how to fold the pile.
+- **What if the advice doesn't help?** While a combination still explains the sheet, the case can't go to the engineers. The customer corrects the report to show the new print, and it's diagnosed afresh.
+
+## Rules that must always hold
+1. A suggested explanation reproduces every page position that was reported: the same page, the same way up, or a blank.
+2. Blanks at the end pad a booklet to the next multiple of four pages.
+3. A customer who follows a diagnosis gets a booklet that reads in order, with every page upright.
+4. Correcting a report withdraws any unsent diagnosis, and a withdrawn one is never sent.
+5. A diagnosis is only sent for the report as it stands.
+6. A case is with the engineers only while no combination explains its sheet.
+7. Customers never see the notes between agents and engineers, or an unsent diagnosis, and can't tell that there are any.
+8. A customer sees and changes only their own cases.
+9. Nothing in a case's history or notes is changed, removed or put in someone else's name.
+
+### Who may do what
+| Person | Sees | Does |
+|-|-|-|
+| Customer (anyone who joins) | Their own cases, with the history and each diagnosis that was sent | Reports a booklet, corrects the report, writes to the desk, closes and reopens the case |
+| Agent | Every case, with its notes | Drafts and sends a diagnosis, corrects a report, writes to the customer, writes notes, passes a case to the engineers, closes and reopens it |
+| Engineer | Each case that has ever been passed to the engineers, with its notes | Writes notes, and hands a case back with a finding |
+| Admin | What an agent sees, and everyone's accounts | What agents and engineers do. Invites people, gives roles and disables accounts |
+
+On a case that they reported themselves, anyone is just its customer, whatever their role.
+
+## Other rules that a user would notice
+- A booklet has 1 to 2,000 pages, and the cover is page 1. A report can't name a page beyond the count.
+- A position can be reported as "Can't tell", which fits any page. At least one of the four has to be known.
+- A blank has no way up.
+- A diagnosis leaves out a setting that makes no difference: the stacking order of one sheet, or the flip edge of one page.
+- If a sheet would only be explained when held another way round, the app says so, but never offers that as an explanation.
+- Saving a report without changing it isn't a correction. A change to the printer's model is one.
+- A correction puts the case back with the agents, unless it's with the engineers and still unexplained. A diagnosis that was already sent stays in the history.
+- A case has at most one unsent diagnosis, which any agent can change, discard or send. Closing the case discards it.
+- A customer's message puts a case that was waiting for them back with the agents.
+- A closed case has to be reopened before anything but a note is added.
