@@ -1,0 +1,52 @@
+// What a customer reports: the booklet that they wanted, and what they found on the top sheet.
+
+pub type PageCount = Int where 1 <= it <= 2_000, "Enter a page count from 1 to 2,000."
+pub type PageNumber = Int where 1 <= it <= 2_000, "Enter a page number from 1 to 2,000."
+
+pub type PrinterModel = Text
+  where not it.is_blank() and it.char_count() <= 60, "Enter the model, in up to 60 characters."
+
+// The side that the spine is on, as the reader looks at the cover.
+pub type Binding = left | right
+
+// The front is the side that faces up on the pile. The back is seen by turning the sheet over from
+// side to side, like the page of a book.
+pub table Position | label: Str {
+  front_left       | "Front left"
+  front_right      | "Front right"
+  back_left        | "Back left"
+  back_right       | "Back right"
+}
+
+pub data Page { number: PageNumber, is_upside_down: Bool = false }
+
+// What's at one position. It's unknown if the customer can't tell, as when a page has no number.
+pub type Mark = page(Page) | blank | unknown
+
+pub data Sheet { front_left: Mark, front_right: Mark, back_left: Mark, back_right: Mark }
+
+pub fn Sheet.at(self, position: Position) -> Mark {
+  match position {
+    :front_left => @front_left
+    :front_right => @front_right
+    :back_left => @back_left
+    :back_right => @back_right
+  }
+}
+
+pub data Report { printer: PrinterModel, page_count: PageCount, binding: Binding, sheet: Sheet }
+
+// Says why the desk can't take this report, or gives none if it can.
+pub fn Report.problem(self) -> Text? {
+  if Position.all.all(position => @sheet.at(position) is :unknown) {
+    return "Tell us what's in at least one of the four positions."
+  }
+
+  for position in Position.all {
+    if @sheet.at(position) is :page(page) and page.number > @page_count {
+      return "{position.label} can't be page {page.number}, since the document ends at page {@page_count}."
+    }
+  }
+
+  none
+}
