@@ -1,0 +1,88 @@
+import ./report { report_of }
+
+fn settings(
+  binding: Binding,
+  flip_edge: printing.FlipEdge,
+  stacking: printing.Stacking,
+) -> Settings {
+  Settings { binding, flip_edge, stacking }
+}
+
+test "a full report of a booklet with several sheets has one explanation" {
+  expect explanations(report_of(8, :left, "8 1 7v 2v"))
+    == [settings(:left, :long_edge, :cover_on_top)]
+  expect explanations(report_of(10, :right, "8 5 6 7"))
+    == [settings(:left, :short_edge, :center_on_top)]
+}
+
+test "one wrong page, way up or blank rules a combination out" {
+  sheet = each("- 1 2 10", "10 1 2 -", "- 1 2v -", "- 1v 2 -", "- 1 - -", "- 1 3 -")
+  expect explanations(report_of(10, :left, sheet)).is_empty()
+  expect not is_explained(report_of(10, :left, sheet))
+}
+
+test "an unknown position fits anything, so several combinations can match" {
+  expect explanations(report_of(12, :left, "12 1 ? ?"))
+    == [settings(:left, :short_edge, :cover_on_top), settings(:left, :long_edge, :cover_on_top)]
+}
+
+test "the positions that rule a combination out are named" {
+  report = report_of(8, :left, "8 ? 7v 2v")
+  expect contradictions(report, settings(:left, :short_edge, :cover_on_top))
+    == [:back_left, :back_right]
+  expect contradictions(report, settings(:left, :long_edge, :cover_on_top)).is_empty()
+}
+
+test "whatever the printer did is among the explanations of its sheet" (
+  page_count: PageCount,
+  binding: Binding,
+  used: Settings,
+) {
+  report = Report {
+    printer: "Kiri",
+    page_count,
+    binding,
+    sheet: printing.top_sheet(page_count, used),
+  }
+
+  expect explanations(report).has(used)
+  expect report.problem() is none
+  for other in printing.combinations {
+    expect contradictions(report, other).is_empty() == explains(other, report)
+  }
+}
+
+test "the advice names the settings that are wrong for the binding that was wanted" {
+  used = settings(:left, :long_edge, :center_on_top)
+  expect changes(report_of(8, :right, "6 3 5v 4v"), used) == [:binding, :flip_edge, :stacking]
+  expect changes(report_of(8, :left, "6 3 5v 4v"), used) == [:flip_edge, :stacking]
+  expect changes(report_of(8, :left, "8 1 2 7"), printing.proper_settings(:left)).is_empty()
+}
+
+test "no change is advised that the booklet could do without" {
+  for page_count in 1..=13 {
+    report = report_of(page_count, each(Binding.left, Binding.right), "? 1 ? ?")
+    for used in printing.combinations {
+      for setting in changes(report, used) {
+        var skipped = advised_settings(report, used)
+        match setting {
+          :binding => skipped.binding = used.binding
+          :flip_edge => skipped.flip_edge = used.flip_edge
+          :stacking => skipped.stacking = used.stacking
+        }
+
+        expect any place in 1..=page_count {
+          printing.folded_page(page_count, skipped, report.binding, place)
+            != printing.intended_page(page_count, place)
+        }
+      }
+    }
+  }
+}
+
+test "a sheet that was held the wrong way is noticed, but isn't explained" {
+  expect likely_misreadings(report_of(8, :left, "1v 8v 7v 2v")) == [:held_upside_down]
+  expect likely_misreadings(report_of(8, :left, "2 7 8 1")) == [:back_read_first]
+  expect likely_misreadings(report_of(8, :left, each("8 1 2 7", "8 1 1 8"))).is_empty()
+  expect not is_explained(report_of(8, :left, each("1v 8v 7v 2v", "2 7 8 1")))
+}
