@@ -10,3 +10,5 @@
 .sign-in-again > .row { order: -1 }
 .sign-in-again::backdrop { background: var(--background) }
 fieldset[name=code] { display: contents }
+
+.report-form { width: 100%; max-width: 50rem; margin-inline: auto }

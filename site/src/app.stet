@@ -6,6 +6,7 @@ import ./layout { Lobby }
 import ./account_screen
 import ./my_cases_screen
 import ./people_screen
+import ./report_screens
 import ./reset_screens
 import ./sign_in { SignInForm }
 

@@ -7,7 +7,10 @@ view MyCasesScreen() at "/" in Shell {
   live own_cases = await Server.cases.mine()
 
   <title>"My cases"</title>
-  <h1>"My cases"</h1>
+  <header>
+    <h1>"My cases"</h1>
+    <a class="button primary" href="/report">"Report a booklet"</a>
+  </header>
   <ul class="list">
     for case in @own_cases {
       <li>

@@ -1,0 +1,51 @@
+// Drawings of pages and sheets. Their size follows the font's, so a parent can scale them.
+import ../../share/report { Binding, Mark, Position, Sheet }
+
+pub view PageDrawing(mark: Mark, is_flagged: Bool = false) {
+  <div class="page" class.flagged={is_flagged}>
+    match mark {
+      :page(page) if page.is_upside_down => <div class="turned" data-number="{page.number}">
+        <div class="ink upside-down">
+          <b>"{page.number}"</b><span class="sr-only">" upside down"</span>
+        </div>
+      </div>
+      :page(page) => <div class="ink"><b>"{page.number}"</b></div>
+      :blank => <i class="blank">"blank"</i>
+      :unknown => <i class="unknown" title="The customer couldn't tell">"?"</i>
+    }
+  </div>
+}
+
+// Both sides of a sheet. The `flagged` positions are ringed in red.
+pub view SheetDrawing(sheet: Sheet, flagged: [Position] = []) {
+  <div class="sheet">
+    <SideDrawing
+      label="Front"
+      sheet={sheet}
+      positions={[:front_left, :front_right]}
+      flagged={flagged}
+    />
+    <SideDrawing
+      label="Back"
+      sheet={sheet}
+      positions={[:back_left, :back_right]}
+      flagged={flagged}
+    />
+  </div>
+}
+
+view SideDrawing(label: Str, sheet: Sheet, positions: [Position], flagged: [Position]) {
+  <figure>
+    <div class="paper">
+      for position in positions key position {
+        <PageDrawing mark={sheet.at(position)} is_flagged={flagged.has(position)}/>
+      }
+    </div>
+    <figcaption>{label}</figcaption>
+  </figure>
+}
+
+// A closed booklet, with its spine on one side and its text running the way that suits that.
+pub view CoverDrawing(binding: Binding) {
+  <span class="cover" class.bound-right={binding is :right} aria-hidden="true"></span>
+}

@@ -1,0 +1,117 @@
+// The fields of a report, for making one and for correcting it.
+import editing { Draft }
+import ../../share/explaining
+import ../../share/explaining { Misreading }
+import ../../share/report { Binding, Mark, Position, Report }
+import ./drawings { CoverDrawing, PageDrawing }
+import ./layout { Field }
+
+pub view ReportFields(edit report: Draft<Report>) {
+  <section class="card stack">
+    <h2><span class="step">"1"</span> "The booklet you wanted"</h2>
+    <div class="pair">
+      <Field
+        label="Printer model"
+        value={edit @report.printer}
+        required
+        placeholder="As on the front panel"
+      />
+      <Field
+        label="Pages in the document"
+        value={edit @report.page_count}
+        inputmode="numeric"
+        required
+        placeholder="Counting the cover"
+      />
+    </div>
+    <fieldset class="pair">
+      <legend>"Where should the spine be?"</legend>
+      for binding in Binding.all key binding {
+        <label class="choice">
+          <input
+            type="radio"
+            name="binding"
+            aria-label="On the {binding.name}"
+            value={binding}
+            checked={edit @report.binding}
+            required
+          />
+          <CoverDrawing binding={binding}/>
+          <span><b>"On the {binding.name}"</b> <small>{usual_for(binding)}</small></span>
+        </label>
+      }
+    </fieldset>
+  </section>
+
+  <section class="card stack">
+    <h2><span class="step">"2"</span> "The top sheet of the pile"</h2>
+    <div class="pair">
+      <fieldset>
+        <legend>"Front"</legend>
+        <p class="muted">
+          "Take the top sheet, unfolded, and hold it wide. Turn it until the side that was facing up reads upright."
+        </p>
+        <div class="side">
+          <MarkFields position={:front_left} mark={edit @report.sheet.front_left}/>
+          <MarkFields position={:front_right} mark={edit @report.sheet.front_right}/>
+        </div>
+      </fieldset>
+      <fieldset>
+        <legend>"Back"</legend>
+        <p class="muted">
+          "Turn it over from side to side, like the page of a book. If it's upside down now, leave it that way."
+        </p>
+        <div class="side">
+          <MarkFields position={:back_left} mark={edit @report.sheet.back_left}/>
+          <MarkFields position={:back_right} mark={edit @report.sheet.back_right}/>
+        </div>
+      </fieldset>
+    </div>
+    if @report.value() is some(whole)
+        and explaining.likely_misreadings(whole).first() is some(misreading) {
+      <p class="alert warning" role="status">
+        {question_about(misreading)} " If you have it right, go ahead."
+      </p>
+    }
+  </section>
+}
+
+view MarkFields(position: Position, edit mark: Draft<Mark>) {
+  <div class="mark">
+    <div class="preview" aria-hidden="true"><PageDrawing mark={@mark.value() else :unknown}/></div>
+    <select aria-label={position.label} value={edit @mark}>
+      <option value="page">"Page number"</option>
+      <option value="blank">"Blank"</option>
+      <option value="unknown">"Can't tell"</option>
+    </select>
+    if @mark.page.is_on() {
+      <div>
+        <input
+          aria-label="{position.label} page"
+          value={edit @mark.page.number}
+          inputmode="numeric"
+          placeholder="Number"
+          required
+        />
+      </div>
+      <label>
+        <input
+          type="checkbox"
+          aria-label="{position.label} is upside down"
+          checked={edit @mark.page.is_upside_down}
+        />
+        "Upside down"
+      </label>
+    }
+  </div>
+}
+
+table usual_for(binding: Binding) -> Str {
+  :left  => "English, or Japanese that runs across"
+  :right => "Vertical Japanese, and manga"
+}
+
+pub table question_about(misreading: Misreading) -> Str {
+  :held_upside_down => "Could the sheet have been held upside down? The side that was facing up should read upright."
+  :back_read_first  => "Could the front and the back have been swapped? The front is the side that was facing up on the pile."
+}

@@ -1,0 +1,44 @@
+// The screen where a customer reports a booklet.
+import editing
+import editing { Draft }
+import router
+import ../../share/report { Mark, Page, Report, Sheet }
+import ../../src/cases
+import ./layout { Shell }
+import ./report_fields { ReportFields }
+
+view NewReportScreen() at "/report" in Shell {
+  var draft = Draft<Report>.blank().preset((edit report) => expect_page_numbers(edit report.sheet))
+
+  <title>"Report a booklet"</title>
+  <form
+    class="report-form"
+    edits={edit @draft}
+    key={1}
+    on.submit={
+      _ = await Server.cases.open(form)
+      router.push("/")
+    }
+  >
+    <hgroup>
+      <h1>"Report a booklet"</h1>
+      <p>"Have the misprinted pile beside you, just as it came out. One sheet is all we need."</p>
+    </hgroup>
+    <ReportFields report={edit @draft}/>
+    <footer><button class="primary">"Send report"</button></footer>
+  </form>
+}
+
+// Most positions have a page, so each starts out asking for its number.
+fn expect_page_numbers(edit sheet: Draft<Sheet>) {
+  expect_page_number(edit sheet.front_left)
+  expect_page_number(edit sheet.front_right)
+  expect_page_number(edit sheet.back_left)
+  expect_page_number(edit sheet.back_right)
+}
+
+// Only `set` can choose a case, and it needs a whole page, so the number is cleared afterward.
+fn expect_page_number(edit mark: Draft<Mark>) {
+  mark.set(:page(Page { number: 1 }))
+  editing.enter(edit mark.page.number, "")
+}

@@ -1,0 +1,80 @@
+import test_tabs { BrowserTab, css }
+import server/scenarios { wait }
+import ../share/report { Position, report_of }
+import ./account { joined }
+import ./main { play }
+import ./cases
+
+with scenarios, test_tabs
+
+// Fills in the four positions from a text such as "8 1 7v -", as `report_of` reads it.
+pub fn enter_sheet(tab: BrowserTab, sheet: Str) {
+  for i, word in sheet.split(' ').list() {
+    label = Position.all[i].label
+    tab.type(
+      label,
+      if word == "-" { "Blank" } else if word == "?" { "Can't tell" } else { "Page number" },
+    )
+    if word == "-" or word == "?" { continue }
+    tab.type("{label} page", word.replace("v", ""))
+    box: Text = "{label} is upside down"
+    if tab.is_checked(box) != word.ends_with("v") { tab.click(box) }
+  }
+}
+
+fn fill_in(tab: BrowserTab, page_count: Str, sheet: Str) {
+  tab.type("Printer model", "Kiri L420")
+  tab.type("Pages in the document", page_count)
+  tab.click("On the right")
+  enter_sheet(tab, sheet)
+}
+
+test "the form draws the sheet as it's typed, and saves just that" {
+  play(() => {
+    ann = joined("ann")
+    tab = ann.open_tab("/")
+    tab.click("Report a booklet")
+    expect tab.is_visible("Back right page")
+    fill_in(tab, "10", "1 - 2v ?")
+    expect tab.texts(css(".page")) == ["1", "blank", "2 upside down", "?"]
+    expect tab.texts(css(".upside-down b")) == ["2"]
+    tab.click("Send report")
+    expect ann.send(Server.cases.mine()).map(it => it.report) == [report_of(10, :right, "1 - 2v ?")]
+  })
+}
+
+test "a mistake is explained, and what was typed stays" {
+  play(() => {
+    ann = joined("ann")
+    tab = ann.open_tab("/report")
+    fill_in(tab, "0", "8 1 2 7")
+    tab.click("Send report")
+    expect tab.is_visible("Enter a page count from 1 to 2,000.")
+    tab.type("Pages in the document", "7")
+    tab.click("Send report")
+    expect tab.is_visible("Front left can't be page 8, since the document ends at page 7.")
+    expect tab.value("Back right page") == "7" and ann.send(Server.cases.mine()).is_empty()
+  })
+}
+
+test "the form asks about a sheet that seems to be held the wrong way" {
+  play(() => {
+    tab = joined("ann").open_tab("/report")
+    fill_in(tab, "8", "1v 8v 7v 2v")
+    expect tab.has_text(css(".alert"), "held upside down")
+    enter_sheet(tab, "8 1 2 7")
+    expect tab.count(css(".alert")) == 0
+  })
+}
+
+test "a report is made once, whatever the network does" {
+  play(() => {
+    ann = joined("ann")
+    tab = ann.open_tab("/report")
+    fill_in(tab, "8", "8 1 2 7")
+    tab.set_network(each(:lost_request(1), :lost_reply(1), :repeat(5s)))
+    tab.click("Send report")
+    wait(45s)
+    expect ann.send(Server.cases.mine()).size == 1
+  })
+}
