@@ -1,7 +1,46 @@
 // Who may see and do what. Queries and mutations get their rows from these functions, and don't
 // test the user themselves.
+import calls
 import server/backend { User }
-import ./state { Case, CaseNumber, State }
+import ./roles
+import ./roles { Role }
+import ./state { CaseNumber, State }
+import ./workflow { Action, Case }
+
+// The part that a user plays in a case, or none if they may not know that it exists.
+pub fn role_in(user: User, case: Case) -> Role? {
+  if case.customer_id == user.id { return :customer }
+  role = roles.with_rank(user.role)
+  if role is :agent | :admin { role } else { none }
+}
+
+// The first row that matches wins.
+table may(role: Role, action: Action) -> Bool {
+  :admin    | _                                   => true
+  :agent    | _                                   => true
+  :customer | :see or :write or :close or :reopen => true
+  _         | _                                   => false
+}
+
+// What the page should offer the user for this case.
+pub fn allowed(user: User, case: Case) -> List<Action> {
+  role = role_in(user, case) else return []
+  Action.all.filter(action => may(role, action) and case.obstacle(action) is none)
+}
+
+// Returns the case if the user may do `action` to it now. Otherwise the page shows why they can't.
+pub fn case(db: State, user: User, number: CaseNumber, action: Action) -> Case {
+  found = db.cases.get(number) else fail no_such_case()
+  role = role_in(user, found) else fail no_such_case()
+  if not may(role, action) {
+    fail calls.forbidden("This case's {role.name} can't do that.")
+  }
+
+  if found.obstacle(action) is some(obstacle) { fail calls.invalid(obstacle) }
+  found
+}
+
+fn no_such_case() -> calls.CallError { calls.not_found("You have no case with that number.") }
 
 // The cases that the user reported, newest first.
 pub fn own_cases(db: State, user: User) -> List<(CaseNumber, Case)> {

@@ -1,7 +1,9 @@
 import server/access_test { Customer }
-import server/scenarios { anonymous }
+import server/scenarios { TestClient, anonymous }
 import server/two_worlds
 import ./account { joined, signed_in }
+import ./cases
+import ./helpers { open_case, seen }
 import ./main { play }
 import ./people { invited }
 
@@ -27,6 +29,8 @@ test "only admins can tell what a customer's email address is" with scenarios {
       () => admin.post_call(Server.people.invite("Ann", "ann@example.com", :customer)),
       () => admin.post_call(Server.people.invite("Ann", "amy@example.com", :customer)),
     )
+
+    work_a_case(bo, admin)
   })
 }
 
@@ -37,6 +41,7 @@ fn set_up_users(name: Str) -> Customer {
   expect signed_out.post("/_calls/sign_out", "").status() == 204
   ((agent, _), (leaver, leaver_id)) =
     (invited("agent-{name}", :agent), invited("left-{name}", :agent))
+  work_a_case(user, agent)
   Customer {
     people: [user],
     staff: [copy admin, copy agent],  // They may see every user's data.
@@ -44,4 +49,12 @@ fn set_up_users(name: Str) -> Customer {
     refused: [(signed_out, "/_calls/account/my_name"), (agent, "/_calls/people/*")],
     leavers: [(leaver, admin.new_call(Server.people.set_disabled(leaver_id, true)))],
   }
+}
+
+// The test can't make up the calls that only work at one stage of a case, so this sends them.
+fn work_a_case(customer: TestClient, agent: TestClient) {
+  number = open_case(customer)
+  agent.send(Server.cases.ask(seen(agent, number), "Which tray?"))
+  customer.send(Server.cases.close(seen(customer, number)))
+  customer.send(Server.cases.reopen(seen(customer, number)))
 }

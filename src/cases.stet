@@ -1,22 +1,101 @@
-// Reporting a booklet, and the cases that a customer has reported.
-import calls
+// What a customer and the desk both see of a case, and what both can do to it.
+import calls { Seen }
 import server/backend { Tx, User }
 import ../share/report { Report }
+import ../share/words { Message }
 import ./access
-import ./state { Case, CaseNumber, State }
+import ./account
+import ./history
+import ./state { CaseNumber, State }
+import ./workflow { Action, Case, Deed, Status }
 
 const first_number = 1001
 
-pub data OwnCase { key number: CaseNumber, report: Report, opened_at: Moment }
+pub data OwnCase { key number: CaseNumber, report: Report, status: Status, opened_at: Moment }
 
 export query mine(user: User, db: State) -> List<OwnCase> {
-  access.own_cases(db, user)
-    .map(((number, case)) => OwnCase { number, report: case.report, opened_at: case.opened_at })
+  access.own_cases(db, user).map(((number, case)) => {
+    OwnCase { number, report: case.report, status: case.status, opened_at: case.opened_at }
+  })
+}
+
+// A case as someone saw it when they made a decision. Anything new in its history changes this.
+pub data Version { key number: CaseNumber, revision: Int }
+
+pub fn check_unchanged(seen: Seen<Version>, case: Case) {
+  seen.check_unchanged(
+    Version { number: seen.value.number, revision: case.revision },
+    message: "Something has happened on this case since you saw it. Have a look, and try again.",
+  )
+}
+
+pub data CaseFile {
+  version: Version,
+  customer: Text,
+  is_own: Bool,
+  report: Report,
+  status: Status,
+  opened_at: Moment,
+  history: List<history.Entry>,
+  allowed: List<Action>,
+}
+
+export query show(user: User, db: State, number: CaseNumber) -> CaseFile {
+  case = access.case(db, user, number, :see)
+  CaseFile {
+    version: Version { number, revision: case.revision },
+    customer: account.name_of(db, case.customer_id),
+    is_own: access.role_in(user, case) == :customer,
+    report: case.report,
+    status: case.status,
+    opened_at: case.opened_at,
+    history: history.entries(db, number),
+    allowed: access.allowed(user, case),
+  }
 }
 
 export mutation open(user: User, edit db: State, edit tx: Tx, report: Report) -> CaseNumber {
   if report.problem() is some(problem) { fail calls.invalid(problem) }
   number = first_number + db.cases.size()  // No case is ever removed, so this is unused.
-  db.cases.insert(number, Case { customer_id: user.id, report, opened_at: tx.now })
+  case = Case { customer_id: user.id, report, opened_at: tx.now, since: tx.now }
+  history.record(edit db, tx, number, case, :reported(report))
   number
+}
+
+export mutation write(
+  user: User,
+  edit db: State,
+  edit tx: Tx,
+  number: CaseNumber,
+  message: Message,
+) {
+  case = access.case(db, user, number, :write)
+  is_customer = access.role_in(user, case) == :customer
+  deed: Deed = if is_customer { :customer_wrote(message) } else { :desk_wrote(message) }
+  history.record(edit db, tx, number, case, deed)
+}
+
+// This takes the case out of the agents' queue, so it mustn't bury a message that has just come.
+export mutation ask(
+  user: User,
+  edit db: State,
+  edit tx: Tx,
+  seen: Seen<Version>,
+  message: Message,
+) {
+  case = access.case(db, user, seen.value.number, :ask)
+  check_unchanged(seen, case)
+  history.record(edit db, tx, seen.value.number, case, :desk_asked(message))
+}
+
+export mutation close(user: User, edit db: State, edit tx: Tx, seen: Seen<Version>) {
+  case = access.case(db, user, seen.value.number, :close)
+  check_unchanged(seen, case)
+  history.record(edit db, tx, seen.value.number, case, :closed)
+}
+
+export mutation reopen(user: User, edit db: State, edit tx: Tx, seen: Seen<Version>) {
+  case = access.case(db, user, seen.value.number, :reopen)
+  check_unchanged(seen, case)
+  history.record(edit db, tx, seen.value.number, case, :reopened)
 }

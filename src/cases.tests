@@ -2,6 +2,7 @@ import test_tabs { css }
 import server/scenarios { anonymous, kill, start }
 import ../share/report { report_of }
 import ./account { joined }
+import ./helpers { agent, file_of, open_case, seen }
 import ./main { play }
 
 test "a customer's cases are listed for them alone, newest first" with scenarios, test_tabs {
@@ -34,5 +35,60 @@ test "the server refuses a report that names a page beyond its count" with scena
   play(() => {
     expect joined("ann").send(Server.cases.open(report_of(6, :left, "8 1 2 7"))) fails e
       and e.message == "Front left can't be page 8, since the document ends at page 6."
+  })
+}
+
+test "a question waits for the customer, and their answer puts the case back" with scenarios {
+  play(() => {
+    (ann, mika) = (joined("ann"), agent("mika"))
+    number = open_case(ann)
+    mika.send(Server.cases.write(number, "I'm looking at it."))
+    expect file_of(ann, number).status is :open
+    mika.send(Server.cases.ask(seen(mika, number), "Which tray?"))
+    expect file_of(ann, number).status is :waiting_for_customer
+    ann.send(Server.cases.write(number, "The rear one."))
+    expect file_of(ann, number).status is :open
+    expect file_of(ann, number).history[1..].map(entry => (entry.author, entry.deed)) == [
+      ("mika", :desk_wrote("I'm looking at it.")),
+      ("mika", :desk_asked("Which tray?")),
+      ("ann", :customer_wrote("The rear one.")),
+    ]
+  })
+}
+
+test "an agent can't close a case or park it over a message that they haven't seen" with scenarios {
+  play(() => {
+    (ann, mika) = (joined("ann"), agent("mika"))
+    number = open_case(ann)
+    stale = seen(mika, number)
+    ann.send(Server.cases.write(number, "It's urgent!"))
+    expect mika.send(Server.cases.close(stale)) fails e and e.message.contains("since you saw it")
+    expect mika.send(Server.cases.ask(stale, "Still there?")) fails e
+      and e.code == "changed_elsewhere"
+    expect file_of(ann, number).status is :open
+  })
+}
+
+test "a closed case takes no message until it's reopened" with scenarios {
+  play(() => {
+    ann = joined("ann")
+    number = open_case(ann)
+    ann.send(Server.cases.close(seen(ann, number)))
+    expect file_of(ann, number).allowed == [:see, :reopen]
+    expect ann.send(Server.cases.write(number, "Wait")) fails e
+      and e.message == "This case has been closed. Reopen it first."
+    ann.send(Server.cases.reopen(seen(ann, number)))
+    ann.send(Server.cases.write(number, "Wait"))
+  })
+}
+
+test "another customer's case looks like one that doesn't exist" with scenarios {
+  play(() => {
+    (ann, bo) = (joined("ann"), joined("bo"))
+    number = open_case(ann)
+    expect bo.send(Server.cases.show(each(number, 9999))) fails e
+      and e.message == "You have no case with that number."
+    expect bo.send(Server.cases.write(number, "Hello")) fails e and e.kind is :not_found
+    expect bo.send(Server.cases.close(seen(ann, number))) fails e and e.kind is :not_found
   })
 }

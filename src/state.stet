@@ -3,8 +3,9 @@
 import server/members
 import server/saved_state
 import server/store
-import ../share/report { Report }
+import ./roles
 import ./roles { Role }
+import ./workflow { Case, Deed }
 
 // A form shows the message that follows each `where`.
 pub type UserName = Text
@@ -12,7 +13,7 @@ pub type UserName = Text
 
 pub type CaseNumber = Int
 
-pub data Case { customer_id: Text, report: Report, opened_at: Moment }
+pub data Event { author_id: Text, at: Moment, deed: Deed }
 
 pub data CaseIndexes { customer: store.Index<Text> }
 
@@ -24,6 +25,9 @@ pub type State {
   // By user id. Show these to others, and not email addresses.
   pub names: store.Table<Text, UserName> = store.Table(),
   pub cases: store.Table<CaseNumber, Case, store.InMemory, CaseIndexes> = store.Table(),
+
+  // By case, and then by the revision that the event followed.
+  pub events: store.Table<(CaseNumber, Int), Event> = store.Table(),
 }
 
 pub State is store.Tables
@@ -48,7 +52,7 @@ pub State is saved_state.Stored {
   // This runs after every change, whichever mutation, job or sign-up made it. If a rule is broken,
   // nothing is saved.
   fn rules(before: State, after: State, edit tx: saved_state.Tx) {
-    State { names, cases } = after
+    State { names, cases, events } = after
 
     only_own_name = names.all_changes(before.names, (member_id, _, _) => member_id == tx.user_id)
     tx.guard_rule(
@@ -61,5 +65,22 @@ pub State is saved_state.Stored {
     })
 
     tx.guard_rule("a case belongs for good to whoever reported it", stays_theirs)
+
+    history_is_fixed = events.all_old_rows(before.events, _ => false)
+      and events.all_new_values(before.events, event => event.author_id, id => id == tx.user_id)
+    tx.guard_rule("a history is only added to, in one's own name", history_is_fixed)
+
+    is_recorded = cases.all_changes(before.cases, (number, old_case, _) => {
+      key = (number, old_case?.revision else 0)
+      events.has(key) and not before.events.has(key)
+    })
+
+    tx.guard_rule("every change to a case is in its history", is_recorded)
+
+    by_the_right_people = cases.all_old_rows(before.cases, case => {
+      case.customer_id == tx.user_id or roles.with_rank(tx.role) is not :customer
+    })
+
+    tx.guard_rule("a customer can only change their own case", by_the_right_people)
   }
 }

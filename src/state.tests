@@ -2,29 +2,72 @@
 // rule were weakened or removed.
 import ../share/report { report_of }
 
+const now = Moment.epoch()
+
 fn case_of(customer_id: Str) -> Case {
-  Case { customer_id, report: report_of(8, :left, "8 1 7v 2v"), opened_at: Moment.epoch() }
+  Case { customer_id, report: report_of(8, :left, "8 1 7v 2v"), opened_at: now, since: now }
 }
 
-// Returns whether the rules let someone make this edit, where Ann has reported case 1.
-fn is_allowed(user_id: Str, role: Role, make_edit: fn(edit State)) -> Bool {
+// Saves a case and its event as a mutation would, but without any of its checks.
+fn force(edit db: State, author_id: Str, number: CaseNumber, case: Case, deed: Deed) {
+  db.events.put((number, case.revision), Event { author_id, at: now, deed })
+  db.cases.put(number, case.after(deed, now))
+}
+
+fn force_open(edit db: State, author_id: Str, number: CaseNumber, case: Case) {
+  force(edit db, author_id, number, case, :reported(case.report))
+}
+
+fn first_case(db: State) -> Case { db.cases.get(1) else panic("every test has it") }
+
+fn force_deed(edit db: State, author_id: Str, deed: Deed) {
+  force(edit db, author_id, 1, first_case(db), deed)
+}
+
+// Returns the rule that this edit breaks, or "" if it's allowed. Ann has reported case 1.
+fn broken_rule(user_id: Str, role: Role, make_edit: fn(edit State)) -> Text {
   var before = State {}
-  before.cases.insert(1, case_of("ann"))
-  var after = copy before, tx = saved_state.fake_tx(user_id, Moment.epoch(), role.rank())
+  force_open(edit before, "ann", 1, case_of("ann"))
+  var after = copy before, tx = saved_state.fake_tx(user_id, now, role.rank())
   make_edit(edit after)
   saved_state.run_rules(before, after, edit tx)
-  tx.broken_rule is none
+  if tx.broken_rule is some(rule) { "{rule.text()}" } else { "" }
 }
 
 test "only an admin can set someone else's name" {
-  expect is_allowed("ann", :customer, db => db.names.put("ann", "Ann"))
-  expect not is_allowed("bo", each(Role.customer, Role.agent), db => db.names.put("ann", "Ann"))
-  expect is_allowed("bo", :admin, db => db.names.put("ann", "Ann"))
+  expect broken_rule("ann", :customer, db => db.names.put("ann", "Ann")) == ""
+  expect broken_rule("bo", :admin, db => db.names.put("ann", "Ann")) == ""
+  expect broken_rule("bo", each(Role.customer, Role.agent), db => db.names.put("ann", "Ann"))
+    .contains("someone else's name")
 }
 
 test "a case belongs for good to whoever reported it" {
-  expect is_allowed("bo", :customer, db => db.cases.put(2, case_of("bo")))
-  expect not is_allowed("bo", :agent, db => db.cases.put(2, case_of("ann")))
-  expect not is_allowed("bo", :agent, db => db.cases.put(1, case_of("bo")))
-  expect not is_allowed("ann", :customer, db => db.cases.remove(1))
+  expect broken_rule("bo", :customer, db => force_open(edit db, "bo", 2, case_of("bo"))) == ""
+  rule = "belongs for good"
+  expect broken_rule("bo", :agent, db => force_open(edit db, "bo", 2, case_of("ann")))
+    .contains(rule)
+  expect broken_rule("bo", :agent, db => db.cases.put(1, case_of("bo"))).contains(rule)
+  expect broken_rule("ann", :customer, db => db.cases.remove(1)).contains(rule)
+}
+
+test "a history is only added to, in one's own name" {
+  rule = "only added to"
+  expect broken_rule("ann", :admin, db => db.events.remove((1, 0))).contains(rule)
+  expect broken_rule("ann", :admin, db => force(edit db, "ann", 1, case_of("ann"), :closed))
+    .contains(rule)
+  expect broken_rule("bo", :agent, db => force_deed(edit db, "ann", :closed)).contains(rule)
+}
+
+test "every change to a case is in its history" {
+  expect broken_rule("bo", :agent, db => db.cases.put(1, Case {
+    ..first_case(db),
+    status: :closed,
+  })).contains("is in its history")
+}
+
+test "a customer can only change their own case" {
+  expect broken_rule("ann", :customer, db => force_deed(edit db, "ann", :closed)) == ""
+  expect broken_rule("bo", :agent, db => force_deed(edit db, "bo", :closed)) == ""
+  expect broken_rule("bo", :customer, db => force_deed(edit db, "bo", :closed))
+    .contains("their own case")
 }

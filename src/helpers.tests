@@ -1,0 +1,28 @@
+// The people and cases that the scenes begin with.
+import calls { Seen }
+import server/scenarios { TestClient }
+import ../share/report { Binding, PageCount, report_of }
+import ./cases { CaseFile, Version }
+import ./people { invited }
+
+pub fn agent(name: Str) -> TestClient { invited(name, :agent).0 }
+pub fn engineer(name: Str) -> TestClient { invited(name, :engineer).0 }
+
+// By default, the report is of a booklet that was flipped on the long edge.
+pub fn open_case(
+  customer: TestClient,
+  sheet: Str = "8 1 7v 2v",
+  page_count: PageCount = 8,
+  binding: Binding = :left,
+) -> Int {
+  customer.send(Server.cases.open(report_of(page_count, binding, sheet)))
+}
+
+pub fn file_of(person: TestClient, number: Int) -> CaseFile {
+  person.send(Server.cases.show(number))
+}
+
+// The case as this person would see it now.
+pub fn seen(person: TestClient, number: Int) -> Seen<Version> {
+  Seen.of(file_of(person, number).version)
+}

@@ -1,0 +1,22 @@
+// A case's history, which its customer and the desk both see.
+import server/backend { Tx }
+import ./account
+import ./state { CaseNumber, Event, State }
+import ./workflow { Case, Deed }
+
+// Every change to a case goes through here, so that its status always follows from its history.
+pub fn record(edit db: State, tx: Tx, number: CaseNumber, case: Case, deed: Deed) {
+  db.events.insert((number, case.revision), Event { author_id: tx.user_id, at: tx.now, deed })
+  db.cases.put(number, case.after(deed, tx.now))
+}
+
+pub data Entry { author: Text, at: Moment, deed: Deed }
+
+// Oldest first. The caller has to have got the case from access.stet.
+pub fn entries(db: State, number: CaseNumber) -> List<Entry> {
+  db.events.all().under(number).values().map(event => Entry {
+    author: account.name_of(db, event.author_id),
+    at: event.at,
+    deed: event.deed,
+  })
+}
