@@ -12,3 +12,27 @@
 fieldset[name=code] { display: contents }
 
 .report-form { width: 100%; max-width: 50rem; margin-inline: auto }
+
+/* Cards that are laid out side by side, as many as fit. */
+.tiles { display: grid; grid-template-columns: repeat(auto-fill, minmax(min(19rem, 100%), 1fr)); gap: 1rem; margin: 0; padding: 0; list-style: none }
+.case-tile { position: relative; overflow-wrap: anywhere }
+.case-tile:hover { border-color: var(--primary) }
+.case-title { font-weight: 600; color: inherit; text-decoration: none }
+.case-title::after { content: ""; position: absolute; inset: 0 }
+
+/* A case */
+.case-columns { display: grid; grid-template-columns: minmax(0, 1fr); gap: 1.25rem; align-items: start }
+@media (min-width: 62rem) { .case-columns { grid-template-columns: minmax(0, 1fr) 24rem } }
+.card-header { display: flex; flex-wrap: wrap; justify-content: space-between; align-items: start; gap: .5rem 1rem }
+.compared { display: grid; grid-template-columns: repeat(auto-fit, minmax(min(16rem, 100%), 1fr)); gap: 1rem 2.5rem }
+.compared h3 { margin-bottom: .5rem; font-size: .85rem }
+hgroup { min-width: 0; overflow-wrap: anywhere }
+
+/* Histories and notes */
+.timeline { display: grid; gap: .9rem; margin: 0; padding: 0; list-style: none }
+.timeline > li { display: grid; grid-template-columns: 2rem minmax(0, 1fr); gap: .65rem; align-items: start }
+.milestone { color: var(--muted-foreground) }
+.milestone::before { content: ""; width: .5rem; height: .5rem; margin: .4rem auto 0; border-radius: 50%; background: var(--input) }
+.byline { display: flex; flex-wrap: wrap; align-items: baseline; gap: .1rem .5rem; overflow-wrap: anywhere }
+.byline time { font-size: .75rem; color: var(--muted-foreground) }
+.said { white-space: pre-wrap; overflow-wrap: anywhere }

@@ -2,8 +2,8 @@ import test_tabs { BrowserTab, css }
 import server/scenarios { wait }
 import ../share/report { Position, report_of }
 import ./account { joined }
-import ./main { play }
 import ./cases
+import ./main { play }
 
 with scenarios, test_tabs
 
@@ -39,6 +39,7 @@ test "the form draws the sheet as it's typed, and saves just that" {
     expect tab.texts(css(".page")) == ["1", "blank", "2 upside down", "?"]
     expect tab.texts(css(".upside-down b")) == ["2"]
     tab.click("Send report")
+    expect tab.address() == "/cases/1001"
     expect ann.send(Server.cases.mine()).map(it => it.report) == [report_of(10, :right, "1 - 2v ?")]
   })
 }

@@ -4,6 +4,7 @@ import calls { CallError }
 import site
 import ./layout { Lobby }
 import ./account_screen
+import ./case_screen
 import ./my_cases_screen
 import ./people_screen
 import ./report_screens

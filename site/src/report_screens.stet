@@ -16,8 +16,8 @@ view NewReportScreen() at "/report" in Shell {
     edits={edit @draft}
     key={1}
     on.submit={
-      _ = await Server.cases.open(form)
-      router.push("/")
+      number = await Server.cases.open(form)
+      router.push("/cases/{number}")
     }
   >
     <hgroup>

@@ -1,0 +1,82 @@
+// One case, for its customer and for the desk. The server says what each of them may see and do.
+import calls
+import calls { Seen }
+import widgets/relative_time { RelativeTime }
+import ../../share/printing
+import ../../share/report { Report }
+import ../../src/cases
+import ../../src/cases { CaseFile }
+import ./conversation { Conversation }
+import ./drawings { SheetDrawing }
+import ./layout { Shell }
+import ./wording { StatusBadge, title_of }
+
+view CaseScreen(number: Int) at "/cases/{number}" in Shell {
+  live file = await Server.cases.show(number)
+
+  <title>"Case {number}"</title>
+  <CaseHeader file={@file}/>
+  <div class="case-columns">
+    <div class="stack">
+      <ReportCard file={@file}/>
+    </div>
+    <div class="stack">
+      <Conversation file={@file}/>
+    </div>
+  </div>
+}
+
+view CaseHeader(file: CaseFile) {
+  live decision = calls.deciding_on(file.version)
+
+  // An agent is stopped once if something came in while they were looking. A customer isn't, since
+  // that's usually the very answer that they're closing the case for.
+  live seen = if file.is_own { Seen.of(file.version) } else { @decision.seen }
+
+  <header>
+    <hgroup>
+      <h1>{title_of(file.report)}</h1>
+      <p>
+        "#{file.version.number} · {file.customer} · {file.report.printer} · "
+        <RelativeTime at={file.opened_at} is_past={true}/>
+      </p>
+    </hgroup>
+    <div class="row">
+      <StatusBadge status={file.status} is_own={file.is_own}/>
+      if file.allowed.has(:close) {
+        <button on.click={await Server.cases.close(@seen)}>"Close case"</button>
+      }
+      if file.allowed.has(:reopen) {
+        <button on.click={await Server.cases.reopen(@seen)}>"Reopen case"</button>
+      }
+    </div>
+  </header>
+}
+
+view ReportCard(file: CaseFile) {
+  report = file.report
+  proper = printing.top_sheet(report.page_count, printing.proper_settings(report.binding))
+
+  <section class="card stack" aria-label="The report">
+    <header class="card-header">
+      <hgroup>
+        <h2>"The top sheet"</h2>
+        <p class="padding">{describe_padding(report)}</p>
+      </hgroup>
+    </header>
+    <div class="compared">
+      <div class="reported"><h3>"As it came out"</h3><SheetDrawing sheet={report.sheet}/></div>
+      <div class="proper"><h3>"As it should be"</h3><SheetDrawing sheet={proper}/></div>
+    </div>
+  </section>
+}
+
+fn describe_padding(report: Report) -> Text {
+  count = report.page_count
+  (pages, sheets) =
+    (count.with_noun("page", "pages"), printing.sheet_count(count).with_noun("sheet", "sheets"))
+  match printing.padded_count(count) - count {
+    0 => "{pages} on {sheets}, with no blanks"
+    blanks => "{pages} on {sheets}, with {blanks.with_noun("blank", "blanks")} at the end"
+  }
+}

@@ -1,0 +1,93 @@
+// A case's history, and the form for writing in it. The customer sees all of this.
+import avatar { Avatar }
+import calls
+import widgets/relative_time { RelativeTime }
+import ../../share/words { Message }
+import ../../src/cases
+import ../../src/cases { CaseFile }
+import ../../src/history { Entry }
+
+pub view Conversation(file: CaseFile) {
+  <section class="card stack conversation" aria-label="Conversation">
+    <hgroup>
+      <h2>"Conversation"</h2>
+      if not file.is_own { <p>"{file.customer} sees all of this."</p> }
+    </hgroup>
+    <ol class="timeline">
+      for i, entry in file.history key i { <HistoryEntry entry={entry}/> }
+    </ol>
+    if file.allowed.has(:write) { <MessageForm file={file}/> }
+  </section>
+}
+
+view HistoryEntry(entry: Entry) {
+  Entry { author, at, deed } = entry
+
+  match deed {
+    :customer_wrote(text) => <Post author={author} at={at} text={text}/>
+    :desk_wrote(text) | :desk_asked(text) => <Post
+      author={author}
+      at={at}
+      text={text}
+      tag="Support"
+    />
+    :reported(_) => <Milestone at={at} text="{author} reported the booklet"/>
+    :closed => <Milestone at={at} text="{author} closed the case"/>
+    :reopened => <Milestone at={at} text="{author} reopened the case"/>
+  }
+}
+
+pub view Post(author: Str, at: Moment, text: Str, tag: Str? = none) {
+  <li class="post">
+    <Avatar name={author}/>
+    <div>
+      <p class="byline">
+        <b>{author}</b>
+        if tag is some(label) { <span class="badge">{label}</span> }
+        <RelativeTime at={at} is_past={true}/>
+      </p>
+      <p class="said">{text}</p>
+    </div>
+  </li>
+}
+
+view Milestone(at: Moment, text: Str) {
+  <li class="milestone">
+    <p class="byline"><span class="said">{text}</span> <RelativeTime at={at} is_past={true}/></p>
+  </li>
+}
+
+view MessageForm(file: CaseFile) {
+  live decision = calls.deciding_on(file.version)
+  live may_ask = file.allowed.has(:ask)
+
+  fn send(message: Message, awaits_reply: Bool) {
+    if awaits_reply and @may_ask {
+      await Server.cases.ask(@decision.seen, message)
+    } else {
+      await Server.cases.write(file.version.number, message)
+    }
+  }
+
+  <form
+    on.submit={
+      await send(form)
+      form.reset()
+    }
+  >
+    <div>
+      <textarea
+        name="message"
+        aria-label="Message"
+        placeholder={if file.is_own { "Write to support" } else { "Write to the customer" }}
+        required
+      ></textarea>
+    </div>
+    <div class="row">
+      <label hidden={not @may_ask}>
+        <input type="checkbox" name="awaits_reply"/> "Wait for their reply"
+      </label>
+      <button class="end">"Send message"</button>
+    </div>
+  </form>
+}
