@@ -36,3 +36,4 @@ hgroup { min-width: 0; overflow-wrap: anywhere }
 .byline { display: flex; flex-wrap: wrap; align-items: baseline; gap: .1rem .5rem; overflow-wrap: anywhere }
 .byline time { font-size: .75rem; color: var(--muted-foreground) }
 .said { white-space: pre-wrap; overflow-wrap: anywhere }
+.detail { font-size: .8rem; overflow-wrap: anywhere }

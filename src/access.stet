@@ -16,10 +16,10 @@ pub fn role_in(user: User, case: Case) -> Role? {
 
 // The first row that matches wins.
 table may(role: Role, action: Action) -> Bool {
-  :admin    | _                                   => true
-  :agent    | _                                   => true
-  :customer | :see or :write or :close or :reopen => true
-  _         | _                                   => false
+  :admin    | _ => true
+  :agent    | _ => true
+  :customer | :see or :correct or :write or :close or :reopen => true
+  _         | _ => false
 }
 
 // What the page should offer the user for this case.

@@ -3,7 +3,7 @@ import server/scenarios { TestClient, anonymous }
 import server/two_worlds
 import ./account { joined, signed_in }
 import ./cases
-import ./helpers { open_case, seen }
+import ./helpers { correct_sheet, open_case, seen }
 import ./main { play }
 import ./people { invited }
 
@@ -54,6 +54,7 @@ fn set_up_users(name: Str) -> Customer {
 // The test can't make up the calls that only work at one stage of a case, so this sends them.
 fn work_a_case(customer: TestClient, agent: TestClient) {
   number = open_case(customer)
+  correct_sheet(customer, number, "8 1 7v ?")
   agent.send(Server.cases.ask(seen(agent, number), "Which tray?"))
   customer.send(Server.cases.close(seen(customer, number)))
   customer.send(Server.cases.reopen(seen(customer, number)))

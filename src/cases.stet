@@ -1,5 +1,5 @@
 // What a customer and the desk both see of a case, and what both can do to it.
-import calls { Seen }
+import calls { Edit, Seen }
 import server/backend { Tx, User }
 import ../share/report { Report }
 import ../share/words { Message }
@@ -60,6 +60,23 @@ export mutation open(user: User, edit db: State, edit tx: Tx, report: Report) ->
   case = Case { customer_id: user.id, report, opened_at: tx.now, since: tx.now }
   history.record(edit db, tx, number, case, :reported(report))
   number
+}
+
+export mutation correct(
+  user: User,
+  edit db: State,
+  edit tx: Tx,
+  number: CaseNumber,
+  change: Edit<Report>,
+) -> Report {
+  case = access.case(db, user, number, :correct)
+  report = change.over(case.report)
+  if report.problem() is some(problem) { fail calls.invalid(problem) }
+  if report != case.report {
+    history.record(edit db, tx, number, case, :corrected(report))
+  }
+
+  report
 }
 
 export mutation write(

@@ -1,7 +1,7 @@
 // The people and cases that the scenes begin with.
-import calls { Seen }
+import calls { Edit, Seen }
 import server/scenarios { TestClient }
-import ../share/report { Binding, PageCount, report_of }
+import ../share/report { Binding, PageCount, Report, report_of, sheet_of }
 import ./cases { CaseFile, Version }
 import ./people { invited }
 
@@ -16,6 +16,12 @@ pub fn open_case(
   binding: Binding = :left,
 ) -> Int {
   customer.send(Server.cases.open(report_of(page_count, binding, sheet)))
+}
+
+pub fn correct_sheet(person: TestClient, number: Int, sheet: Str) {
+  report = file_of(person, number).report
+  corrected = Report { ..report, sheet: sheet_of(sheet) }
+  _ = person.send(Server.cases.correct(number, Edit.of(report, corrected)))
 }
 
 pub fn file_of(person: TestClient, number: Int) -> CaseFile {

@@ -7,6 +7,7 @@ pub type Status = open | waiting_for_customer | closed
 // One thing that happened to a case. Its customer sees all of these.
 pub type Deed =
   | reported(Report)
+  | corrected(Report)
   | customer_wrote(Message)
   | desk_wrote(Message)
   | desk_asked(Message)
@@ -27,6 +28,7 @@ pub fn Case.after(self, deed: Deed, now: Moment) -> Case {
   status = next_status(@status, deed)
   Case {
     ..self,
+    report: if deed is :corrected(report) { report } else { @report },
     status,
     since: if status == @status { @since } else { now },
     revision: @revision + 1,
@@ -37,12 +39,13 @@ pub fn Case.after(self, deed: Deed, now: Moment) -> Case {
 table next_status(status: Status, deed: Deed) -> Status {
   _                     | :closed            => :closed
   _                     | :reopened          => :open
+  _                     | :corrected(_)      => :open
   _                     | :desk_asked(_)     => :waiting_for_customer
   :waiting_for_customer | :customer_wrote(_) => :open
   _                     | _                  => status
 }
 
-pub type Action = see | write | ask | close | reopen
+pub type Action = see | correct | write | ask | close | reopen
 
 // Says why nobody can do this to the case as it stands, or gives none if it can be done.
 pub fn Case.obstacle(self, action: Action) -> Str? {

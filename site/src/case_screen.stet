@@ -63,6 +63,9 @@ view ReportCard(file: CaseFile) {
         <h2>"The top sheet"</h2>
         <p class="padding">{describe_padding(report)}</p>
       </hgroup>
+      if file.allowed.has(:correct) {
+        <a class="button small" href="/cases/{file.version.number}/correct">"Correct the report"</a>
+      }
     </header>
     <div class="compared">
       <div class="reported"><h3>"As it came out"</h3><SheetDrawing sheet={report.sheet}/></div>

@@ -2,10 +2,12 @@
 import avatar { Avatar }
 import calls
 import widgets/relative_time { RelativeTime }
+import ../../share/report { Report }
 import ../../share/words { Message }
 import ../../src/cases
 import ../../src/cases { CaseFile }
 import ../../src/history { Entry }
+import ./wording
 
 pub view Conversation(file: CaseFile) {
   <section class="card stack conversation" aria-label="Conversation">
@@ -14,13 +16,15 @@ pub view Conversation(file: CaseFile) {
       if not file.is_own { <p>"{file.customer} sees all of this."</p> }
     </hgroup>
     <ol class="timeline">
-      for i, entry in file.history key i { <HistoryEntry entry={entry}/> }
+      for i, entry in file.history key i {
+        <HistoryEntry entry={entry} earlier={file.history[..i]}/>
+      }
     </ol>
     if file.allowed.has(:write) { <MessageForm file={file}/> }
   </section>
 }
 
-view HistoryEntry(entry: Entry) {
+view HistoryEntry(entry: Entry, earlier: [Entry]) {
   Entry { author, at, deed } = entry
 
   match deed {
@@ -32,9 +36,25 @@ view HistoryEntry(entry: Entry) {
       tag="Support"
     />
     :reported(_) => <Milestone at={at} text="{author} reported the booklet"/>
+    :corrected(report) => <Milestone
+      at={at}
+      text="{author} corrected the report"
+      details={corrections(earlier, report)}
+    />
     :closed => <Milestone at={at} text="{author} closed the case"/>
     :reopened => <Milestone at={at} text="{author} reopened the case"/>
   }
+}
+
+// How a corrected report differs from the one before it.
+fn corrections(earlier: [Entry], report: Report) -> List<Text> {
+  for entry in reverse earlier {
+    if entry.deed is :reported(previous) | :corrected(previous) {
+      return wording.differences(previous, report)
+    }
+  }
+
+  []
 }
 
 pub view Post(author: Str, at: Moment, text: Str, tag: Str? = none) {
@@ -51,9 +71,12 @@ pub view Post(author: Str, at: Moment, text: Str, tag: Str? = none) {
   </li>
 }
 
-view Milestone(at: Moment, text: Str) {
+view Milestone(at: Moment, text: Str, details: [Text] = []) {
   <li class="milestone">
-    <p class="byline"><span class="said">{text}</span> <RelativeTime at={at} is_past={true}/></p>
+    <div>
+      <p class="byline"><span class="said">{text}</span> <RelativeTime at={at} is_past={true}/></p>
+      for i, detail in details key i { <p class="detail">{detail}</p> }
+    </div>
   </li>
 }
 

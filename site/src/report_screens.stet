@@ -1,4 +1,4 @@
-// The screen where a customer reports a booklet.
+// The screens for reporting a booklet, and for correcting the report.
 import editing
 import editing { Draft }
 import router
@@ -26,6 +26,34 @@ view NewReportScreen() at "/report" in Shell {
     </hgroup>
     <ReportFields report={edit @draft}/>
     <footer><button class="primary">"Send report"</button></footer>
+  </form>
+}
+
+view CorrectionScreen(number: Int) at "/cases/{number}/correct" in Shell {
+  live file = await Server.cases.show(number)
+  var draft = Draft.of(@file.report)
+
+  <title>"Correct case {number}"</title>
+  <form
+    class="report-form"
+    edits={edit @draft}
+    key={number}
+    on.submit={
+      await Server.cases.correct(number, form)
+      router.push("/cases/{number}")
+    }
+  >
+    <hgroup>
+      <h1>"Correct the report"</h1>
+      <p>
+        "Case #{number} will be looked at afresh, and any diagnosis that hasn't been sent is withdrawn."
+      </p>
+    </hgroup>
+    <ReportFields report={edit @draft}/>
+    <footer>
+      <button type="button" on.click={router.push("/cases/{number}")}>"Cancel"</button>
+      <button class="primary">"Save correction"</button>
+    </footer>
   </form>
 }
 

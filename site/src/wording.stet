@@ -1,9 +1,40 @@
 // The words that several screens use for the same things.
-import ../../share/report { Report }
+import ../../share/report { Mark, Position, Report }
 import ../../src/workflow { Status }
 
 pub fn title_of(report: Report) -> Text {
   "{report.page_count.with_noun("page", "pages")}, bound on the {report.binding.name}"
+}
+
+pub fn describe(mark: Mark) -> Text {
+  match mark {
+    :page(page) if page.is_upside_down => "{page.number} upside down"
+    :page(page) => "{page.number}"
+    :blank => "blank"
+    :unknown => "can't tell"
+  }
+}
+
+// A line for each part of a report that has changed.
+pub fn differences(before: Report, after: Report) -> List<Text> {
+  var lines = List<Text>()
+  if before.printer != after.printer { lines.push("Printer: {before.printer} → {after.printer}") }
+  if before.page_count != after.page_count {
+    lines.push("Pages: {before.page_count} → {after.page_count}")
+  }
+
+  if before.binding != after.binding {
+    lines.push("Spine: {before.binding.name} → {after.binding.name}")
+  }
+
+  for position in Position.all {
+    (was, now) = (before.sheet.at(position), after.sheet.at(position))
+    if was != now {
+      lines.push("{position.label}: {describe(was)} → {describe(now)}")
+    }
+  }
+
+  lines
 }
 
 // A customer and the desk each read the status from their own side.

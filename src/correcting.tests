@@ -1,0 +1,71 @@
+import calls { Edit }
+import test_tabs { css }
+import server/scenarios
+import ../share/report { report_of }
+import ./account { joined }
+import ./cases
+import ./helpers { agent, correct_sheet, file_of, open_case, seen }
+import ./main { play }
+import ./report_form { enter_sheet }
+
+with scenarios
+
+test "a customer corrects a report twice, and the history says what changed" with test_tabs {
+  play(() => {
+    ann = joined("ann")
+    number = open_case(ann, "8 1 7v 2v")
+    tab = ann.open_tab("/cases/{number}")
+    tab.click("Correct the report")
+    expect tab.value("Back left page") == "7" and tab.is_checked("Back left is upside down")
+    tab.type("Pages in the document", "7")
+    tab.click("On the right")
+    enter_sheet(tab, "- 1 7v 2v")
+    tab.click("Save correction")
+    expect tab.texts(css(".reported .page")) == ["blank", "1", "7 upside down", "2 upside down"]
+
+    tab.click("Correct the report")
+    tab.type("Printer model", "Kiri L460")
+    enter_sheet(tab, "? 1 7 2v")
+    tab.click("Save correction")
+    expect tab.texts(css(".conversation .detail")) == [
+      "Pages: 8 → 7",
+      "Spine: left → right",
+      "Front left: 8 → blank",
+      "Printer: Kiri L420 → Kiri L460",
+      "Front left: blank → can't tell",
+      "Back left: 7 upside down → 7",
+    ]
+  })
+}
+
+test "a correction puts the case back with the agents, unless it changes nothing" {
+  play(() => {
+    (ann, mika) = (joined("ann"), agent("mika"))
+    number = open_case(ann, "8 1 7v 2v")
+    mika.send(Server.cases.ask(seen(mika, number), "Are you sure?"))
+    correct_sheet(ann, number, "8 1 7v 2v")
+    expect file_of(ann, number).status is :waiting_for_customer
+    correct_sheet(ann, number, "8 1 2 7")
+    expect file_of(ann, number).status is :open
+  })
+}
+
+test "a correction is refused if it's impossible, out of date, a stranger's or too late" {
+  play(() => {
+    (ann, mika) = (joined("ann"), agent("mika"))
+    number = open_case(ann, "8 1 7v 2v")
+    expect correct_sheet(ann, number, "9 1 7v 2v") fails e and e.message.contains("can't be page 9")
+
+    stale = Server.cases.correct(
+      number,
+      Edit.of(file_of(ann, number).report, report_of(8, :left, "8 1 ? ?")),
+    )
+    expect joined("bo").send(stale) fails e and e.kind is :not_found
+    correct_sheet(mika, number, "8 1 2 7")
+    expect ann.send(stale) fails e and e.code == "changed_elsewhere"
+
+    ann.send(Server.cases.close(seen(ann, number)))
+    expect correct_sheet(ann, number, "8 1 ? ?") fails e and e.message.contains("has been closed")
+    expect file_of(ann, number).report == report_of(8, :left, "8 1 2 7")
+  })
+}
