@@ -36,6 +36,12 @@ pub fn is_explained(report: Report) -> Bool {
   printing.combinations.any(settings => explains(settings, report))
 }
 
+// The positions where the explanations disagree. Learning one of them would rule some out.
+pub fn deciding_positions(report: Report) -> List<Position> {
+  sheets = explanations(report).map(settings => printing.top_sheet(report.page_count, settings))
+  Position.all.filter(position => sheets.any(sheet => sheet.at(position) != sheets[0].at(position)))
+}
+
 // ## Advice
 
 pub table Setting | label: Str {

@@ -26,6 +26,11 @@ test "an unknown position fits anything, so several combinations can match" {
     == [settings(:left, :short_edge, :cover_on_top), settings(:left, :long_edge, :cover_on_top)]
 }
 
+test "the positions that would tell the explanations apart are named" {
+  expect deciding_positions(report_of(12, :left, "12 1 ? ?")) == [:back_left, :back_right]
+  expect deciding_positions(report_of(4, :left, each("4 1 2 3", "4 4 4 4"))).is_empty()
+}
+
 test "the positions that rule a combination out are named" {
   report = report_of(8, :left, "8 ? 7v 2v")
   expect contradictions(report, settings(:left, :short_edge, :cover_on_top))

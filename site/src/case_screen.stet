@@ -8,6 +8,7 @@ import ../../src/cases
 import ../../src/cases { CaseFile }
 import ./conversation { Conversation }
 import ./drawings { SheetDrawing }
+import ./explanations { Explanations }
 import ./layout { Shell }
 import ./wording { StatusBadge, title_of }
 
@@ -19,6 +20,7 @@ view CaseScreen(number: Int) at "/cases/{number}" in Shell {
   <div class="case-columns">
     <div class="stack">
       <ReportCard file={@file}/>
+      if not @file.is_own { <Explanations report={@file.report}/> }
     </div>
     <div class="stack">
       <Conversation file={@file}/>

@@ -28,6 +28,9 @@ i { font-style: normal; color: #716c60 }
 .blank { font-size: max(.6rem, 16cqw) }
 .unknown { font-size: 32cqw; background: repeating-linear-gradient(135deg, #0000 0 5px, #ece8dd 5px 7px) }
 
+.reading { display: flex; flex-wrap: wrap; align-items: center; gap: .4em; direction: ltr }
+.reading > .page { width: 3em; box-shadow: 0 0 0 1px #c9c4b8 }
+
 .cover {
   flex: none; width: 2.4em; height: 3.2em; border: 1px solid #c9c4b8; border-left: .4em solid var(--primary);
   background: repeating-linear-gradient(#b4bad0 0 2px, #0000 2px 7px) center / 60% 60% no-repeat #fffefa;

@@ -1,5 +1,7 @@
 // Drawings of pages and sheets. Their size follows the font's, so a parent can scale them.
-import ../../share/report { Binding, Mark, Position, Sheet }
+import ../../share/printing
+import ../../share/printing { Settings }
+import ../../share/report { Binding, Mark, PageCount, Position, Sheet }
 
 pub view PageDrawing(mark: Mark, is_flagged: Bool = false) {
   <div class="page" class.flagged={is_flagged}>
@@ -43,6 +45,20 @@ view SideDrawing(label: Str, sheet: Sheet, positions: [Position], flagged: [Posi
     </div>
     <figcaption>{label}</figcaption>
   </figure>
+}
+
+const most_folded_pages = 12
+
+// The first pages that a reader would find, in the order that they'd come to them.
+pub view FoldedDrawing(page_count: PageCount, settings: Settings, binding: Binding) {
+  total = printing.padded_count(page_count)
+
+  <div class="reading">
+    for place in 1..=min(total, most_folded_pages) {
+      <PageDrawing mark={printing.folded_page(page_count, settings, binding, place)}/>
+    }
+    if total > most_folded_pages { <small>"and {total - most_folded_pages} more"</small> }
+  </div>
 }
 
 // A closed booklet, with its spine on one side and its text running the way that suits that.

@@ -1,9 +1,31 @@
 // The words that several screens use for the same things.
+import ../../share/explaining
+import ../../share/explaining { Setting }
+import ../../share/printing { Settings }
 import ../../share/report { Mark, Position, Report }
 import ../../src/workflow { Status }
 
 pub fn title_of(report: Report) -> Text {
   "{report.page_count.with_noun("page", "pages")}, bound on the {report.binding.name}"
+}
+
+// What one of the settings is set to.
+pub fn choice_in(settings: Settings, setting: Setting) -> Str {
+  match setting {
+    :binding => if settings.binding is :left { "Left binding" } else { "Right binding" }
+    :flip_edge => if settings.flip_edge is :short_edge { "Short edge" } else { "Long edge" }
+    :stacking => if settings.stacking is :cover_on_top { "Cover on top" } else { "Center on top" }
+  }
+}
+
+// What someone who printed with `used` should do, in a sentence for each change.
+pub fn advice(report: Report, used: Settings) -> Text {
+  advised = explaining.advised_settings(report, used)
+  steps = explaining.changes(report, used).map(setting => {
+    "Set {setting.label.lower_ascii()} to “{choice_in(advised, setting)}”."
+  })
+
+  if steps.is_empty() { "No setting has to change." } else { steps.join(" ") }
 }
 
 pub fn describe(mark: Mark) -> Text {

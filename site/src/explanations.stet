@@ -1,0 +1,87 @@
+// What the desk sees of the simulation: the combinations that match a report, and those that don't.
+import ../../share/explaining
+import ../../share/explaining { Setting }
+import ../../share/printing
+import ../../share/printing { Settings }
+import ../../share/report { Position, Report }
+import ./drawings { FoldedDrawing, SheetDrawing }
+import ./report_fields { question_about }
+import ./wording
+import ./wording { choice_in }
+
+pub view Explanations(report: Report) {
+  live matches = explaining.explanations(report)
+
+  <section class="card stack" aria-label="Explanations">
+    <h2 class="verdict">
+      match @matches.size {
+        0 => "None of the 8 combinations explains this sheet"
+        1 => "1 of the 8 combinations explains this sheet"
+        count => "{count} of the 8 combinations explain this sheet"
+      }
+    </h2>
+    for misreading in explaining.likely_misreadings(report) key misreading {
+      <p class="alert warning">"Worth asking the customer first. {question_about(misreading)}"</p>
+    }
+    deciding = explaining.deciding_positions(report).map(position => position.label.lower_ascii())
+    if not deciding.is_empty() {
+      <p class="alert">"To narrow it down, ask the customer about: {deciding.join(", ")}."</p>
+    }
+    for settings in @matches key settings { <Match report={report} settings={settings}/> }
+    <RuledOut report={report} is_open={@matches.is_empty()}/>
+  </section>
+}
+
+view Match(report: Report, settings: Settings) {
+  changes = explaining.changes(report, settings)
+
+  <article class="match">
+    <SheetDrawing sheet={printing.top_sheet(report.page_count, settings)}/>
+    <div class="stack">
+      <SettingBadges settings={settings} wrong={changes}/>
+      <p class="advice">{wording.advice(report, settings)}</p>
+    </div>
+    <div class="folded">
+      <small>"Folded as it is, the booklet reads"</small>
+      <FoldedDrawing page_count={report.page_count} settings={settings} binding={report.binding}/>
+    </div>
+  </article>
+}
+
+pub view SettingBadges(settings: Settings, wrong: [Setting] = []) {
+  <p class="setting-badges">
+    for setting in Setting.all key setting {
+      <span class="badge" class.warning={wrong.has(setting)} title={setting.label}>
+        {choice_in(settings, setting)}
+      </span>
+    }
+  </p>
+}
+
+// The nearest misses come first, since they're the best clue to a fault in the driver.
+view RuledOut(report: Report, is_open: Bool) {
+  live misses = printing.combinations
+    .filter(settings => not explaining.explains(settings, report))
+    .sorted_by(settings => explaining.contradictions(report, settings).size)
+
+  if not @misses.is_empty() {
+    <details open={is_open}>
+      <summary>"{@misses.size} ruled out"</summary>
+      <ul class="misses">
+        for settings in @misses key settings {
+          wrong = explaining.contradictions(report, settings)
+          <li>
+            <SettingBadges settings={settings}/>
+            <SheetDrawing sheet={printing.top_sheet(report.page_count, settings)} flagged={wrong}/>
+            <small class="reason">{reason(wrong)}</small>
+          </li>
+        }
+      </ul>
+    </details>
+  }
+}
+
+fn reason(wrong: [Position]) -> Text {
+  if wrong.size == Position.all.size { return "Differs everywhere" }
+  "Differs at {wrong.map(position => position.label.lower_ascii()).join(", ")}"
+}
