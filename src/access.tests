@@ -1,9 +1,12 @@
+import calls { Edit }
 import server/access_test { Customer }
 import server/scenarios { TestClient, anonymous }
 import server/two_worlds
+import ../share/report { report_of }
 import ./account { joined, signed_in }
 import ./cases
-import ./helpers { correct_sheet, open_case, seen }
+import ./diagnosing
+import ./helpers { draft, file_of, open_case, proposal, seen, send_draft }
 import ./main { play }
 import ./people { invited }
 
@@ -34,6 +37,8 @@ test "only admins can tell what a customer's email address is" with scenarios {
   })
 }
 
+const only_for_agents = "/_calls/diagnosing/* except /_calls/diagnosing/proposal"
+
 // This is called for each of two users, on one server. If the test can't make an export work, it
 // prints a line to add here, and a release waits for that.
 fn set_up_users(name: Str) -> Customer {
@@ -45,7 +50,7 @@ fn set_up_users(name: Str) -> Customer {
   Customer {
     people: [user],
     staff: [copy admin, copy agent],  // They may see every user's data.
-    staff_only: ["/_calls/people/*", "/_calls/cases/ask"],
+    staff_only: ["/_calls/people/*", "/_calls/cases/ask", only_for_agents],
     refused: [(signed_out, "/_calls/account/my_name"), (agent, "/_calls/people/*")],
     leavers: [(leaver, admin.new_call(Server.people.set_disabled(leaver_id, true)))],
   }
@@ -54,7 +59,20 @@ fn set_up_users(name: Str) -> Customer {
 // The test can't make up the calls that only work at one stage of a case, so this sends them.
 fn work_a_case(customer: TestClient, agent: TestClient) {
   number = open_case(customer)
-  correct_sheet(customer, number, "8 1 7v ?")
+  for report in [
+    report_of(8, :right, "- - - -"), report_of(8, :left, "? ? ? 2v"),
+    report_of(8, :left, "8 1 7v ?"),
+  ] {
+    _ = customer.send(
+      Server.cases.correct(number, Edit.of(file_of(customer, number).report, report))
+    )
+  }
+
+  draft(agent, number)
+  agent.send(Server.diagnosing.discard(proposal(agent, number)))
+  draft(agent, number)
+  _ = agent.send(Server.diagnosing.set_remark(number, Edit.of("", "It's under Finishing.")))
+  send_draft(agent, number)
   agent.send(Server.cases.ask(seen(agent, number), "Which tray?"))
   customer.send(Server.cases.close(seen(customer, number)))
   customer.send(Server.cases.reopen(seen(customer, number)))

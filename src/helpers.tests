@@ -1,14 +1,18 @@
 // The people and cases that the scenes begin with.
 import calls { Edit, Seen }
 import server/scenarios { TestClient }
+import ../share/printing { Settings }
 import ../share/report { Binding, PageCount, Report, report_of, sheet_of }
 import ./cases { CaseFile, Version }
+import ./diagnosing { Proposal }
 import ./people { invited }
 
 pub fn agent(name: Str) -> TestClient { invited(name, :agent).0 }
 pub fn engineer(name: Str) -> TestClient { invited(name, :engineer).0 }
 
-// By default, the report is of a booklet that was flipped on the long edge.
+pub const long_edge = Settings { binding: :left, flip_edge: :long_edge, stacking: :cover_on_top }
+
+// By default, the report is of a booklet that was printed with `long_edge`.
 pub fn open_case(
   customer: TestClient,
   sheet: Str = "8 1 7v 2v",
@@ -31,4 +35,16 @@ pub fn file_of(person: TestClient, number: Int) -> CaseFile {
 // The case as this person would see it now.
 pub fn seen(person: TestClient, number: Int) -> Seen<Version> {
   Seen.of(file_of(person, number).version)
+}
+
+pub fn proposal(person: TestClient, number: Int) -> Seen<Proposal> {
+  Seen.of(person.send(Server.diagnosing.proposal(number)) else panic("they can't diagnose it"))
+}
+
+pub fn draft(person: TestClient, number: Int, used: Settings = long_edge) {
+  person.send(Server.diagnosing.draft(proposal(person, number), used))
+}
+
+pub fn send_draft(person: TestClient, number: Int) {
+  person.send(Server.diagnosing.send(proposal(person, number)))
 }

@@ -8,6 +8,11 @@ import ./workflow { Case, Deed }
 pub fn record(edit db: State, tx: Tx, number: CaseNumber, case: Case, deed: Deed) {
   db.events.insert((number, case.revision), Event { author_id: tx.user_id, at: tx.now, deed })
   db.cases.put(number, case.after(deed, tx.now))
+  match deed {
+    :corrected(_) => _ = db.unsent.update(number, unsent => { unsent.is_withdrawn = true })
+    :diagnosed(_) | :closed => db.unsent.remove(number)
+    else => {}
+  }
 }
 
 pub data Entry { author: Text, at: Moment, deed: Deed }

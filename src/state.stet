@@ -5,7 +5,7 @@ import server/saved_state
 import server/store
 import ./roles
 import ./roles { Role }
-import ./workflow { Case, Deed }
+import ./workflow { Case, Deed, Diagnosis }
 
 // A form shows the message that follows each `where`.
 pub type UserName = Text
@@ -14,6 +14,9 @@ pub type UserName = Text
 pub type CaseNumber = Int
 
 pub data Event { author_id: Text, at: Moment, deed: Deed }
+
+// A withdrawn diagnosis is kept only so that the agents can see what became of it.
+pub data Unsent { diagnosis: Diagnosis, author_id: Text, is_withdrawn: Bool = false }
 
 pub data CaseIndexes { customer: store.Index<Text> }
 
@@ -28,6 +31,7 @@ pub type State {
 
   // By case, and then by the revision that the event followed.
   pub events: store.Table<(CaseNumber, Int), Event> = store.Table(),
+  pub unsent: store.Table<CaseNumber, Unsent> = store.Table(),
 }
 
 pub State is store.Tables
@@ -52,7 +56,7 @@ pub State is saved_state.Stored {
   // This runs after every change, whichever mutation, job or sign-up made it. If a rule is broken,
   // nothing is saved.
   fn rules(before: State, after: State, edit tx: saved_state.Tx) {
-    State { names, cases, events } = after
+    State { names, cases, events, unsent } = after
 
     only_own_name = names.all_changes(before.names, (member_id, _, _) => member_id == tx.user_id)
     tx.guard_rule(
@@ -82,5 +86,34 @@ pub State is saved_state.Stored {
     })
 
     tx.guard_rule("a customer can only change their own case", by_the_right_people)
+
+    drafts_are_right = unsent.all_changes(before.unsent, (number, _, draft) => {
+      kept = draft else return true
+      kept.is_withdrawn or after.is_explained_by(number, kept.diagnosis)
+    })
+
+    tx.guard_rule("a draft explains the report as it stands", drafts_are_right)
+
+    corrections_withdraw = cases.all_changes(before.cases, (number, old_case, new_case) => {
+      old_case is none
+        or old_case?.report == new_case?.report
+        or unsent.get(number)?.is_withdrawn != false
+    })
+
+    tx.guard_rule("correcting a report withdraws any unsent diagnosis", corrections_withdraw)
+
+    sent_are_right = events.all_changes(before.events, ((number, _), _, event) => {
+      some(:diagnosed(diagnosis)) = event?.deed else return true
+      (after.is_explained_by(number, diagnosis)
+        and before.unsent.get(number) is some(draft)
+        and draft.diagnosis == diagnosis
+        and not draft.is_withdrawn)
+    })
+
+    tx.guard_rule("only a draft that still explains the report is sent", sent_are_right)
   }
+}
+
+fn State.is_explained_by(self, number: CaseNumber, diagnosis: Diagnosis) -> Bool {
+  @cases.get(number) is some(case) and diagnosis.is_right_for(case.report)
 }

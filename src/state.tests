@@ -1,11 +1,16 @@
 // These tests break each rule on purpose. The mutations never do, so nothing else would notice if a
 // rule were weakened or removed.
 import ../share/report { report_of }
+import ./helpers { long_edge }
 
 const now = Moment.epoch()
 
 fn case_of(customer_id: Str) -> Case {
   Case { customer_id, report: report_of(8, :left, "8 1 7v 2v"), opened_at: now, since: now }
+}
+
+fn diagnosis_of(sheet: Str) -> Diagnosis {
+  Diagnosis { report: report_of(8, :left, sheet), used: long_edge, remark: "" }
 }
 
 // Saves a case and its event as a mutation would, but without any of its checks.
@@ -24,10 +29,12 @@ fn force_deed(edit db: State, author_id: Str, deed: Deed) {
   force(edit db, author_id, 1, first_case(db), deed)
 }
 
-// Returns the rule that this edit breaks, or "" if it's allowed. Ann has reported case 1.
+// Returns the rule that this edit breaks, or "" if it's allowed. Ann has reported case 1, and
+// Mika has drafted a diagnosis for it.
 fn broken_rule(user_id: Str, role: Role, make_edit: fn(edit State)) -> Text {
   var before = State {}
   force_open(edit before, "ann", 1, case_of("ann"))
+  before.unsent.put(1, Unsent { diagnosis: diagnosis_of("8 1 7v 2v"), author_id: "mika" })
   var after = copy before, tx = saved_state.fake_tx(user_id, now, role.rank())
   make_edit(edit after)
   saved_state.run_rules(before, after, edit tx)
@@ -70,4 +77,34 @@ test "a customer can only change their own case" {
   expect broken_rule("bo", :agent, db => force_deed(edit db, "bo", :closed)) == ""
   expect broken_rule("bo", :customer, db => force_deed(edit db, "bo", :closed))
     .contains("their own case")
+}
+
+fn force_draft(edit db: State, sheet: Str, is_withdrawn: Bool = false) {
+  db.unsent.put(1, Unsent { diagnosis: diagnosis_of(sheet), author_id: "mika", is_withdrawn })
+}
+
+test "a draft explains the report as it stands" {
+  expect broken_rule("mika", :agent, db => force_draft(edit db, each("8 1 2 7", "8 1 ? ?")))
+    .contains("a draft explains")
+  expect broken_rule("mika", :agent, db => {
+    _ = db.unsent.update(1, draft => { draft.diagnosis.used.flip_edge = :short_edge })
+  }).contains("a draft explains")
+}
+
+test "correcting a report withdraws any unsent diagnosis" {
+  correction = Deed.corrected(report_of(8, :left, "8 1 7v ?"))
+  expect broken_rule("ann", :customer, db => force_deed(edit db, "ann", correction))
+    .contains("withdraws")
+  expect broken_rule("ann", :customer, db => {
+    force_deed(edit db, "ann", correction)
+    force_draft(edit db, "8 1 7v 2v", is_withdrawn: true)
+  }) == ""
+}
+
+test "only a draft that still explains the report is sent" {
+  drafted = diagnosis_of("8 1 7v 2v")
+  expect broken_rule("mika", :agent, db => force_deed(edit db, "mika", :diagnosed(drafted))) == ""
+  other = each(diagnosis_of("8 1 ? ?"), Diagnosis { ..drafted, remark: "Never drafted" })
+  expect broken_rule("mika", :agent, db => force_deed(edit db, "mika", :diagnosed(other)))
+    .contains("only a draft")
 }

@@ -1,8 +1,17 @@
 // The life of a case: what can happen to it, and whose turn it is afterward.
+import ../share/explaining
+import ../share/printing { Settings }
 import ../share/report { Report }
-import ../share/words { Message }
+import ../share/words { Message, Remark }
 
-pub type Status = open | waiting_for_customer | closed
+pub type Status = open | waiting_for_customer | answered | closed
+
+// Says that the sheet in `report` was printed with the settings `used`.
+pub data Diagnosis { report: Report, used: Settings, remark: Remark }
+
+pub fn Diagnosis.is_right_for(self, report: Report) -> Bool {
+  @report == report and explaining.explains(@used, report)
+}
 
 // One thing that happened to a case. Its customer sees all of these.
 pub type Deed =
@@ -11,6 +20,7 @@ pub type Deed =
   | customer_wrote(Message)
   | desk_wrote(Message)
   | desk_asked(Message)
+  | diagnosed(Diagnosis)
   | closed
   | reopened
 
@@ -37,15 +47,16 @@ pub fn Case.after(self, deed: Deed, now: Moment) -> Case {
 
 // The first row that matches wins.
 table next_status(status: Status, deed: Deed) -> Status {
-  _                     | :closed            => :closed
-  _                     | :reopened          => :open
-  _                     | :corrected(_)      => :open
-  _                     | :desk_asked(_)     => :waiting_for_customer
-  :waiting_for_customer | :customer_wrote(_) => :open
-  _                     | _                  => status
+  _                                  | :closed            => :closed
+  _                                  | :reopened          => :open
+  _                                  | :corrected(_)      => :open
+  _                                  | :desk_asked(_)     => :waiting_for_customer
+  _                                  | :diagnosed(_)      => :answered
+  :waiting_for_customer or :answered | :customer_wrote(_) => :open
+  _                                  | _                  => status
 }
 
-pub type Action = see | correct | write | ask | close | reopen
+pub type Action = see | correct | write | ask | diagnose | close | reopen
 
 // Says why nobody can do this to the case as it stands, or gives none if it can be done.
 pub fn Case.obstacle(self, action: Action) -> Str? {

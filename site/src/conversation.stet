@@ -41,6 +41,11 @@ view HistoryEntry(entry: Entry, earlier: [Entry]) {
       text="{author} corrected the report"
       details={corrections(earlier, report)}
     />
+    :diagnosed(diagnosis) => <Milestone
+      at={at}
+      text="{author} sent a diagnosis"
+      details={[wording.advice(diagnosis.report, diagnosis.used), diagnosis.remark]}
+    />
     :closed => <Milestone at={at} text="{author} closed the case"/>
     :reopened => <Milestone at={at} text="{author} reopened the case"/>
   }
@@ -75,7 +80,7 @@ view Milestone(at: Moment, text: Str, details: [Text] = []) {
   <li class="milestone">
     <div>
       <p class="byline"><span class="said">{text}</span> <RelativeTime at={at} is_past={true}/></p>
-      for i, detail in details key i { <p class="detail">{detail}</p> }
+      for i, detail in details if not detail.is_empty() key i { <p class="detail">{detail}</p> }
     </div>
   </li>
 }

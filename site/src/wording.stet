@@ -69,17 +69,20 @@ pub view StatusBadge(status: Status, is_own: Bool) {
 table status_for_customer(status: Status) -> Str {
   :open                 => "With support"
   :waiting_for_customer => "We need your reply"
+  :answered             => "Answer ready"
   :closed               => "Closed"
 }
 
 pub table status_for_desk(status: Status) -> Str {
   :open                 => "Open"
   :waiting_for_customer => "Waiting for customer"
+  :answered             => "Answered"
   :closed               => "Closed"
 }
 
 table tone(status: Status, is_own: Bool) -> Literal {
   :open                 | _    => "primary"
   :waiting_for_customer | true => "warning"
+  :answered             | _    => "success"
   _                     | _    => ""
 }

@@ -1,0 +1,97 @@
+// An agent drafts a diagnosis, reads it as the customer will, and sends it.
+import calls { Edit, Seen }
+import server/backend { Tx, User }
+import ../share/explaining
+import ../share/printing { Settings }
+import ../share/words { Remark }
+import ./access
+import ./account
+import ./history
+import ./state { CaseNumber, State, Unsent }
+import ./workflow { Case, Diagnosis }
+
+pub data ShownDraft { diagnosis: Diagnosis, author: Text, is_withdrawn: Bool }
+
+// All that an agent's decision about a diagnosis rests on. A draft isn't in the case's history,
+// which the customer sees, so the revision alone wouldn't show a change to one.
+pub data Proposal { key number: CaseNumber, revision: Int, draft: ShownDraft? }
+
+fn proposal_for(db: State, number: CaseNumber, case: Case) -> Proposal {
+  draft = db.unsent.get(number).map(unsent => ShownDraft {
+    diagnosis: unsent.diagnosis,
+    author: account.name_of(db, unsent.author_id),
+    is_withdrawn: unsent.is_withdrawn,
+  })
+
+  Proposal { number, revision: case.revision, draft }
+}
+
+// Gives none to anyone who may see the case but not diagnose it.
+export query proposal(user: User, db: State, number: CaseNumber) -> Proposal? {
+  case = access.case(db, user, number, :see)
+  if access.allowed(user, case).has(:diagnose) { proposal_for(db, number, case) } else { none }
+}
+
+// Choosing another explanation keeps the remark, unless that was written for an earlier report.
+export mutation draft(
+  user: User,
+  edit db: State,
+  edit tx: Tx,
+  seen: Seen<Proposal>,
+  used: Settings,
+) {
+  number = seen.value.number
+  case = access.case(db, user, number, :diagnose)
+  seen.check_unchanged(proposal_for(db, number, case))
+  if not explaining.explains(used, case.report) {
+    fail calls.invalid("That combination doesn't reproduce the sheet that was reported.")
+  }
+
+  previous = db.unsent.get(number)
+  remark = if previous is some(unsent) and not unsent.is_withdrawn {
+    unsent.diagnosis.remark
+  } else {
+    ""
+  }
+
+  diagnosis = Diagnosis { report: case.report, used, remark }
+  db.unsent.put(number, Unsent { diagnosis, author_id: tx.user_id })
+}
+
+export mutation set_remark(
+  user: User,
+  edit db: State,
+  number: CaseNumber,
+  change: Edit<Remark>,
+) -> Remark {
+  _ = access.case(db, user, number, :diagnose)
+  var unsent = sendable(db, number)
+  unsent.diagnosis.remark = change.over(unsent.diagnosis.remark)
+  db.unsent.put(number, unsent)
+  unsent.diagnosis.remark
+}
+
+export mutation discard(user: User, edit db: State, seen: Seen<Proposal>) {
+  number = seen.value.number
+  case = access.case(db, user, number, :diagnose)
+  seen.check_unchanged(proposal_for(db, number, case))
+  db.unsent.remove(number)
+}
+
+export mutation send(user: User, edit db: State, edit tx: Tx, seen: Seen<Proposal>) {
+  number = seen.value.number
+  case = access.case(db, user, number, :diagnose)
+  unsent = sendable(db, number)
+  seen.check_unchanged(proposal_for(db, number, case))
+  history.record(edit db, tx, number, case, :diagnosed(unsent.diagnosis))
+}
+
+fn sendable(db: State, number: CaseNumber) -> Unsent {
+  unsent = db.unsent.get(number)
+    else fail calls.invalid("That diagnosis has already been sent or discarded.")
+  if unsent.is_withdrawn {
+    fail calls.invalid("The report has been corrected, so that diagnosis was withdrawn.")
+  }
+
+  unsent
+}
