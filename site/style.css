@@ -37,3 +37,8 @@ hgroup { min-width: 0; overflow-wrap: anywhere }
 .byline time { font-size: .75rem; color: var(--muted-foreground) }
 .said { white-space: pre-wrap; overflow-wrap: anywhere }
 .detail { font-size: .8rem; overflow-wrap: anywhere }
+
+/* Diagnoses */
+.eyebrow { font-size: .75rem; font-weight: 600; letter-spacing: .03em; text-transform: uppercase; color: var(--muted-foreground) }
+.draft { border: 2px dashed var(--primary); outline: 0 }
+.withdrawn { border: 2px dashed var(--warning) }

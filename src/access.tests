@@ -76,4 +76,11 @@ fn work_a_case(customer: TestClient, agent: TestClient) {
   agent.send(Server.cases.ask(seen(agent, number), "Which tray?"))
   customer.send(Server.cases.close(seen(customer, number)))
   customer.send(Server.cases.reopen(seen(customer, number)))
+  draft(agent, number)
+  _ = agent.send(
+    Server.diagnosing.set_remark(
+      number,
+      Edit.of("", "Unsent, for {file_of(agent, number).customer}"),
+    )
+  )
 }

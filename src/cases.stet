@@ -7,7 +7,7 @@ import ./access
 import ./account
 import ./history
 import ./state { CaseNumber, State }
-import ./workflow { Action, Case, Deed, Status }
+import ./workflow { Action, Case, Deed, Diagnosis, Status }
 
 const first_number = 1001
 
@@ -36,12 +36,14 @@ pub data CaseFile {
   report: Report,
   status: Status,
   opened_at: Moment,
+  answer: Diagnosis?,
   history: List<history.Entry>,
   allowed: List<Action>,
 }
 
 export query show(user: User, db: State, number: CaseNumber) -> CaseFile {
   case = access.case(db, user, number, :see)
+  entries = history.entries(db, number)
   CaseFile {
     version: Version { number, revision: case.revision },
     customer: account.name_of(db, case.customer_id),
@@ -49,7 +51,8 @@ export query show(user: User, db: State, number: CaseNumber) -> CaseFile {
     report: case.report,
     status: case.status,
     opened_at: case.opened_at,
-    history: history.entries(db, number),
+    answer: history.current_answer(entries),
+    history: entries,
     allowed: access.allowed(user, case),
   }
 }

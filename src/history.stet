@@ -2,7 +2,7 @@
 import server/backend { Tx }
 import ./account
 import ./state { CaseNumber, Event, State }
-import ./workflow { Case, Deed }
+import ./workflow { Case, Deed, Diagnosis }
 
 // Every change to a case goes through here, so that its status always follows from its history.
 pub fn record(edit db: State, tx: Tx, number: CaseNumber, case: Case, deed: Deed) {
@@ -24,4 +24,14 @@ pub fn entries(db: State, number: CaseNumber) -> List<Entry> {
     at: event.at,
     deed: event.deed,
   })
+}
+
+// The last diagnosis that was sent, unless the report has been corrected since.
+pub fn current_answer(history: [Entry]) -> Diagnosis? {
+  for entry in reverse history {
+    if entry.deed is :diagnosed(diagnosis) { return diagnosis }
+    if entry.deed is :corrected(_) { return none }
+  }
+
+  none
 }

@@ -6,21 +6,30 @@ import ../../share/printing
 import ../../share/report { Report }
 import ../../src/cases
 import ../../src/cases { CaseFile }
+import ../../src/diagnosing
+import ./answer { AnswerCard }
 import ./conversation { Conversation }
 import ./drawings { SheetDrawing }
 import ./explanations { Explanations }
 import ./layout { Shell }
 import ./wording { StatusBadge, title_of }
+import ./workbench { Workbench }
 
 view CaseScreen(number: Int) at "/cases/{number}" in Shell {
   live file = await Server.cases.show(number)
+  live proposal = await Server.diagnosing.proposal(number)
 
   <title>"Case {number}"</title>
   <CaseHeader file={@file}/>
   <div class="case-columns">
     <div class="stack">
+      if @file.answer is some(diagnosis) { <AnswerCard file={@file} diagnosis={diagnosis}/> }
       <ReportCard file={@file}/>
-      if not @file.is_own { <Explanations report={@file.report}/> }
+      if @proposal is some(shown) {
+        <Workbench file={@file} proposal={shown}/>
+      } else if not @file.is_own {
+        <Explanations report={@file.report}/>
+      }
     </div>
     <div class="stack">
       <Conversation file={@file}/>

@@ -9,7 +9,7 @@ import ./report_fields { question_about }
 import ./wording
 import ./wording { choice_in }
 
-pub view Explanations(report: Report) {
+pub view Explanations(report: Report, beside_match: view(Settings) = view(_settings) {}) {
   live matches = explaining.explanations(report)
 
   <section class="card stack" aria-label="Explanations">
@@ -27,12 +27,14 @@ pub view Explanations(report: Report) {
     if not deciding.is_empty() {
       <p class="alert">"To narrow it down, ask the customer about: {deciding.join(", ")}."</p>
     }
-    for settings in @matches key settings { <Match report={report} settings={settings}/> }
+    for settings in @matches key settings {
+      <Match report={report} settings={settings}>beside_match(settings)</Match>
+    }
     <RuledOut report={report} is_open={@matches.is_empty()}/>
   </section>
 }
 
-view Match(report: Report, settings: Settings) {
+view Match(report: Report, settings: Settings, children: view()) {
   changes = explaining.changes(report, settings)
 
   <article class="match">
@@ -40,6 +42,7 @@ view Match(report: Report, settings: Settings) {
     <div class="stack">
       <SettingBadges settings={settings} wrong={changes}/>
       <p class="advice">{wording.advice(report, settings)}</p>
+      children()
     </div>
     <div class="folded">
       <small>"Folded as it is, the booklet reads"</small>

@@ -1,0 +1,86 @@
+import test_tabs { css }
+import server/scenarios { becomes_true, wait }
+import ./account { joined }
+import ./helpers { agent, correct_sheet, draft, file_of, open_case, send_draft }
+import ./main { play }
+
+with scenarios, test_tabs
+
+test "an agent drafts and sends a diagnosis, and the customer follows it" {
+  play(() => {
+    ann = joined("ann")
+    address: Text = "/cases/{open_case(ann, sheet: "8 1 7v 2v", binding: :right)}"
+    (home, desk) = (ann.open_tab(address), agent("mika").open_tab(address))
+    desk.click("Draft this diagnosis")
+    desk.click("Add a remark")
+    desk.type("Remark for the customer", "Both are under Finishing.")
+    expect not desk.is_visible("Send diagnosis")
+    desk.click("Save remark")
+    wait(10s)
+    expect not home.screen().contains("Finishing") and home.count(css(".match, .settings")) == 0
+
+    desk.click("Send diagnosis")
+    expect desk.is_visible("Answered") and desk.count(css(".draft")) == 0
+    expect becomes_true(10s, () => home.is_visible("Change 2 settings, and print again"))
+    expect home.texts(css(".settings b")) == ["Right binding", "Short edge", "Cover on top"]
+    expect home.texts(css(".instruction"))
+      == ["Change from “Left binding”", "Change from “Long edge”", "Just check it"]
+    expect home.texts(css(".answer blockquote")) == ["Both are under Finishing."]
+    home.click("That fixed it")
+    expect home.is_visible("Closed")
+  })
+}
+
+test "a sheet that's right gets a diagnosis with nothing to change" {
+  play(() => {
+    desk = agent("mika").open_tab("/cases/{open_case(joined("ann"), sheet: "8 1 2 7")}")
+    desk.click("Draft this diagnosis")
+    expect desk.is_visible("Your top sheet is as it should be") and desk.count(css(".changed")) == 0
+    desk.click("Discard")
+    expect desk.count(css(".draft")) == 0
+  })
+}
+
+test "an agent whose Send is overtaken by a correction is told that the draft was withdrawn" {
+  play(() => {
+    ann = joined("ann")
+    number = open_case(ann)
+    desk = agent("mika").open_tab("/cases/{number}")
+    desk.click("Draft this diagnosis")
+    desk.set_network(:late_request(2s))
+    desk.click("Send diagnosis")
+    correct_sheet(ann, number, "6 3 4 5")
+    wait(10s)
+    expect desk.screen().contains("The report has been corrected, so that diagnosis was withdrawn.")
+    expect desk.is_visible("The report was corrected, so mika's draft has been withdrawn.")
+    expect not desk.is_visible("Send diagnosis") and file_of(ann, number).answer is none
+    expect desk.texts(css(".advice")) == ["Set stacking order to “Cover on top”."]
+  })
+}
+
+test "a diagnosis is sent once, whatever the network does" {
+  play(() => {
+    ann = joined("ann")
+    number = open_case(ann)
+    desk = agent("mika").open_tab("/cases/{number}")
+    desk.click("Draft this diagnosis")
+    desk.set_network(each(:lost_request(1), :lost_reply(1), :repeat(5s)))
+    desk.click("Send diagnosis")
+    wait(45s)
+    expect file_of(ann, number).history.count(entry => entry.deed is :diagnosed(_)) == 1
+    expect not desk.screen().contains("already been sent")
+  })
+}
+
+test "after a correction, a sent diagnosis is only in the history" {
+  play(() => {
+    (ann, mika) = (joined("ann"), agent("mika"))
+    number = open_case(ann)
+    draft(mika, number)
+    send_draft(mika, number)
+    correct_sheet(ann, number, "6 3 4 5")
+    home = ann.open_tab("/cases/{number}")
+    expect home.count(css(".answer")) == 0 and home.is_visible("With support")
+    expect home.texts(css(".detail"))[0] == "Set flip edge to “Short edge”."
+  })
+}
