@@ -42,3 +42,5 @@ hgroup { min-width: 0; overflow-wrap: anywhere }
 .eyebrow { font-size: .75rem; font-weight: 600; letter-spacing: .03em; text-transform: uppercase; color: var(--muted-foreground) }
 .draft { border: 2px dashed var(--primary); outline: 0 }
 .withdrawn { border: 2px dashed var(--warning) }
+.notes { background: light-dark(#fdf6df, #2b2512); border-color: light-dark(#ecd998, #5a4c1c) }
+.notes h2 { display: flex; align-items: center; gap: .4rem }

@@ -2,9 +2,10 @@
 // test the user themselves.
 import calls
 import server/backend { User }
+import server/private_rows
 import ./roles
 import ./roles { Role }
-import ./state { CaseNumber, State }
+import ./state { CaseNumber, Note, State }
 import ./workflow { Action, Case }
 
 // The part that a user plays in a case, or none if they may not know that it exists.
@@ -45,4 +46,20 @@ fn no_such_case() -> calls.CallError { calls.not_found("You have no case with th
 // The cases that the user reported, newest first.
 pub fn own_cases(db: State, user: User) -> List<(CaseNumber, Case)> {
   db.cases.all_with_key(it => it.customer, user.id).to_list().reversed()
+}
+
+// A case's notes, each after its author's id, or none if the user may not read them.
+pub fn notes(db: State, user: User, number: CaseNumber) -> List<(Text, Note)>? {
+  claim if result is not none {
+    roles.with_rank(user.role) is not :customer
+      and db.cases.row(number) is some(noted)
+      and noted.customer_id != user.id
+  }
+
+  role = try role_in(user, try db.cases.get(number))
+  if not may(role, :use_notes) { return none }
+  db.notes.all().under(number).values().map(stored => {
+    note = stored.read(private_rows.read_as(stored.owner)) else panic("its owner can read it")
+    (copy stored.owner, copy note)
+  })
 }

@@ -6,8 +6,9 @@ import ../share/report { report_of }
 import ./account { joined, signed_in }
 import ./cases
 import ./diagnosing
-import ./helpers { draft, file_of, open_case, proposal, seen, send_draft }
+import ./helpers { correct_sheet, draft, file_of, open_case, proposal, seen, send_draft }
 import ./main { play }
+import ./notes
 import ./people { invited }
 
 // This fails if a user can see or change what's another's, or use what's only for staff. It finds
@@ -37,6 +38,22 @@ test "only admins can tell what a customer's email address is" with scenarios {
   })
 }
 
+test "a customer can't tell that their case has a note or a draft" with scenarios {
+  set_time_limit(5m)
+  two_worlds.run(play, worlds => {
+    (ann, bo, (mika, _)) = (joined("ann"), joined("bo"), invited("mika", :agent))
+    number = open_case(ann)
+    _ = worlds.secretly(owner: mika, outsiders: [ann, bo, anonymous()], () => {
+      draft(mika, number)
+      mika.post_call(Server.notes.add(number, "This model has a known fault."))
+    })
+
+    correct_sheet(ann, number, "8 1 ? ?")
+    work_a_case(ann, mika)
+    work_a_case(bo, mika)
+  })
+}
+
 const only_for_agents = "/_calls/diagnosing/* except /_calls/diagnosing/proposal"
 
 // This is called for each of two users, on one server. If the test can't make an export work, it
@@ -50,7 +67,7 @@ fn set_up_users(name: Str) -> Customer {
   Customer {
     people: [user],
     staff: [copy admin, copy agent],  // They may see every user's data.
-    staff_only: ["/_calls/people/*", "/_calls/cases/ask", only_for_agents],
+    staff_only: ["/_calls/people/*", "/_calls/cases/ask", "/_calls/notes/add", only_for_agents],
     refused: [(signed_out, "/_calls/account/my_name"), (agent, "/_calls/people/*")],
     leavers: [(leaver, admin.new_call(Server.people.set_disabled(leaver_id, true)))],
   }
@@ -73,6 +90,7 @@ fn work_a_case(customer: TestClient, agent: TestClient) {
   draft(agent, number)
   _ = agent.send(Server.diagnosing.set_remark(number, Edit.of("", "It's under Finishing.")))
   send_draft(agent, number)
+  agent.send(Server.notes.add(number, "A note"))
   agent.send(Server.cases.ask(seen(agent, number), "Which tray?"))
   customer.send(Server.cases.close(seen(customer, number)))
   customer.send(Server.cases.reopen(seen(customer, number)))

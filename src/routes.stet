@@ -5,6 +5,7 @@ import ./account
 import ./account_mail
 import ./cases
 import ./diagnosing
+import ./notes
 import ./people
 import ./reset
 import ./state { database }
@@ -20,6 +21,7 @@ pub fn add(edit router: backend.Router) {
   account.add_routes(edit router)
   cases.add_routes(edit router)
   diagnosing.add_routes(edit router)
+  notes.add_routes(edit router)
   people.add_routes(edit router)
   reset.add_routes(edit router)
   backend.add_sign_out(edit router, database)

@@ -1,8 +1,10 @@
 // What the server saves, and the rules that it follows. Rows are held in memory, and each change is
 // synced to a log on disk before the reply is sent.
 import server/members
+import server/private_rows { Private }
 import server/saved_state
 import server/store
+import ../share/words { Message }
 import ./roles
 import ./roles { Role }
 import ./workflow { Case, Deed, Diagnosis }
@@ -18,6 +20,8 @@ pub data Event { author_id: Text, at: Moment, deed: Deed }
 // A withdrawn diagnosis is kept only so that the agents can see what became of it.
 pub data Unsent { diagnosis: Diagnosis, author_id: Text, is_withdrawn: Bool = false }
 
+pub data Note { at: Moment, text: Message }
+
 pub data CaseIndexes { customer: store.Index<Text> }
 
 pub CaseIndexes is store.Indexes<CaseNumber, Case> {
@@ -32,6 +36,9 @@ pub type State {
   // By case, and then by the revision that the event followed.
   pub events: store.Table<(CaseNumber, Int), Event> = store.Table(),
   pub unsent: store.Table<CaseNumber, Unsent> = store.Table(),
+
+  // By case, and then in order. A row's owner is its author, and only access.notes can look inside.
+  pub notes: store.Table<(CaseNumber, Int), Private<Note>> = store.Table(),
 }
 
 pub State is store.Tables
@@ -56,7 +63,7 @@ pub State is saved_state.Stored {
   // This runs after every change, whichever mutation, job or sign-up made it. If a rule is broken,
   // nothing is saved.
   fn rules(before: State, after: State, edit tx: saved_state.Tx) {
-    State { names, cases, events, unsent } = after
+    State { names, cases, events, unsent, notes } = after
 
     only_own_name = names.all_changes(before.names, (member_id, _, _) => member_id == tx.user_id)
     tx.guard_rule(
@@ -111,6 +118,16 @@ pub State is saved_state.Stored {
     })
 
     tx.guard_rule("only a draft that still explains the report is sent", sent_are_right)
+
+    notes_are_fixed = notes.all_old_rows(before.notes, _ => false)
+      and notes.all_new_values(before.notes, note => note.owner, id => id == tx.user_id)
+    tx.guard_rule("notes are only added to, in one's own name", notes_are_fixed)
+
+    notes_are_internal = notes.all_changes(before.notes, ((number, _), _, _) => {
+      roles.with_rank(tx.role) is not :customer and cases.get(number)?.customer_id != tx.user_id
+    })
+
+    tx.guard_rule("a customer never writes a note", notes_are_internal)
   }
 }
 

@@ -30,11 +30,12 @@ fn force_deed(edit db: State, author_id: Str, deed: Deed) {
 }
 
 // Returns the rule that this edit breaks, or "" if it's allowed. Ann has reported case 1, and
-// Mika has drafted a diagnosis for it.
+// Mika has drafted a diagnosis and written a note for it.
 fn broken_rule(user_id: Str, role: Role, make_edit: fn(edit State)) -> Text {
   var before = State {}
   force_open(edit before, "ann", 1, case_of("ann"))
   before.unsent.put(1, Unsent { diagnosis: diagnosis_of("8 1 7v 2v"), author_id: "mika" })
+  force_note(edit before, "mika")
   var after = copy before, tx = saved_state.fake_tx(user_id, now, role.rank())
   make_edit(edit after)
   saved_state.run_rules(before, after, edit tx)
@@ -107,4 +108,20 @@ test "only a draft that still explains the report is sent" {
   other = each(diagnosis_of("8 1 ? ?"), Diagnosis { ..drafted, remark: "Never drafted" })
   expect broken_rule("mika", :agent, db => force_deed(edit db, "mika", :diagnosed(other)))
     .contains("only a draft")
+}
+
+fn force_note(edit db: State, author_id: Str) {
+  db.notes.put((1, db.notes.size()), Private(author_id, Note { at: now, text: "A note" }))
+}
+
+test "notes are only added to, in one's own name" {
+  expect broken_rule("ren", :agent, db => force_note(edit db, "ren")) == ""
+  expect broken_rule("ren", :agent, db => force_note(edit db, "mika"))
+    .contains("notes are only added")
+  expect broken_rule("mika", :agent, db => db.notes.remove((1, 0))).contains("notes are only added")
+}
+
+test "a customer never writes a note" {
+  expect broken_rule("bo", :customer, db => force_note(edit db, "bo")).contains("never writes")
+  expect broken_rule("ann", :agent, db => force_note(edit db, "ann")).contains("never writes")
 }

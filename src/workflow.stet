@@ -56,12 +56,12 @@ table next_status(status: Status, deed: Deed) -> Status {
   _                                  | _                  => status
 }
 
-pub type Action = see | correct | write | ask | diagnose | close | reopen
+pub type Action = see | correct | write | ask | diagnose | use_notes | close | reopen
 
 // Says why nobody can do this to the case as it stands, or gives none if it can be done.
 pub fn Case.obstacle(self, action: Action) -> Str? {
   match action {
-    :see => none
+    :see | :use_notes => none
     :reopen => if @status is :closed { none } else { "This case is already open." }
     _ if @status is :closed => "This case has been closed. Reopen it first."
     else => none

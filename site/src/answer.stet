@@ -15,6 +15,7 @@ pub view AnswerCard(file: CaseFile, diagnosis: Diagnosis) {
     <DiagnosisText diagnosis={diagnosis}/>
     if file.is_own and file.allowed.has(:close) {
       <div class="row">
+        // allow(unchecked-edit): the customer may well have watched this answer arrive.
         <button class="primary" on.click={await Server.cases.close(Seen.of(file.version))}>
           "That fixed it"
         </button>

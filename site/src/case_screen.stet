@@ -7,17 +7,20 @@ import ../../share/report { Report }
 import ../../src/cases
 import ../../src/cases { CaseFile }
 import ../../src/diagnosing
+import ../../src/notes
 import ./answer { AnswerCard }
 import ./conversation { Conversation }
 import ./drawings { SheetDrawing }
 import ./explanations { Explanations }
 import ./layout { Shell }
+import ./notes_card { NotesCard }
 import ./wording { StatusBadge, title_of }
 import ./workbench { Workbench }
 
 view CaseScreen(number: Int) at "/cases/{number}" in Shell {
   live file = await Server.cases.show(number)
   live proposal = await Server.diagnosing.proposal(number)
+  live internal_notes = await Server.notes.list(number)
 
   <title>"Case {number}"</title>
   <CaseHeader file={@file}/>
@@ -33,6 +36,7 @@ view CaseScreen(number: Int) at "/cases/{number}" in Shell {
     </div>
     <div class="stack">
       <Conversation file={@file}/>
+      if @internal_notes is some(shown) { <NotesCard number={number} shown={shown}/> }
     </div>
   </div>
 }
@@ -40,8 +44,8 @@ view CaseScreen(number: Int) at "/cases/{number}" in Shell {
 view CaseHeader(file: CaseFile) {
   live decision = calls.deciding_on(file.version)
 
-  // An agent is stopped once if something came in while they were looking. A customer isn't, since
-  // that's usually the very answer that they're closing the case for.
+  // An agent is stopped once if something came in while they were looking.
+  // allow(unchecked-edit): for a customer, that's usually the very answer that they're closing for.
   live seen = if file.is_own { Seen.of(file.version) } else { @decision.seen }
 
   <header>
