@@ -11,16 +11,22 @@ import ./workflow { Action, Case }
 // The part that a user plays in a case, or none if they may not know that it exists.
 pub fn role_in(user: User, case: Case) -> Role? {
   if case.customer_id == user.id { return :customer }
-  role = roles.with_rank(user.role)
-  if role is :agent | :admin { role } else { none }
+  match roles.with_rank(user.role) {
+    :customer => none
+    :engineer if not case.was_escalated => none
+    role => role
+  }
 }
 
 // The first row that matches wins.
 table may(role: Role, action: Action) -> Bool {
-  :admin    | _ => true
-  :agent    | _ => true
-  :customer | :see or :correct or :write or :close or :reopen => true
-  _         | _ => false
+  _         | :see                                    => true
+  :admin    | _                                       => true
+  :agent    | :hand_back                              => false
+  :agent    | _                                       => true
+  :engineer | :use_notes or :hand_back                => true
+  :customer | :correct or :write or :close or :reopen => true
+  _         | _                                       => false
 }
 
 // What the page should offer the user for this case.
@@ -34,7 +40,7 @@ pub fn case(db: State, user: User, number: CaseNumber, action: Action) -> Case {
   found = db.cases.get(number) else fail no_such_case()
   role = role_in(user, found) else fail no_such_case()
   if not may(role, action) {
-    fail calls.forbidden("This case's {role.name} can't do that.")
+    fail calls.forbidden("As this case's {role.name}, you can't do that.")
   }
 
   if found.obstacle(action) is some(obstacle) { fail calls.invalid(obstacle) }

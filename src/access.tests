@@ -6,7 +6,10 @@ import ../share/report { report_of }
 import ./account { joined, signed_in }
 import ./cases
 import ./diagnosing
-import ./helpers { correct_sheet, draft, file_of, open_case, proposal, seen, send_draft }
+import ./helpers {
+  correct_sheet, draft, escalate, file_of, hand_back, unexplained, open_case, proposal, seen,
+  send_draft,
+}
 import ./main { play }
 import ./notes
 import ./people { invited }
@@ -49,8 +52,8 @@ test "a customer can't tell that their case has a note or a draft" with scenario
     })
 
     correct_sheet(ann, number, "8 1 ? ?")
-    work_a_case(ann, mika)
-    work_a_case(bo, mika)
+    work_a_case(ann, signed_in("admin"))
+    work_a_case(bo, signed_in("admin"))
   })
 }
 
@@ -63,19 +66,27 @@ fn set_up_users(name: Str) -> Customer {
   expect signed_out.post("/_calls/sign_out", "").status() == 204
   ((agent, _), (leaver, leaver_id)) =
     (invited("agent-{name}", :agent), invited("left-{name}", :agent))
-  work_a_case(user, agent)
+  work_a_case(user, admin)
   Customer {
     people: [user],
     staff: [copy admin, copy agent],  // They may see every user's data.
-    staff_only: ["/_calls/people/*", "/_calls/cases/ask", "/_calls/notes/add", only_for_agents],
+    staff_only: [
+      "/_calls/people/*",
+      "/_calls/cases/ask",
+      "/_calls/notes/add",
+      "/_calls/escalating/*",
+      only_for_agents,
+    ],
     refused: [(signed_out, "/_calls/account/my_name"), (agent, "/_calls/people/*")],
     leavers: [(leaver, admin.new_call(Server.people.set_disabled(leaver_id, true)))],
   }
 }
 
 // The test can't make up the calls that only work at one stage of a case, so this sends them.
-fn work_a_case(customer: TestClient, agent: TestClient) {
-  number = open_case(customer)
+fn work_a_case(customer: TestClient, admin: TestClient) {
+  number = open_case(customer, sheet: unexplained)
+  escalate(admin, number)
+  hand_back(admin, number)
   for report in [
     report_of(8, :right, "- - - -"), report_of(8, :left, "? ? ? 2v"),
     report_of(8, :left, "8 1 7v ?"),
@@ -85,20 +96,20 @@ fn work_a_case(customer: TestClient, agent: TestClient) {
     )
   }
 
-  draft(agent, number)
-  agent.send(Server.diagnosing.discard(proposal(agent, number)))
-  draft(agent, number)
-  _ = agent.send(Server.diagnosing.set_remark(number, Edit.of("", "It's under Finishing.")))
-  send_draft(agent, number)
-  agent.send(Server.notes.add(number, "A note"))
-  agent.send(Server.cases.ask(seen(agent, number), "Which tray?"))
+  draft(admin, number)
+  admin.send(Server.diagnosing.discard(proposal(admin, number)))
+  draft(admin, number)
+  _ = admin.send(Server.diagnosing.set_remark(number, Edit.of("", "It's under Finishing.")))
+  send_draft(admin, number)
+  admin.send(Server.notes.add(number, "A note"))
+  admin.send(Server.cases.ask(seen(admin, number), "Which tray?"))
   customer.send(Server.cases.close(seen(customer, number)))
   customer.send(Server.cases.reopen(seen(customer, number)))
-  draft(agent, number)
-  _ = agent.send(
+  draft(admin, number)
+  _ = admin.send(
     Server.diagnosing.set_remark(
       number,
-      Edit.of("", "Unsent, for {file_of(agent, number).customer}"),
+      Edit.of("", "Unsent, for {file_of(admin, number).customer}"),
     )
   )
 }

@@ -5,6 +5,7 @@ import ../share/printing { Settings }
 import ../share/report { Binding, PageCount, Report, report_of, sheet_of }
 import ./cases { CaseFile, Version }
 import ./diagnosing { Proposal }
+import ./escalating
 import ./people { invited }
 
 pub fn agent(name: Str) -> TestClient { invited(name, :agent).0 }
@@ -47,4 +48,15 @@ pub fn draft(person: TestClient, number: Int, used: Settings = long_edge) {
 
 pub fn send_draft(person: TestClient, number: Int) {
   person.send(Server.diagnosing.send(proposal(person, number)))
+}
+
+// No combination prints this, since page 1 is there twice.
+pub const unexplained = "8 1 1 7"
+
+pub fn escalate(person: TestClient, number: Int) {
+  person.send(Server.escalating.pass_on(seen(person, number), "Nothing explains this."))
+}
+
+pub fn hand_back(person: TestClient, number: Int) {
+  person.send(Server.escalating.hand_back(seen(person, number), "It's a fault in driver 4.2."))
 }

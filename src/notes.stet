@@ -5,16 +5,21 @@ import server/private_rows { Private }
 import ../share/words { Message }
 import ./access
 import ./account
-import ./state { CaseNumber, Note, State }
+import ./state { CaseNumber, Note, NoteKind, State }
 
-pub data ShownNote { author: Text, at: Moment, text: Text }
+pub data ShownNote { author: Text, at: Moment, text: Text, kind: NoteKind }
 
 // Oldest first. The case's customer gets none, whether or not there are any.
 export query list(user: User, db: State, number: CaseNumber) -> List<ShownNote>? {
   _ = access.case(db, user, number, :see)
   readable = try access.notes(db, user, number)
   readable.map(((author_id, note)) => {
-    ShownNote { author: account.name_of(db, author_id), at: note.at, text: note.text }
+    ShownNote {
+      author: account.name_of(db, author_id),
+      at: note.at,
+      text: note.text,
+      kind: note.kind,
+    }
   })
 }
 

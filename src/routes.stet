@@ -5,6 +5,7 @@ import ./account
 import ./account_mail
 import ./cases
 import ./diagnosing
+import ./escalating
 import ./notes
 import ./people
 import ./reset
@@ -21,6 +22,7 @@ pub fn add(edit router: backend.Router) {
   account.add_routes(edit router)
   cases.add_routes(edit router)
   diagnosing.add_routes(edit router)
+  escalating.add_routes(edit router)
   notes.add_routes(edit router)
   people.add_routes(edit router)
   reset.add_routes(edit router)

@@ -4,6 +4,7 @@ import server/members
 import server/private_rows { Private }
 import server/saved_state
 import server/store
+import ../share/explaining
 import ../share/words { Message }
 import ./roles
 import ./roles { Role }
@@ -20,7 +21,10 @@ pub data Event { author_id: Text, at: Moment, deed: Deed }
 // A withdrawn diagnosis is kept only so that the agents can see what became of it.
 pub data Unsent { diagnosis: Diagnosis, author_id: Text, is_withdrawn: Bool = false }
 
-pub data Note { at: Moment, text: Message }
+// A question goes with a case to the engineers, and a finding comes back with it.
+pub type NoteKind = plain | question | finding
+
+pub data Note { at: Moment, text: Message, kind: NoteKind = :plain }
 
 pub data CaseIndexes { customer: store.Index<Text> }
 
@@ -128,6 +132,18 @@ pub State is saved_state.Stored {
     })
 
     tx.guard_rule("a customer never writes a note", notes_are_internal)
+  }
+
+  fn invariants(before: State, after: State, edit checks: saved_state.Checks) {
+    only_unexplained = after.cases.all_new_values(
+      before.cases,
+      case => (case.status, copy case.report),
+      ((status, report)) => status is not :with_engineers or not explaining.is_explained(report),
+    )
+    checks.guard_rule(
+      "a case is with the engineers only while nothing explains it",
+      only_unexplained,
+    )
   }
 }
 

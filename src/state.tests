@@ -125,3 +125,8 @@ test "a customer never writes a note" {
   expect broken_rule("bo", :customer, db => force_note(edit db, "bo")).contains("never writes")
   expect broken_rule("ann", :agent, db => force_note(edit db, "ann")).contains("never writes")
 }
+
+test "a case is with the engineers only while nothing explains it" {
+  expect broken_rule("mika", :agent, db => force_deed(edit db, "mika", :escalated))
+    .contains("only while nothing")
+}

@@ -4,7 +4,13 @@ import ../share/printing { Settings }
 import ../share/report { Report }
 import ../share/words { Message, Remark }
 
-pub type Status = open | waiting_for_customer | answered | closed
+pub type Status =
+  | open
+  | waiting_for_customer
+  | answered
+  | with_engineers
+  | back_from_engineers
+  | closed
 
 // Says that the sheet in `report` was printed with the settings `used`.
 pub data Diagnosis { report: Report, used: Settings, remark: Remark }
@@ -21,6 +27,8 @@ pub type Deed =
   | desk_wrote(Message)
   | desk_asked(Message)
   | diagnosed(Diagnosis)
+  | escalated
+  | handed_back
   | closed
   | reopened
 
@@ -32,6 +40,7 @@ pub data Case {
   status: Status = :open,
   since: Moment,
   revision: Int = 0,
+  was_escalated: Bool = false,
 }
 
 pub fn Case.after(self, deed: Deed, now: Moment) -> Case {
@@ -42,21 +51,37 @@ pub fn Case.after(self, deed: Deed, now: Moment) -> Case {
     status,
     since: if status == @status { @since } else { now },
     revision: @revision + 1,
+    was_escalated: @was_escalated or deed is :escalated,
   }
 }
 
-// The first row that matches wins.
-table next_status(status: Status, deed: Deed) -> Status {
-  _                                  | :closed            => :closed
-  _                                  | :reopened          => :open
-  _                                  | :corrected(_)      => :open
-  _                                  | :desk_asked(_)     => :waiting_for_customer
-  _                                  | :diagnosed(_)      => :answered
-  :waiting_for_customer or :answered | :customer_wrote(_) => :open
-  _                                  | _                  => status
+fn next_status(status: Status, deed: Deed) -> Status {
+  match deed {
+    :reported(_) | :reopened => :open
+    :corrected(report) if status is :with_engineers and not explaining.is_explained(report) =>
+      status
+    :corrected(_) => :open
+    :customer_wrote(_) if status is :waiting_for_customer | :answered => :open
+    :customer_wrote(_) | :desk_wrote(_) => status
+    :desk_asked(_) => :waiting_for_customer
+    :diagnosed(_) => :answered
+    :escalated => :with_engineers
+    :handed_back => :back_from_engineers
+    :closed => :closed
+  }
 }
 
-pub type Action = see | correct | write | ask | diagnose | use_notes | close | reopen
+pub type Action =
+  | see
+  | correct
+  | write
+  | ask
+  | diagnose
+  | escalate
+  | hand_back
+  | use_notes
+  | close
+  | reopen
 
 // Says why nobody can do this to the case as it stands, or gives none if it can be done.
 pub fn Case.obstacle(self, action: Action) -> Str? {
@@ -64,6 +89,10 @@ pub fn Case.obstacle(self, action: Action) -> Str? {
     :see | :use_notes => none
     :reopen => if @status is :closed { none } else { "This case is already open." }
     _ if @status is :closed => "This case has been closed. Reopen it first."
+    :escalate | :ask if @status is :with_engineers => "This case is already with the engineers."
+    :escalate if explaining.is_explained(@report) =>
+      "A combination of settings explains this sheet, so it isn't one for the engineers."
+    :hand_back if @status is not :with_engineers => "This case is no longer with the engineers."
     else => none
   }
 }

@@ -12,6 +12,7 @@ import ./answer { AnswerCard }
 import ./conversation { Conversation }
 import ./drawings { SheetDrawing }
 import ./explanations { Explanations }
+import ./handover { Handover }
 import ./layout { Shell }
 import ./notes_card { NotesCard }
 import ./wording { StatusBadge, title_of }
@@ -28,6 +29,7 @@ view CaseScreen(number: Int) at "/cases/{number}" in Shell {
     <div class="stack">
       if @file.answer is some(diagnosis) { <AnswerCard file={@file} diagnosis={diagnosis}/> }
       <ReportCard file={@file}/>
+      <Handover file={@file}/>
       if @proposal is some(shown) {
         <Workbench file={@file} proposal={shown}/>
       } else if not @file.is_own {

@@ -46,6 +46,8 @@ view HistoryEntry(entry: Entry, earlier: [Entry]) {
       text="{author} sent a diagnosis"
       details={[wording.advice(diagnosis.report, diagnosis.used), diagnosis.remark]}
     />
+    :escalated => <Milestone at={at} text="{author} passed the case to the driver engineers"/>
+    :handed_back => <Milestone at={at} text="{author} handed the case back to support"/>
     :closed => <Milestone at={at} text="{author} closed the case"/>
     :reopened => <Milestone at={at} text="{author} reopened the case"/>
   }

@@ -2,6 +2,7 @@
 import icons { Icon }
 import ../../src/notes
 import ../../src/notes { ShownNote }
+import ../../src/state { NoteKind }
 import ./conversation { Post }
 
 pub view NotesCard(number: Int, shown: [ShownNote]) {
@@ -13,7 +14,7 @@ pub view NotesCard(number: Int, shown: [ShownNote]) {
     if not shown.is_empty() {
       <ol class="timeline">
         for i, note in shown key i {
-          <Post author={note.author} at={note.at} text={note.text}/>
+          <Post author={note.author} at={note.at} text={note.text} tag={tag_for(note.kind)}/>
         }
       </ol>
     }
@@ -29,4 +30,10 @@ pub view NotesCard(number: Int, shown: [ShownNote]) {
       <div class="row"><button class="end">"Add note"</button></div>
     </form>
   </section>
+}
+
+table tag_for(kind: NoteKind) -> Str? {
+  :plain    => none
+  :question => "To the engineers"
+  :finding  => "Finding"
 }

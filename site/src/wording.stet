@@ -70,6 +70,8 @@ table status_for_customer(status: Status) -> Str {
   :open                 => "With support"
   :waiting_for_customer => "We need your reply"
   :answered             => "Answer ready"
+  :with_engineers       => "With our engineers"
+  :back_from_engineers  => "With support"
   :closed               => "Closed"
 }
 
@@ -77,6 +79,8 @@ pub table status_for_desk(status: Status) -> Str {
   :open                 => "Open"
   :waiting_for_customer => "Waiting for customer"
   :answered             => "Answered"
+  :with_engineers       => "With engineers"
+  :back_from_engineers  => "Back from engineers"
   :closed               => "Closed"
 }
 
@@ -84,5 +88,7 @@ table tone(status: Status, is_own: Bool) -> Literal {
   :open                 | _    => "primary"
   :waiting_for_customer | true => "warning"
   :answered             | _    => "success"
+  :with_engineers       | _    => "hue-4"
+  :back_from_engineers  | _    => "primary"
   _                     | _    => ""
 }
