@@ -44,3 +44,6 @@ hgroup { min-width: 0; overflow-wrap: anywhere }
 .withdrawn { border: 2px dashed var(--warning) }
 .notes { background: light-dark(#fdf6df, #2b2512); border-color: light-dark(#ecd998, #5a4c1c) }
 .notes h2 { display: flex; align-items: center; gap: .4rem }
+
+/* The desk */
+.badges { display: inline-flex; flex-wrap: wrap; gap: .3rem }

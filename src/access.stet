@@ -54,6 +54,24 @@ pub fn own_cases(db: State, user: User) -> List<(CaseNumber, Case)> {
   db.cases.all_with_key(it => it.customer, user.id).to_list().reversed()
 }
 
+// The cases that the user may work on, oldest first. Their own aren't among them.
+pub fn desk_cases(db: State, user: User, with_closed: Bool) -> List<(CaseNumber, Case)> {
+  check_at_desk(user)
+  found = if with_closed {
+    db.cases.all().to_list()
+  } else {
+    db.cases.all_with_key(it => it.is_closed, false).to_list()
+  }
+
+  found.filter(((_, case)) => role_in(user, case) is some(:agent | :engineer | :admin))
+}
+
+fn check_at_desk(user: User) {
+  if roles.with_rank(user.role) is :customer {
+    fail calls.forbidden("Only the support desk can see that.")
+  }
+}
+
 // A case's notes, each after its author's id, or none if the user may not read them.
 pub fn notes(db: State, user: User, number: CaseNumber) -> List<(Text, Note)>? {
   claim if result is not none {

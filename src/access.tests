@@ -75,6 +75,7 @@ fn set_up_users(name: Str) -> Customer {
       "/_calls/cases/ask",
       "/_calls/notes/add",
       "/_calls/escalating/*",
+      "/_calls/queue/*",
       only_for_agents,
     ],
     refused: [(signed_out, "/_calls/account/my_name"), (agent, "/_calls/people/*")],

@@ -8,6 +8,7 @@ import ./diagnosing
 import ./escalating
 import ./notes
 import ./people
+import ./queue
 import ./reset
 import ./state { database }
 
@@ -25,6 +26,7 @@ pub fn add(edit router: backend.Router) {
   escalating.add_routes(edit router)
   notes.add_routes(edit router)
   people.add_routes(edit router)
+  queue.add_routes(edit router)
   reset.add_routes(edit router)
   backend.add_sign_out(edit router, database)
   router.background(() => account_mail.send_codes(database))

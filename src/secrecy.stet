@@ -9,7 +9,8 @@ import ./roles
 import ./state { CaseNumber, Note, State, Unsent }
 
 // If every note and draft were replaced by any others at all, a customer would get the same reply
-// or refusal from each query about cases. So would an agent or an engineer, for their own case.
+// or refusal from their list of cases and from each query about one. So would an agent or an
+// engineer, for their own case.
 pub fn customers_learn_nothing(
   edit db: State,
   user: User,

@@ -26,10 +26,13 @@ pub type NoteKind = plain | question | finding
 
 pub data Note { at: Moment, text: Message, kind: NoteKind = :plain }
 
-pub data CaseIndexes { customer: store.Index<Text> }
+pub data CaseIndexes { customer: store.Index<Text>, is_closed: store.Index<Bool> }
 
 pub CaseIndexes is store.Indexes<CaseNumber, Case> {
-  fn add_keys(edit self, _number: CaseNumber, case: Case) { @customer.add(case.customer_id) }
+  fn add_keys(edit self, _number: CaseNumber, case: Case) {
+    @customer.add(case.customer_id)
+    @is_closed.add(case.status is :closed)
+  }
 }
 
 pub type State {

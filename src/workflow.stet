@@ -41,6 +41,7 @@ pub data Case {
   since: Moment,
   revision: Int = 0,
   was_escalated: Bool = false,
+  is_reply_owed: Bool = false,
 }
 
 pub fn Case.after(self, deed: Deed, now: Moment) -> Case {
@@ -52,6 +53,11 @@ pub fn Case.after(self, deed: Deed, now: Moment) -> Case {
     since: if status == @status { @since } else { now },
     revision: @revision + 1,
     was_escalated: @was_escalated or deed is :escalated,
+    is_reply_owed: match deed {
+      :customer_wrote(_) => true
+      :desk_wrote(_) | :desk_asked(_) | :diagnosed(_) | :closed => false
+      else => @is_reply_owed
+    },
   }
 }
 

@@ -31,7 +31,10 @@ pub view Shell(children: view()) in Layout {
     <header>
       <a class="brand" href="/"><Icon name={icons.book_open}/>"Booklet Desk"</a>
       <nav>
-        <a href="/" aria-current={current_if("")}><Icon name={icons.files}/>"My cases"</a>
+        if @role is not :customer {
+          <a href="/desk" aria-current={current_if("desk")}><Icon name={icons.inbox}/>"Desk"</a>
+        }
+        <a href="/cases" aria-current={current_if("cases")}><Icon name={icons.files}/>"My cases"</a>
         if @role is :admin {
           <a href="/people" aria-current={current_if("people")}>
             <Icon name={icons.users}/>"People"
@@ -49,7 +52,7 @@ pub view Shell(children: view()) in Layout {
 }
 
 fn current_if(segment: Str) -> Str? {
-  if (router.segments().first() else "") == segment { "page" } else { none }
+  if router.segments() == [segment] { "page" } else { none }
 }
 
 // An input and its label. If what's typed is refused, Stet puts the reason after the label, inside

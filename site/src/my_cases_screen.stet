@@ -6,7 +6,7 @@ import ./drawings { SheetDrawing }
 import ./layout { Shell }
 import ./wording { StatusBadge, title_of }
 
-view MyCasesScreen() at "/" in Shell {
+view MyCasesScreen() at "/cases" in Shell {
   live own_cases = await Server.cases.mine()
 
   <title>"My cases"</title>

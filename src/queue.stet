@@ -1,0 +1,87 @@
+// The desk's list of cases, in lanes by whose turn it is.
+import fields
+import text_search
+import unicode
+import extra/data_table { Query, ServerPage }
+import server/backend { User }
+import ../share/report { Report }
+import ./access
+import ./account
+import ./roles
+import ./state { CaseNumber, State }
+import ./workflow { Case, Status }
+
+pub type Lane = agents | engineers | customers | everything
+
+// A case that's with the engineers also needs an agent while its customer is owed a reply.
+fn is_in(lane: Lane, case: Case) -> Bool {
+  match lane {
+    :agents => case.status is :open | :back_from_engineers or case.is_reply_owed
+    :engineers => case.status is :with_engineers
+    :customers => case.status is :waiting_for_customer | :answered
+    :everything => true
+  }
+}
+
+pub data Row {
+  number: CaseNumber,
+  customer: Text,
+  report: Report,
+  status: Status,
+  since: Moment,
+  is_reply_owed: Bool,
+  has_draft: Bool,
+}
+
+pub Row is fields.Fields
+
+pub data Counts { agents: Int, engineers: Int, customers: Int }
+pub data Queue { lane: Lane, counts: Counts, page: ServerPage<Row> }
+
+// With no lane, it gives the one that the user works from.
+export query list(user: User, db: State, chosen: Lane?, query: Query) -> Queue {
+  lane = chosen
+    else if roles.with_rank(user.role) is :engineer { Lane.engineers } else { Lane.agents }
+  cases = access.desk_cases(db, user, with_closed: lane is :everything)
+  counts = Counts {
+    agents: cases.count(((_, case)) => is_in(:agents, case)),
+    engineers: cases.count(((_, case)) => is_in(:engineers, case)),
+    customers: cases.count(((_, case)) => is_in(:customers, case)),
+  }
+
+  var rows = cases
+    .filter(((_, case)) => is_in(lane, case))
+    .map(((number, case)) => row_for(db, number, case))
+  words = query.search_words()
+  rows.retain(
+    row => words.all(
+      word => text_search.contains("#{row.number} {row.customer} {row.report.printer}", word)
+    )
+  )
+  sort(edit rows, query.order(if lane is :everything { "-number" } else { "since" }))
+  Queue { lane, counts, page: query.page_of(rows) }
+}
+
+fn row_for(db: State, number: CaseNumber, case: Case) -> Row {
+  Row {
+    number,
+    customer: account.name_of(db, case.customer_id),
+    report: case.report,
+    status: case.status,
+    since: case.since,
+    is_reply_owed: case.is_reply_owed,
+    has_draft: db.unsent.get(number)?.is_withdrawn == false,
+  }
+}
+
+fn sort(edit rows: List<Row>, order: data_table.Sort) {
+  match order.field {
+    "number" => rows.sort_by(row => row.number)
+    "customer" => rows.sort_by(row => unicode.lower(row.customer))
+    "printer" => rows.sort_by(row => unicode.lower(row.report.printer))
+    "status" => rows.sort_by(row => Int(row.status))
+    else => rows.sort_by(row => row.since)
+  }
+
+  if order.is_descending { rows.reverse() }
+}
