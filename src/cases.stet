@@ -59,7 +59,8 @@ export query show(user: User, db: State, number: CaseNumber) -> CaseFile {
 
 export mutation open(user: User, edit db: State, edit tx: Tx, report: Report) -> CaseNumber {
   if report.problem() is some(problem) { fail calls.invalid(problem) }
-  number = first_number + db.cases.size()  // No case is ever removed, so this is unused.
+  number = first_number + db.cases.size()
+  if db.cases.has(number) { panic("no case is ever removed, so this number is unused") }
   case = Case { customer_id: user.id, report, opened_at: tx.now, since: tx.now }
   history.record(edit db, tx, number, case, :reported(report))
   number

@@ -64,8 +64,8 @@ export mutation set_remark(
   number: CaseNumber,
   change: Edit<Remark>,
 ) -> Remark {
-  _ = access.case(db, user, number, :diagnose)
-  var unsent = sendable(db, number)
+  case = access.case(db, user, number, :diagnose)
+  var unsent = sendable(db, number, case)
   unsent.diagnosis.remark = change.over(unsent.diagnosis.remark)
   db.unsent.put(number, unsent)
   unsent.diagnosis.remark
@@ -81,16 +81,22 @@ export mutation discard(user: User, edit db: State, seen: Seen<Proposal>) {
 export mutation send(user: User, edit db: State, edit tx: Tx, seen: Seen<Proposal>) {
   number = seen.value.number
   case = access.case(db, user, number, :diagnose)
-  unsent = sendable(db, number)
+  unsent = sendable(db, number, case)
   seen.check_unchanged(proposal_for(db, number, case))
   history.record(edit db, tx, number, case, :diagnosed(unsent.diagnosis))
 }
 
-fn sendable(db: State, number: CaseNumber) -> Unsent {
+fn sendable(db: State, number: CaseNumber, case: Case) -> Unsent {
   unsent = db.unsent.get(number)
     else fail calls.invalid("That diagnosis has already been sent or discarded.")
   if unsent.is_withdrawn {
     fail calls.invalid("The report has been corrected, so that diagnosis was withdrawn.")
+  }
+
+  // An earlier release may have saved the draft, and simulated the printer differently.
+  Diagnosis { report, used, .. } = unsent.diagnosis
+  if report != case.report or not explaining.explains(used, report) {
+    fail calls.invalid("That diagnosis no longer fits the report. Draft it again.")
   }
 
   unsent

@@ -1,13 +1,12 @@
-// What the server saves, and the rules that it follows. Rows are held in memory, and each change is
-// synced to a log on disk before the reply is sent.
+// What the server saves, and the names of its rules, which are in rules.stet. Rows are held in
+// memory, and each change is synced to a log on disk before the reply is sent.
 import server/members
 import server/private_rows { Private }
 import server/saved_state
 import server/store
-import ../share/explaining
 import ../share/words { Message }
-import ./roles
 import ./roles { Role }
+import ./rules
 import ./workflow { Case, Deed, Diagnosis }
 
 // A form shows the message that follows each `where`.
@@ -67,89 +66,72 @@ pub State is saved_state.Stored {
   keeps_jobs = true
   staff_role = Role.admin.rank()  // Only admins may call an export that takes `Staff`.
 
-  // This runs after every change, whichever mutation, job or sign-up made it. If a rule is broken,
-  // nothing is saved.
+  // A change that breaks a rule saves nothing. `proved require` shows that no mutation tries to.
   fn rules(before: State, after: State, edit tx: saved_state.Tx) {
-    State { names, cases, events, unsent, notes } = after
+    // A new table won't compile until it's listed here, as a reminder to give it rules.
+    State { names: _, cases: _, events: _, unsent: _, notes: _ } = after
 
-    only_own_name = names.all_changes(before.names, (member_id, _, _) => member_id == tx.user_id)
     tx.guard_rule(
       "only an admin can set someone else's name",
-      only_own_name or tx.role >= Role.admin.rank(),
+      rules.names_are_own(before, after, tx),
     )
 
-    stays_theirs = cases.all_changes(before.cases, (_, old_case, new_case) => {
-      new_case?.customer_id == (old_case?.customer_id else tx.user_id)
-    })
+    kept_owners = tx.keeps_rule(
+      "a case belongs for good to whoever reported it",
+      rules.cases_stay_theirs(before, after, tx),
+    )
+    proved require kept_owners
 
-    tx.guard_rule("a case belongs for good to whoever reported it", stays_theirs)
+    kept_history = tx.keeps_rule(
+      "a history is only added to, in one's own name",
+      rules.history_is_fixed(before, after, tx),
+    )
+    proved require kept_history
 
-    history_is_fixed = events.all_old_rows(before.events, _ => false)
-      and events.all_new_values(before.events, event => event.author_id, id => id == tx.user_id)
-    tx.guard_rule("a history is only added to, in one's own name", history_is_fixed)
+    kept_record = tx.keeps_rule(
+      "every change to a case is in its history",
+      rules.changes_are_recorded(before, after),
+    )
+    proved require kept_record
 
-    is_recorded = cases.all_changes(before.cases, (number, old_case, _) => {
-      key = (number, old_case?.revision else 0)
-      events.has(key) and not before.events.has(key)
-    })
+    kept_roles = tx.keeps_rule(
+      "each person does only their own part in a case",
+      rules.deeds_suit_roles(before, after, tx),
+    )
+    proved require kept_roles
 
-    tx.guard_rule("every change to a case is in its history", is_recorded)
+    kept_drafts =
+      tx.keeps_rule("a draft explains the report as it stands", rules.drafts_explain(before, after))
+    proved require kept_drafts
 
-    by_the_right_people = cases.all_old_rows(before.cases, case => {
-      case.customer_id == tx.user_id or roles.with_rank(tx.role) is not :customer
-    })
+    kept_withdrawal = tx.keeps_rule(
+      "correcting a report withdraws any unsent diagnosis",
+      rules.corrections_withdraw(before, after),
+    )
+    proved require kept_withdrawal
 
-    tx.guard_rule("a customer can only change their own case", by_the_right_people)
+    kept_sending = tx.keeps_rule(
+      "only a draft that still explains the report is sent",
+      rules.only_right_drafts_are_sent(before, after),
+    )
+    proved require kept_sending
 
-    drafts_are_right = unsent.all_changes(before.unsent, (number, _, draft) => {
-      kept = draft else return true
-      kept.is_withdrawn or after.is_explained_by(number, kept.diagnosis)
-    })
+    kept_notes = tx.keeps_rule(
+      "notes are only added to, in one's own name",
+      rules.notes_are_fixed(before, after, tx),
+    )
+    proved require kept_notes
 
-    tx.guard_rule("a draft explains the report as it stands", drafts_are_right)
-
-    corrections_withdraw = cases.all_changes(before.cases, (number, old_case, new_case) => {
-      old_case is none
-        or old_case?.report == new_case?.report
-        or unsent.get(number)?.is_withdrawn != false
-    })
-
-    tx.guard_rule("correcting a report withdraws any unsent diagnosis", corrections_withdraw)
-
-    sent_are_right = events.all_changes(before.events, ((number, _), _, event) => {
-      some(:diagnosed(diagnosis)) = event?.deed else return true
-      (after.is_explained_by(number, diagnosis)
-        and before.unsent.get(number) is some(draft)
-        and draft.diagnosis == diagnosis
-        and not draft.is_withdrawn)
-    })
-
-    tx.guard_rule("only a draft that still explains the report is sent", sent_are_right)
-
-    notes_are_fixed = notes.all_old_rows(before.notes, _ => false)
-      and notes.all_new_values(before.notes, note => note.owner, id => id == tx.user_id)
-    tx.guard_rule("notes are only added to, in one's own name", notes_are_fixed)
-
-    notes_are_internal = notes.all_changes(before.notes, ((number, _), _, _) => {
-      roles.with_rank(tx.role) is not :customer and cases.get(number)?.customer_id != tx.user_id
-    })
-
-    tx.guard_rule("a customer never writes a note", notes_are_internal)
+    kept_privacy =
+      tx.keeps_rule("a customer never writes a note", rules.notes_are_internal(before, after, tx))
+    proved require kept_privacy
   }
 
   fn invariants(before: State, after: State, edit checks: saved_state.Checks) {
-    only_unexplained = after.cases.all_new_values(
-      before.cases,
-      case => (case.status, copy case.report),
-      ((status, report)) => status is not :with_engineers or not explaining.is_explained(report),
-    )
-    checks.guard_rule(
+    kept_escalation = checks.keeps_rule(
       "a case is with the engineers only while nothing explains it",
-      only_unexplained,
+      rules.engineers_get_only_the_unexplained(before, after),
     )
+    proved require kept_escalation
   }
-}
-
-fn State.is_explained_by(self, number: CaseNumber, diagnosis: Diagnosis) -> Bool {
-  @cases.get(number) is some(case) and diagnosis.is_right_for(case.report)
 }

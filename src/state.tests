@@ -73,11 +73,22 @@ test "every change to a case is in its history" {
   })).contains("is in its history")
 }
 
-test "a customer can only change their own case" {
+test "each person does only their own part in a case" {
+  rule = "only their own part"
   expect broken_rule("ann", :customer, db => force_deed(edit db, "ann", :closed)) == ""
   expect broken_rule("bo", :agent, db => force_deed(edit db, "bo", :closed)) == ""
-  expect broken_rule("bo", :customer, db => force_deed(edit db, "bo", :closed))
-    .contains("their own case")
+  expect broken_rule(
+    "bo",
+    each(Role.customer, Role.engineer),
+    db => force_deed(edit db, "bo", :closed),
+  ).contains(rule)
+  expect broken_rule("bo", :agent, db => force_deed(edit db, "bo", :handed_back)).contains(rule)
+  sending = Deed.diagnosed(diagnosis_of("8 1 7v 2v"))
+  expect broken_rule(
+    "ann",
+    each(Role.customer, Role.agent),
+    db => force_deed(edit db, "ann", sending),
+  ).contains(rule)
 }
 
 fn force_draft(edit db: State, sheet: Str, is_withdrawn: Bool = false) {

@@ -15,10 +15,6 @@ pub type Status =
 // Says that the sheet in `report` was printed with the settings `used`.
 pub data Diagnosis { report: Report, used: Settings, remark: Remark }
 
-pub fn Diagnosis.is_right_for(self, report: Report) -> Bool {
-  @report == report and explaining.explains(@used, report)
-}
-
 // One thing that happened to a case. Its customer sees all of these.
 pub type Deed =
   | reported(Report)
