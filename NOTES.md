@@ -38,3 +38,7 @@ On a case that they reported themselves, anyone is just its customer, whatever t
 - A case has at most one unsent diagnosis, which any agent can change, discard or send. Closing the case discards it.
 - A customer's message puts a case that was waiting for them back with the agents.
 - A closed case has to be reopened before anything but a note is added.
+- A customer is emailed a link when an agent writes to them or sends a diagnosis. The email has nothing else of the case.
+- The desk's lanes put the longest wait first, counted from when a case got its status, so writing again doesn't lose a customer their place.
+- A case that's with the engineers is also in the agents' lane while a customer's message has no reply.
+- Cases are numbered in order from 1001, so a number shows roughly how many there have been.

@@ -62,7 +62,7 @@ export mutation open(user: User, edit db: State, edit tx: Tx, report: Report) ->
   number = first_number + db.cases.size()
   if db.cases.has(number) { panic("no case is ever removed, so this number is unused") }
   case = Case { customer_id: user.id, report, opened_at: tx.now, since: tx.now }
-  history.record(edit db, tx, number, case, :reported(report))
+  history.record(edit db, edit tx, number, case, :reported(report))
   number
 }
 
@@ -77,7 +77,7 @@ export mutation correct(
   report = change.over(case.report)
   if report.problem() is some(problem) { fail calls.invalid(problem) }
   if report != case.report {
-    history.record(edit db, tx, number, case, :corrected(report))
+    history.record(edit db, edit tx, number, case, :corrected(report))
   }
 
   report
@@ -93,7 +93,7 @@ export mutation write(
   case = access.case(db, user, number, :write)
   is_customer = access.role_in(user, case) == :customer
   deed: Deed = if is_customer { :customer_wrote(message) } else { :desk_wrote(message) }
-  history.record(edit db, tx, number, case, deed)
+  history.record(edit db, edit tx, number, case, deed)
 }
 
 // This takes the case out of the agents' queue, so it mustn't bury a message that has just come.
@@ -106,17 +106,17 @@ export mutation ask(
 ) {
   case = access.case(db, user, seen.value.number, :ask)
   check_unchanged(seen, case)
-  history.record(edit db, tx, seen.value.number, case, :desk_asked(message))
+  history.record(edit db, edit tx, seen.value.number, case, :desk_asked(message))
 }
 
 export mutation close(user: User, edit db: State, edit tx: Tx, seen: Seen<Version>) {
   case = access.case(db, user, seen.value.number, :close)
   check_unchanged(seen, case)
-  history.record(edit db, tx, seen.value.number, case, :closed)
+  history.record(edit db, edit tx, seen.value.number, case, :closed)
 }
 
 export mutation reopen(user: User, edit db: State, edit tx: Tx, seen: Seen<Version>) {
   case = access.case(db, user, seen.value.number, :reopen)
   check_unchanged(seen, case)
-  history.record(edit db, tx, seen.value.number, case, :reopened)
+  history.record(edit db, edit tx, seen.value.number, case, :reopened)
 }

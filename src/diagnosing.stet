@@ -83,7 +83,7 @@ export mutation send(user: User, edit db: State, edit tx: Tx, seen: Seen<Proposa
   case = access.case(db, user, number, :diagnose)
   unsent = sendable(db, number, case)
   seen.check_unchanged(proposal_for(db, number, case))
-  history.record(edit db, tx, number, case, :diagnosed(unsent.diagnosis))
+  history.record(edit db, edit tx, number, case, :diagnosed(unsent.diagnosis))
 }
 
 fn sendable(db: State, number: CaseNumber, case: Case) -> Unsent {

@@ -21,7 +21,7 @@ export mutation pass_on(
   case = access.case(db, user, number, :escalate)
   cases.check_unchanged(seen, case)
   notes.append(edit db, tx, number, Note { at: tx.now, text: question, kind: :question })
-  history.record(edit db, tx, number, case, :escalated)
+  history.record(edit db, edit tx, number, case, :escalated)
 }
 
 export mutation hand_back(
@@ -35,5 +35,5 @@ export mutation hand_back(
   case = access.case(db, user, number, :hand_back)
   cases.check_unchanged(seen, case)
   notes.append(edit db, tx, number, Note { at: tx.now, text: finding, kind: :finding })
-  history.record(edit db, tx, number, case, :handed_back)
+  history.record(edit db, edit tx, number, case, :handed_back)
 }

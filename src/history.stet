@@ -1,11 +1,12 @@
 // A case's history, which its customer and the desk both see.
 import server/backend { Tx }
 import ./account
+import ./case_mail
 import ./state { CaseNumber, Event, State }
 import ./workflow { Case, Deed, Diagnosis }
 
 // Every change to a case goes through here, so that its status always follows from its history.
-pub fn record(edit db: State, tx: Tx, number: CaseNumber, case: Case, deed: Deed) {
+pub fn record(edit db: State, edit tx: Tx, number: CaseNumber, case: Case, deed: Deed) {
   db.events.insert((number, case.revision), Event { author_id: tx.user_id, at: tx.now, deed })
   db.cases.put(number, case.after(deed, tx.now))
   match deed {
@@ -13,6 +14,8 @@ pub fn record(edit db: State, tx: Tx, number: CaseNumber, case: Case, deed: Deed
     :diagnosed(_) | :closed => db.unsent.remove(number)
     else => {}
   }
+
+  if deed is :diagnosed(_) | :desk_wrote(_) | :desk_asked(_) { case_mail.tell_customer(edit tx, case.customer_id, number) }
 }
 
 pub data Entry { author: Text, at: Moment, deed: Deed }

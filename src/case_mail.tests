@@ -1,0 +1,43 @@
+import server/scenarios { checkpoint, kill, last_as_reply, start, wait }
+import ./account { joined }
+import ./cases
+import ./helpers { agent, draft, open_case, seen, send_draft }
+import ./main { play }
+import ./notes
+
+with scenarios
+
+const to_ann = "MAIL ann@example.com"
+
+test "a customer is mailed for each reply and diagnosis, and never for a note or a draft" {
+  play(() => {
+    (ann, mika) = (joined("ann"), agent("mika"))
+    (number, since) = (open_case(ann), checkpoint())
+    ann.send(Server.cases.write(number, "Hello"))
+    mika.send(Server.notes.add(number, "A note"))
+    draft(mika, number)
+    wait(1m)
+    expect since.outgoing_calls("MAIL *").is_empty()
+
+    mika.send(Server.cases.write(number, "One moment"))
+    mika.send(Server.cases.ask(seen(mika, number), "Which tray?"))
+    send_draft(mika, number)
+    wait(1m)
+    expect since.outgoing_calls(to_ann).size == 3
+    expect last_as_reply(since.outgoing_calls(to_ann)).body.lines()[0]
+      == "https://app.example/cases/1001"
+  })
+}
+
+test "the mail goes even if the server is killed just after the diagnosis is sent" {
+  play(() => {
+    (ann, mika) = (joined("ann"), agent("mika"))
+    (number, since) = (open_case(ann), checkpoint())
+    draft(mika, number)
+    send_draft(mika, number)
+    kill()
+    start([])
+    wait(15m)
+    expect not since.outgoing_calls(to_ann).is_empty()
+  })
+}
