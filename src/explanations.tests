@@ -59,3 +59,22 @@ test "a sheet that was read back first is a question, and not a match" {
     expect tab.count(css(".match")) == 0
   })
 }
+
+test "the simulator opens on a match's whole pile, and follows its controls" {
+  play(() => {
+    tab = agents_view("6 3 5v 4v", 7, :right)
+    tab.click("See the whole pile")
+    expect tab.texts(css(".pile .page")) == [
+      "6", "3", "5 upside down", "4 upside down", "blank", "1", "7 upside down", "2 upside down",
+    ]
+    tab.type("Binding side", "Right binding")
+    tab.type("Flip edge", "Short edge")
+    tab.type("Stacking order", "Cover on top")
+    expect tab.texts(css(".reading .page")) == ["1", "2", "3", "4", "5", "6", "7", "blank"]
+    tab.type("Pages", "2000")
+    expect tab.texts(css(".pile .page"))[..4] == ["1", "2000", "1999", "2"]
+      and tab.is_visible("and 488 more")
+    tab.type("Pages", "0")
+    expect tab.is_visible("Enter a page count from 1 to 2,000.")
+  })
+}

@@ -12,6 +12,7 @@ import ./people_screen
 import ./queue_screen
 import ./report_screens
 import ./reset_screens
+import ./simulator_screen
 import ./sign_in { SignInForm }
 
 // The page's settings, which an ordinary app leaves as they are.

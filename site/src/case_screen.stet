@@ -3,7 +3,6 @@ import calls
 import calls { Seen }
 import widgets/relative_time { RelativeTime }
 import ../../share/printing
-import ../../share/report { Report }
 import ../../src/cases
 import ../../src/cases { CaseFile }
 import ../../src/diagnosing
@@ -15,6 +14,7 @@ import ./explanations { Explanations }
 import ./handover { Handover }
 import ./layout { Shell }
 import ./notes_card { NotesCard }
+import ./wording
 import ./wording { StatusBadge, title_of }
 import ./workbench { Workbench }
 
@@ -78,7 +78,7 @@ view ReportCard(file: CaseFile) {
     <header class="card-header">
       <hgroup>
         <h2>"The top sheet"</h2>
-        <p class="padding">{describe_padding(report)}</p>
+        <p class="padding">{wording.describe_padding(report.page_count)}</p>
       </hgroup>
       if file.allowed.has(:correct) {
         <a class="button small" href="/cases/{file.version.number}/correct">"Correct the report"</a>
@@ -89,14 +89,4 @@ view ReportCard(file: CaseFile) {
       <div class="proper"><h3>"As it should be"</h3><SheetDrawing sheet={proper}/></div>
     </div>
   </section>
-}
-
-fn describe_padding(report: Report) -> Text {
-  count = report.page_count
-  (pages, sheets) =
-    (count.with_noun("page", "pages"), printing.sheet_count(count).with_noun("sheet", "sheets"))
-  match printing.padded_count(count) - count {
-    0 => "{pages} on {sheets}, with no blanks"
-    blanks => "{pages} on {sheets}, with {blanks.with_noun("blank", "blanks")} at the end"
-  }
 }

@@ -45,7 +45,10 @@ view Match(report: Report, settings: Settings, children: view()) {
       children()
     </div>
     <div class="folded">
-      <small>"Folded as it is, the booklet reads"</small>
+      <small>
+        "Folded as it is, the booklet reads like this. "
+        <a href="/simulator?pages={report.page_count}&wanted={report.binding.name}&binding={settings.binding.name}&flip_edge={settings.flip_edge.name}&stacking={settings.stacking.name}">"See the whole pile"</a>
+      </small>
       <FoldedDrawing page_count={report.page_count} settings={settings} binding={report.binding}/>
     </div>
   </article>

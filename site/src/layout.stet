@@ -33,6 +33,7 @@ pub view Shell(children: view()) in Layout {
       <nav>
         if @role is not :customer {
           <a href="/desk" aria-current={current_if("desk")}><Icon name={icons.inbox}/>"Desk"</a>
+          <a href="/simulator" aria-current={current_if("simulator")}><Icon name={icons.printer}/>"Simulator"</a>
         }
         <a href="/cases" aria-current={current_if("cases")}><Icon name={icons.files}/>"My cases"</a>
         if @role is :admin {

@@ -1,21 +1,46 @@
 // The words that several screens use for the same things.
 import ../../share/explaining
 import ../../share/explaining { Setting }
-import ../../share/printing { Settings }
-import ../../share/report { Mark, Position, Report }
+import ../../share/printing
+import ../../share/printing { FlipEdge, Settings, Stacking }
+import ../../share/report { Binding, Mark, PageCount, Position, Report }
 import ../../src/workflow { Status }
 
 pub fn title_of(report: Report) -> Text {
   "{report.page_count.with_noun("page", "pages")}, bound on the {report.binding.name}"
 }
 
+pub fn describe_padding(count: PageCount) -> Text {
+  (pages, sheets) =
+    (count.with_noun("page", "pages"), printing.sheet_count(count).with_noun("sheet", "sheets"))
+  match printing.padded_count(count) - count {
+    0 => "{pages} on {sheets}, with no blanks"
+    blanks => "{pages} on {sheets}, with {blanks.with_noun("blank", "blanks")} at the end"
+  }
+}
+
 // What one of the settings is set to.
 pub fn choice_in(settings: Settings, setting: Setting) -> Str {
   match setting {
-    :binding => if settings.binding is :left { "Left binding" } else { "Right binding" }
-    :flip_edge => if settings.flip_edge is :short_edge { "Short edge" } else { "Long edge" }
-    :stacking => if settings.stacking is :cover_on_top { "Cover on top" } else { "Center on top" }
+    :binding => binding_label(settings.binding)
+    :flip_edge => flip_edge_label(settings.flip_edge)
+    :stacking => stacking_label(settings.stacking)
   }
+}
+
+pub table binding_label(binding: Binding) -> Str {
+  :left => "Left binding"
+  :right => "Right binding"
+}
+
+pub table flip_edge_label(flip_edge: FlipEdge) -> Str {
+  :short_edge => "Short edge"
+  :long_edge => "Long edge"
+}
+
+pub table stacking_label(stacking: Stacking) -> Str {
+  :cover_on_top => "Cover on top"
+  :center_on_top => "Center on top"
 }
 
 // What someone who printed with `used` should do, in a sentence for each change.
