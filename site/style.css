@@ -47,6 +47,8 @@ hgroup { min-width: 0; overflow-wrap: anywhere }
 .notes h2 { display: flex; align-items: center; gap: .4rem }
 
 /* The desk */
+.desk-search { flex: 0 1 22rem; display: grid }
+.desk-search > * { width: 100%; max-width: none }
 .badges { display: inline-flex; flex-wrap: wrap; gap: .3rem }
 
 /* The simulator */

@@ -18,6 +18,7 @@ test "an unexplained sheet goes to the engineers and back, and the customer sees
     desk.type("What should they know?", "Page 1 is there twice.")
     desk.click("Pass to engineers")
     expect becomes_true(10s, () => home.is_visible("With our engineers"))
+    expect home.has_text(css(".alert"), "our driver engineers are looking into it")
 
     lab = engineer("kenji").open_tab(address)
     expect not lab.is_visible("Send message") and not lab.is_visible("Close case")

@@ -58,7 +58,7 @@ export query list(user: User, db: State, chosen: Lane?, query: Query) -> Queue {
       word => text_search.contains("#{row.number} {row.customer} {row.report.printer}", word)
     )
   )
-  sort(edit rows, query.order(if lane is :everything { "-number" } else { "since" }))
+  sort(edit rows, query.order(if lane is :everything { "-case" } else { "since" }))
   Queue { lane, counts, page: query.page_of(rows) }
 }
 
@@ -76,7 +76,7 @@ fn row_for(db: State, number: CaseNumber, case: Case) -> Row {
 
 fn sort(edit rows: List<Row>, order: data_table.Sort) {
   match order.field {
-    "number" => rows.sort_by(row => row.number)
+    "case" => rows.sort_by(row => row.number)
     "customer" => rows.sort_by(row => unicode.lower(row.customer))
     "printer" => rows.sort_by(row => unicode.lower(row.report.printer))
     "status" => rows.sort_by(row => Int(row.status))

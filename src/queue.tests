@@ -46,6 +46,8 @@ test "each lane has its own cases, with the longest wait first" with test_tabs {
     tab = mika.open_tab("/")
     expect tab.texts(css(".lane-count")) == ["3", "1", "2"]
     expect numbers(tab) == ["#1001", "#1007", "#1005"]
+    expect tab.texts(css(".thumbnail .page"))[..8]
+      == ["8", "1", "?", "?", "8", "1", "7 upside down", "2 upside down"]
     expect tab.texts(css(".finding")) == ["2 matches", "1 match", "No match"]
     expect tab.texts(css(".badges .badge")) == ["Open", "Open", "Draft", "Back from engineers"]
     tab.click(css("[role=tab]", showing: "With engineers"))
@@ -107,5 +109,18 @@ test "the second page starts where the first one ends" {
     for _ in 0..12 { _ = open_case(ann) }
     page = agent("mika").send(Server.queue.list(none, Query { page: 2, page_size: 10 })).page
     expect page.total == 12 and page.rows.map(row => row.number) == [1011, 1012]
+  })
+}
+
+test "the list can be sorted by a column, either way" with test_tabs {
+  play(() => {
+    (ann, bo) = (joined("ann"), joined("bo"))
+    for customer in [copy bo, ann, bo] { _ = open_case(customer) }
+    tab = agent("mika").open_tab("/desk")
+    tab.click("Customer")
+    expect numbers(tab) == ["#1002", "#1001", "#1003"]
+    tab.click("Case")
+    tab.click("Case")
+    expect numbers(tab) == ["#1003", "#1002", "#1001"]
   })
 }

@@ -37,7 +37,7 @@ pub view DiagnosisText(diagnosis: Diagnosis) {
       }
     </h2>
     <p>
-      "Then keep the pile in order, and fold it down the middle with the top sheet on the outside."
+      "To make the booklet, keep the pile in order and fold it with the top sheet on the outside."
     </p>
   </hgroup>
   <ul class="settings">
@@ -58,7 +58,7 @@ view SettingCard(diagnosis: Diagnosis, setting: Setting, is_changed: Bool) {
     <b>{choice_in(proper, setting)}</b>
     <span class="instruction">
       if is_changed {
-        <Icon name={icons.replace}/>
+        <Icon name={icons.wrench}/>
         "Change from “{choice_in(diagnosis.used, setting)}”"
       } else {
         <Icon name={icons.check}/>

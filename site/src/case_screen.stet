@@ -7,10 +7,11 @@ import ../../src/cases
 import ../../src/cases { CaseFile }
 import ../../src/diagnosing
 import ../../src/notes
+import ../../src/workflow { Status }
 import ./answer { AnswerCard }
 import ./conversation { Conversation }
 import ./drawings { SheetDrawing }
-import ./explanations { Explanations }
+import ./explanations { Explanations, RuledOut }
 import ./handover { Handover }
 import ./layout { Shell }
 import ./notes_card { NotesCard }
@@ -27,13 +28,17 @@ view CaseScreen(number: Int) at "/cases/{number}" in Shell {
   <CaseHeader file={@file}/>
   <div class="case-columns">
     <div class="stack">
+      if @file.is_own and next_step(@file.status) is some(text) { <div class="alert primary" role="status">{text}</div> }
       if @file.answer is some(diagnosis) { <AnswerCard file={@file} diagnosis={diagnosis}/> }
       <ReportCard file={@file}/>
-      <Handover file={@file}/>
       if @proposal is some(shown) {
         <Workbench file={@file} proposal={shown}/>
       } else if not @file.is_own {
         <Explanations report={@file.report}/>
+      }
+      if not @file.is_own {
+        <Handover file={@file}/>
+        <RuledOut report={@file.report}/>
       }
     </div>
     <div class="stack">
@@ -41,6 +46,13 @@ view CaseScreen(number: Int) at "/cases/{number}" in Shell {
       if @internal_notes is some(shown) { <NotesCard number={number} shown={shown}/> }
     </div>
   </div>
+}
+
+table next_step(status: Status) -> Str? {
+  :open or :back_from_engineers => "An agent will look at your sheet, and we'll email you when there's a reply. Keep the pile as it is until then."
+  :with_engineers => "No combination of settings explains this sheet, so our driver engineers are looking into it."
+  :waiting_for_customer => "We've asked you something in the conversation. Reply there, or correct the report."
+  :answered or :closed => none
 }
 
 view CaseHeader(file: CaseFile) {

@@ -22,7 +22,7 @@ figcaption { margin-top: .35rem; text-align: center; font-size: .75rem; color: v
 .upside-down { rotate: 180deg; color: #a4480b }
 
 /* An upside-down 6 looks like a 9, so the number is repeated upright. */
-.turned::after { content: "↻" attr(data-number) / ""; position: absolute; left: 7%; bottom: 3%; font-size: max(.62rem, 14cqw); line-height: 1.2; font-weight: 600; color: #1f2a4d }
+.turned::after { content: "↻" attr(data-number) / ""; position: absolute; left: 7%; bottom: 3%; font-size: max(.62rem, 14cqw); line-height: 1.2; font-weight: 600; color: #1f2a4d; background: #fffefa; padding-right: .15em }
 
 i { font-style: normal; color: #716c60 }
 .blank { font-size: max(.6rem, 16cqw) }
@@ -30,6 +30,13 @@ i { font-style: normal; color: #716c60 }
 
 .reading { display: flex; flex-wrap: wrap; align-items: center; gap: .4em; direction: ltr }
 .reading > .page { width: 3em; box-shadow: 0 0 0 1px #c9c4b8 }
+
+.thumbnail { display: flex; gap: 1px; margin-block: .3rem; direction: ltr }
+.thumbnail > .page { flex: none; width: 2.1rem; aspect-ratio: 1 / 1.2; box-shadow: 0 0 0 1px #c9c4b8 }
+.thumbnail > .page:nth-child(3) { margin-left: .4rem }
+.thumbnail .ink { background: none }
+.thumbnail b { font-size: .8rem }
+.thumbnail .turned::after { content: none }
 
 .cover {
   flex: none; width: 2.4em; height: 3.2em; border: 1px solid #c9c4b8; border-left: .4em solid var(--primary);

@@ -47,6 +47,13 @@ view SideDrawing(label: Str, sheet: Sheet, positions: [Position], flagged: [Posi
   </figure>
 }
 
+// Both sides of a sheet, small enough for a row of a table.
+pub view SheetThumbnail(sheet: Sheet) {
+  <div class="thumbnail">
+    for position in Position.all key position { <PageDrawing mark={sheet.at(position)}/> }
+  </div>
+}
+
 const most_folded_pages = 12
 
 // The first pages that a reader would find, in the order that they'd come to them.

@@ -5,3 +5,5 @@
 .match .badge:not(.warning) { background: var(--card) }
 .misses { display: grid; grid-template-columns: repeat(auto-fill, minmax(min(17rem, 100%), 1fr)); gap: 1.5rem 2.5rem; margin: .75rem 0 0; padding: 0; list-style: none }
 .misses li { display: grid; gap: .5rem; align-content: start }
+details.card { padding-block: .4rem }
+details.card[open] { padding-bottom: 1.25rem }

@@ -20,17 +20,17 @@ pub view Explanations(report: Report, beside_match: view(Settings) = view(_setti
         count => "{count} of the 8 combinations explain this sheet"
       }
     </h2>
+    if @matches.is_empty() { <p class="muted">"Either the sheet was misread, or the driver is at fault. The nearest misses are below."</p> }
     for misreading in explaining.likely_misreadings(report) key misreading {
-      <p class="alert warning">"Worth asking the customer first. {question_about(misreading)}"</p>
+      <div class="alert warning">"Worth asking the customer first. {question_about(misreading)}"</div>
     }
     deciding = explaining.deciding_positions(report).map(position => position.label.lower_ascii())
     if not deciding.is_empty() {
-      <p class="alert">"To narrow it down, ask the customer about: {deciding.join(", ")}."</p>
+      <div class="alert">"To narrow it down, ask the customer about: {deciding.join(", ")}."</div>
     }
     for settings in @matches key settings {
       <Match report={report} settings={settings}>beside_match(settings)</Match>
     }
-    <RuledOut report={report} is_open={@matches.is_empty()}/>
   </section>
 }
 
@@ -65,13 +65,13 @@ pub view SettingBadges(settings: Settings, wrong: [Setting] = []) {
 }
 
 // The nearest misses come first, since they're the best clue to a fault in the driver.
-view RuledOut(report: Report, is_open: Bool) {
+pub view RuledOut(report: Report) {
   live misses = printing.combinations
     .filter(settings => not explaining.explains(settings, report))
     .sorted_by(settings => explaining.contradictions(report, settings).size)
 
   if not @misses.is_empty() {
-    <details open={is_open}>
+    <details class="card" open={not explaining.is_explained(report)}>
       <summary>"{@misses.size} ruled out"</summary>
       <ul class="misses">
         for settings in @misses key settings {

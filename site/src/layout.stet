@@ -36,6 +36,9 @@ pub view Shell(children: view()) in Layout {
           <a href="/simulator" aria-current={current_if("simulator")}><Icon name={icons.printer}/>"Simulator"</a>
         }
         <a href="/cases" aria-current={current_if("cases")}><Icon name={icons.files}/>"My cases"</a>
+        if @role is :customer {
+          <a href="/report" aria-current={current_if("report")}><Icon name={icons.file_plus}/>"New report"</a>
+        }
         if @role is :admin {
           <a href="/people" aria-current={current_if("people")}>
             <Icon name={icons.users}/>"People"

@@ -6,6 +6,7 @@ import ../../share/explaining
 import ../../share/report { Report }
 import ../../src/queue
 import ../../src/queue { Counts, Lane, Row }
+import ./drawings { SheetThumbnail }
 import ./layout { Shell }
 import ./wording { StatusBadge, title_of }
 
@@ -25,9 +26,10 @@ view QueueScreen(
 
   live query = Query { search: @search, sort: @sort, page: @page, page_size: @page_size }
   live columns = [
-    data_table.column("number", "Case"),
+    data_table.column("case", "Case"),
     data_table.column("customer", "Customer"),
     data_table.column("printer", "Printer"),
+    data_table.column("sheet", "Top sheet", sortable: false),
     data_table.column("finding", "Simulation", sortable: false),
     data_table.column("status", "Status"),
     data_table.column("since", "Since"),
@@ -37,7 +39,7 @@ view QueueScreen(
     row => "{row.number}",
     @columns,
     @query,
-    default_sort: if @found.lane is :everything { "-number" } else { "since" },
+    default_sort: if @found.lane is :everything { "-case" } else { "since" },
     server_total: @found.page.total,
     is_loading: @found.page.query != @query,
     on.query: (@search, _, @sort, @page, @page_size) = value.parts(),
@@ -46,7 +48,7 @@ view QueueScreen(
   <title>"Desk"</title>
   <header>
     <h1>"Desk"</h1>
-    <data_table.Search table={@table} label="Search by number, name or printer"/>
+    <div class="desk-search"><data_table.Search table={@table} label="Search by number, name or printer"/></div>
   </header>
   <tabs.Tabs
     id="lanes"
@@ -75,11 +77,12 @@ view QueueScreen(
 
 view Cell(row: Row, field: Str) {
   match field {
-    "number" => <a class="row-link" href="/cases/{row.number}">
+    "case" => <a class="row-link" href="/cases/{row.number}">
       <b>"#{row.number}"</b> " {title_of(row.report)}"
     </a>
     "customer" => "{row.customer}"
     "printer" => "{row.report.printer}"
+    "sheet" => <SheetThumbnail sheet={row.report.sheet}/>
     "finding" => <Finding report={row.report}/>
     "status" => <span class="badges">
       <StatusBadge status={row.status} is_own={false}/>

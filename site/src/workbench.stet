@@ -30,6 +30,7 @@ pub view Workbench(file: CaseFile, proposal: Proposal) {
       } else {
         <div>
           <button
+            class.primary={@drafted is none and file.answer is none}
             on.click={
               await Server.diagnosing.draft(@decision.seen, settings)
               Window.focus("draft")
