@@ -1,4 +1,4 @@
-import test_tabs { open_tab }
+import test_tabs { css, open_tab }
 import server/scenarios { TestClient, anonymous, checkpoint }
 import ./account { mailed_code, signed_in }
 import ./main { play }
@@ -24,6 +24,7 @@ test "an admin invites someone as an agent, promotes and demotes them, and disab
   play(() => {
     (office, since) = (signed_in("admin").open_tab("/"), checkpoint())
     office.click("People")
+    office.click("Invite someone")
     office.type("Their name", "ann")
     office.type("Their email", "ann@example.com")
     office.type("Their role", "agent")
@@ -32,11 +33,15 @@ test "an admin invites someone as an agent, promotes and demotes them, and disab
 
     ann = signed_in("ann")
     expect ann.send(Server.account.my_role()) is :agent
-    office.click("Make ann@example.com admin")
+    office.click("Change ann@example.com")
+    office.click("Make admin")
     expect ann.send(Server.people.list()).size == 2
-    office.click("Make ann@example.com customer")
+    office.click("Change ann@example.com")
+    office.click("Make customer")
     expect ann.send(Server.people.list()) fails e and e.kind is :forbidden
-    office.click("Disable ann@example.com")
+    office.click("Change ann@example.com")
+    office.click("Disable")
+    expect office.texts(css(".badges .badge")) == ["admin", "customer", "disabled"]
     expect ann.send(Server.people.list()) fails e and e.kind is :signed_out
   })
 }
