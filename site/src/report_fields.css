@@ -14,3 +14,5 @@ fieldset { min-width: 0; max-width: none; width: 100%; margin: 0; padding: 0; bo
 .mark input:not([type=checkbox]) { width: 100% }
 .preview { width: 62%; margin-bottom: .4rem; box-shadow: 0 0 0 1px #c9c4b8, 0 .15em .3em #0002 }
 .mark:first-child .preview { justify-self: end }
+.mark:last-child .preview { position: relative }
+.mark:last-child .preview::after { content: ""; position: absolute; inset: 0; border-left: 1px dashed #c9c4b8 }
