@@ -12,6 +12,7 @@ test "a case draws the sheet as it came out, and as it should be" {
     _ = open_case(ann, "8 5 7v ?", page_count: 10, binding: :right)
     tab = ann.open_tab("/")
     expect tab.texts(css(".page")) == ["8", "5", "7 upside down", "?"]
+    expect tab.texts(css(".case-tile .badge")) == ["With support"]
     tab.click("10 pages, bound on the right")
     expect tab.texts(css(".reported .page")) == ["8", "5", "7 upside down", "?"]
     expect tab.texts(css(".proper .page")) == ["1", "blank", "blank", "2"]

@@ -29,6 +29,7 @@ test "an unexplained sheet goes to the engineers and back, and the customer sees
       == ["Page 1 is there twice.", "Our own bug, in driver 4.2."]
     expect desk.texts(css(".notes .badge")) == ["To the engineers", "Finding"]
     home.reload()
+    expect home.is_visible("With support")
     expect home.texts(css(".said")) == [
       "ann reported the booklet",
       "mika passed the case to the driver engineers",

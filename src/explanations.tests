@@ -67,6 +67,7 @@ test "the simulator opens on a match's whole pile, and follows its controls" {
     expect tab.texts(css(".pile .page")) == [
       "6", "3", "5 upside down", "4 upside down", "blank", "1", "7 upside down", "2 upside down",
     ]
+    expect tab.texts(css(".reading .page"))[..2] == ["6", "4 upside down"]
     tab.type("Binding side", "Right binding")
     tab.type("Flip edge", "Short edge")
     tab.type("Stacking order", "Cover on top")

@@ -84,3 +84,17 @@ test "after a correction, a sent diagnosis is only in the history" {
     expect home.texts(css(".detail"))[0] == "Set flip edge to “Short edge”."
   })
 }
+
+test "an agent switches between two matches, and keeps the remark" {
+  play(() => {
+    desk = agent("mika").open_tab("/cases/{open_case(joined("ann"), sheet: "8 1 ? ?")}")
+    desk.click(css(".match:last-child button"))
+    expect desk.texts(css(".draft .changed b")) == ["Short edge"]
+    desk.click("Add a remark")
+    desk.type("Remark for the customer", "It's under Finishing.")
+    desk.click("Save remark")
+    desk.click("Draft this diagnosis")
+    expect desk.count(css(".draft .changed")) == 0
+    expect desk.texts(css(".draft blockquote")) == ["It's under Finishing."]
+  })
+}
