@@ -42,3 +42,4 @@ On a case that they reported themselves, anyone is just its customer, whatever t
 - The desk's lanes put the longest wait first, counted from when a case got its status, so writing again doesn't lose a customer their place.
 - A case that's with the engineers is also in the agents' lane while a customer's message has no reply.
 - Cases are numbered in order from 1001, so a number shows roughly how many there have been.
+- One person can report at most 20 booklets in any 24 hours.

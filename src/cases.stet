@@ -11,6 +11,9 @@ import ./workflow { Action, Case, Deed, Diagnosis, Status }
 
 const first_number = 1001
 
+// Anyone can join, so this keeps one person from burying the queue.
+const most_cases_a_day = 20
+
 pub data OwnCase { key number: CaseNumber, report: Report, status: Status, opened_at: Moment }
 
 export query mine(user: User, db: State) -> List<OwnCase> {
@@ -59,6 +62,13 @@ export query show(user: User, db: State, number: CaseNumber) -> CaseFile {
 
 export mutation open(user: User, edit db: State, edit tx: Tx, report: Report) -> CaseNumber {
   if report.problem() is some(problem) { fail calls.invalid(problem) }
+  recent = access.own_cases(db, user).count(((_, earlier)) => tx.now - earlier.opened_at < 24h)
+  if recent >= most_cases_a_day {
+    fail calls.invalid(
+      "You've reported {most_cases_a_day} booklets in a day. Write in one of those cases, or try tomorrow."
+    )
+  }
+
   number = first_number + db.cases.size()
   if db.cases.has(number) { panic("no case is ever removed, so this number is unused") }
   case = Case { customer_id: user.id, report, opened_at: tx.now, since: tx.now }

@@ -1,5 +1,5 @@
 import test_tabs { css }
-import server/scenarios { anonymous, kill, start }
+import server/scenarios { anonymous, kill, start, wait }
 import ../share/report { report_of }
 import ./account { joined }
 import ./helpers { agent, file_of, open_case, seen }
@@ -90,5 +90,17 @@ test "another customer's case looks like one that doesn't exist" with scenarios 
       and e.message == "You have no case with that number."
     expect bo.send(Server.cases.write(number, "Hello")) fails e and e.kind is :not_found
     expect bo.send(Server.cases.close(seen(ann, number))) fails e and e.kind is :not_found
+  })
+}
+
+test "one person can report twenty booklets in a day, and more the next" with scenarios {
+  play(() => {
+    ann = joined("ann")
+    for _ in 0..20 { _ = open_case(ann) }
+    wait(23h)
+    expect open_case(ann) fails e and e.message.contains("20 booklets in a day")
+    expect open_case(joined("bo")) == 1021
+    wait(1h)
+    expect open_case(ann) == 1022
   })
 }

@@ -15,7 +15,9 @@ pub fn record(edit db: State, edit tx: Tx, number: CaseNumber, case: Case, deed:
     else => {}
   }
 
-  if deed is :diagnosed(_) | :desk_wrote(_) | :desk_asked(_) { case_mail.tell_customer(edit tx, case.customer_id, number) }
+  if deed is :diagnosed(_) | :desk_wrote(_) | :desk_asked(_) {
+    case_mail.tell_customer(edit tx, case.customer_id, number)
+  }
 }
 
 pub data Entry { author: Text, at: Moment, deed: Deed }

@@ -8,7 +8,8 @@ import ./state { CaseNumber, State }
 import ./workflow { Deed, Diagnosis }
 
 pub fn names_are_own(before: State, after: State, tx: Tx) -> Bool {
-  tx.role >= Role.admin.rank() or after.names.all_changes(before.names, (id, _, _) => id == tx.user_id)
+  tx.role >= Role.admin.rank()
+    or after.names.all_changes(before.names, (id, _, _) => id == tx.user_id)
 }
 
 // ## Cases
@@ -34,11 +35,16 @@ pub fn changes_are_recorded(before: State, after: State) -> Bool {
 pub fn deeds_suit_roles(before: State, after: State, tx: Tx) -> Bool {
   after.events.all_changes(before.events, ((number, _), _, event) => {
     added = event else return true
-    suits(added.deed, is_customer: is_customer_of(after, number, tx), role: roles.with_rank(tx.role))
+    suits(
+      added.deed,
+      is_customer: is_customer_of(after, number, tx),
+      role: roles.with_rank(tx.role),
+    )
   })
 }
 
-// This says again, and on purpose, what access.stet says about actions. A slip there is caught here.
+// This says again, and on purpose, what access.stet says about actions. A slip there is caught
+// here.
 fn suits(deed: Deed, is_customer: Bool, role: Role) -> Bool {
   is_agent = not is_customer and role is :agent | :admin
   match deed {
@@ -66,8 +72,7 @@ pub fn engineers_get_only_the_unexplained(before: State, after: State) -> Bool {
 pub fn drafts_explain(before: State, after: State) -> Bool {
   after.unsent.all_changes(before.unsent, (number, _, draft) => {
     kept = draft else return true
-    kept.is_withdrawn
-      or is_explained_by(after, number, kept.diagnosis)
+    kept.is_withdrawn or is_explained_by(after, number, kept.diagnosis)
   })
 }
 
@@ -83,7 +88,9 @@ pub fn only_right_drafts_are_sent(before: State, after: State) -> Bool {
   after.events.all_changes(before.events, ((number, _), _, event) => {
     some(:diagnosed(diagnosis)) = event?.deed else return true
     draft = before.unsent.get(number) else return false
-    draft.diagnosis == diagnosis and not draft.is_withdrawn and is_explained_by(after, number, diagnosis)
+    draft.diagnosis == diagnosis
+      and not draft.is_withdrawn
+      and is_explained_by(after, number, diagnosis)
   })
 }
 

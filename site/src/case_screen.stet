@@ -28,7 +28,9 @@ view CaseScreen(number: Int) at "/cases/{number}" in Shell {
   <CaseHeader file={@file}/>
   <div class="case-columns">
     <div class="stack">
-      if @file.is_own and next_step(@file.status) is some(text) { <div class="alert primary" role="status">{text}</div> }
+      if @file.is_own and next_step(@file.status) is some(text) {
+        <div class="alert primary" role="status">{text}</div>
+      }
       if @file.answer is some(diagnosis) { <AnswerCard file={@file} diagnosis={diagnosis}/> }
       <ReportCard file={@file}/>
       if @proposal is some(shown) {
@@ -50,9 +52,9 @@ view CaseScreen(number: Int) at "/cases/{number}" in Shell {
 
 table next_step(status: Status) -> Str? {
   :open or :back_from_engineers => "An agent will look at your sheet, and we'll email you when there's a reply. Keep the pile as it is until then."
-  :with_engineers => "No combination of settings explains this sheet, so our driver engineers are looking into it."
-  :waiting_for_customer => "We've asked you something in the conversation. Reply there, or correct the report."
-  :answered or :closed => none
+  :with_engineers               => "No combination of settings explains this sheet, so our driver engineers are looking into it."
+  :waiting_for_customer         => "We've asked you something in the conversation. Reply there, or correct the report."
+  :answered or :closed          => none
 }
 
 view CaseHeader(file: CaseFile) {

@@ -20,9 +20,15 @@ pub view Explanations(report: Report, beside_match: view(Settings) = view(_setti
         count => "{count} of the 8 combinations explain this sheet"
       }
     </h2>
-    if @matches.is_empty() { <p class="muted">"Either the sheet was misread, or the driver is at fault. The nearest misses are below."</p> }
+    if @matches.is_empty() {
+      <p class="muted">
+        "Either the sheet was misread, or the driver is at fault. The nearest misses are below."
+      </p>
+    }
     for misreading in explaining.likely_misreadings(report) key misreading {
-      <div class="alert warning">"Worth asking the customer first. {question_about(misreading)}"</div>
+      <div class="alert warning">
+        "Worth asking the customer first. {question_about(misreading)}"
+      </div>
     }
     deciding = explaining.deciding_positions(report).map(position => position.label.lower_ascii())
     if not deciding.is_empty() {
@@ -47,7 +53,9 @@ view Match(report: Report, settings: Settings, children: view()) {
     <div class="folded">
       <small>
         "Folded as it is, the booklet reads like this. "
-        <a href="/simulator?pages={report.page_count}&wanted={report.binding.name}&binding={settings.binding.name}&flip_edge={settings.flip_edge.name}&stacking={settings.stacking.name}">"See the whole pile"</a>
+        <a href="/simulator?pages={report.page_count}&wanted={report.binding.name}&binding={settings.binding.name}&flip_edge={settings.flip_edge.name}&stacking={settings.stacking.name}">
+          "See the whole pile"
+        </a>
       </small>
       <FoldedDrawing page_count={report.page_count} settings={settings} binding={report.binding}/>
     </div>

@@ -33,11 +33,15 @@ pub view Shell(children: view()) in Layout {
       <nav>
         if @role is not :customer {
           <a href="/desk" aria-current={current_if("desk")}><Icon name={icons.inbox}/>"Desk"</a>
-          <a href="/simulator" aria-current={current_if("simulator")}><Icon name={icons.printer}/>"Simulator"</a>
+          <a href="/simulator" aria-current={current_if("simulator")}>
+            <Icon name={icons.printer}/>"Simulator"
+          </a>
         }
         <a href="/cases" aria-current={current_if("cases")}><Icon name={icons.files}/>"My cases"</a>
         if @role is :customer {
-          <a href="/report" aria-current={current_if("report")}><Icon name={icons.file_plus}/>"New report"</a>
+          <a href="/report" aria-current={current_if("report")}>
+            <Icon name={icons.file_plus}/>"New report"
+          </a>
         }
         if @role is :admin {
           <a href="/people" aria-current={current_if("people")}>

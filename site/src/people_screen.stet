@@ -1,6 +1,6 @@
 // The admins' list of accounts. For anyone else the query is refused, and they get the error page.
-import extra/data_table { DataTable }
 import icons { Icon }
+import extra/data_table { DataTable }
 import widgets/dialog
 import widgets/menus
 import widgets/toasts
@@ -45,13 +45,17 @@ view PersonMenu(person: Person) {
   <menus.Menu class="ghost icon" aria-label="Change {person.email}">
     view label() { <Icon name={icons.ellipsis}/> }
     for role in Role.all if role != person.role key role {
-      <menus.MenuItem on.click={await Server.people.set_role(person.id, role)}>"Make {role.name}"</menus.MenuItem>
+      <menus.MenuItem on.click={await Server.people.set_role(person.id, role)}>
+        "Make {role.name}"
+      </menus.MenuItem>
     }
     <menus.MenuItem on.click={await Server.people.set_disabled(person.id, not person.is_disabled)}>
       if person.is_disabled { "Enable" } else { "Disable" }
     </menus.MenuItem>
     if person.is_invited {
-      <menus.MenuItem on.click={await Server.people.withdraw(person.id)}>"Withdraw the invitation"</menus.MenuItem>
+      <menus.MenuItem on.click={await Server.people.withdraw(person.id)}>
+        "Withdraw the invitation"
+      </menus.MenuItem>
     }
   </menus.Menu>
 }

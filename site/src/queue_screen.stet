@@ -48,7 +48,9 @@ view QueueScreen(
   <title>"Desk"</title>
   <header>
     <h1>"Desk"</h1>
-    <div class="desk-search"><data_table.Search table={@table} label="Search by number, name or printer"/></div>
+    <div class="desk-search">
+      <data_table.Search table={@table} label="Search by number, name or printer"/>
+    </div>
   </header>
   <tabs.Tabs
     id="lanes"

@@ -29,25 +29,33 @@ view SimulatorScreen(
     <label>
       "Spine wanted"
       <select value={edit @wanted}>
-        for choice in Binding.all key choice { <option value={choice}>"On the {choice.name}"</option> }
+        for choice in Binding.all key choice {
+          <option value={choice}>"On the {choice.name}"</option>
+        }
       </select>
     </label>
     <label>
       "Binding side"
       <select value={edit @binding}>
-        for choice in Binding.all key choice { <option value={choice}>{binding_label(choice)}</option> }
+        for choice in Binding.all key choice {
+          <option value={choice}>{binding_label(choice)}</option>
+        }
       </select>
     </label>
     <label>
       "Flip edge"
       <select value={edit @flip_edge}>
-        for choice in FlipEdge.all key choice { <option value={choice}>{flip_edge_label(choice)}</option> }
+        for choice in FlipEdge.all key choice {
+          <option value={choice}>{flip_edge_label(choice)}</option>
+        }
       </select>
     </label>
     <label>
       "Stacking order"
       <select value={edit @stacking}>
-        for choice in Stacking.all key choice { <option value={choice}>{stacking_label(choice)}</option> }
+        for choice in Stacking.all key choice {
+          <option value={choice}>{stacking_label(choice)}</option>
+        }
       </select>
     </label>
   </div>
@@ -73,7 +81,9 @@ view Pile(page_count: PageCount, settings: Settings) {
     <ol class="tiles pile">
       for depth in 0..min(sheets, most_sheets) {
         <li>
-          <p class="eyebrow">if depth == 0 { "Top sheet" } else { "Sheet {depth + 1}" }</p>
+          <p class="eyebrow">
+            if depth == 0 { "Top sheet" } else { "Sheet {depth + 1}" }
+          </p>
           <SheetDrawing sheet={printing.printed_sheet(page_count, settings, depth)}/>
         </li>
       }

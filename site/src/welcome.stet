@@ -12,7 +12,9 @@ pub view Welcome() {
     <div class="stack">
       <p class="eyebrow"><Icon name={icons.book_open}/> "Booklet Desk"</p>
       <h1>"My booklet came out wrong"</h1>
-      <p class="lead">"Pages out of order, or upside down? Tell us the page numbers on the top sheet, and we'll work out which setting to change."</p>
+      <p class="lead">
+        "Pages out of order, or upside down? Tell us the page numbers on the top sheet, and we'll work out which setting to change."
+      </p>
       <SheetDrawing sheet={printing.top_sheet(8, flipped)}/>
     </div>
     <SignInForm/>

@@ -29,17 +29,17 @@ pub fn choice_in(settings: Settings, setting: Setting) -> Str {
 }
 
 pub table binding_label(binding: Binding) -> Str {
-  :left => "Left binding"
+  :left  => "Left binding"
   :right => "Right binding"
 }
 
 pub table flip_edge_label(flip_edge: FlipEdge) -> Str {
   :short_edge => "Short edge"
-  :long_edge => "Long edge"
+  :long_edge  => "Long edge"
 }
 
 pub table stacking_label(stacking: Stacking) -> Str {
-  :cover_on_top => "Cover on top"
+  :cover_on_top  => "Cover on top"
   :center_on_top => "Center on top"
 }
 
