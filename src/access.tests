@@ -7,8 +7,8 @@ import ./account { joined, signed_in }
 import ./cases
 import ./diagnosing
 import ./helpers {
-  correct_sheet, draft, escalate, file_of, hand_back, unexplained, open_case, proposal, seen,
-  send_draft,
+  correct_sheet, draft, escalate, file_of, hand_back, open_case, proposal, seen, send_draft,
+  unexplained,
 }
 import ./main { play }
 import ./notes
@@ -67,6 +67,7 @@ fn set_up_users(name: Str) -> Customer {
   ((agent, _), (leaver, leaver_id)) =
     (invited("agent-{name}", :agent), invited("left-{name}", :agent))
   work_a_case(user, admin)
+  for sheet in ["8 1 - ?", "8 1 ? -"] { _ = open_case(user, sheet: sheet) }
   Customer {
     people: [user],
     staff: [copy admin, copy agent],  // They may see every user's data.
