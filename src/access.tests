@@ -67,7 +67,7 @@ fn set_up_users(name: Str) -> Customer {
   ((agent, _), (leaver, leaver_id)) =
     (invited("agent-{name}", :agent), invited("left-{name}", :agent))
   work_a_case(user, admin)
-  for sheet in ["8 1 - ?", "8 1 ? -"] { _ = open_case(user, sheet: sheet) }
+  for sheet in ["? - - ?", "- ? ? -"] { _ = open_case(user, sheet: sheet) }
   Customer {
     people: [user],
     staff: [copy admin, copy agent],  // They may see every user's data.

@@ -97,11 +97,11 @@ test "an agent can't send, replace or discard a draft that another has changed s
 
 test "three agents press Send at once, and the customer gets one diagnosis" {
   play(() => {
+    (ann, agents) = (joined("ann"), ["mika", "ren", "sora"].map(name => agent(name)))
+    number = open_case(ann)
+    draft(agents[0], number)
+    sending = Server.diagnosing.send(proposal(agents[0], number))
     simulate(only: [], () => {
-      (ann, agents) = (joined("ann"), ["mika", "ren", "sora"].map(name => agent(name)))
-      number = open_case(ann)
-      draft(agents[0], number)
-      sending = Server.diagnosing.send(proposal(agents[0], number))
       replies = tasks.map_index(agents.size, i => agents[i].post_call(sending))
       expect replies.count(reply => reply.status() == 200) == 1
       expect sent_diagnoses(ann, number).size == 1
@@ -111,12 +111,12 @@ test "three agents press Send at once, and the customer gets one diagnosis" {
 
 test "if Send races a correction, a diagnosis never follows the correction" {
   play(() => {
+    (ann, mika) = (joined("ann"), agent("mika"))
+    number = open_case(ann)
+    draft(mika, number)
+    sending = Server.diagnosing.send(proposal(mika, number))
+    change = Edit.of(file_of(ann, number).report, report_of(8, :left, "8 1 2 7"))
     simulate(only: [], () => {
-      (ann, mika) = (joined("ann"), agent("mika"))
-      number = open_case(ann)
-      draft(mika, number)
-      sending = Server.diagnosing.send(proposal(mika, number))
-      change = Edit.of(file_of(ann, number).report, report_of(8, :left, "8 1 2 7"))
       _ = tasks.map_index(2, i => {
         if i == 0 {
           mika.post_call(sending)
