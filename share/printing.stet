@@ -62,6 +62,8 @@ pub fn printed_sheet(page_count: PageCount, settings: Settings, depth: Int) -> S
 }
 
 pub fn top_sheet(page_count: PageCount, settings: Settings) -> Sheet {
+  claim result == printed_sheet(page_count, settings, 0)
+
   printed_sheet(page_count, settings, 0)
 }
 
