@@ -62,7 +62,14 @@ pub fn printed_sheet(page_count: PageCount, settings: Settings, depth: Int) -> S
 }
 
 pub fn top_sheet(page_count: PageCount, settings: Settings) -> Sheet {
-  claim result == printed_sheet(page_count, settings, 0)
+  // It's the sheet that ends up outside, with the booklet's first two places and its last two.
+  spec last = padded_count(page_count)
+  claim result == Sheet {
+    front_right: folded_page(page_count, settings, :left, 1),
+    back_left: folded_page(page_count, settings, :left, 2),
+    back_right: folded_page(page_count, settings, :left, last - 1),
+    front_left: folded_page(page_count, settings, :left, last),
+  }
 
   printed_sheet(page_count, settings, 0)
 }
