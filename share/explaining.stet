@@ -1,10 +1,12 @@
 // Works out which combinations explain a report, and what the customer should change.
 import ./printing
-import ./printing { Settings }
+import ./printing { FlipEdge, Settings, Stacking }
 import ./report { Binding, Mark, Page, PageCount, Position, Report, Sheet }
 
 // The positions where the top sheet that `settings` would print contradicts the report.
 pub fn contradictions(report: Report, settings: Settings) -> List<Position> {
+  claim result.is_empty() == explains(settings, report)
+
   simulated = printing.top_sheet(report.page_count, settings)
   Position.all.filter(position => not fits(report.sheet.at(position), simulated.at(position)))
 }
@@ -50,6 +52,17 @@ pub table Setting | label: Str {
   stacking        | "Stacking order"
 }
 
+// What one setting is set to.
+pub type Choice = binding(Binding) | flip_edge(FlipEdge) | stacking(Stacking)
+
+pub fn choice_in(settings: Settings, setting: Setting) -> Choice {
+  match setting {
+    :binding => :binding(settings.binding)
+    :flip_edge => :flip_edge(settings.flip_edge)
+    :stacking => :stacking(settings.stacking)
+  }
+}
+
 // Whether someone who printed with `used` has to change this setting. One sheet has no order, and
 // one page leaves the back blank, so there the stacking and the flip edge make no difference.
 pub fn needs_change(report: Report, used: Settings, setting: Setting) -> Bool {
@@ -67,7 +80,7 @@ pub fn changes(report: Report, used: Settings) -> List<Setting> {
   Setting.all.filter(setting => needs_change(report, used, setting))
 }
 
-// The settings once the advice has been followed.
+// The settings once just the advised changes have been made.
 pub fn advised_settings(report: Report, used: Settings) -> Settings {
   proper = printing.proper_settings(report.binding)
   Settings {
@@ -90,6 +103,64 @@ pub proof fn advice_mends_the_booklet(report: Report, used: Settings, place: Int
     report.binding,
     place,
   ) == printing.intended_page(report.page_count, place)
+}
+
+// The settings once someone has picked `choice` in the driver.
+spec fn picking(settings: Settings, choice: Choice) -> Settings {
+  match choice {
+    :binding(binding) => Settings { ..settings, binding }
+    :flip_edge(flip_edge) => Settings { ..settings, flip_edge }
+    :stacking(stacking) => Settings { ..settings, stacking }
+  }
+}
+
+// Skipping any one of the advised changes spoils the first or the second page.
+pub proof fn no_change_is_needless(report: Report, used: Settings, setting: Setting) {
+  require changes(report, used).has(setting)
+
+  spec skipped = picking(advised_settings(report, used), choice_in(used, setting))
+  claim any place in 1..=2 {
+    printing.folded_page(report.page_count, skipped, report.binding, place)
+      != printing.intended_page(report.page_count, place)
+  }
+}
+
+// ## What the customer is shown
+
+// One card of a diagnosis. `instead_of` is none if the setting only has to be checked.
+pub data Instruction { key setting: Setting, set_to: Choice, instead_of: Choice? }
+
+// A setting that needs no change still gets its proper value. So the customer ends up right even
+// if several combinations matched, and the agent picked one that they hadn't used.
+pub fn instructions(report: Report, used: Settings) -> List<Instruction> {
+  claim result.map(card => card.setting) == Setting.all
+  claim every card in result {
+    card.instead_of
+      == if needs_change(report, used, card.setting) { choice_in(used, card.setting) } else { none }
+  }
+
+  proper = printing.proper_settings(report.binding)
+  Setting.all.map(setting => Instruction {
+    setting,
+    set_to: choice_in(proper, setting),
+    instead_of: if needs_change(report, used, setting) { choice_in(used, setting) } else { none },
+  })
+}
+
+// `actual` is what the customer really printed with, which needn't be what was diagnosed.
+pub proof fn instructions_mend_any_booklet(
+  report: Report,
+  diagnosed: Settings,
+  actual: Settings,
+  place: Int,
+) {
+  require 1 <= place <= printing.padded_count(report.page_count)
+
+  spec cards = instructions(report, diagnosed)
+  spec followed =
+    picking(picking(picking(actual, cards[0].set_to), cards[1].set_to), cards[2].set_to)
+  claim printing.folded_page(report.page_count, followed, report.binding, place)
+    == printing.intended_page(report.page_count, place)
 }
 
 // ## Sheets that may have been misread

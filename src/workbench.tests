@@ -1,5 +1,6 @@
 import test_tabs { css }
 import server/scenarios { becomes_true, wait }
+import ../share/printing { Settings }
 import ./account { joined }
 import ./helpers { agent, correct_sheet, draft, file_of, open_case, send_draft }
 import ./main { play }
@@ -96,5 +97,41 @@ test "an agent switches between two matches, and keeps the remark" {
     desk.click("Draft this diagnosis")
     expect desk.count(css(".draft .changed")) == 0
     expect desk.texts(css(".draft blockquote")) == ["It's under Finishing."]
+  })
+}
+
+// With one page, neither the flip edge nor the stacking order shows on the sheet.
+test "whichever match is sent, the customer is shown the proper value of every setting" {
+  play(() => {
+    (ann, mika) = (joined("ann"), agent("mika"))
+    number = open_case(ann, sheet: "- 1 - -", page_count: 1, binding: :right)
+    for used in printing.combinations.filter(it => it.binding is :left) {
+      draft(mika, number, used: used)
+      send_draft(mika, number)
+      home = ann.open_tab("/cases/{number}")
+      expect home.texts(css(".settings small")) == ["Binding side", "Flip edge", "Stacking order"]
+      expect home.texts(css(".settings b")) == ["Right binding", "Short edge", "Cover on top"]
+      expect home.texts(css(".instruction"))
+        == ["Change from “Left binding”", "Just check it", "Just check it"]
+      home.close()
+    }
+  })
+}
+
+test "a customer who had every setting wrong is told to change all three" {
+  play(() => {
+    (ann, mika) = (joined("ann"), agent("mika"))
+    number = open_case(ann, sheet: "3 6 4v 5v", binding: :left)
+    draft(mika, number, used: Settings {
+      binding: :right,
+      flip_edge: :long_edge,
+      stacking: :center_on_top,
+    })
+
+    send_draft(mika, number)
+    home = ann.open_tab("/cases/{number}")
+    expect home.texts(css(".changed b")) == ["Left binding", "Short edge", "Cover on top"]
+    expect home.texts(css(".instruction"))
+      == ["Change from “Right binding”", "Change from “Long edge”", "Change from “Center on top”"]
   })
 }

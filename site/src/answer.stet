@@ -2,12 +2,11 @@
 import calls { Seen }
 import icons { Icon }
 import ../../share/explaining
-import ../../share/explaining { Setting }
-import ../../share/printing
+import ../../share/explaining { Instruction }
 import ../../src/cases
 import ../../src/cases { CaseFile }
 import ../../src/workflow { Diagnosis }
-import ./wording { choice_in }
+import ./wording { choice_label }
 
 pub view AnswerCard(file: CaseFile, diagnosis: Diagnosis) {
   <section class="card stack answer" aria-label="The diagnosis">
@@ -41,25 +40,22 @@ pub view DiagnosisText(diagnosis: Diagnosis) {
     </p>
   </hgroup>
   <ul class="settings">
-    for setting in Setting.all key setting {
-      <SettingCard diagnosis={diagnosis} setting={setting} is_changed={changes.has(setting)}/>
+    for instruction in explaining.instructions(diagnosis.report, diagnosis.used) {
+      <SettingCard instruction={instruction}/>
     }
   </ul>
   if not diagnosis.remark.is_blank() { <blockquote class="said">{diagnosis.remark}</blockquote> }
 }
 
-// A setting that needs no change still shows its proper value. So the customer ends up right even
-// if several combinations matched, and the agent picked one that they hadn't used.
-view SettingCard(diagnosis: Diagnosis, setting: Setting, is_changed: Bool) {
-  proper = printing.proper_settings(diagnosis.report.binding)
-
-  <li class.changed={is_changed}>
-    <small>{setting.label}</small>
-    <b>{choice_in(proper, setting)}</b>
+// This isn't given the diagnosis, so that it can only show what the proved instruction says.
+view SettingCard(instruction: Instruction) {
+  <li class.changed={instruction.instead_of is not none}>
+    <small>{instruction.setting.label}</small>
+    <b>{choice_label(instruction.set_to)}</b>
     <span class="instruction">
-      if is_changed {
+      if instruction.instead_of is some(used) {
         <Icon name={icons.wrench}/>
-        "Change from “{choice_in(diagnosis.used, setting)}”"
+        "Change from “{choice_label(used)}”"
       } else {
         <Icon name={icons.check}/>
         "Just check it"

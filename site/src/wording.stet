@@ -1,6 +1,6 @@
 // The words that several screens use for the same things.
 import ../../share/explaining
-import ../../share/explaining { Setting }
+import ../../share/explaining { Choice, Setting }
 import ../../share/printing
 import ../../share/printing { FlipEdge, Settings, Stacking }
 import ../../share/report { Binding, Mark, PageCount, Position, Report }
@@ -21,10 +21,14 @@ pub fn describe_padding(count: PageCount) -> Text {
 
 // What one of the settings is set to.
 pub fn choice_in(settings: Settings, setting: Setting) -> Str {
-  match setting {
-    :binding => binding_label(settings.binding)
-    :flip_edge => flip_edge_label(settings.flip_edge)
-    :stacking => stacking_label(settings.stacking)
+  choice_label(explaining.choice_in(settings, setting))
+}
+
+pub fn choice_label(choice: Choice) -> Str {
+  match choice {
+    :binding(binding) => binding_label(binding)
+    :flip_edge(flip_edge) => flip_edge_label(flip_edge)
+    :stacking(stacking) => stacking_label(stacking)
   }
 }
 
