@@ -3,6 +3,7 @@
 import calls
 import server/backend { User }
 import server/private_rows
+import ./permissions
 import ./roles
 import ./roles { Role }
 import ./state { CaseNumber, Note, State }
@@ -10,6 +11,9 @@ import ./workflow { Action, Case }
 
 // The part that a user plays in a case, or none if they may not know that it exists.
 pub fn role_in(user: User, case: Case) -> Role? {
+  claim (result is not none) == permissions.may_see(user, case)
+  claim (result == :customer) == permissions.is_own(user, case)
+
   if case.customer_id == user.id { return :customer }
   match roles.with_rank(user.role) {
     :customer => none
@@ -31,12 +35,18 @@ table may(role: Role, action: Action) -> Bool {
 
 // What the page should offer the user for this case.
 pub fn allowed(user: User, case: Case) -> List<Action> {
+  claim every action: Action { result.has(action) == permissions.may_do(user, case, action) }
+
   role = role_in(user, case) else return []
   Action.all.filter(action => may(role, action) and case.obstacle(action) is none)
 }
 
 // Returns the case if the user may do `action` to it now. Otherwise the page shows why they can't.
 pub fn case(db: State, user: User, number: CaseNumber, action: Action) -> Case {
+  claim succeeds
+    == (db.cases.row(number) is some(asked) and permissions.may_do(user, asked, action))
+  claim if succeeds { db.cases.row(number) == result }
+
   found = db.cases.get(number) else fail no_such_case()
   role = role_in(user, found) else fail no_such_case()
   if not may(role, action) {
@@ -51,11 +61,28 @@ fn no_such_case() -> calls.CallError { calls.not_found("You have no case with th
 
 // The cases that the user reported, newest first.
 pub fn own_cases(db: State, user: User) -> List<(CaseNumber, Case)> {
+  claim every (number, case) in result {
+    db.cases.row(number) == case and permissions.is_own(user, case)
+  }
+
+  claim every number: CaseNumber {
+    if db.cases.row(number) is some(case) and permissions.is_own(user, case) {
+      result.has((number, case))
+    }
+  }
+
   db.cases.all_with_key(it => it.customer, user.id).to_list().reversed()
 }
 
 // The cases that the user may work on, oldest first. Their own aren't among them.
 pub fn desk_cases(db: State, user: User, with_closed: Bool) -> List<(CaseNumber, Case)> {
+  claim succeeds == (roles.with_rank(user.role) is not :customer)
+  claim if succeeds {
+    every (number, case) in result {
+      db.cases.row(number) == case and permissions.works_on(user, case)
+    }
+  }
+
   check_at_desk(user)
   found = if with_closed {
     db.cases.all().to_list()
@@ -74,15 +101,19 @@ fn check_at_desk(user: User) {
 
 // A case's notes, each after its author's id, or none if the user may not read them.
 pub fn notes(db: State, user: User, number: CaseNumber) -> List<(Text, Note)>? {
-  claim if result is not none {
-    roles.with_rank(user.role) is not :customer
-      and db.cases.row(number) is some(noted)
-      and noted.customer_id != user.id
+  claim (result is not none)
+    == (db.cases.row(number) is some(noted) and permissions.works_on(user, noted))
+  claim if result is some(shown) {
+    every (author, _) in shown {
+      any index: Int { db.notes.row((number, index))?.owner == author }
+    }
   }
 
   role = try role_in(user, try db.cases.get(number))
   if not may(role, :use_notes) { return none }
-  db.notes.all().under(number).values().map(stored => {
+  rows = db.notes.all().under(number).to_list()
+  prove every (key, stored) in rows { db.notes.row((number, key.1))?.owner == stored.owner }
+  rows.map(((_, stored)) => {
     note = stored.read(private_rows.read_as(stored.owner)) else panic("its owner can read it")
     (copy stored.owner, copy note)
   })

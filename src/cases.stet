@@ -6,6 +6,7 @@ import ../share/words { Message }
 import ./access
 import ./account
 import ./history
+import ./permissions
 import ./state { CaseNumber, State }
 import ./workflow { Action, Case, Deed, Diagnosis, Status }
 
@@ -17,6 +18,23 @@ const most_cases_a_day = 20
 pub data OwnCase { key number: CaseNumber, report: Report, status: Status, opened_at: Moment }
 
 export query mine(user: User, db: State) -> List<OwnCase> {
+  claim succeeds and every listed in result {
+    db.cases.row(listed.number) is some(case)
+      and permissions.is_own(user, case)
+      and listed == OwnCase {
+        number: listed.number,
+        report: case.report,
+        status: case.status,
+        opened_at: case.opened_at,
+      }
+  }
+
+  claim succeeds and every number: CaseNumber {
+    if db.cases.row(number) is some(case) and permissions.is_own(user, case) {
+      result.any(listed => listed.number == number)
+    }
+  }
+
   access.own_cases(db, user).map(((number, case)) => {
     OwnCase { number, report: case.report, status: case.status, opened_at: case.opened_at }
   })
@@ -45,6 +63,10 @@ pub data CaseFile {
 }
 
 export query show(user: User, db: State, number: CaseNumber) -> CaseFile {
+  claim succeeds == (db.cases.row(number) is some(asked) and permissions.may_see(user, asked))
+  claim if succeeds { db.cases.row(number)?.report == result.report }
+  claim if succeeds { history.is_history_of(db, number, result.history) }
+
   case = access.case(db, user, number, :see)
   entries = history.entries(db, number)
   CaseFile {

@@ -22,9 +22,31 @@ pub fn record(edit db: State, edit tx: Tx, number: CaseNumber, case: Case, deed:
 
 pub data Entry { author: Text, at: Moment, deed: Deed }
 
+spec fn shows(db: State, entry: Entry, event: Event?) -> Bool {
+  event is some(saved)
+    and entry
+      == Entry { author: db.names.row(saved.author_id) else "", at: saved.at, deed: saved.deed }
+}
+
+// Whether these are all of that case's events and no other's, each under its author's name.
+pub spec fn is_history_of(db: State, number: CaseNumber, history: [Entry]) -> Bool {
+  (every entry in history {
+    any revision: Int { shows(db, entry, db.events.row((number, revision))) }
+  })
+    and every revision: Int {
+      if db.events.row((number, revision)) is some(event) {
+        any entry in history { shows(db, entry, event) }
+      }
+    }
+}
+
 // Oldest first. The caller has to have got the case from access.stet.
 pub fn entries(db: State, number: CaseNumber) -> List<Entry> {
-  db.events.all().under(number).values().map(event => Entry {
+  claim is_history_of(db, number, result)
+
+  rows = db.events.all().under(number).to_list()
+  prove every (key, event) in rows { key.0 == number and db.events.row((number, key.1)) == event }
+  rows.map(((_, event)) => Entry {
     author: account.name_of(db, event.author_id),
     at: event.at,
     deed: event.deed,

@@ -7,6 +7,7 @@ import server/backend { User }
 import ../share/report { Report }
 import ./access
 import ./account
+import ./permissions
 import ./roles
 import ./state { CaseNumber, State }
 import ./workflow { Case, Status }
@@ -40,6 +41,10 @@ pub data Queue { lane: Lane, counts: Counts, page: ServerPage<Row> }
 
 // With no lane, it gives the one that the user works from.
 export query list(user: User, db: State, chosen: Lane?, query: Query) -> Queue {
+  claim if succeeds {
+    every row in result.page.rows { is_theirs_to_see(user, db, row) }
+  }
+
   lane = chosen
     else if roles.with_rank(user.role) is :engineer { Lane.engineers } else { Lane.agents }
   cases = access.desk_cases(db, user, with_closed: lane is :everything)
@@ -52,14 +57,23 @@ export query list(user: User, db: State, chosen: Lane?, query: Query) -> Queue {
   var rows = cases
     .filter(((_, case)) => is_in(lane, case))
     .map(((number, case)) => row_for(db, number, case))
+  prove every row in rows { is_theirs_to_see(user, db, row) }
   words = query.search_words()
   rows.retain(
     row => words.all(
       word => text_search.contains("#{row.number} {row.customer} {row.report.printer}", word)
     )
   )
+  prove every row in rows { is_theirs_to_see(user, db, row) }
   sort(edit rows, query.order(if lane is :everything { "-case" } else { "since" }))
+  prove every row in rows { is_theirs_to_see(user, db, row) }
   Queue { lane, counts, page: query.page_of(rows) }
+}
+
+spec fn is_theirs_to_see(user: User, db: State, row: Row) -> Bool {
+  db.cases.row(row.number) is some(case)
+    and permissions.works_on(user, case)
+    and row.report == case.report
 }
 
 fn row_for(db: State, number: CaseNumber, case: Case) -> Row {

@@ -19,3 +19,10 @@ pub table with_rank(rank: Int) -> Role {
 }
 
 claim every role: Role { with_rank(role.rank()) == role }
+
+// No other rank makes anyone staff, least of all the 0 that everyone who joins has.
+claim with_rank(0) is :customer
+
+claim every rank: Int {
+  with_rank(rank) is :customer or with_rank(rank).rank() == rank
+}

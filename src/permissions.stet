@@ -1,0 +1,42 @@
+// NOTES.md's table of who may do what, in words that claims can use. None of this runs. It shares
+// no code with access.stet or `Case.obstacle`, which are proved against it.
+import server/backend { User }
+import ../share/explaining
+import ./roles
+import ./workflow { Action, Case }
+
+pub spec fn is_own(user: User, case: Case) -> Bool { case.customer_id == user.id }
+
+// On a case that they reported themselves, anyone is just its customer.
+spec fn is_agent_on(user: User, case: Case) -> Bool {
+  not is_own(user, case) and roles.with_rank(user.role) is :agent | :admin
+}
+
+spec fn is_engineer_on(user: User, case: Case) -> Bool {
+  not is_own(user, case) and case.was_escalated and roles.with_rank(user.role) is :engineer
+}
+
+pub spec fn works_on(user: User, case: Case) -> Bool {
+  is_agent_on(user, case) or is_engineer_on(user, case)
+}
+
+pub spec fn may_see(user: User, case: Case) -> Bool { is_own(user, case) or works_on(user, case) }
+
+pub spec fn may_do(user: User, case: Case, action: Action) -> Bool {
+  (is_customer, is_agent) = (is_own(user, case), is_agent_on(user, case))
+  (is_closed, is_with_engineers) = (case.status is :closed, case.status is :with_engineers)
+  match action {
+    :see => may_see(user, case)
+    :use_notes => works_on(user, case)
+    :correct | :write | :close => (is_customer or is_agent) and not is_closed
+    :reopen => (is_customer or is_agent) and is_closed
+    :diagnose => is_agent and not is_closed
+    :ask => is_agent and not is_closed and not is_with_engineers
+    :escalate => is_agent
+      and not is_closed
+      and not is_with_engineers
+      and not explaining.is_explained(case.report)
+    :hand_back =>
+      is_with_engineers and works_on(user, case) and roles.with_rank(user.role) is not :agent
+  }
+}
