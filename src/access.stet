@@ -46,6 +46,9 @@ pub fn case(db: State, user: User, number: CaseNumber, action: Action) -> Case {
   claim succeeds
     == (db.cases.row(number) is some(asked) and permissions.may_do(user, asked, action))
   claim if succeeds { db.cases.row(number) == result }
+  claim if not (db.cases.row(number) is some(hidden) and permissions.may_see(user, hidden)) {
+    fails refusal and identical(refusal, no_such_case())
+  }
 
   found = db.cases.get(number) else fail no_such_case()
   role = role_in(user, found) else fail no_such_case()
@@ -57,7 +60,7 @@ pub fn case(db: State, user: User, number: CaseNumber, action: Action) -> Case {
   found
 }
 
-fn no_such_case() -> calls.CallError { calls.not_found("You have no case with that number.") }
+pub fn no_such_case() -> calls.CallError { calls.not_found("You have no case with that number.") }
 
 // The cases that the user reported, newest first.
 pub fn own_cases(db: State, user: User) -> List<(CaseNumber, Case)> {

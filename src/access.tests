@@ -41,16 +41,21 @@ test "only admins can tell what a customer's email address is" with scenarios {
   })
 }
 
-test "a customer can't tell that their case has a note or a draft" with scenarios {
+test "a customer can't tell that their case has notes or a draft" with scenarios {
   set_time_limit(5m)
   two_worlds.run(play, worlds => {
     (ann, bo, (mika, _)) = (joined("ann"), joined("bo"), invited("mika", :agent))
-    number = open_case(ann)
+    (number, other) = (open_case(ann), open_case(ann))
     _ = worlds.secretly(owner: mika, outsiders: [ann, bo, anonymous()], () => {
       draft(mika, number)
+      draft(mika, other)
+      for _ in 0..5 { mika.send(Server.notes.add(other, "Still looking.")) }
       mika.post_call(Server.notes.add(number, "This model has a known fault."))
     })
 
+    ann.send(Server.cases.write(other, "Any news?"))
+    ann.send(Server.cases.close(seen(ann, other)))
+    ann.send(Server.cases.reopen(seen(ann, other)))
     correct_sheet(ann, number, "8 1 ? ?")
     work_a_case(ann, signed_in("admin"))
     work_a_case(bo, signed_in("admin"))

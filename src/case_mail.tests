@@ -1,7 +1,9 @@
+import calls { Edit }
 import server/scenarios { checkpoint, kill, last_as_reply, start, wait }
 import ./account { joined }
 import ./cases
-import ./helpers { agent, draft, open_case, seen, send_draft }
+import ./diagnosing
+import ./helpers { agent, draft, open_case, proposal, seen, send_draft }
 import ./main { play }
 import ./notes
 
@@ -15,6 +17,9 @@ test "a customer is mailed for each reply and diagnosis, and never for a note or
     (number, since) = (open_case(ann), checkpoint())
     ann.send(Server.cases.write(number, "Hello"))
     mika.send(Server.notes.add(number, "A note"))
+    draft(mika, number)
+    _ = mika.send(Server.diagnosing.set_remark(number, Edit.of("", "Second thoughts")))
+    mika.send(Server.diagnosing.discard(proposal(mika, number)))
     draft(mika, number)
     wait(1m)
     expect since.outgoing_calls("MAIL *").is_empty()

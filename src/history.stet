@@ -7,6 +7,11 @@ import ./workflow { Case, Deed, Diagnosis }
 
 // Every change to a case goes through here, so that its status always follows from its history.
 pub fn record(edit db: State, edit tx: Tx, number: CaseNumber, case: Case, deed: Deed) {
+  // Only the case's own customer is mailed, and just when the desk has said something to them.
+  spec is_reply = deed is :desk_wrote(_) | :desk_asked(_) | :diagnosed(_)
+  claim case_mail.tell_customer.calls.size == if is_reply { 1 } else { 0 }
+  claim before case_mail.tell_customer(_, to, about) { to == case.customer_id and about == number }
+
   db.events.insert((number, case.revision), Event { author_id: tx.user_id, at: tx.now, deed })
   db.cases.put(number, case.after(deed, tx.now))
   match deed {

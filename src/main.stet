@@ -10,10 +10,14 @@ import server/compression
 import server/config
 import server/earlier_pages
 import server/http
+import server/mail
 import server/private_rows
 import server/saved_state
 import ../share/misprints
 import ./access
+import ./account_mail
+import ./case_mail
+import ./history
 import ./people
 import ./routes
 import ./secrecy
@@ -21,6 +25,15 @@ import ./state { database }
 
 // There's no other way to look inside a note.
 claim never uses private_rows.read_as except [access.notes]
+
+// A customer is only mailed about a case by `history.record`, which claims when it does that.
+claim never uses case_mail.tell_customer except [history.record]
+
+claim never uses mail.try_send_smtp except [
+  case_mail.send_news,
+  account_mail.send_codes,
+  account_mail.send_links,
+]
 
 fn main() {
   system.private_file_modes()  // so that this machine's other users can't read what it saves
