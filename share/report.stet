@@ -38,6 +38,12 @@ pub data Report { printer: PrinterModel, page_count: PageCount, binding: Binding
 
 // Says why the desk can't take this report, or gives none if it can.
 pub fn Report.problem(self) -> Text? {
+  spec says_something = any position: Position { @sheet.at(position) is not :unknown }
+  spec is_within_count = every position: Position {
+    if @sheet.at(position) is :page(page) { page.number <= @page_count }
+  }
+  claim (result is none) == (says_something and is_within_count)
+
   if Position.all.all(position => @sheet.at(position) is :unknown) {
     return "Tell us what's in at least one of the four positions."
   }

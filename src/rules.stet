@@ -5,7 +5,7 @@ import ../share/explaining
 import ./roles
 import ./roles { Role }
 import ./state { CaseNumber, State }
-import ./workflow { Deed, Diagnosis }
+import ./workflow { Case, Deed, Diagnosis, Status }
 
 pub fn names_are_own(before: State, after: State, tx: Tx) -> Bool {
   tx.role >= Role.admin.rank()
@@ -25,11 +25,68 @@ pub fn history_is_fixed(before: State, after: State, tx: Tx) -> Bool {
     and after.events.all_new_values(before.events, event => event.author_id, id => id == tx.user_id)
 }
 
+// What this change adds to a case's history. `events_are_in_order` allows one event at most.
+fn deed_on(before: State, after: State, number: CaseNumber) -> Deed? {
+  key = (number, before.cases.get(number)?.revision else 0)
+  if before.events.has(key) { none } else { after.events.get(key)?.deed }
+}
+
 pub fn changes_are_recorded(before: State, after: State) -> Bool {
-  after.cases.all_changes(before.cases, (number, old_case, _) => {
-    key = (number, old_case?.revision else 0)
-    after.events.has(key) and not before.events.has(key)
+  after.cases.all_changes(before.cases, (number, old_case, new_case) => {
+    deed = deed_on(before, after, number) else return false
+    case = new_case else return false
+    if old_case is some(was) { accounts_for(deed, was, case) } else { begins(deed, case) }
   })
+}
+
+fn begins(deed: Deed, case: Case) -> Bool {
+  deed == :reported(case.report) and case.status is :open and not case.was_escalated and case.revision == 1
+}
+
+// This and `moves` don't call `Case.after`, so that a slip there is caught here.
+fn accounts_for(deed: Deed, was: Case, case: Case) -> Bool {
+  has_right_report = if deed is :corrected(report) {
+    case.report == report and report != was.report
+  } else {
+    case.report == was.report
+  }
+
+  has_right_report
+    and moves(deed, was.status, case.status)
+    and case.was_escalated == (was.was_escalated or deed is :escalated)
+    and case.opened_at == was.opened_at
+    and case.revision == was.revision + 1
+}
+
+// Whether `deed` can take a case from one status to the other.
+fn moves(deed: Deed, was: Status, now: Status) -> Bool {
+  if was is :closed { return deed is :reopened and now is :open }
+  match deed {
+    :reported(_) | :reopened => false
+    :corrected(report) if was is :with_engineers and not explaining.is_explained(report) => now == was
+    :corrected(_) => now is :open
+    :customer_wrote(_) if was is :waiting_for_customer | :answered => now is :open
+    :customer_wrote(_) | :desk_wrote(_) => now == was
+    :desk_asked(_) => was is not :with_engineers and now is :waiting_for_customer
+    :diagnosed(_) => now is :answered
+    :escalated => was is not :with_engineers and now is :with_engineers
+    :handed_back => was is :with_engineers and now is :back_from_engineers
+    :closed => now is :closed
+  }
+}
+
+// Without this, a history could say that something happened, and leave the case as it was.
+pub fn events_are_in_order(before: State, after: State, tx: Tx) -> Bool {
+  after.events.all_changes(before.events, ((number, revision), _, event) => {
+    event?.at == tx.now
+      and revision == (before.cases.get(number)?.revision else 0)
+      and after.cases.get(number) is some(case) and case.revision > revision
+  })
+}
+
+// Every combination would explain a report that says nothing.
+pub fn reports_make_sense(before: State, after: State) -> Bool {
+  after.cases.all_new_values(before.cases, case => copy case.report, report => report.problem() is none)
 }
 
 pub fn deeds_suit_roles(before: State, after: State, tx: Tx) -> Bool {

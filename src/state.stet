@@ -89,7 +89,7 @@ pub State is saved_state.Stored {
     proved require kept_history
 
     kept_record = tx.keeps_rule(
-      "every change to a case is in its history",
+      "every change to a case is in its history, as the event that accounts for it",
       rules.changes_are_recorded(before, after),
     )
     proved require kept_record
@@ -99,6 +99,18 @@ pub State is saved_state.Stored {
       rules.deeds_suit_roles(before, after, tx),
     )
     proved require kept_roles
+
+    kept_order = tx.keeps_rule(
+      "each event is the next thing to happen to its case",
+      rules.events_are_in_order(before, after, tx),
+    )
+    proved require kept_order
+
+    kept_reports = tx.keeps_rule(
+      "a report has a known position, and no page beyond its count",
+      rules.reports_make_sense(before, after),
+    )
+    proved require kept_reports
 
     kept_drafts =
       tx.keeps_rule("a draft explains the report as it stands", rules.drafts_explain(before, after))

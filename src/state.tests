@@ -1,7 +1,7 @@
 // These tests break each rule on purpose. The mutations never do, so nothing else would notice if a
 // rule were weakened or removed.
 import ../share/report { report_of }
-import ./helpers { long_edge }
+import ./helpers { long_edge, unexplained }
 
 const now = Moment.epoch()
 
@@ -32,10 +32,21 @@ fn force_deed(edit db: State, author_id: Str, deed: Deed) {
 // Returns the rule that this edit breaks, or "" if it's allowed. Ann has reported case 1, and
 // Mika has drafted a diagnosis and written a note for it.
 fn broken_rule(user_id: Str, role: Role, make_edit: fn(edit State)) -> Text {
+  broken_rule_after(_ => {}, user_id, role, make_edit)
+}
+
+// The same, once `set_up` has taken the case further.
+fn broken_rule_after(
+  set_up: fn(edit State),
+  user_id: Str,
+  role: Role,
+  make_edit: fn(edit State),
+) -> Text {
   var before = State {}
   force_open(edit before, "ann", 1, case_of("ann"))
   before.unsent.put(1, Unsent { diagnosis: diagnosis_of("8 1 7v 2v"), author_id: "mika" })
   force_note(edit before, "mika")
+  set_up(edit before)
   var after = copy before, tx = saved_state.fake_tx(user_id, now, role.rank())
   make_edit(edit after)
   saved_state.run_rules(before, after, edit tx)
@@ -73,6 +84,76 @@ test "every change to a case is in its history" {
   })).contains("is in its history")
 }
 
+fn force_change(edit db: State, change: fn(edit Case)) { _ = db.cases.update(1, change) }
+
+test "an event doesn't excuse a change that it doesn't account for" {
+  (rule, other) = ("accounts for it", report_of(8, :left, "8 1 2 7"))
+  expect broken_rule("bo", :agent, db => force_deed(edit db, "bo", :desk_wrote("Hello"))) == ""
+  field = each("report", "status", "was_escalated", "opened_at", "revision")
+  expect broken_rule("bo", :agent, db => {
+    force_deed(edit db, "bo", :desk_wrote("Hello"))
+    force_change(edit db, case => match field {
+      "report" => case.report = other
+      "status" => case.status = :answered
+      "was_escalated" => case.was_escalated = true
+      "opened_at" => case.opened_at = now + 1h
+      else => case.revision += 1
+    })
+  }).contains(rule)
+}
+
+test "a report is saved just as its event has it" {
+  (rule, other) = ("accounts for it", report_of(8, :left, "8 1 2 7"))
+  expect broken_rule("ann", :customer, db => {
+    force_deed(edit db, "ann", :corrected(report_of(8, :left, "8 1 ? ?")))
+    force_change(edit db, case => { case.report = other })
+  }).contains(rule)
+
+  expect broken_rule(
+    "bo",
+    :customer,
+    db => force(edit db, "bo", 2, case_of("bo"), :reported(other)),
+  ).contains(rule)
+  expect broken_rule("bo", :customer, db => force_open(edit db, "bo", 2, Case {
+    ..case_of("bo"),
+    was_escalated: true,
+  })).contains(rule)
+}
+
+test "an event can't come at the wrong stage of a case" {
+  (rule, report) = ("accounts for it", case_of("ann").report)
+  out_of_turn = each(Deed.reported(report), Deed.corrected(report), Deed.reopened, Deed.handed_back)
+  expect broken_rule("bo", :admin, db => force_deed(edit db, "bo", out_of_turn)).contains(rule)
+  expect broken_rule_after(
+    db => force_deed(edit db, "ann", :closed),
+    "ann",
+    :customer,
+    db => force_deed(edit db, "ann", :customer_wrote("Wait")),
+  ).contains(rule)
+}
+
+test "each event is the next thing to happen to its case" {
+  key = each((1, 1), (1, 7), (2, 0))
+  event = Event { author_id: "bo", at: now, deed: :closed }
+  expect broken_rule("bo", :agent, db => db.events.put(key, event)).contains("the next thing")
+  expect broken_rule("bo", :agent, db => {
+    force_deed(edit db, "bo", :closed)
+    db.events.put((1, 1), Event { ..event, at: now - 1h })
+  }).contains("the next thing")
+}
+
+test "a report has a known position, and no page beyond its count" {
+  case = Case { ..case_of("bo"), report: report_of(8, :left, each("? ? ? ?", "9 1 2 7")) }
+  expect broken_rule("bo", :customer, db => force_open(edit db, "bo", 2, case))
+    .contains("a known position")
+}
+
+fn pass_on(edit db: State) {
+  force_deed(edit db, "ann", :corrected(report_of(8, :left, unexplained)))
+  db.unsent.remove(1)
+  force_deed(edit db, "mika", :escalated)
+}
+
 test "each person does only their own part in a case" {
   rule = "only their own part"
   expect broken_rule("ann", :customer, db => force_deed(edit db, "ann", :closed)) == ""
@@ -82,7 +163,18 @@ test "each person does only their own part in a case" {
     each(Role.customer, Role.engineer),
     db => force_deed(edit db, "bo", :closed),
   ).contains(rule)
-  expect broken_rule("bo", :agent, db => force_deed(edit db, "bo", :handed_back)).contains(rule)
+  expect broken_rule_after(
+    db => pass_on(edit db),
+    "bo",
+    :engineer,
+    db => force_deed(edit db, "bo", :handed_back),
+  ) == ""
+  expect broken_rule_after(
+    db => pass_on(edit db),
+    "bo",
+    :agent,
+    db => force_deed(edit db, "bo", :handed_back),
+  ).contains(rule)
   sending = Deed.diagnosed(diagnosis_of("8 1 7v 2v"))
   expect broken_rule(
     "ann",
