@@ -42,6 +42,7 @@ pub fn Report.problem(self) -> Text? {
   spec is_within_count = every position: Position {
     if @sheet.at(position) is :page(page) { page.number <= @page_count }
   }
+
   claim (result is none) == (says_something and is_within_count)
 
   if Position.all.all(position => @sheet.at(position) is :unknown) {

@@ -66,3 +66,13 @@ test "an admin can disable another, even the first, but not themselves" with sce
     expect ann.send(Server.people.set_disabled(ann_id, true)) fails e and e.kind is :forbidden
   })
 }
+
+// A history shows its authors by name, so renaming one would put their words in another's mouth.
+test "an admin can't rename or remove someone who has joined" with scenarios {
+  play(() => {
+    ((ann, ann_id), admin) = (invited("ann"), signed_in("admin"))
+    expect admin.send(Server.people.invite("Mallory", "ann@example.com", :customer)) fails _
+    expect admin.send(Server.people.withdraw(ann_id)) fails _
+    expect ann.send(Server.account.my_name()) == "ann"
+  })
+}

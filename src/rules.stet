@@ -4,7 +4,7 @@ import server/saved_state { Tx }
 import ../share/explaining
 import ./roles
 import ./roles { Role }
-import ./state { CaseNumber, State }
+import ./state { CaseNumber, State, Unsent }
 import ./workflow { Case, Deed, Diagnosis, Status }
 
 pub fn names_are_own(before: State, after: State, tx: Tx) -> Bool {
@@ -40,7 +40,10 @@ pub fn changes_are_recorded(before: State, after: State) -> Bool {
 }
 
 fn begins(deed: Deed, case: Case) -> Bool {
-  deed == :reported(case.report) and case.status is :open and not case.was_escalated and case.revision == 1
+  deed == :reported(case.report)
+    and case.status is :open
+    and not case.was_escalated
+    and case.revision == 1
 }
 
 // This and `moves` don't call `Case.after`, so that a slip there is caught here.
@@ -63,7 +66,8 @@ fn moves(deed: Deed, was: Status, now: Status) -> Bool {
   if was is :closed { return deed is :reopened and now is :open }
   match deed {
     :reported(_) | :reopened => false
-    :corrected(report) if was is :with_engineers and not explaining.is_explained(report) => now == was
+    :corrected(report) if was is :with_engineers and not explaining.is_explained(report) =>
+      now == was
     :corrected(_) => now is :open
     :customer_wrote(_) if was is :waiting_for_customer | :answered => now is :open
     :customer_wrote(_) | :desk_wrote(_) => now == was
@@ -80,13 +84,18 @@ pub fn events_are_in_order(before: State, after: State, tx: Tx) -> Bool {
   after.events.all_changes(before.events, ((number, revision), _, event) => {
     event?.at == tx.now
       and revision == (before.cases.get(number)?.revision else 0)
-      and after.cases.get(number) is some(case) and case.revision > revision
+      and after.cases.get(number) is some(case)
+      and case.revision > revision
   })
 }
 
 // Every combination would explain a report that says nothing.
 pub fn reports_make_sense(before: State, after: State) -> Bool {
-  after.cases.all_new_values(before.cases, case => copy case.report, report => report.problem() is none)
+  after.cases.all_new_values(
+    before.cases,
+    case => copy case.report,
+    report => report.problem() is none,
+  )
 }
 
 pub fn deeds_suit_roles(before: State, after: State, tx: Tx) -> Bool {
@@ -141,6 +150,40 @@ pub fn corrections_withdraw(before: State, after: State) -> Bool {
   })
 }
 
+// A withdrawn draft can only be dismissed, or replaced by one that an agent starts afresh. So
+// nothing that happens to the case brings it back, not even changing the report back.
+pub fn withdrawn_drafts_stay_so(before: State, after: State, tx: Tx) -> Bool {
+  after.unsent.all_changes(before.unsent, (number, old_draft, new_draft) => {
+    if old_draft?.is_withdrawn != true { return true }
+    draft = new_draft else return true
+    not draft.is_withdrawn
+      and draft.author_id == tx.user_id
+      and draft.diagnosis.remark.is_empty()
+      and deed_on(before, after, number) is none
+  })
+}
+
+// Otherwise the customer could tell from their history that there's a draft, or change it.
+pub fn drafts_are_the_agents_own(before: State, after: State, tx: Tx) -> Bool {
+  after.unsent.all_changes(before.unsent, (number, old_draft, new_draft) => {
+    match deed_on(before, after, number) {
+      none => roles.with_rank(tx.role) is :agent | :admin
+        and not is_customer_of(after, number, tx)
+        and after.cases.get(number)?.status != :closed
+      some(:corrected(_)) => old_draft is some(was)
+        and new_draft == Unsent { ..was, is_withdrawn: true }
+      some(:diagnosed(_) | :closed) => new_draft is none
+      some(_) => false
+    }
+  })
+}
+
+pub fn no_draft_is_left_over(before: State, after: State) -> Bool {
+  after.events.all_changes(before.events, ((number, _), _, event) => {
+    event?.deed is not some(:diagnosed(_) | :closed) or not after.unsent.has(number)
+  })
+}
+
 pub fn only_right_drafts_are_sent(before: State, after: State) -> Bool {
   after.events.all_changes(before.events, ((number, _), _, event) => {
     some(:diagnosed(diagnosis)) = event?.deed else return true
@@ -166,5 +209,19 @@ pub fn notes_are_fixed(before: State, after: State, tx: Tx) -> Bool {
 pub fn notes_are_internal(before: State, after: State, tx: Tx) -> Bool {
   after.notes.all_changes(before.notes, ((number, _), _, _) => {
     roles.with_rank(tx.role) is not :customer and not is_customer_of(after, number, tx)
+  })
+}
+
+pub fn notes_are_on_seen_cases(before: State, after: State, tx: Tx) -> Bool {
+  after.notes.all_changes(before.notes, ((number, _), _, _) => {
+    case = before.cases.get(number) else return false
+    case.was_escalated or roles.with_rank(tx.role) is not :engineer
+  })
+}
+
+// A handover is the only event that comes with a note.
+pub fn notes_leave_no_trace(before: State, after: State) -> Bool {
+  after.notes.all_changes(before.notes, ((number, _), _, _) => {
+    deed_on(before, after, number) is none | some(:escalated | :handed_back)
   })
 }

@@ -71,10 +71,11 @@ pub State is saved_state.Stored {
     // A new table won't compile until it's listed here, as a reminder to give it rules.
     State { names: _, cases: _, events: _, unsent: _, notes: _ } = after
 
-    tx.guard_rule(
+    kept_names = tx.keeps_rule(
       "only an admin can set someone else's name",
       rules.names_are_own(before, after, tx),
     )
+    proved require kept_names
 
     kept_owners = tx.keeps_rule(
       "a case belongs for good to whoever reported it",
@@ -128,6 +129,24 @@ pub State is saved_state.Stored {
     )
     proved require kept_sending
 
+    kept_withdrawn = tx.keeps_rule(
+      "a withdrawn draft stays withdrawn",
+      rules.withdrawn_drafts_stay_so(before, after, tx),
+    )
+    proved require kept_withdrawn
+
+    kept_drafting = tx.keeps_rule(
+      "only agents work on a draft, and that isn't in the history",
+      rules.drafts_are_the_agents_own(before, after, tx),
+    )
+    proved require kept_drafting
+
+    kept_clearing = tx.keeps_rule(
+      "sending a diagnosis or closing a case leaves no draft",
+      rules.no_draft_is_left_over(before, after),
+    )
+    proved require kept_clearing
+
     kept_notes = tx.keeps_rule(
       "notes are only added to, in one's own name",
       rules.notes_are_fixed(before, after, tx),
@@ -137,6 +156,18 @@ pub State is saved_state.Stored {
     kept_privacy =
       tx.keeps_rule("a customer never writes a note", rules.notes_are_internal(before, after, tx))
     proved require kept_privacy
+
+    kept_reach = tx.keeps_rule(
+      "a note is on a case that its author can see",
+      rules.notes_are_on_seen_cases(before, after, tx),
+    )
+    proved require kept_reach
+
+    kept_silence = tx.keeps_rule(
+      "a note adds nothing to the history, apart from a handover",
+      rules.notes_leave_no_trace(before, after),
+    )
+    proved require kept_silence
   }
 
   fn invariants(before: State, after: State, edit checks: saved_state.Checks) {

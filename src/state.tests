@@ -156,8 +156,12 @@ fn pass_on(edit db: State) {
 
 test "each person does only their own part in a case" {
   rule = "only their own part"
-  expect broken_rule("ann", :customer, db => force_deed(edit db, "ann", :closed)) == ""
-  expect broken_rule("bo", :agent, db => force_deed(edit db, "bo", :closed)) == ""
+  (closer_id, role) = each(("ann", Role.customer), ("bo", Role.agent))
+  expect broken_rule(closer_id, role, db => {
+    force_deed(edit db, closer_id, :closed)
+    db.unsent.remove(1)
+  }) == ""
+
   expect broken_rule(
     "bo",
     each(Role.customer, Role.engineer),
@@ -205,9 +209,66 @@ test "correcting a report withdraws any unsent diagnosis" {
   }) == ""
 }
 
+fn force_send(edit db: State) {
+  force_deed(edit db, "mika", :diagnosed(diagnosis_of("8 1 7v 2v")))
+  db.unsent.remove(1)
+}
+
+fn force_correction(edit db: State, sheet: Str) {
+  force_deed(edit db, "ann", :corrected(report_of(8, :left, sheet)))
+  _ = db.unsent.update(1, draft => { draft.is_withdrawn = true })
+}
+
+fn correct_and_change_back(edit db: State) {
+  force_correction(edit db, "8 1 2 7")
+  force_correction(edit db, "8 1 7v 2v")
+}
+
+test "a withdrawn draft stays withdrawn, even once the report has been changed back" {
+  rule = "stays withdrawn"
+  expect broken_rule_after(db => correct_and_change_back(edit db), "mika", :agent, db => {
+    force_deed(edit db, "mika", :desk_wrote("It's the first sheet again."))
+    force_draft(edit db, "8 1 7v 2v")
+  }).contains(rule)
+
+  // Only a draft in one's own name, and without the old remark, is a fresh one.
+  (author_id, remark) = each(("ren", ""), ("mika", ""), ("ren", "For the first report"))
+  broken = broken_rule_after(db => correct_and_change_back(edit db), "ren", :agent, db => {
+    db.unsent.put(1, Unsent {
+      diagnosis: Diagnosis { ..diagnosis_of("8 1 7v 2v"), remark },
+      author_id,
+    })
+  })
+
+  expect if author_id == "ren" and remark == "" { broken == "" } else { broken.contains(rule) }
+}
+
+test "only agents work on a draft, and that isn't in the history" {
+  rule = "only agents work on a draft"
+  expect broken_rule("ren", each(Role.agent, Role.admin), db => db.unsent.remove(1)) == ""
+  (user_id, role) = each(("ann", Role.agent), ("bo", Role.customer), ("kenji", Role.engineer))
+  expect broken_rule(user_id, role, db => db.unsent.remove(1)).contains(rule)
+  expect broken_rule("mika", :agent, db => {
+    db.unsent.remove(1)
+    force_deed(edit db, "mika", :desk_wrote("I've thought again."))
+  }).contains(rule)
+}
+
+test "sending a diagnosis or closing a case leaves no draft" {
+  deed = each(Deed.closed, Deed.diagnosed(diagnosis_of("8 1 7v 2v")))
+  expect broken_rule("mika", :agent, db => force_deed(edit db, "mika", deed))
+    .contains("leaves no draft")
+}
+
 test "only a draft that still explains the report is sent" {
   drafted = diagnosis_of("8 1 7v 2v")
-  expect broken_rule("mika", :agent, db => force_deed(edit db, "mika", :diagnosed(drafted))) == ""
+  expect broken_rule("mika", :agent, db => force_send(edit db)) == ""
+  expect broken_rule_after(
+    db => correct_and_change_back(edit db),
+    "mika",
+    :agent,
+    db => force_send(edit db),
+  ).contains("only a draft")
   other = each(diagnosis_of("8 1 ? ?"), Diagnosis { ..drafted, remark: "Never drafted" })
   expect broken_rule("mika", :agent, db => force_deed(edit db, "mika", :diagnosed(other)))
     .contains("only a draft")
@@ -227,6 +288,28 @@ test "notes are only added to, in one's own name" {
 test "a customer never writes a note" {
   expect broken_rule("bo", :customer, db => force_note(edit db, "bo")).contains("never writes")
   expect broken_rule("ann", :agent, db => force_note(edit db, "ann")).contains("never writes")
+}
+
+test "a note is on a case that its author can see" {
+  rule = "that its author can see"
+  expect broken_rule_after(
+    db => pass_on(edit db),
+    "kenji",
+    :engineer,
+    db => force_note(edit db, "kenji"),
+  ) == ""
+  expect broken_rule("kenji", :engineer, db => force_note(edit db, "kenji")).contains(rule)
+  expect broken_rule("ren", :agent, db => db.notes.put((2, 0), Private("ren", Note {
+    at: now,
+    text: "Early",
+  }))).contains(rule)
+}
+
+test "a note adds nothing to the history, apart from a handover" {
+  expect broken_rule("ren", :agent, db => {
+    force_note(edit db, "ren")
+    force_deed(edit db, "ren", :desk_wrote("I've made a note."))
+  }).contains("adds nothing to the history")
 }
 
 test "a case is with the engineers only while nothing explains it" {
