@@ -1,6 +1,7 @@
 // What a customer and the desk both see of a case, and what both can do to it.
 import calls { Edit, Seen }
 import server/backend { Tx, User }
+import ../share/explaining
 import ../share/report { Report }
 import ../share/words { Message }
 import ./access
@@ -66,6 +67,9 @@ export query show(user: User, db: State, number: CaseNumber) -> CaseFile {
   claim succeeds == (db.cases.row(number) is some(asked) and permissions.may_see(user, asked))
   claim if succeeds { db.cases.row(number)?.report == result.report }
   claim if succeeds { history.is_history_of(db, number, result.history) }
+  claim if succeeds and history.answers_fit(db) and result.answer is some(answer) {
+    answer.report == result.report and explaining.explains(answer.used, result.report)
+  }
 
   case = access.case(db, user, number, :see)
   entries = history.entries(db, number)

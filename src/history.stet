@@ -1,5 +1,6 @@
 // A case's history, which its customer and the desk both see.
 import server/backend { Tx }
+import ../share/explaining
 import ./account
 import ./case_mail
 import ./state { CaseNumber, Event, State }
@@ -48,22 +49,79 @@ pub spec fn is_history_of(db: State, number: CaseNumber, history: [Entry]) -> Bo
 // Oldest first. The caller has to have got the case from access.stet.
 pub fn entries(db: State, number: CaseNumber) -> List<Entry> {
   claim is_history_of(db, number, result)
+  claim if answers_fit(db) and current_answer(result) is some(answer) {
+    db.cases.row(number)?.report == answer.report
+      and explaining.explains(answer.used, answer.report)
+  }
 
   rows = db.events.all().under(number).to_list()
   prove every (key, event) in rows { key.0 == number and db.events.row((number, key.1)) == event }
-  rows.map(((_, event)) => Entry {
+  history = rows.map(((_, event)) => Entry {
     author: account.name_of(db, event.author_id),
     at: event.at,
     deed: event.deed,
   })
+
+  prove every i in 0..rows.size {
+    every j in 0..rows.size {
+      if rows[i].0.1 < rows[j].0.1 { i < j }
+    }
+  }
+
+  prove every i in 0..rows.size {
+    if is_corrected_after(db, number, rows[i].0.1) { not is_last_word(history, i) }
+  }
+
+  history
+}
+
+spec fn is_last_word(history: [Entry], at: Int) -> Bool {
+  every later, entry in history {
+    later <= at or entry.deed is not (:diagnosed(_) | :corrected(_))
+  }
 }
 
 // The last diagnosis that was sent, unless the report has been corrected since.
 pub fn current_answer(history: [Entry]) -> Diagnosis? {
-  for entry in reverse history {
+  claim every i, entry in history {
+    if entry.deed is :diagnosed(sent) and is_last_word(history, i) { result == sent }
+  }
+
+  claim if result is some(answer) {
+    any i in 0..history.size {
+      history[i].deed == :diagnosed(answer) and is_last_word(history, i)
+    }
+  }
+
+  for i, entry in reverse history {
+    invariant is_last_word(history, i)
+
     if entry.deed is :diagnosed(diagnosis) { return diagnosis }
     if entry.deed is :corrected(_) { return none }
   }
 
   none
 }
+
+// Every diagnosis that has been sent explains its case's report, unless that was corrected later.
+pub spec fn answers_fit(db: State) -> Bool {
+  every number: CaseNumber {
+    every revision: Int {
+      if db.events.row((number, revision))?.deed is some(:diagnosed(sent)) {
+        db.cases.row(number) is some(case)
+          and revision < case.revision
+          and explaining.explains(sent.used, sent.report)
+          and (sent.report == case.report or is_corrected_after(db, number, revision))
+      }
+    }
+  }
+}
+
+spec fn is_corrected_after(db: State, number: CaseNumber, revision: Int) -> Bool {
+  any later: Int {
+    later > revision and db.events.row((number, later))?.deed is some(:corrected(_))
+  }
+}
+
+// `State.rules` shows that every change keeps it so.
+pub proof fn answers_fit_at_first() { claim answers_fit(State {}) }

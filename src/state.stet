@@ -5,6 +5,7 @@ import server/private_rows { Private }
 import server/saved_state
 import server/store
 import ../share/words { Message }
+import ./history
 import ./roles { Role }
 import ./rules
 import ./workflow { Case, Deed, Diagnosis }
@@ -168,6 +169,11 @@ pub State is saved_state.Stored {
       rules.notes_leave_no_trace(before, after),
     )
     proved require kept_silence
+
+    // Only the tests that break a rule on purpose skip a proof, as package.stet makes sure.
+    if not tx.skips_proof {
+      proved require if history.answers_fit(before) { history.answers_fit(after) }
+    }
   }
 
   fn invariants(before: State, after: State, edit checks: saved_state.Checks) {
