@@ -43,8 +43,7 @@ pub fn allowed(user: User, case: Case) -> List<Action> {
 
 // Returns the case if the user may do `action` to it now. Otherwise the page shows why they can't.
 pub fn case(db: State, user: User, number: CaseNumber, action: Action) -> Case {
-  claim succeeds
-    == (db.cases.row(number) is some(asked) and permissions.may_do(user, asked, action))
+  claim succeeds == permissions.allows(db, user, number, action)
   claim if succeeds { db.cases.row(number) == result }
   claim if not (db.cases.row(number) is some(hidden) and permissions.may_see(user, hidden)) {
     fails refusal and identical(refusal, no_such_case())

@@ -44,6 +44,11 @@ export query mine(user: User, db: State) -> List<OwnCase> {
 // A case as someone saw it when they made a decision. Anything new in its history changes this.
 pub data Version { key number: CaseNumber, revision: Int }
 
+pub spec fn may_decide(db: State, user: User, seen: Seen<Version>, action: Action) -> Bool {
+  permissions.allows(db, user, seen.value.number, action)
+    and db.cases.row(seen.value.number)?.revision == seen.value.revision
+}
+
 pub fn check_unchanged(seen: Seen<Version>, case: Case) {
   seen.check_unchanged(
     Version { number: seen.value.number, revision: case.revision },
@@ -87,6 +92,10 @@ export query show(user: User, db: State, number: CaseNumber) -> CaseFile {
 }
 
 export mutation open(user: User, edit db: State, edit tx: Tx, report: Report) -> CaseNumber {
+  claim if succeeds {
+    not (old db).cases.has(result) and history.latest(db, result) == :reported(report)
+  }
+
   if report.problem() is some(problem) { fail calls.invalid(problem) }
   recent = access.own_cases(db, user).count(((_, earlier)) => tx.now - earlier.opened_at < 24h)
   if recent >= most_cases_a_day {
@@ -109,6 +118,10 @@ export mutation correct(
   number: CaseNumber,
   change: Edit<Report>,
 ) -> Report {
+  claim if succeeds {
+    permissions.allows(old db, user, number, :correct) and db.cases.row(number)?.report == result
+  }
+
   case = access.case(db, user, number, :correct)
   report = change.over(case.report)
   if report.problem() is some(problem) { fail calls.invalid(problem) }
@@ -126,6 +139,12 @@ export mutation write(
   number: CaseNumber,
   message: Message,
 ) {
+  claim succeeds == permissions.allows(old db, user, number, :write)
+  claim if succeeds {
+    history.latest(db, number) is some(:customer_wrote(said) | :desk_wrote(said))
+      and said == message
+  }
+
   case = access.case(db, user, number, :write)
   is_customer = access.role_in(user, case) == :customer
   deed: Deed = if is_customer { :customer_wrote(message) } else { :desk_wrote(message) }
@@ -140,18 +159,29 @@ export mutation ask(
   seen: Seen<Version>,
   message: Message,
 ) {
+  claim succeeds == may_decide(old db, user, seen, :ask)
+  claim if succeeds {
+    history.latest(db, seen.value.number) == :desk_asked(message)
+  }
+
   case = access.case(db, user, seen.value.number, :ask)
   check_unchanged(seen, case)
   history.record(edit db, edit tx, seen.value.number, case, :desk_asked(message))
 }
 
 export mutation close(user: User, edit db: State, edit tx: Tx, seen: Seen<Version>) {
+  claim succeeds == may_decide(old db, user, seen, :close)
+  claim if succeeds { history.latest(db, seen.value.number) == :closed }
+
   case = access.case(db, user, seen.value.number, :close)
   check_unchanged(seen, case)
   history.record(edit db, edit tx, seen.value.number, case, :closed)
 }
 
 export mutation reopen(user: User, edit db: State, edit tx: Tx, seen: Seen<Version>) {
+  claim succeeds == may_decide(old db, user, seen, :reopen)
+  claim if succeeds { history.latest(db, seen.value.number) == :reopened }
+
   case = access.case(db, user, seen.value.number, :reopen)
   check_unchanged(seen, case)
   history.record(edit db, edit tx, seen.value.number, case, :reopened)

@@ -7,6 +7,7 @@ import ../share/words { Remark }
 import ./access
 import ./account
 import ./history
+import ./permissions
 import ./state { CaseNumber, State, Unsent }
 import ./workflow { Case, Diagnosis }
 
@@ -26,6 +27,16 @@ fn proposal_for(db: State, number: CaseNumber, case: Case) -> Proposal {
   Proposal { number, revision: case.revision, draft }
 }
 
+spec fn may_decide(db: State, user: User, seen: Seen<Proposal>) -> Bool {
+  number = seen.value.number
+  case = db.cases.row(number) else return false
+  permissions.may_do(user, case, :diagnose) and seen.value == proposal_for(db, number, case)
+}
+
+spec fn explains_case(db: State, number: CaseNumber, used: Settings) -> Bool {
+  db.cases.row(number) is some(case) and explaining.explains(used, case.report)
+}
+
 // Gives none to anyone who may see the case but not diagnose it.
 export query proposal(user: User, db: State, number: CaseNumber) -> Proposal? {
   case = access.case(db, user, number, :see)
@@ -40,6 +51,14 @@ export mutation draft(
   seen: Seen<Proposal>,
   used: Settings,
 ) {
+  claim succeeds
+    == (may_decide(old db, user, seen) and explains_case(old db, seen.value.number, used))
+  claim if succeeds {
+    db.unsent.row(seen.value.number) is some(saved)
+      and saved.diagnosis.used == used
+      and not saved.is_withdrawn
+  }
+
   number = seen.value.number
   case = access.case(db, user, number, :diagnose)
   seen.check_unchanged(proposal_for(db, number, case))
@@ -64,6 +83,11 @@ export mutation set_remark(
   number: CaseNumber,
   change: Edit<Remark>,
 ) -> Remark {
+  claim if succeeds {
+    permissions.allows(old db, user, number, :diagnose)
+      and db.unsent.row(number)?.diagnosis.remark == result
+  }
+
   case = access.case(db, user, number, :diagnose)
   var unsent = sendable(db, number, case)
   unsent.diagnosis.remark = change.over(unsent.diagnosis.remark)
@@ -72,6 +96,9 @@ export mutation set_remark(
 }
 
 export mutation discard(user: User, edit db: State, seen: Seen<Proposal>) {
+  claim succeeds == may_decide(old db, user, seen)
+  claim if succeeds { not db.unsent.has(seen.value.number) }
+
   number = seen.value.number
   case = access.case(db, user, number, :diagnose)
   seen.check_unchanged(proposal_for(db, number, case))
@@ -79,6 +106,19 @@ export mutation discard(user: User, edit db: State, seen: Seen<Proposal>) {
 }
 
 export mutation send(user: User, edit db: State, edit tx: Tx, seen: Seen<Proposal>) {
+  // What's sent is the very draft that the agent was looking at.
+  spec asked = seen.value.number
+  spec shown = seen.value.draft
+  claim succeeds
+    == (may_decide(old db, user, seen)
+      and shown is some(ready)
+      and not ready.is_withdrawn
+      and (old db).cases.row(asked)?.report == ready.diagnosis.report
+      and explains_case(old db, asked, ready.diagnosis.used))
+  claim if succeeds {
+    shown is some(sent) and history.latest(db, asked) == :diagnosed(sent.diagnosis)
+  }
+
   number = seen.value.number
   case = access.case(db, user, number, :diagnose)
   unsent = sendable(db, number, case)

@@ -17,6 +17,9 @@ export mutation pass_on(
   seen: Seen<Version>,
   question: Message,
 ) {
+  claim succeeds == cases.may_decide(old db, user, seen, :escalate)
+  claim if succeeds { history.latest(db, seen.value.number) == :escalated }
+
   number = seen.value.number
   case = access.case(db, user, number, :escalate)
   cases.check_unchanged(seen, case)
@@ -31,6 +34,9 @@ export mutation hand_back(
   seen: Seen<Version>,
   finding: Message,
 ) {
+  claim succeeds == cases.may_decide(old db, user, seen, :hand_back)
+  claim if succeeds { history.latest(db, seen.value.number) == :handed_back }
+
   number = seen.value.number
   case = access.case(db, user, number, :hand_back)
   cases.check_unchanged(seen, case)

@@ -26,6 +26,12 @@ pub fn record(edit db: State, edit tx: Tx, number: CaseNumber, case: Case, deed:
   }
 }
 
+// The newest event in a case's history.
+pub spec fn latest(db: State, number: CaseNumber) -> Deed? {
+  case = try db.cases.row(number)
+  db.events.row((number, case.revision - 1))?.deed
+}
+
 pub data Entry { author: Text, at: Moment, deed: Deed }
 
 spec fn shows(db: State, entry: Entry, event: Event?) -> Bool {

@@ -5,6 +5,7 @@ import server/private_rows { Private }
 import ../share/words { Message }
 import ./access
 import ./account
+import ./permissions
 import ./state { CaseNumber, Note, NoteKind, State }
 
 pub data ShownNote { author: Text, at: Moment, text: Text, kind: NoteKind }
@@ -24,6 +25,8 @@ export query list(user: User, db: State, number: CaseNumber) -> List<ShownNote>?
 }
 
 export mutation add(user: User, edit db: State, edit tx: Tx, number: CaseNumber, text: Message) {
+  claim succeeds == permissions.allows(old db, user, number, :use_notes)
+
   _ = access.case(db, user, number, :use_notes)
   append(edit db, tx, number, Note { at: tx.now, text })
 }

@@ -3,6 +3,7 @@
 import server/backend { User }
 import ../share/explaining
 import ./roles
+import ./state { CaseNumber, State }
 import ./workflow { Action, Case }
 
 pub spec fn is_own(user: User, case: Case) -> Bool { case.customer_id == user.id }
@@ -39,4 +40,8 @@ pub spec fn may_do(user: User, case: Case, action: Action) -> Bool {
     :hand_back =>
       is_with_engineers and works_on(user, case) and roles.with_rank(user.role) is not :agent
   }
+}
+
+pub spec fn allows(db: State, user: User, number: CaseNumber, action: Action) -> Bool {
+  db.cases.row(number) is some(case) and may_do(user, case, action)
 }

@@ -214,7 +214,7 @@ pub fn strangers_find_no_case(db: State, user: User, number: CaseNumber) -> Proo
 }
 
 // Each of their mutations ends just as it would if the case weren't there.
-pub fn strangers_change_no_case(
+pub fn strangers_learn_nothing_by_acting(
   edit db: State,
   tx: Tx,
   user: User,
@@ -222,10 +222,33 @@ pub fn strangers_change_no_case(
 ) -> ProofOnly<Bool> fails nothing {
   claim result
 
+  if is_only_for_the_desk(mutation) { return proof_only(true) }
+  proof { cases mutation }
+  ends_as_with_no_case(edit db, tx, user, mutation)
+}
+
+pub fn strangers_learn_nothing_by_trying(
+  edit db: State,
+  tx: Tx,
+  user: User,
+  mutation: Mutation,
+) -> ProofOnly<Bool> fails nothing {
+  claim result
+
+  if not is_only_for_the_desk(mutation) { return proof_only(true) }
+  proof { cases mutation }
+  ends_as_with_no_case(edit db, tx, user, mutation)
+}
+
+inline fn ends_as_with_no_case(
+  edit db: State,
+  tx: Tx,
+  user: User,
+  mutation: Mutation,
+) -> ProofOnly<Bool> fails nothing {
   number = mutations.case_named(mutation) else return proof_only(true)
   if not is_stranger(db, user, number) { return proof_only(true) }
 
-  proof { cases mutation }
   before = effect(user, db, tx, mutation)
   db.cases.remove(number)
   after = effect(user, db, tx, mutation)
