@@ -22,15 +22,18 @@ test "a customer is mailed for each reply and diagnosis, and never for a note or
     mika.send(Server.diagnosing.discard(proposal(mika, number)))
     draft(mika, number)
     wait(1m)
-    expect since.outgoing_calls("MAIL *").is_empty()
+    expect since.outgoing_calls("MAIL").is_empty()
 
     mika.send(Server.cases.write(number, "One moment"))
     mika.send(Server.cases.ask(seen(mika, number), "Which tray?"))
     send_draft(mika, number)
     wait(1m)
-    expect since.outgoing_calls(to_ann).size == 3
-    expect last_as_reply(since.outgoing_calls(to_ann)).body.lines()[0]
-      == "https://app.example/cases/1001"
+    expect since.outgoing_calls(to_ann).size == 3 and since.outgoing_calls("MAIL").size == 3
+    expect last_as_reply(since.outgoing_calls(to_ann)).body.lines() == [
+      "https://app.example/cases/1001",
+      "",
+      "Open that link to read our reply, and to write back.",
+    ]
   })
 }
 
