@@ -1,0 +1,199 @@
+// Plays generated steps on the real server and on a plain model of one case, which was written from
+// NOTES.md. It covers what no claim does: the lanes, the waits, the notes' text and the mail.
+import calls { Edit, Seen }
+import extra/data_table { Query }
+import server/scenarios { TestClient, checkpoint, kill, start, wait }
+import ./account { joined }
+import ./cases
+import ./diagnosing
+import ./diagnosing { Proposal }
+import ./escalating
+import ./helpers {
+  agent, correct_sheet, engineer, file_of, long_edge, open_case, seen, unexplained,
+}
+import ./main { play }
+import ./notes
+import ./queue
+import ./queue { Lane }
+import ./workflow { Status }
+
+// `long_edge` explains the first two.
+table Sheet | text: Str   | is_explained: Bool {
+  full      | "8 1 7v 2v" | true
+  partial   | "8 1 7v ?"  | true
+  faulty    | "8 1 1 7"   | false
+}
+
+type Step =
+  | correct(Sheet)
+  | write
+  | reply
+  | ask
+  | draft
+  | discard
+  | send
+  | pass_on
+  | hand_back
+  | note
+  | close
+  | reopen
+  | restart
+
+type Draft = missing | ready | withdrawn
+
+// `since` is the last step that changed the status, and each note's text is its step's number.
+data Model {
+  sheet: Sheet,
+  status: Status = :open,
+  since: Int = -1,
+  draft: Draft = :missing,
+  has_answer: Bool = false,
+  is_reply_owed: Bool = false,
+  was_passed_on: Bool = false,
+  notes: List<Text> = [],
+  events: Int = 1,
+  mails: Int = 0,
+}
+
+fn Model.allows(self, step: Step) -> Bool {
+  match step {
+    :note | :restart => true
+    :reopen => @status is :closed
+    _ if @status is :closed => false
+    :ask => @status is not :with_engineers
+    :draft => @sheet.is_explained
+    :send => @draft is :ready
+    :pass_on => @status is not :with_engineers and not @sheet.is_explained
+    :hand_back => @status is :with_engineers
+    :correct(_) | :write | :reply | :discard | :close => true
+  }
+}
+
+fn Model.apply(edit self, step: Step, index: Int) {
+  if step == :correct(@sheet) { return }
+  was = @status
+  match step {
+    :correct(sheet) => {
+      (@sheet, @has_answer) = (sheet, false)
+      if @draft is :ready { @draft = :withdrawn }
+      if sheet.is_explained or was is not :with_engineers { @status = :open }
+    }
+    :write => if was is :answered | :waiting_for_customer { @status = :open }
+    :ask => @status = :waiting_for_customer
+    :draft => @draft = :ready
+    :discard => @draft = :missing
+    :send => (@status, @draft, @has_answer) = (:answered, :missing, true)
+    :pass_on => (@status, @was_passed_on) = (:with_engineers, true)
+    :hand_back => @status = :back_from_engineers
+    :close => (@status, @draft) = (:closed, :missing)
+    :reopen => @status = :open
+    :reply | :note | :restart => {}
+  }
+
+  if @status != was { @since = index }
+  if step is :write { @is_reply_owed = true }
+  if step is :reply | :ask | :send | :close { @is_reply_owed = false }
+  if step is :reply | :ask | :send { @mails += 1 }
+  if step is :note | :pass_on | :hand_back { @notes.push("{index}") }
+  if step is not (:draft | :discard | :note | :restart) { @events += 1 }
+}
+
+fn Model.is_in(self, lane: Lane) -> Bool {
+  match (lane, @status) {
+    (:everything, _) | (:engineers, :with_engineers) => true
+    (:customers, :answered | :waiting_for_customer) => true
+    (:agents, :open | :back_from_engineers) => true
+    (:agents, :with_engineers) => @is_reply_owed
+    else => false
+  }
+}
+
+data People { ann: TestClient, mika: TestClient, kenji: TestClient }
+
+const number = 1001
+
+fn take_step(people: People, step: Step, index: Int) {
+  People { ann, mika, kenji } = people
+  version = seen(ann, number)
+  shown = Seen.of(mika.send(Server.diagnosing.proposal(number))
+    else Proposal { number, revision: version.value.revision, draft: none })
+  match step {
+    :correct(sheet) => correct_sheet(ann, number, sheet.text)
+    :write => ann.send(Server.cases.write(number, "Any news?"))
+    :reply => mika.send(Server.cases.write(number, "Not yet."))
+    :ask => mika.send(Server.cases.ask(version, "Which tray?"))
+    :draft => mika.send(Server.diagnosing.draft(shown, long_edge))
+    :discard => mika.send(Server.diagnosing.discard(shown))
+    :send => mika.send(Server.diagnosing.send(shown))
+    :pass_on => mika.send(Server.escalating.pass_on(version, "{index}"))
+    :hand_back => kenji.send(Server.escalating.hand_back(version, "{index}"))
+    :note => mika.send(Server.notes.add(number, "{index}"))
+    :close => ann.send(Server.cases.close(version))
+    :reopen => ann.send(Server.cases.reopen(version))
+    :restart => {
+      kill()
+      start([])
+    }
+  }
+}
+
+fn rows(person: TestClient, lane: Lane) -> List<queue.Row> {
+  person.send(Server.queue.list(lane, Query {})).page.rows
+}
+
+fn compare(people: People, model: Model) {
+  People { ann, mika, kenji } = people
+  file = file_of(ann, number)
+  expect (file.status, file.answer is not none, file.history.size)
+    == (model.status, model.has_answer, model.events)
+  draft: Draft = match mika.send(Server.diagnosing.proposal(number))?.draft?.is_withdrawn {
+    none => :missing
+    some(false) => :ready
+    some(true) => :withdrawn
+  }
+
+  expect draft == model.draft
+  expect mika.send(Server.notes.list(number))?.map(note => copy note.text) == model.notes
+  for lane in Lane.all { expect rows(mika, lane).is_empty() != model.is_in(lane) }
+  expect rows(kenji, :everything).is_empty() != model.was_passed_on
+}
+
+fn play_steps(first: Sheet, steps: [Step]) {
+  play(() => {
+    people = People { ann: joined("ann"), mika: agent("mika"), kenji: engineer("kenji") }
+    expect open_case(people.ann, sheet: first.text) == number
+    since = checkpoint()
+    var model = Model { sheet: first }
+    for index, step in steps {
+      waiting_since = rows(people.mika, :everything)[0].since
+      if model.allows(step) {
+        take_step(people, step, index)
+        model.apply(step, index)
+      } else {
+        expect take_step(people, step, index) fails e and e.kind is :invalid | :not_found
+      }
+
+      wait(1m)
+      compare(people, model)
+      expect (rows(people.mika, :everything)[0].since != waiting_since) == (model.since == index)
+      expect since.outgoing_calls("MAIL").size == model.mails
+    }
+  })
+}
+
+type Steps = List<Step> where it.size <= 20
+
+test "the server agrees with a plain model of a case" (first: Sheet, steps: Steps) with scenarios {
+  set_time_limit(5m)
+  play_steps(first, steps)
+}
+
+// Generated steps seldom get this far.
+test "it agrees through a case's whole life" with scenarios {
+  play_steps(:faulty, [
+    :draft, :note, :ask, :write, :pass_on, :write, :ask, :restart, :reply, :hand_back, :hand_back,
+    :pass_on, :correct(:full), :draft, :correct(:partial), :send, :correct(:full), :restart, :send,
+    :draft, :discard, :draft, :send, :send, :write, :draft, :close, :note, :write, :reopen, :send,
+    :correct(:faulty),
+  ])
+}
