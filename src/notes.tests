@@ -1,3 +1,4 @@
+import tasks
 import test_tabs { css }
 import server/scenarios { wait }
 import ./account { joined, signed_in }
@@ -42,5 +43,18 @@ test "an agent who is demoted loses the notes at once" {
     mika.send(Server.notes.add(number, "A note"))
     signed_in("admin").send(Server.people.set_role(mika_id, :customer))
     expect mika.send(Server.notes.list(number)) fails e and e.kind is :not_found
+  })
+}
+
+test "three agents add a note at once, and each is kept in its author's name" {
+  play(() => {
+    names = ["mika", "ren", "sora"]
+    (number, agents) = (open_case(joined("ann")), names.map(name => agent(name)))
+    simulate(only: [], () => {
+      _ = tasks.map_index(3, i => agents[i].post_call(Server.notes.add(number, "By {names[i]}")))
+      kept = agents[0].send(Server.notes.list(number)) else []
+      expect kept.map(note => "{note.author}: {note.text}").sorted()
+        == ["mika: By mika", "ren: By ren", "sora: By sora"]
+    })
   })
 }
