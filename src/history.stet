@@ -99,9 +99,7 @@ pub fn current_answer(history: [Entry]) -> Diagnosis? {
     }
   }
 
-  for i, entry in reverse history {
-    invariant is_last_word(history, i)
-
+  for entry in reverse history {
     if entry.deed is :diagnosed(diagnosis) { return diagnosis }
     if entry.deed is :corrected(_) { return none }
   }

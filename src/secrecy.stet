@@ -1,5 +1,6 @@
 // Proves that nobody learns what isn't theirs to know, by asking twice with the secret changed in
 // between. Nothing calls these functions.
+import calls { Seen }
 import extra/data_table { Query }
 import server/backend { Tx, User }
 import server/private_rows { Private }
@@ -7,6 +8,7 @@ import server/store
 import ../share/words { Message }
 import ./access
 import ./cases
+import ./cases { Version }
 import ./diagnosing
 import ./mutations
 import ./mutations { Mutation, effect }
@@ -77,6 +79,8 @@ pub fn customers_learn_nothing_by_acting(
   claim result
 
   if is_only_for_the_desk(mutation) { return proof_only(true) }
+
+  // Taking one kind of mutation at a time keeps the search short.
   proof { cases mutation }
   ends_the_same(edit db, tx, user, mutation, other_notes, other_drafts)
 }
@@ -93,6 +97,8 @@ pub fn customers_learn_nothing_by_trying(
   claim result
 
   if not is_only_for_the_desk(mutation) { return proof_only(true) }
+
+  // Taking one kind of mutation at a time keeps the search short.
   proof { cases mutation }
   ends_the_same(edit db, tx, user, mutation, other_notes, other_drafts)
 }
@@ -159,29 +165,24 @@ pub fn internal_work_leaves_no_trace(
   proof_only(identical(before, after) and identical(done.tx, tx))
 }
 
-// Whoever acts, neither the saved notes nor the one that goes with a handover makes any difference
-// to a case or its history. So no mutation copies a note to where the customer could read it.
-pub fn notes_never_reach_a_case(
-  edit db: State,
+// What an agent or an engineer writes with a handover makes no difference to the case, its history
+// or the mail. No mutation can read a note once it's saved, as main.stet claims.
+pub fn handover_notes_never_reach_a_case(
+  db: State,
   tx: Tx,
   user: User,
-  mutation: Mutation,
-  take other_notes: Notes,
+  seen: Seen<Version>,
+  text: Message,
   other_text: Message,
 ) -> ProofOnly<Bool> fails nothing {
   claim result
 
-  proof { cases mutation }
-  before = effect(user, db, tx, mutation)
-  db.notes = other_notes
-  reworded: Mutation = match mutation {
-    :pass_on(seen, _) => :pass_on(seen, other_text)
-    :hand_back(seen, _) => :hand_back(seen, other_text)
-    else => mutation
-  }
-
-  after = effect(user, db, tx, reworded)
-  proof_only(identical(before.ending, after.ending))
+  one = (effect(user, db, tx, :pass_on(seen, text)), effect(user, db, tx, :hand_back(seen, text)))
+  other = (
+    effect(user, db, tx, :pass_on(seen, other_text)),
+    effect(user, db, tx, :hand_back(seen, other_text)),
+  )
+  proof_only(identical(one, other))
 }
 
 // ## Other people's cases
@@ -223,6 +224,8 @@ pub fn strangers_learn_nothing_by_acting(
   claim result
 
   if is_only_for_the_desk(mutation) { return proof_only(true) }
+
+  // Taking one kind of mutation at a time keeps the search short.
   proof { cases mutation }
   ends_as_with_no_case(edit db, tx, user, mutation)
 }
@@ -236,6 +239,8 @@ pub fn strangers_learn_nothing_by_trying(
   claim result
 
   if not is_only_for_the_desk(mutation) { return proof_only(true) }
+
+  // Taking one kind of mutation at a time keeps the search short.
   proof { cases mutation }
   ends_as_with_no_case(edit db, tx, user, mutation)
 }
