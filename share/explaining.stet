@@ -134,6 +134,8 @@ pub data Instruction { key setting: Setting, set_to: Choice, instead_of: Choice?
 // if several combinations matched, and the agent picked one that they hadn't used.
 pub fn instructions(report: Report, used: Settings) -> List<Instruction> {
   claim result.map(card => card.setting) == Setting.all
+  claim result.map(card => card.set_to)
+    == [:binding(report.binding), :flip_edge(:short_edge), :stacking(:cover_on_top)]
   claim every card in result {
     card.instead_of
       == if needs_change(report, used, card.setting) { choice_in(used, card.setting) } else { none }

@@ -85,6 +85,16 @@ pub fn desk_cases(db: State, user: User, with_closed: Bool) -> List<(CaseNumber,
     }
   }
 
+  claim if succeeds {
+    every number: CaseNumber {
+      if db.cases.row(number) is some(case)
+          and permissions.works_on(user, case)
+          and (with_closed or case.status is not :closed) {
+        result.has((number, case))
+      }
+    }
+  }
+
   check_at_desk(user)
   found = if with_closed {
     db.cases.all().to_list()
