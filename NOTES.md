@@ -10,12 +10,13 @@
 1. A suggested explanation reproduces every page position that was reported: the same page, the same way up, or a blank.
 2. Blanks at the end pad a booklet to the next multiple of four pages.
 3. A customer who follows a diagnosis gets a booklet that reads in order, with every page upright.
-4. Correcting a report withdraws any unsent diagnosis, and a withdrawn one is never sent.
-5. A diagnosis is only sent for the report as it stands.
+4. Correcting a report withdraws any unsent diagnosis, and a withdrawn one is never sent, even if the report is changed back.
+5. A diagnosis is only sent, or shown as a case's answer, for the report as it stands.
 6. A case is with the engineers only while no combination explains its sheet.
 7. Customers never see the notes between agents and engineers, or an unsent diagnosis, and can't tell that there are any.
-8. A customer sees and changes only their own cases.
+8. A customer sees and changes only their own cases, and an engineer sees only those that were passed on.
 9. Nothing in a case's history or notes is changed, removed or put in someone else's name.
+10. Each change to a case is in its history, as the one event that accounts for it.
 
 ### Who may do what
 | Person | Sees | Does |

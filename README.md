@@ -9,32 +9,50 @@ A printer maker's support desk for booklets that came out wrong. A customer ente
 It needs Node 22.15 or later, and prints its mail in place of sending it. Anyone can join as a customer. The admin invites agents and engineers on the People screen, and can do the work of both. Any admin can demote or disable another.
 
 ## What's proved
-About the simulation, for every page count and report (share/printing.stet and share/explaining.stet):
+About the simulation, for every page count and report (share/):
 - The explanations are exactly the combinations whose simulated top sheet has every reported position: the same page the same way up, or a blank.
-- A booklet is padded to the next multiple of four pages.
-- With the proper settings, or with the advised changes made to any others, the folded booklet has its pages in order and upright, and then its blanks.
+- Under all eight combinations, each page is printed once, and the only blanks are those that pad the booklet to the next multiple of four. The other binding swaps left and right, the long edge turns the back half a turn, and the other stacking order reverses the pile.
+- With the proper settings, or with the advised changes made to any others, the folded booklet has its pages in order and upright, and then its blanks. No advised change could be skipped.
+- A diagnosis's instructions give the proper value of all three settings, so they mend the booklet even if the customer didn't use the combination that was diagnosed. Drawing them as cards is only tested.
 
-About every mutation (src/rules.stet), which the server also checks as it saves:
-- Correcting a report withdraws any unsent diagnosis.
-- A diagnosis is only drafted or sent if it explains the report as it stands, and what's sent is a draft that hasn't been withdrawn. The server checks that on each call, and refuses it otherwise.
+About every mutation, including any that's added later (src/rules.stet). The server also checks these as it saves:
+- Correcting a report withdraws any unsent diagnosis. A withdrawn one is never sent or brought back, even if the report is changed back. An agent can only dismiss it, or draft afresh without its remark.
+- A diagnosis is only drafted or sent if it explains the report as it stands, and what's sent is the draft. That holds because the server checks it on each call, and refuses otherwise.
+- Only an agent or an admin works on a draft, and never on their own case. Sending it or closing the case removes it.
 - A case is with the engineers only while no combination explains it.
-- A case stays its customer's, and every change to it adds an event to its history. Each kind of event comes only from those who may cause it, so only an agent or an admin sends a diagnosis.
-- Histories and notes are only added to, in one's own name, and a customer never writes a note.
+- A case stays its customer's. Each change to it adds one event to its history, and its report, its status and whether it has been passed on change just as that event says. No event is added otherwise.
+- Each kind of event comes only from those who may cause it, so only an agent or an admin sends a diagnosis.
+- A saved report has a known position, and no page beyond its count.
+- Histories and notes are only added to, in one's own name, and only an admin sets someone else's name. A customer never writes a note, and an engineer only on a case that was passed on.
 
-About what customers see (src/secrecy.stet and src/access.stet):
-- A customer's list of cases, and the three queries behind a case's screen, answer the same whatever notes and drafts are saved. The same goes for staff on a case that they reported.
-- Only one function can look inside a saved note, and it gives nothing to a customer.
+About who sees and does what (src/permissions.stet has NOTES.md's table as claims use it):
+- A case opens for just those whom the table names, with all of its own history and no other's. A customer's list has exactly their own cases. The queue has only cases that the person works on, so an engineer's has only those that were passed on.
+- To anyone else, each query and mutation that names a case ends as if there were no such case.
+- Writing, asking, closing, reopening, adding a note, both handovers, and drafting, discarding and sending are accepted just when the table and the case's stage allow them and the screen is up to date. A draft also has to explain the report, and not be withdrawn if it's sent. The message or the diagnosis that goes in the history is the one that was asked for.
+- The answer that a case shows explains its present report.
+
+About notes and drafts (src/secrecy.stet and src/main.stet):
+- A customer's queries and mutations give the same replies and refusals, and save and mail the same, whatever notes and drafts are saved. The same goes for staff on a case that they reported, and the queue tells them nothing of it.
+- Adding a note, or drafting, editing or discarding a diagnosis, changes no case or history and mails nobody. What's written with a handover makes no difference to those either.
+- Only the query that lists notes can look inside one, and it gives them only to those who work on the case.
+- Mail about a case is queued just when the desk writes, asks or sends a diagnosis, once, and for that case's customer.
+
+### Where the proofs stop
+- Those in src/secrecy.stet cover the queries that it names and the mutations in src/mutations.stet. A new export is only tested until it's added there. None covers how long a reply takes.
+- Those about mutations cover this build's changes. Of the rows that an earlier release saved, a start checks only that the engineers have no explained case. So if the simulation is ever changed, an answer that was sent before may no longer explain its report.
+- They take Stet's store and sign-in on trust, and end at what an export returns.
 
 ## What's only tested
-- That the wrong settings print what a real printer would. The simulation is compared with sheets that were worked out by hand, and not with a printer.
-- That allowed calls succeed and save what was asked, and that no needless change is advised.
-- That customers can't see each other's cases, that engineers see only those that were passed on, and that no other route or email gives away a note or a draft. How long a reply takes isn't tested.
-- Statuses, the desk's lanes, the email, and everything on the page, including the drawings and the wording of the advice.
-- Screens that are out of date, people acting at once, lost replies and restarts.
+- That the simulation prints what a real printer would. It's compared with sheets that were worked out by hand, and not with a printer.
+- That a valid report, correction or remark is accepted, that a correction or a remark is saved as it was typed, and the daily limit.
+- The desk's lanes and their order, the notes' text, and that mail arrives and has only a link. src/model.tests plays generated steps on the server and on a plain model, and compares the lanes, notes and mail too.
+- Accounts, and that the routes which aren't about cases give nothing away.
+- Everything on the page, including the drawings and the wording of the advice.
+- People acting at once, lost replies and restarts.
 
 ## Finding your way
 - share/ has the simulation, which the server and the page both run.
-- src/ is the server. Start with state.stet, workflow.stet and access.stet. Its .tests files play scenes with several people.
+- src/ is the server. Start with state.stet, workflow.stet and access.stet. permissions.stet, secrecy.stet and mutations.stet are only for proofs. Its .tests files play scenes with several people.
 - site/ is the page, which starts in site/src/app.stet.
 
 The page uses Stet's look, data table, tabs, menus, dialog, toasts, avatars and icons. It leaves out extra/diff_view, since a correction changes a few fields and not a text, and extra/panes, since a case's two columns scroll as one page and stack on a phone. No part draws a sheet of paper, so site/src/drawings.stet does.
