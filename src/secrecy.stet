@@ -13,6 +13,7 @@ import ./diagnosing
 import ./mutations
 import ./mutations { Mutation, effect }
 import ./notes
+import ./permissions
 import ./queue
 import ./queue { Lane }
 import ./roles
@@ -139,6 +140,9 @@ pub fn the_queue_tells_them_nothing(
   claim result
 
   if not is_customer(db, user, number) { return proof_only(true) }
+
+  // So the draft that's changed below isn't that of any row in the queue.
+  prove if db.cases.row(number) is some(case) { not permissions.works_on(user, case) }
   before = outcome(() => queue.list(user, db, lane, query))
   db.notes = other_notes
   if other_draft is some(draft) { db.unsent.put(number, draft) } else { db.unsent.remove(number) }
