@@ -42,6 +42,19 @@ test "a sheet that's right gets a diagnosis with nothing to change" {
   })
 }
 
+// The back wasn't reported, so the customer may well have flipped on the long edge.
+test "a sheet that only might be right isn't called right, and is printed again" {
+  play(() => {
+    (ann, mika) = (joined("ann"), agent("mika"))
+    number = open_case(ann, sheet: "8 1 ? ?")
+    draft(mika, number, used: printing.proper_settings(:left))
+    send_draft(mika, number)
+    home = ann.open_tab("/cases/{number}")
+    expect home.texts(css(".headline")) == ["Check these settings, and print again"]
+    expect home.texts(css(".detail")) == ["Check each setting, and print again."]
+  })
+}
+
 test "an agent whose Send is overtaken by a correction is told that the draft was withdrawn" {
   play(() => {
     ann = joined("ann")
