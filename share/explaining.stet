@@ -165,6 +165,26 @@ pub proof fn instructions_mend_any_booklet(
     == printing.intended_page(report.page_count, place)
 }
 
+// Whether the customer is told to print again, or else to fold the pile that they have.
+pub fn needs_reprint(report: Report, used: Settings) -> Bool {
+  not changes(report, used).is_empty()
+}
+
+// They may have printed with any combination that explains their report.
+pub proof fn no_spoiled_pile_is_called_right(
+  report: Report,
+  diagnosed: Settings,
+  actual: Settings,
+  place: Int,
+) {
+  require 1 <= place <= printing.padded_count(report.page_count)
+  require explains(diagnosed, report),
+    explains(actual, report),
+    not needs_reprint(report, diagnosed)
+  claim printing.folded_page(report.page_count, actual, report.binding, place)
+    == printing.intended_page(report.page_count, place)
+}
+
 // ## Sheets that may have been misread
 
 pub type Misreading = held_upside_down | back_read_first

@@ -29,7 +29,7 @@ pub view DiagnosisText(diagnosis: Diagnosis) {
 
   <hgroup>
     <h2 class="headline">
-      if changes.is_empty() {
+      if not explaining.needs_reprint(diagnosis.report, diagnosis.used) {
         "Your top sheet is as it should be"
       } else {
         "Change {changes.size.with_noun("setting", "settings")}, and print again"
