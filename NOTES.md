@@ -33,6 +33,7 @@ On a case that they reported themselves, anyone is just its customer, whatever t
 - A position can be reported as "Can't tell", which fits any page. At least one of the four has to be known.
 - A blank has no way up.
 - A diagnosis leaves out a setting that makes no difference: the stacking order of one sheet, or the flip edge of one page.
+- A diagnosis only says that the sheet is right if every combination that explains it prints a proper booklet. Otherwise it says to print again, even if the one that was picked needs no change.
 - If a sheet would only be explained when held another way round, the app says so, but never offers that as an explanation.
 - Saving a report without changing it isn't a correction. A change to the printer's model is one.
 - A correction puts the case back with the agents, unless it's with the engineers and still unexplained. A diagnosis that was already sent stays in the history.

@@ -14,6 +14,7 @@ About the simulation, for every page count and report (share/):
 - Under all eight combinations, each page is printed once, and the only blanks are those that pad the booklet to the next multiple of four. The other binding swaps left and right, the long edge turns the back half a turn, and the other stacking order reverses the pile.
 - With the proper settings, or with the advised changes made to any others, the folded booklet has its pages in order and upright, and then its blanks. No advised change could be skipped.
 - A diagnosis's instructions give the proper value of all three settings, so they mend the booklet even if the customer didn't use the combination that was diagnosed. Drawing them as cards is only tested.
+- A sheet is only called right if the pile reads in order, whichever of the combinations that explain it was used. One that's reported in full, and is right, is always called so.
 
 About every mutation, including any that's added later (src/rules.stet). The server also checks these as it saves:
 - Correcting a report withdraws any unsent diagnosis. A withdrawn one is never sent or brought back, even if the report is changed back. An agent can only dismiss it, or draft afresh without its remark.

@@ -165,22 +165,19 @@ pub proof fn instructions_mend_any_booklet(
     == printing.intended_page(report.page_count, place)
 }
 
-// Whether the customer is told to print again, or else to fold the pile that they have.
-pub fn needs_reprint(report: Report, used: Settings) -> Bool {
-  not changes(report, used).is_empty()
+// Whether the customer may fold the pile that they have, without printing again. They may have used
+// any combination that explains the report, so this doesn't go by the one that was diagnosed.
+pub fn is_surely_right(report: Report) -> Bool {
+  // Nobody whose whole top sheet is right has to print again.
+  spec proper = printing.top_sheet(report.page_count, printing.proper_settings(report.binding))
+  claim if report.sheet == proper { result }
+
+  is_explained(report) and explanations(report).all(used => changes(report, used).is_empty())
 }
 
-// They may have printed with any combination that explains their report.
-pub proof fn no_spoiled_pile_is_called_right(
-  report: Report,
-  diagnosed: Settings,
-  actual: Settings,
-  place: Int,
-) {
+pub proof fn no_spoiled_pile_is_called_right(report: Report, actual: Settings, place: Int) {
   require 1 <= place <= printing.padded_count(report.page_count)
-  require explains(diagnosed, report),
-    explains(actual, report),
-    not needs_reprint(report, diagnosed)
+  require explains(actual, report), is_surely_right(report)
   claim printing.folded_page(report.page_count, actual, report.binding, place)
     == printing.intended_page(report.page_count, place)
 }

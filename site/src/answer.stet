@@ -29,8 +29,10 @@ pub view DiagnosisText(diagnosis: Diagnosis) {
 
   <hgroup>
     <h2 class="headline">
-      if not explaining.needs_reprint(diagnosis.report, diagnosis.used) {
+      if explaining.is_surely_right(diagnosis.report) {
         "Your top sheet is as it should be"
+      } else if changes.is_empty() {
+        "Check these settings, and print again"
       } else {
         "Change {changes.size.with_noun("setting", "settings")}, and print again"
       }

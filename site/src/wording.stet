@@ -4,7 +4,7 @@ import ../../share/explaining { Choice, Setting }
 import ../../share/printing
 import ../../share/printing { FlipEdge, Settings, Stacking }
 import ../../share/report { Binding, Mark, PageCount, Position, Report }
-import ../../src/workflow { Status }
+import ../../src/workflow { Diagnosis, Status }
 
 pub fn title_of(report: Report) -> Text {
   "{report.page_count.with_noun("page", "pages")}, bound on the {report.binding.name}"
@@ -55,6 +55,16 @@ pub fn advice(report: Report, used: Settings) -> Text {
   })
 
   if steps.is_empty() { "No setting has to change." } else { steps.join(" ") }
+}
+
+// A diagnosis in a line. Unlike `advice`, this allows for another combination having been used.
+pub fn summary(diagnosis: Diagnosis) -> Text {
+  Diagnosis { report, used, .. } = diagnosis
+  if explaining.changes(report, used).is_empty() and not explaining.is_surely_right(report) {
+    return "Check each setting, and print again."
+  }
+
+  advice(report, used)
 }
 
 pub fn describe(mark: Mark) -> Text {

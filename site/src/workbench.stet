@@ -108,7 +108,7 @@ view WithdrawnDraft(draft: ShownDraft, on.dismiss) {
       </p>
       <button class="small" on.click={await on.dismiss()}>"Dismiss"</button>
     </header>
-    <del class="muted">{wording.advice(diagnosis.report, diagnosis.used)}</del>
+    <del class="muted">{wording.summary(diagnosis)}</del>
     if not diagnosis.remark.is_blank() { <p class="said muted">{diagnosis.remark}</p> }
   </section>
 }
