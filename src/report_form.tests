@@ -79,3 +79,13 @@ test "a report is made once, whatever the network does" {
     expect ann.send(Server.cases.mine()).size == 1
   })
 }
+
+// The form says to hold the front upright, so someone who takes the back of "8 1 7v 2v" for its
+// front also turns the sheet around.
+test "the form asks about a long-edge sheet that was read back first" {
+  play(() => {
+    tab = joined("ann").open_tab("/report")
+    fill_in(tab, "8", "2 7 1v 8v")
+    expect tab.texts(css(".alert")).any(text => text.contains("the back have been swapped"))
+  })
+}
