@@ -217,3 +217,32 @@ fn turned(mark: Mark) -> Mark {
   :page(page) = mark else return mark
   :page(Page { ..page, is_upside_down: not page.is_upside_down })
 }
+
+// What's seen of a sheet that has been turned over from side to side, or half a turn around, or
+// both. There's no other way to hold it wide.
+spec fn as_held(sheet: Sheet, is_turned_over: Bool, is_turned_around: Bool) -> Sheet {
+  front = (sheet.front_left, sheet.front_right)
+  back = (sheet.back_left, sheet.back_right)
+  (front_left, front_right) =
+    side_as_held(if is_turned_over { back } else { front }, is_turned_around)
+  (back_left, back_right) =
+    side_as_held(if is_turned_over { front } else { back }, is_turned_around)
+  Sheet { front_left, front_right, back_left, back_right }
+}
+
+spec fn side_as_held(side: (Mark, Mark), is_turned_around: Bool) -> (Mark, Mark) {
+  if is_turned_around { (turned(side.1), turned(side.0)) } else { side }
+}
+
+// However a sheet that has an explanation is held, it's never taken for a fault in the driver
+// without a question.
+pub proof fn no_misreading_goes_unnoticed(
+  report: Report,
+  is_turned_over: Bool,
+  is_turned_around: Bool,
+) {
+  require is_explained(report)
+
+  spec misread = Report { ..report, sheet: as_held(report.sheet, is_turned_over, is_turned_around) }
+  claim is_explained(misread) or not likely_misreadings(misread).is_empty()
+}
