@@ -184,7 +184,7 @@ pub proof fn no_spoiled_pile_is_called_right(report: Report, actual: Settings, p
 
 // ## Sheets that may have been misread
 
-pub type Misreading = held_upside_down | back_read_first
+pub type Misreading = held_upside_down | back_read_first | back_read_first_and_upside_down
 
 // The ways of holding the sheet wrongly that would account for a report that nothing explains.
 // These are reasons to ask the customer again, and never explanations.
@@ -209,6 +209,12 @@ fn undo(misreading: Misreading, sheet: Sheet) -> Sheet {
       front_right: back_right,
       back_left: front_left,
       back_right: front_right,
+    }
+    :back_read_first_and_upside_down => Sheet {
+      front_left: turned(back_right),
+      front_right: turned(back_left),
+      back_left: turned(front_right),
+      back_right: turned(front_left),
     }
   }
 }

@@ -88,6 +88,7 @@ test "no change is advised that the booklet could do without" {
 test "a sheet that was held the wrong way is noticed, but isn't explained" {
   expect likely_misreadings(report_of(8, :left, "1v 8v 7v 2v")) == [:held_upside_down]
   expect likely_misreadings(report_of(8, :left, "2 7 8 1")) == [:back_read_first]
+  expect likely_misreadings(report_of(8, :left, "2 7 1v 8v")) == [:back_read_first_and_upside_down]
   expect likely_misreadings(report_of(8, :left, each("8 1 2 7", "8 1 1 8"))).is_empty()
   expect not is_explained(report_of(8, :left, each("1v 8v 7v 2v", "2 7 8 1")))
 }

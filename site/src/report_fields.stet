@@ -112,6 +112,7 @@ table usual_for(binding: Binding) -> Str {
 }
 
 pub table question_about(misreading: Misreading) -> Str {
-  :held_upside_down => "Could the sheet have been held upside down? The side that was facing up should read upright."
-  :back_read_first  => "Could the front and the back have been swapped? The front is the side that was facing up on the pile."
+  :held_upside_down                => "Could the sheet have been held upside down? The side that was facing up should read upright."
+  :back_read_first                 => "Could the front and the back have been swapped? The front is the side that was facing up on the pile."
+  :back_read_first_and_upside_down => "Could the front and the back have been swapped? Turn the sheet over from top to bottom, and see if that side was the one facing up."
 }
