@@ -4,7 +4,7 @@ import server/scenarios
 import ../share/report { report_of }
 import ./account { joined }
 import ./cases
-import ./helpers { agent, correct_sheet, file_of, open_case, seen }
+import ./helpers { agent, correct_sheet, draft, file_of, open_case, seen, send_draft }
 import ./main { play }
 import ./report_form { enter_sheet }
 
@@ -47,6 +47,22 @@ test "a correction puts the case back with the agents, unless it changes nothing
     expect file_of(ann, number).status is :waiting_for_customer
     correct_sheet(ann, number, "8 1 2 7")
     expect file_of(ann, number).status is :open
+  })
+}
+
+test "a customer whose new print is the same as the old is told to write instead" with test_tabs {
+  play(() => {
+    (ann, mika) = (joined("ann"), agent("mika"))
+    number = open_case(ann)
+    draft(mika, number)
+    send_draft(mika, number)
+    tab = ann.open_tab("/cases/{number}")
+    tab.click("Correct the report")
+    tab.click("Save correction")
+    expect tab.address() == "/cases/{number}/correct"
+    expect tab.is_visible(
+      "Nothing in the report has changed. If the sheet is still like this, say so in the case's conversation."
+    )
   })
 }
 
