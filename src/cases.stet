@@ -122,6 +122,12 @@ export mutation correct(
     permissions.allows(old db, user, number, :correct) and db.cases.row(number)?.report == result
   }
 
+  // Whoever is told that it was saved can count on its being in the history.
+  claim if succeeds {
+    history.latest(db, number) == :corrected(result)
+      and db.cases.row(number)?.revision != (old db).cases.row(number)?.revision
+  }
+
   case = access.case(db, user, number, :correct)
   report = change.over(case.report)
   if report.problem() is some(problem) { fail calls.invalid(problem) }
