@@ -4,7 +4,7 @@
 - **What does the wrong stacking order do?** We take it to reverse the order of the sheets and leave each one's front facing up, so the center sheet lies on top. (Turning the whole pile over wouldn't scramble a booklet.)
 - **Which flip edge is right?** We take the short edge, as on a landscape sheet with two pages side by side. Flipping on the long edge turns the back half a turn, so its pages are upside down and change places.
 - **What if the sheet is just as it should be?** A combination explains it, so it can't go to the engineers. The agent sends a diagnosis that says that nothing has to change, and how to fold the pile.
-- **What if the advice doesn't help?** While a combination still explains the sheet, the case can't go to the engineers. The customer corrects the report to show the new print, and it's diagnosed afresh.
+- **What if the advice doesn't help?** While a combination still explains the sheet, the case can't go to the engineers. The customer corrects the report to show the new print, or writes if it's the same, and an agent looks again. So a driver that ignores a setting never reaches the engineers. Should an agent be able to pass on a case whose advice has failed?
 
 ## Rules that must always hold
 1. A suggested explanation reproduces every page position that was reported: the same page, the same way up, or a blank.
@@ -35,7 +35,7 @@ On a case that they reported themselves, anyone is just its customer, whatever t
 - A diagnosis leaves out a setting that makes no difference: the stacking order of one sheet, or the flip edge of one page.
 - A diagnosis only says that the sheet is right if every combination that explains it prints a proper booklet. Otherwise it says to print again, even if the one that was picked needs no change.
 - If a sheet would only be explained when held another way round, the app says so, but never offers that as an explanation.
-- Saving a report without changing it isn't a correction. A change to the printer's model is one.
+- A correction that changes nothing is refused, and says to write in the conversation instead. A change to the printer's model counts.
 - A correction puts the case back with the agents, unless it's with the engineers and still unexplained. A diagnosis that was already sent stays in the history.
 - A case has at most one unsent diagnosis, which any agent can change, discard or send. Closing the case discards it.
 - A customer's message puts a case that was waiting for them back with the agents.

@@ -131,10 +131,13 @@ export mutation correct(
   case = access.case(db, user, number, :correct)
   report = change.over(case.report)
   if report.problem() is some(problem) { fail calls.invalid(problem) }
-  if report != case.report {
-    history.record(edit db, edit tx, number, case, :corrected(report))
+  if report == case.report {
+    fail calls.invalid(
+      "Nothing in the report has changed. If the sheet is still like this, say so in the case's conversation."
+    )
   }
 
+  history.record(edit db, edit tx, number, case, :corrected(report))
   report
 }
 

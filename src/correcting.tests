@@ -43,7 +43,7 @@ test "a correction puts the case back with the agents, unless it changes nothing
     (ann, mika) = (joined("ann"), agent("mika"))
     number = open_case(ann, "8 1 7v 2v")
     mika.send(Server.cases.ask(seen(mika, number), "Are you sure?"))
-    correct_sheet(ann, number, "8 1 7v 2v")
+    expect correct_sheet(ann, number, "8 1 7v 2v") fails e and e.message.contains("Nothing in")
     expect file_of(ann, number).status is :waiting_for_customer
     correct_sheet(ann, number, "8 1 2 7")
     expect file_of(ann, number).status is :open

@@ -72,7 +72,7 @@ test "saving a report unchanged leaves the draft, and closing the case discards 
     (ann, mika) = (joined("ann"), agent("mika"))
     number = open_case(ann, sheet: "8 1 7v 2v")
     draft(mika, number)
-    correct_sheet(ann, number, "8 1 7v 2v")
+    expect correct_sheet(ann, number, "8 1 7v 2v") fails e and e.message.contains("Nothing in")
     expect proposal(mika, number).value.draft?.is_withdrawn == false
     ann.send(Server.cases.close(seen(ann, number)))
     ann.send(Server.cases.reopen(seen(ann, number)))

@@ -65,12 +65,12 @@ fn Model.allows(self, step: Step) -> Bool {
     :send => @draft is :ready
     :pass_on => @status is not :with_engineers and not @sheet.is_explained
     :hand_back => @status is :with_engineers
-    :correct(_) | :write | :reply | :discard | :close => true
+    :correct(sheet) => sheet != @sheet
+    :write | :reply | :discard | :close => true
   }
 }
 
 fn Model.apply(edit self, step: Step, index: Int) {
-  if step == :correct(@sheet) { return }
   was = @status
   match step {
     :correct(sheet) => {

@@ -18,7 +18,9 @@ pub view AnswerCard(file: CaseFile, diagnosis: Diagnosis) {
         <button class="primary" on.click={await Server.cases.close(Seen.of(file.version))}>
           "That fixed it"
         </button>
-        <span class="muted">"Still wrong? Correct the report to show the new top sheet."</span>
+        <span class="muted">
+          "Still wrong? Correct the report to show the new top sheet, or write to us if it's the same."
+        </span>
       </div>
     }
   </section>
