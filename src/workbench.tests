@@ -2,7 +2,7 @@ import test_tabs { css }
 import server/scenarios { becomes_true, wait }
 import ../share/printing { Settings }
 import ./account { joined }
-import ./helpers { agent, correct_sheet, draft, file_of, open_case, send_draft }
+import ./helpers { agent, correct_sheet, draft, file_of, open_case, proposal, send_draft }
 import ./main { play }
 
 with scenarios, test_tabs
@@ -69,6 +69,32 @@ test "an agent whose Send is overtaken by a correction is told that the draft wa
     expect desk.is_visible("The report was corrected, so mika's draft has been withdrawn.")
     expect not desk.is_visible("Send diagnosis") and file_of(ann, number).answer is none
     expect desk.texts(css(".advice")) == ["Set stacking order to “Cover on top”."]
+  })
+}
+
+// A hidden tab isn't kept up to date, so it never sees the first draft withdrawn.
+test "a remark that was written for an earlier report isn't saved on the new draft unasked" {
+  play(() => {
+    (ann, mika, ren) = (joined("ann"), agent("mika"), agent("ren"))
+    number = open_case(ann, sheet: "8 1 7v 2v")
+    desk = mika.open_tab("/cases/{number}")
+    desk.click("Draft this diagnosis")
+    desk.click("Add a remark")
+    desk.type("Remark for the customer", "Leave the binding side alone.")
+    desk.hide()
+    wait(1m)
+    correct_sheet(ann, number, "1 8 7 2")
+    draft(ren, number, used: printing.proper_settings(:right))
+    desk.show()
+    wait(3s)
+    desk.click("Save remark")
+    expect proposal(ren, number).value.draft?.diagnosis.remark == ""
+
+    // The text is kept, and they can still save it once they've looked.
+    expect desk.value("Remark for the customer") == "Leave the binding side alone."
+    desk.type("Remark for the customer", "It's the binding side after all.")
+    desk.click("Save remark")
+    expect desk.texts(css(".draft blockquote")) == ["It's the binding side after all."]
   })
 }
 
