@@ -22,6 +22,7 @@ import ./notes
 import ./people
 import ./routes
 import ./secrecy
+import ./staleness
 import ./state { database }
 
 // There's no other way to look inside a note, so no mutation can copy one to a case or a mail.

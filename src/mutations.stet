@@ -1,5 +1,5 @@
-// Every mutation about a case as one value, so that secrecy.stet can prove something of them all.
-// Nothing else calls this.
+// Every mutation about a case as one value, so that secrecy.stet and staleness.stet can prove
+// something of them all. Nothing else calls this.
 import calls
 import calls { Edit, Seen }
 import error
@@ -35,7 +35,7 @@ pub type Mutation =
 
 pub type Reply = done | opened(CaseNumber) | report(Report) | remark(Remark)
 
-fn run(user: User, edit db: State, edit tx: Tx, mutation: Mutation) -> Reply {
+pub fn run(user: User, edit db: State, edit tx: Tx, mutation: Mutation) -> Reply {
   match mutation {
     :open(report) => return :opened(cases.open(user, edit db, edit tx, report))
     :correct(number, change) =>
@@ -65,6 +65,16 @@ pub fn case_named(mutation: Mutation) -> CaseNumber? {
     :ask(seen, _) | :close(seen) | :reopen(seen) | :pass_on(seen, _) | :hand_back(seen, _) =>
       seen.value.number
     :draft(seen, _) | :discard(seen) | :send(seen) => seen.value.number
+  }
+}
+
+// How many events the case had on the caller's screen, or none if the mutation doesn't say.
+pub fn revision_seen(mutation: Mutation) -> Int? {
+  match mutation {
+    :open(_) | :correct(_, _) | :write(_, _) | :set_remark(_, _) | :add_note(_, _) => none
+    :ask(seen, _) | :close(seen) | :reopen(seen) | :pass_on(seen, _) | :hand_back(seen, _) =>
+      seen.value.revision
+    :draft(seen, _) | :discard(seen) | :send(seen) => seen.value.revision
   }
 }
 
