@@ -37,7 +37,7 @@ On a case that they reported themselves, anyone is just its customer, whatever t
 - If a sheet would only be explained when held another way round, the app says so, but never offers that as an explanation.
 - A correction that changes nothing is refused, and says to write in the conversation instead. A change to the printer's model counts.
 - A correction puts the case back with the agents, unless it's with the engineers and still unexplained. A diagnosis that was already sent stays in the history.
-- A case has at most one unsent diagnosis, which any agent can change, discard or send. Closing the case discards it.
+- A case has at most one unsent diagnosis, which any agent can change, discard or send. Closing the case discards it. Saving its remark is stopped once if anything has been added to the history meanwhile.
 - A customer's message puts a case that was waiting for them back with the agents.
 - A closed case has to be reopened before anything but a note is added.
 - A customer is emailed a link when an agent writes to them or sends a diagnosis. The email has nothing else of the case.

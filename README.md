@@ -32,6 +32,7 @@ About who sees and does what (src/permissions.stet has NOTES.md's table as claim
 - To anyone else, each query and mutation that names a case ends as if there were no such case.
 - Writing, asking, closing, reopening, adding a note, both handovers, and drafting, discarding and sending are accepted just when the table and the case's stage allow them and the screen is up to date. A draft also has to explain the report, and not be withdrawn if it's sent. The message or the diagnosis that goes in the history is the one that was asked for.
 - A correction that's accepted is in the history.
+- Apart from a correction, only a call that names the case's present revision can change its draft (src/staleness.stet). That the page names the one that the person saw is only tested.
 - The answer that a case shows explains its present report.
 
 About notes and drafts (src/secrecy.stet and src/main.stet):
@@ -41,7 +42,7 @@ About notes and drafts (src/secrecy.stet and src/main.stet):
 - Mail about a case is queued just when the desk writes, asks or sends a diagnosis, once, and for that case's customer.
 
 ### Where the proofs stop
-- Those in src/secrecy.stet cover the queries that it names and the mutations in src/mutations.stet. A new export is only tested until it's added there. None covers how long a reply takes.
+- Those in src/secrecy.stet and src/staleness.stet cover the queries that they name and the mutations in src/mutations.stet. A new export is only tested until it's added there. None covers how long a reply takes.
 - Those about mutations cover this build's changes. Of the rows that an earlier release saved, a start checks only that the engineers have no explained case. So if the simulation is ever changed, an answer that was sent before may no longer explain its report.
 - They take Stet's store and sign-in on trust, and end at what an export returns.
 
@@ -55,7 +56,7 @@ About notes and drafts (src/secrecy.stet and src/main.stet):
 
 ## Finding your way
 - share/ has the simulation, which the server and the page both run.
-- src/ is the server. Start with state.stet, workflow.stet and access.stet. permissions.stet, secrecy.stet and mutations.stet are only for proofs. Its .tests files play scenes with several people.
+- src/ is the server. Start with state.stet, workflow.stet and access.stet. permissions.stet, secrecy.stet, staleness.stet and mutations.stet are only for proofs. Its .tests files play scenes with several people.
 - site/ is the page, which starts in site/src/app.stet.
 
 The page uses Stet's look, data table, tabs, menus, dialog, toasts, avatars and icons. It leaves out extra/diff_view, since a correction changes a few fields and not a text, and extra/panes, since a case's two columns scroll as one page and stack on a phone. No part draws a sheet of paper, so site/src/drawings.stet does.

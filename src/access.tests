@@ -106,7 +106,9 @@ fn work_a_case(customer: TestClient, admin: TestClient) {
   draft(admin, number)
   admin.send(Server.diagnosing.discard(proposal(admin, number)))
   draft(admin, number)
-  _ = admin.send(Server.diagnosing.set_remark(number, Edit.of("", "It's under Finishing.")))
+  _ = admin.send(
+    Server.diagnosing.set_remark(seen(admin, number), Edit.of("", "It's under Finishing."))
+  )
   send_draft(admin, number)
   admin.send(Server.notes.add(number, "A note"))
   admin.send(Server.cases.ask(seen(admin, number), "Which tray?"))
@@ -115,7 +117,7 @@ fn work_a_case(customer: TestClient, admin: TestClient) {
   draft(admin, number)
   _ = admin.send(
     Server.diagnosing.set_remark(
-      number,
+      seen(admin, number),
       Edit.of("", "Unsent, for {file_of(admin, number).customer}"),
     )
   )

@@ -18,7 +18,7 @@ test "a customer is mailed for each reply and diagnosis, and never for a note or
     ann.send(Server.cases.write(number, "Hello"))
     mika.send(Server.notes.add(number, "A note"))
     draft(mika, number)
-    _ = mika.send(Server.diagnosing.set_remark(number, Edit.of("", "Second thoughts")))
+    _ = mika.send(Server.diagnosing.set_remark(seen(mika, number), Edit.of("", "Second thoughts")))
     mika.send(Server.diagnosing.discard(proposal(mika, number)))
     draft(mika, number)
     wait(1m)

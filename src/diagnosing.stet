@@ -6,6 +6,8 @@ import ../share/printing { Settings }
 import ../share/words { Remark }
 import ./access
 import ./account
+import ./cases
+import ./cases { Version }
 import ./history
 import ./permissions
 import ./state { CaseNumber, State, Unsent }
@@ -77,19 +79,22 @@ export mutation draft(
   db.unsent.put(number, Unsent { diagnosis, author_id: tx.user_id })
 }
 
+// The draft may have been withdrawn and replaced meanwhile, which the old remark wouldn't show.
 export mutation set_remark(
   user: User,
   edit db: State,
-  number: CaseNumber,
+  seen: Seen<Version>,
   change: Edit<Remark>,
 ) -> Remark {
   claim if succeeds {
-    permissions.allows(old db, user, number, :diagnose)
-      and db.unsent.row(number)?.diagnosis.remark == result
+    cases.may_decide(old db, user, seen, :diagnose)
+      and db.unsent.row(seen.value.number)?.diagnosis.remark == result
   }
 
+  number = seen.value.number
   case = access.case(db, user, number, :diagnose)
   var unsent = sendable(db, number, case)
+  cases.check_unchanged(seen, case)
   unsent.diagnosis.remark = change.over(unsent.diagnosis.remark)
   db.unsent.put(number, unsent)
   unsent.diagnosis.remark

@@ -22,7 +22,9 @@ test "one agent drafts a diagnosis, and another sends it after a restart" {
     (ann, mika, ren) = (joined("ann"), agent("mika"), agent("ren"))
     number = open_case(ann)
     draft(mika, number)
-    _ = mika.send(Server.diagnosing.set_remark(number, Edit.of("", "It's under Finishing.")))
+    _ = mika.send(
+      Server.diagnosing.set_remark(seen(mika, number), Edit.of("", "It's under Finishing."))
+    )
     expect sent_diagnoses(ann, number).is_empty()
     kill()
     start([])
@@ -55,7 +57,9 @@ test "a correction withdraws the draft, even if that still fits or the report is
     (ann, mika) = (joined("ann"), agent("mika"))
     number = open_case(ann, sheet: "8 1 7v 2v")
     draft(mika, number)
-    _ = mika.send(Server.diagnosing.set_remark(number, Edit.of("", "For the first report")))
+    _ = mika.send(
+      Server.diagnosing.set_remark(seen(mika, number), Edit.of("", "For the first report"))
+    )
     correct_sheet(each(ann, mika), number, "8 1 7v ?")
     expect send_draft(mika, number) fails e and e.message.contains("was withdrawn")
     correct_sheet(ann, number, "8 1 7v 2v")
@@ -85,7 +89,7 @@ test "an agent can't send, replace or discard a draft that another has changed s
     (mika, ren, number) = (agent("mika"), agent("ren"), open_case(joined("ann")))
     draft(mika, number)
     stale = proposal(mika, number)
-    _ = ren.send(Server.diagnosing.set_remark(number, Edit.of("", "Not checked yet")))
+    _ = ren.send(Server.diagnosing.set_remark(seen(ren, number), Edit.of("", "Not checked yet")))
     call = each(
       Server.diagnosing.send(stale),
       Server.diagnosing.discard(stale),

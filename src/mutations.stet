@@ -26,7 +26,7 @@ pub type Mutation =
   | close(Seen<Version>)
   | reopen(Seen<Version>)
   | draft(Seen<Proposal>, Settings)
-  | set_remark(CaseNumber, Edit<Remark>)
+  | set_remark(Seen<Version>, Edit<Remark>)
   | discard(Seen<Proposal>)
   | send(Seen<Proposal>)
   | pass_on(Seen<Version>, Message)
@@ -45,8 +45,7 @@ pub fn run(user: User, edit db: State, edit tx: Tx, mutation: Mutation) -> Reply
     :close(seen) => cases.close(user, edit db, edit tx, seen)
     :reopen(seen) => cases.reopen(user, edit db, edit tx, seen)
     :draft(seen, used) => diagnosing.draft(user, edit db, edit tx, seen, used)
-    :set_remark(number, change) =>
-      return :remark(diagnosing.set_remark(user, edit db, number, change))
+    :set_remark(seen, change) => return :remark(diagnosing.set_remark(user, edit db, seen, change))
     :discard(seen) => diagnosing.discard(user, edit db, seen)
     :send(seen) => diagnosing.send(user, edit db, edit tx, seen)
     :pass_on(seen, question) => escalating.pass_on(user, edit db, edit tx, seen, question)
@@ -60,21 +59,22 @@ pub fn run(user: User, edit db: State, edit tx: Tx, mutation: Mutation) -> Reply
 pub fn case_named(mutation: Mutation) -> CaseNumber? {
   match mutation {
     :open(_) => none
-    :correct(number, _) | :write(number, _) | :set_remark(number, _) | :add_note(number, _) =>
-      number
+    :correct(number, _) | :write(number, _) | :add_note(number, _) => number
     :ask(seen, _) | :close(seen) | :reopen(seen) | :pass_on(seen, _) | :hand_back(seen, _) =>
       seen.value.number
     :draft(seen, _) | :discard(seen) | :send(seen) => seen.value.number
+    :set_remark(seen, _) => seen.value.number
   }
 }
 
 // How many events the case had on the caller's screen, or none if the mutation doesn't say.
 pub fn revision_seen(mutation: Mutation) -> Int? {
   match mutation {
-    :open(_) | :correct(_, _) | :write(_, _) | :set_remark(_, _) | :add_note(_, _) => none
+    :open(_) | :correct(_, _) | :write(_, _) | :add_note(_, _) => none
     :ask(seen, _) | :close(seen) | :reopen(seen) | :pass_on(seen, _) | :hand_back(seen, _) =>
       seen.value.revision
     :draft(seen, _) | :discard(seen) | :send(seen) => seen.value.revision
+    :set_remark(seen, _) => seen.value.revision
   }
 }
 

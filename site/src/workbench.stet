@@ -3,7 +3,7 @@ import calls
 import editing { Draft }
 import widgets/toasts
 import ../../share/words { Remark }
-import ../../src/cases { CaseFile }
+import ../../src/cases { CaseFile, Version }
 import ../../src/diagnosing
 import ../../src/diagnosing { Proposal, ShownDraft }
 import ./answer { DiagnosisText }
@@ -47,7 +47,7 @@ pub view Workbench(file: CaseFile, proposal: Proposal) {
       <WithdrawnDraft draft={draft} on.dismiss={await Server.diagnosing.discard(@decision.seen)}/>
     } else {
       <DraftCard
-        number={proposal.number}
+        version={file.version}
         draft={draft}
         on.send={await send()}
         on.discard={await Server.diagnosing.discard(@decision.seen)}
@@ -56,7 +56,7 @@ pub view Workbench(file: CaseFile, proposal: Proposal) {
   }
 }
 
-view DraftCard(number: Int, draft: ShownDraft, on.send, on.discard) {
+view DraftCard(version: Version, draft: ShownDraft, on.send, on.discard) {
   var is_editing = false
 
   <section id="draft" class="card stack draft" aria-label="The draft" tabindex="-1">
@@ -66,7 +66,7 @@ view DraftCard(number: Int, draft: ShownDraft, on.send, on.discard) {
     // Send is hidden meanwhile, so that nobody takes a remark that's only typed for one that's
     // sent.
     if @is_editing {
-      <RemarkForm number={number} remark={draft.diagnosis.remark} on.close={@is_editing = false}/>
+      <RemarkForm version={version} remark={draft.diagnosis.remark} on.close={@is_editing = false}/>
     } else {
       <div class="row">
         <button class="primary" on.click={await on.send()}>"Send diagnosis"</button>
@@ -79,14 +79,15 @@ view DraftCard(number: Int, draft: ShownDraft, on.send, on.discard) {
   </section>
 }
 
-view RemarkForm(number: Int, remark: Remark, on.close) {
+view RemarkForm(version: Version, remark: Remark, on.close) {
+  live decision = calls.deciding_on(version)
   var typed = Draft.of(remark)
 
   <form
     edits={edit @typed}
-    key={number}
+    key={version.number}
     on.submit={
-      await Server.diagnosing.set_remark(number, form)
+      await Server.diagnosing.set_remark(@decision.seen, form)
       on.close()
     }
   >
