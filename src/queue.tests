@@ -90,6 +90,30 @@ test "a message on a case that's with the engineers needs an agent, until one re
   })
 }
 
+test "a reply that crosses a customer's message doesn't take the case from the agents"
+    with test_tabs {
+  play(() => {
+    (ann, mika) = (joined("ann"), agent("mika"))
+    number = open_case(ann, sheet: unexplained)
+    escalate(mika, number)
+    desk = mika.open_tab("/cases/{number}")
+    desk.type("Message", "Our engineers have it now.")
+    if each(true, false) {
+      desk.set_network(:late_request(2s))
+      desk.click("Send message")
+      ann.send(Server.cases.write(number, "Can I have a refund?"))
+    } else {
+      ann.send(Server.cases.write(number, "Can I have a refund?"))
+      wait(3s)
+      desk.click("Send message")
+    }
+
+    wait(10s)
+    expect agents_lane(mika).map(row => row.number) == [number]
+    expect desk.value("Message") == "Our engineers have it now."
+  })
+}
+
 test "a customer keeps their place when they write or correct, but their draft is gone" {
   play(() => {
     (ann, mika) = (joined("ann"), agent("mika"))
