@@ -15,7 +15,7 @@ import ./workflow { Case, Status }
 pub type Lane = agents | engineers | customers | everything
 
 // A case that's with the engineers also needs an agent while its customer is owed a reply.
-fn is_in(lane: Lane, case: Case) -> Bool {
+pub fn is_in(lane: Lane, case: Case) -> Bool {
   match lane {
     :agents => case.status is :open | :back_from_engineers or case.is_reply_owed
     :engineers => case.status is :with_engineers

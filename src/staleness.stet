@@ -2,6 +2,7 @@
 import server/backend { Tx, User }
 import ./mutations
 import ./mutations { Mutation }
+import ./queue
 import ./state { CaseNumber, State }
 
 // Whether the caller had seen everything in this case's history.
@@ -28,4 +29,27 @@ pub fn drafts_only_change_in_view(
   before = db.unsent.get(number)
   _ = mutations.run(user, edit db, edit tx, mutation) catch _ { return proof_only(true) }
   proof_only(db.unsent.get(number) == before)
+}
+
+fn needs_an_agent(db: State, number: CaseNumber) -> Bool {
+  db.cases.get(number) is some(case) and queue.is_in(:agents, case)
+}
+
+// So no message or correction is left unread in a case that the agents have stopped looking at.
+pub fn cases_only_leave_the_agents_in_view(
+  edit db: State,
+  edit tx: Tx,
+  user: User,
+  mutation: Mutation,
+  number: CaseNumber,
+) -> ProofOnly<Bool> fails nothing {
+  claim result
+
+  if not needs_an_agent(db, number) or is_up_to_date(db, mutation, number) {
+    return proof_only(true)
+  }
+
+  proof { cases mutation }
+  _ = mutations.run(user, edit db, edit tx, mutation) catch _ { return proof_only(true) }
+  proof_only(needs_an_agent(db, number))
 }
