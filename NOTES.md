@@ -42,6 +42,6 @@ On a case that they reported themselves, anyone is just its customer, whatever t
 - A closed case has to be reopened before anything but a note is added.
 - A customer is emailed a link when an agent writes to them or sends a diagnosis. The email has nothing else of the case.
 - The desk's lanes put the longest wait first, counted from when a case got its status, so writing again doesn't lose a customer their place.
-- A case that's with the engineers is also in the agents' lane while a customer's message has no reply.
+- A case that's with the engineers is also in the agents' lane while a customer's message has no reply. So an agent's reply on such a case is stopped once if anything has come since they began.
 - Cases are numbered in order from 1001, so a number shows roughly how many there have been.
 - One person can report at most 20 booklets in any 24 hours.

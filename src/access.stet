@@ -24,13 +24,14 @@ pub fn role_in(user: User, case: Case) -> Role? {
 
 // The first row that matches wins.
 table may(role: Role, action: Action) -> Bool {
-  _         | :see                                    => true
-  :admin    | _                                       => true
-  :agent    | :hand_back                              => false
-  :agent    | _                                       => true
-  :engineer | :use_notes or :hand_back                => true
-  :customer | :correct or :write or :close or :reopen => true
-  _         | _                                       => false
+  _                | :see                                    => true
+  :agent or :admin | :write                                  => false
+  :admin           | _                                       => true
+  :agent           | :hand_back                              => false
+  :agent           | _                                       => true
+  :engineer        | :use_notes or :hand_back                => true
+  :customer        | :correct or :write or :close or :reopen => true
+  _                | _                                       => false
 }
 
 // What the page should offer the user for this case.

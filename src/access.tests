@@ -78,6 +78,7 @@ fn set_up_users(name: Str) -> Customer {
     staff: [copy admin, copy agent],  // They may see every user's data.
     staff_only: [
       "/_calls/people/*",
+      "/_calls/cases/reply",
       "/_calls/cases/ask",
       "/_calls/notes/add",
       "/_calls/escalating/*",
@@ -111,6 +112,7 @@ fn work_a_case(customer: TestClient, admin: TestClient) {
   )
   send_draft(admin, number)
   admin.send(Server.notes.add(number, "A note"))
+  admin.send(Server.cases.reply(seen(admin, number), "One moment"))
   admin.send(Server.cases.ask(seen(admin, number), "Which tray?"))
   customer.send(Server.cases.close(seen(customer, number)))
   customer.send(Server.cases.reopen(seen(customer, number)))

@@ -24,7 +24,7 @@ test "a customer is mailed for each reply and diagnosis, and never for a note or
     wait(1m)
     expect since.outgoing_calls("MAIL").is_empty()
 
-    mika.send(Server.cases.write(number, "One moment"))
+    mika.send(Server.cases.reply(seen(mika, number), "One moment"))
     mika.send(Server.cases.ask(seen(mika, number), "Which tray?"))
     send_draft(mika, number)
     wait(1m)

@@ -9,7 +9,7 @@ import ./account
 import ./history
 import ./permissions
 import ./state { CaseNumber, State }
-import ./workflow { Action, Case, Deed, Diagnosis, Status }
+import ./workflow { Action, Case, Diagnosis, Status }
 
 const first_number = 1001
 
@@ -149,15 +149,28 @@ export mutation write(
   message: Message,
 ) {
   claim succeeds == permissions.allows(old db, user, number, :write)
-  claim if succeeds {
-    history.latest(db, number) is some(:customer_wrote(said) | :desk_wrote(said))
-      and said == message
-  }
+  claim if succeeds { history.latest(db, number) == :customer_wrote(message) }
 
   case = access.case(db, user, number, :write)
-  is_customer = access.role_in(user, case) == :customer
-  deed: Deed = if is_customer { :customer_wrote(message) } else { :desk_wrote(message) }
-  history.record(edit db, edit tx, number, case, deed)
+  history.record(edit db, edit tx, number, case, :customer_wrote(message))
+}
+
+// This counts as the answer to all that the customer has written, so the agent has to have seen it.
+export mutation reply(
+  user: User,
+  edit db: State,
+  edit tx: Tx,
+  seen: Seen<Version>,
+  message: Message,
+) {
+  claim succeeds == may_decide(old db, user, seen, :reply)
+  claim if succeeds {
+    history.latest(db, seen.value.number) == :desk_wrote(message)
+  }
+
+  case = access.case(db, user, seen.value.number, :reply)
+  check_unchanged(seen, case)
+  history.record(edit db, edit tx, seen.value.number, case, :desk_wrote(message))
 }
 
 // This takes the case out of the agents' queue, so it mustn't bury a message that has just come.

@@ -42,7 +42,7 @@ test "a question waits for the customer, and their answer puts the case back" wi
   play(() => {
     (ann, mika) = (joined("ann"), agent("mika"))
     number = open_case(ann)
-    mika.send(Server.cases.write(number, "I'm looking at it."))
+    mika.send(Server.cases.reply(seen(mika, number), "I'm looking at it."))
     expect file_of(ann, number).status is :open
     mika.send(Server.cases.ask(seen(mika, number), "Which tray?"))
     expect file_of(ann, number).status is :waiting_for_customer

@@ -78,6 +78,8 @@ test "an engineer sees a case only once it has been passed on, and does only the
 
     expect file_of(kenji, number).allowed == [:see, :hand_back, :use_notes]
     expect kenji.send(Server.cases.write(number, "Hello")) fails e and e.kind is :forbidden
+    expect kenji.send(Server.cases.reply(seen(kenji, number), "Hello")) fails e
+      and e.kind is :forbidden
     expect kenji.send(Server.cases.close(seen(kenji, number))) fails e and e.kind is :forbidden
     expect correct_sheet(kenji, number, "8 1 2 7") fails e and e.kind is :forbidden
     hand_back(kenji, number)

@@ -120,7 +120,7 @@ fn take_step(people: People, step: Step, index: Int) {
   match step {
     :correct(sheet) => correct_sheet(ann, number, sheet.text)
     :write => ann.send(Server.cases.write(number, "Any news?"))
-    :reply => mika.send(Server.cases.write(number, "Not yet."))
+    :reply => mika.send(Server.cases.reply(version, "Not yet."))
     :ask => mika.send(Server.cases.ask(version, "Which tray?"))
     :draft => mika.send(Server.diagnosing.draft(shown, long_edge))
     :discard => mika.send(Server.diagnosing.discard(shown))

@@ -22,6 +22,7 @@ pub type Mutation =
   | open(Report)
   | correct(CaseNumber, Edit<Report>)
   | write(CaseNumber, Message)
+  | reply(Seen<Version>, Message)
   | ask(Seen<Version>, Message)
   | close(Seen<Version>)
   | reopen(Seen<Version>)
@@ -41,6 +42,7 @@ pub fn run(user: User, edit db: State, edit tx: Tx, mutation: Mutation) -> Reply
     :correct(number, change) =>
       return :report(cases.correct(user, edit db, edit tx, number, change))
     :write(number, message) => cases.write(user, edit db, edit tx, number, message)
+    :reply(seen, message) => cases.reply(user, edit db, edit tx, seen, message)
     :ask(seen, message) => cases.ask(user, edit db, edit tx, seen, message)
     :close(seen) => cases.close(user, edit db, edit tx, seen)
     :reopen(seen) => cases.reopen(user, edit db, edit tx, seen)
@@ -63,7 +65,7 @@ pub fn case_named(mutation: Mutation) -> CaseNumber? {
     :ask(seen, _) | :close(seen) | :reopen(seen) | :pass_on(seen, _) | :hand_back(seen, _) =>
       seen.value.number
     :draft(seen, _) | :discard(seen) | :send(seen) => seen.value.number
-    :set_remark(seen, _) => seen.value.number
+    :reply(seen, _) | :set_remark(seen, _) => seen.value.number
   }
 }
 
@@ -74,7 +76,7 @@ pub fn revision_seen(mutation: Mutation) -> Int? {
     :ask(seen, _) | :close(seen) | :reopen(seen) | :pass_on(seen, _) | :hand_back(seen, _) =>
       seen.value.revision
     :draft(seen, _) | :discard(seen) | :send(seen) => seen.value.revision
-    :set_remark(seen, _) => seen.value.revision
+    :reply(seen, _) | :set_remark(seen, _) => seen.value.revision
   }
 }
 

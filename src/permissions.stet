@@ -29,9 +29,10 @@ pub spec fn may_do(user: User, case: Case, action: Action) -> Bool {
   match action {
     :see => may_see(user, case)
     :use_notes => works_on(user, case)
-    :correct | :write | :close => (is_customer or is_agent) and not is_closed
+    :write => is_customer and not is_closed
+    :correct | :close => (is_customer or is_agent) and not is_closed
     :reopen => (is_customer or is_agent) and is_closed
-    :diagnose => is_agent and not is_closed
+    :reply | :diagnose => is_agent and not is_closed
     :ask => is_agent and not is_closed and not is_with_engineers
     :escalate => is_agent
       and not is_closed

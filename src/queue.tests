@@ -84,7 +84,7 @@ test "a message on a case that's with the engineers needs an agent, until one re
     escalate(mika, number)
     ann.send(Server.cases.write(number, "Any news?"))
     expect agents_lane(mika).map(row => (row.number, row.is_reply_owed)) == [(number, true)]
-    mika.send(Server.cases.write(number, "Not yet."))
+    mika.send(Server.cases.reply(seen(mika, number), "Not yet."))
     expect agents_lane(mika).is_empty()
     expect agents_lane(ann) fails e and e.message == "Only the support desk can see that."
   })

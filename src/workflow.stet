@@ -77,6 +77,7 @@ pub type Action =
   | see
   | correct
   | write
+  | reply
   | ask
   | diagnose
   | escalate

@@ -1,6 +1,7 @@
 // A case's history, and the form for writing in it. The customer sees all of this.
 import avatar { Avatar }
 import calls
+import calls { Seen }
 import widgets/relative_time { RelativeTime }
 import ../../share/report { Report }
 import ../../share/words { Message }
@@ -20,7 +21,7 @@ pub view Conversation(file: CaseFile) {
         <HistoryEntry entry={entry} earlier={file.history[..i]}/>
       }
     </ol>
-    if file.allowed.has(:write) { <MessageForm file={file}/> }
+    if file.allowed.has(:write) or file.allowed.has(:reply) { <MessageForm file={file}/> }
   </section>
 }
 
@@ -92,10 +93,15 @@ view MessageForm(file: CaseFile) {
   live may_ask = file.allowed.has(:ask)
 
   fn send(message: Message, awaits_reply: Bool) {
-    if awaits_reply and @may_ask {
-      await Server.cases.ask(@decision.seen, message)
-    } else {
+    if file.is_own {
       await Server.cases.write(file.version.number, message)
+    } else if awaits_reply and @may_ask {
+      await Server.cases.ask(@decision.seen, message)
+    } else if file.status is :with_engineers {
+      await Server.cases.reply(@decision.seen, message)
+    } else {
+      // allow(unchecked-edit): the case stays in its lane, so there's no need to interrupt a chat.
+      await Server.cases.reply(Seen.of(file.version), message)
     }
   }
 
