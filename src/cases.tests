@@ -104,3 +104,20 @@ test "one person can report twenty booklets in a day, and more the next" with sc
     expect open_case(ann) == 1022
   })
 }
+
+test "a customer can't flood a case, but can always go on once the desk has replied"
+    with scenarios {
+  play(() => {
+    (ann, mika) = (joined("ann"), agent("mika"))
+    number = open_case(ann)
+    for _ in 1..50 { ann.send(Server.cases.write(number, "Hello?")) }
+    expect ann.send(Server.cases.write(number, "Hello?")) fails e
+      and e.message.contains("until we've replied")
+    expect file_of(mika, number).history.size == 50
+    ann.send(Server.cases.write(open_case(ann), "Another case is unaffected."))
+
+    mika.send(Server.cases.reply(seen(mika, number), "Sorry to keep you."))
+    for _ in 0..50 { ann.send(Server.cases.write(number, "Thanks!")) }
+    expect ann.send(Server.cases.write(number, "Thanks!")) fails e and e.kind is :invalid
+  })
+}
