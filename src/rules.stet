@@ -121,6 +121,19 @@ fn suits(deed: Deed, is_customer: Bool, role: Role) -> Bool {
   }
 }
 
+// Anyone can join, and a history is kept for good and shown whole. So it may only grow as fast as
+// the desk answers it.
+pub fn customers_cannot_flood(before: State, after: State, tx: Tx) -> Bool {
+  after.events.all_changes(before.events, ((number, revision), _, _) => {
+    not is_customer_of(after, number, tx)
+      or revision < 50
+      or any earlier in revision - 50..revision {
+        before.events.get((number, earlier))?.deed
+          is some(:desk_wrote(_) | :desk_asked(_) | :diagnosed(_))
+      }
+  })
+}
+
 fn is_customer_of(db: State, number: CaseNumber, tx: Tx) -> Bool {
   db.cases.get(number)?.customer_id == tx.user_id
 }

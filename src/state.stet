@@ -108,6 +108,12 @@ pub State is saved_state.Stored {
     )
     proved require kept_order
 
+    kept_pace = tx.keeps_rule(
+      "a customer adds at most 50 events to a history without a reply",
+      rules.customers_cannot_flood(before, after, tx),
+    )
+    proved require kept_pace
+
     kept_reports = tx.keeps_rule(
       "a report has a known position, and no page beyond its count",
       rules.reports_make_sense(before, after),

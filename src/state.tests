@@ -187,6 +187,17 @@ test "each person does only their own part in a case" {
   ).contains(rule)
 }
 
+fn flood(edit db: State, count: Int) {
+  for _ in 0..count { force_deed(edit db, "ann", :customer_wrote("Hello?")) }
+}
+
+test "a customer adds at most 50 events to a history without a reply" {
+  expect broken_rule_after(db => flood(edit db, 48), "ann", :customer, db => flood(edit db, 1))
+    == ""
+  expect broken_rule_after(db => flood(edit db, 49), "ann", :customer, db => flood(edit db, 1))
+    .contains("without a reply")
+}
+
 fn force_draft(edit db: State, sheet: Str, is_withdrawn: Bool = false) {
   db.unsent.put(1, Unsent { diagnosis: diagnosis_of(sheet), author_id: "mika", is_withdrawn })
 }
