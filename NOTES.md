@@ -45,3 +45,4 @@ On a case that they reported themselves, anyone is just its customer, whatever t
 - A case that's with the engineers is also in the agents' lane while a customer's message has no reply. So an agent's reply on such a case is stopped once if anything has come since they began.
 - Cases are numbered in order from 1001, so a number shows roughly how many there have been.
 - One person can report at most 20 booklets in any 24 hours.
+- Once a case has had 50 events in a row with no message or diagnosis from the desk, its customer can't write, correct, close or reopen until there is one. The desk isn't limited.

@@ -24,13 +24,14 @@ About every mutation, including any that's added later (src/rules.stet). The ser
 - A case is with the engineers only while no combination explains it.
 - A case stays its customer's. Each change to it adds one event to its history, and its report, its status and whether it has been passed on change just as that event says. No event is added otherwise.
 - Each kind of event comes only from those who may cause it, so only an agent or an admin sends a diagnosis.
+- A customer can't add to a history whose last 50 events include no message or diagnosis from the desk.
 - A saved report has a known position, and no page beyond its count.
 - Histories and notes are only added to, in one's own name, and only an admin sets someone else's name. A customer never writes a note, and an engineer only on a case that was passed on.
 
 About who sees and does what (src/permissions.stet has NOTES.md's table as claims use it):
 - A case opens for just those whom the table names, with all of its own history and no other's. A customer's list has exactly their own cases. The queue has only cases that the person works on, so an engineer's has only those that were passed on.
 - To anyone else, each query and mutation that names a case ends as if there were no such case.
-- Writing, replying, asking, closing, reopening, adding a note, both handovers, and drafting, discarding and sending are accepted just when the table and the case's stage allow them and the screen is up to date. A draft also has to explain the report, and not be withdrawn if it's sent. The message or the diagnosis that goes in the history is the one that was asked for.
+- Writing, replying, asking, closing, reopening, adding a note, both handovers, and drafting, discarding and sending are accepted just when the table and the case's stage allow them, the screen is up to date, and a customer hasn't reached that limit of 50. A draft also has to explain the report, and not be withdrawn if it's sent. The message or the diagnosis that goes in the history is the one that was asked for.
 - A correction that's accepted is in the history.
 - Apart from a correction, only a call that names the case's present revision can change its draft, and no other call at all can take it out of the agents' lane (src/staleness.stet). That the page names the one that the person saw is only tested.
 - The answer that a case shows explains its present report.

@@ -57,7 +57,23 @@ pub fn case(db: State, user: User, number: CaseNumber, action: Action) -> Case {
   }
 
   if found.obstacle(action) is some(obstacle) { fail calls.invalid(obstacle) }
+  if role is :customer and action is not :see and is_flooded(db, number, found) {
+    fail calls.invalid(
+      "This case can't take any more until we've replied. If it's closed, report the booklet again."
+    )
+  }
+
   found
+}
+
+const most_events_without_reply = 50
+
+fn is_flooded(db: State, number: CaseNumber, case: Case) -> Bool {
+  case.revision >= most_events_without_reply
+    and every earlier in case.revision - most_events_without_reply..case.revision {
+      db.events.get((number, earlier))?.deed
+        is not some(:desk_wrote(_) | :desk_asked(_) | :diagnosed(_))
+    }
 }
 
 pub fn no_such_case() -> calls.CallError { calls.not_found("You have no case with that number.") }

@@ -44,5 +44,14 @@ pub spec fn may_do(user: User, case: Case, action: Action) -> Bool {
 }
 
 pub spec fn allows(db: State, user: User, number: CaseNumber, action: Action) -> Bool {
-  db.cases.row(number) is some(case) and may_do(user, case, action)
+  db.cases.row(number) is some(case)
+    and may_do(user, case, action)
+    and (action is :see or not is_own(user, case) or has_room(db, number, case))
+}
+
+// A customer has to wait for a reply once 50 events in a row have had none.
+spec fn has_room(db: State, number: CaseNumber, case: Case) -> Bool {
+  case.revision < 50 or any earlier in case.revision - 50..case.revision {
+    db.events.row((number, earlier))?.deed is some(:desk_wrote(_) | :desk_asked(_) | :diagnosed(_))
+  }
 }
