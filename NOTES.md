@@ -5,6 +5,9 @@
 - **Which flip edge is right?** We take the short edge, as on a landscape sheet with two pages side by side. Flipping on the long edge turns the back half a turn, so its pages are upside down and change places.
 - **What if the sheet is just as it should be?** A combination explains it, so it can't go to the engineers. The agent sends a diagnosis that says that nothing has to change, and how to fold the pile.
 - **What if the advice doesn't help?** While a combination still explains the sheet, the case can't go to the engineers. The customer corrects the report to show the new print, or writes if it's the same, and an agent looks again. So a driver that ignores a setting never reaches the engineers. Should an agent be able to pass on a case whose advice has failed?
+- **If either of the first two answers changes, what happens to the cases so far?** An answer that was sent stays on its case, even if it no longer explains the sheet. And the server won't start while the engineers have a case that has become explained. Such cases could go back to the agents, but that has to be written along with the change.
+- **What about a page that's empty in the document, such as the inside of a cover?** We take "Blank" to mean only the padding. So a customer who reports such a page as blank gets no match, and the case can go to the engineers. The form could tell them to choose "Can't tell".
+- **How much should a stranger be able to save?** One account can add about 16 MB a day, in 20 cases of 50 long messages. Anyone with an email address can join, and nothing is ever removed, so many accounts could still fill the server. Stopping that needs a way to erase spam, which rule 9 forbids.
 
 ## Rules that must always hold
 1. A suggested explanation reproduces every page position that was reported: the same page, the same way up, or a blank.

@@ -33,23 +33,23 @@ About who sees and does what (src/permissions.stet has NOTES.md's table as claim
 - To anyone else, each query and mutation that names a case ends as if there were no such case.
 - Writing, replying, asking, closing, reopening, adding a note, both handovers, and drafting, discarding and sending are accepted just when the table and the case's stage allow them, the screen is up to date, and a customer hasn't reached that limit of 50. A draft also has to explain the report, and not be withdrawn if it's sent. The message or the diagnosis that goes in the history is the one that was asked for.
 - A correction that's accepted is in the history.
-- Apart from a correction, only a call that names the case's present revision can change its draft, and no other call at all can take it out of the agents' lane (src/staleness.stet). That the page names the one that the person saw is only tested.
+- Only a call that names a case's present revision can take it out of the agents' lane, or change its draft, apart from the correction that withdraws one (src/staleness.stet). That the page names the revision that the person saw is only tested.
 - The answer that a case shows explains its present report.
 
 About notes and drafts (src/secrecy.stet and src/main.stet):
 - A customer's queries and mutations give the same replies and refusals, and save and mail the same, whatever notes and drafts are saved. The same goes for staff on a case that they reported, and the queue tells them nothing of it.
 - Adding a note, or drafting, editing or discarding a diagnosis, changes no case or history and mails nobody. What's written with a handover makes no difference to those either.
 - Only the query that lists notes can look inside one, and it gives them only to those who work on the case.
-- Mail about a case is queued just when the desk writes, asks or sends a diagnosis, once, and for that case's customer.
+- Only `history.record` queues mail about a case. It does so just when the desk writes, asks or sends a diagnosis, once, and for that case's customer. That every event goes through it is only tested.
 
 ### Where the proofs stop
 - Those in src/secrecy.stet and src/staleness.stet cover the queries that they name and the mutations in src/mutations.stet. A new export is only tested until it's added there. None covers how long a reply takes.
-- Those about mutations cover this build's changes. Of the rows that an earlier release saved, a start checks only that the engineers have no explained case. So if the simulation is ever changed, an answer that was sent before may no longer explain its report.
+- Those about mutations cover this build's changes. Of the rows that an earlier release saved, a start checks only that the engineers have no explained case. So if the simulation is ever changed, an answer that was sent before is still shown though it may no longer explain its report, and the server won't start if a case that's with the engineers has become explained.
 - They take Stet's store and sign-in on trust, and end at what an export returns.
 
 ## What's only tested
 - That the simulation prints what a real printer would. It's compared with sheets that were worked out by hand, and not with a printer.
-- That a valid report, correction or remark is accepted, that a correction or a remark is saved as it was typed, and the daily limit.
+- That a valid report, correction or remark is accepted, that a correction or a remark is saved as it was typed, and the daily limit on reports.
 - The desk's lanes and their order, the notes' text, and that mail arrives and has only a link. src/model.tests plays generated steps on the server and on a plain model, and compares the lanes, notes and mail too.
 - Accounts, and that the routes which aren't about cases give nothing away.
 - Everything on the page, including the drawings and the wording of the advice.
