@@ -258,6 +258,8 @@ inline fn ends_as_with_no_case(
   number = mutations.case_named(mutation) else return proof_only(true)
   if not is_stranger(db, user, number) { return proof_only(true) }
 
+  // So access.case refuses them, whatever they asked to do.
+  prove if db.cases.row(number) is some(case) { not permissions.may_see(user, case) }
   before = effect(user, db, tx, mutation)
   db.cases.remove(number)
   after = effect(user, db, tx, mutation)
