@@ -1,13 +1,7 @@
 # Notes
 
 ## Open questions about the spec
-- **What does the wrong stacking order do?** We take it to reverse the order of the sheets and leave each one's front facing up, so the center sheet lies on top. (Turning the whole pile over wouldn't scramble a booklet.)
-- **Which flip edge is right?** We take the short edge, as on a landscape sheet with two pages side by side. Flipping on the long edge turns the back half a turn, so its pages are upside down and change places.
-- **What if the sheet is just as it should be?** A combination explains it, so it can't go to the engineers. The agent sends a diagnosis that says that nothing has to change, and how to fold the pile.
-- **What if the advice doesn't help?** While a combination still explains the sheet, the case can't go to the engineers. The customer corrects the report to show the new print, or writes if it's the same, and an agent looks again. So a driver that ignores a setting never reaches the engineers. Should an agent be able to pass on a case whose advice has failed?
-- **If either of the first two answers changes, what happens to the cases so far?** An answer that was sent stays on its case, even if it no longer explains the sheet. And the server won't start while the engineers have a case that has become explained. Such cases could go back to the agents, but that has to be written along with the change.
 - **What about a page that's empty in the document, such as the inside of a cover?** We take "Blank" to mean only the padding. So a customer who reports such a page as blank gets no match, and the case can go to the engineers. The form could tell them to choose "Can't tell".
-- **How much should a stranger be able to save?** One account can add about 16 MB a day, in 20 cases of 50 long messages. Anyone with an email address can join, and nothing is ever removed, so many accounts could still fill the server. Stopping that needs a way to erase spam, which rule 9 forbids.
 
 ## Rules that must always hold
 1. A suggested explanation reproduces every page position that was reported: the same page, the same way up, or a blank.
@@ -15,7 +9,7 @@
 3. A customer who follows a diagnosis gets a booklet that reads in order, with every page upright.
 4. Correcting a report withdraws any unsent diagnosis, and a withdrawn one is never sent, even if the report is changed back.
 5. A diagnosis is only sent, or shown as a case's answer, for the report as it stands.
-6. A case is with the engineers only while no combination explains its sheet.
+6. A case is with the engineers only while no combination explains its sheet, or its advice has failed. Its advice has failed when a diagnosis has been sent, and since the latest one the customer has written and the report hasn't been corrected.
 7. Customers never see the notes between agents and engineers, or an unsent diagnosis, and can't tell that there are any.
 8. A customer sees and changes only their own cases, and an engineer sees only those that were passed on.
 9. Nothing in a case's history or notes is changed, removed or put in someone else's name.
@@ -35,17 +29,24 @@ On a case that they reported themselves, anyone is just its customer, whatever t
 - A booklet has 1 to 2,000 pages, and the cover is page 1. A report can't name a page beyond the count.
 - A position can be reported as "Can't tell", which fits any page. At least one of the four has to be known.
 - A blank has no way up.
+- The wrong stacking order reverses the order of the sheets and leaves each one's front facing up, so the center sheet lies on top.
+- The short edge is the right flip edge. Flipping on the long edge turns the back half a turn, so its pages are upside down and change places.
+- A sheet that's just as it should be counts as explained. The agent sends a diagnosis that says that nothing has to change, and how to fold the pile.
 - A diagnosis leaves out a setting that makes no difference: the stacking order of one sheet, or the flip edge of one page.
 - A diagnosis only says that the sheet is right if every combination that explains it prints a proper booklet. Otherwise it says to print again, even if the one that was picked needs no change.
 - If a sheet would only be explained when held another way round, the app says so, but never offers that as an explanation.
 - A correction that changes nothing is refused, and says to write in the conversation instead. A change to the printer's model counts.
 - A correction puts the case back with the agents, unless it's with the engineers and still unexplained. A diagnosis that was already sent stays in the history.
 - A case has at most one unsent diagnosis, which any agent can change, discard or send. Closing the case discards it. Saving its remark is stopped once if anything has been added to the history meanwhile.
+- An agent can pass on a case whose advice has failed, even if that advice called the sheet right, and again after each hand-back for as long as it has. The agent judges what the customer's message says. Desk messages, notes, closing and reopening make no difference.
+- Agents and engineers are told that such a sheet is explained, and that its advice was already sent. The answer stays on the case when it's passed on, and the customer sees only that it has moved.
+- While the engineers have a case, no diagnosis can be drafted or sent. One that's unsent waits as it is: it can be discarded, but its remark can't be changed.
 - A customer's message puts a case that was waiting for them back with the agents.
 - A closed case has to be reopened before anything but a note is added.
 - A customer is emailed a link when an agent writes to them or sends a diagnosis. The email has nothing else of the case.
 - The desk's lanes put the longest wait first, counted from when a case got its status, so writing again doesn't lose a customer their place.
 - A case that's with the engineers is also in the agents' lane while a customer's message has no reply. So an agent's reply on such a case is stopped once if anything has come since they began.
 - Cases are numbered in order from 1001, so a number shows roughly how many there have been.
-- One person can report at most 20 booklets in any 24 hours.
+- Any admin may disable another.
+- One person can report at most 20 booklets in any 24 hours. Nothing is ever erased, not even spam.
 - Once a case has had 50 events in a row with no message or diagnosis from the desk, its customer can't write, correct, close or reopen until there is one. The desk isn't limited.
