@@ -1,8 +1,9 @@
 import test_tabs { BrowserTab, css }
 import server/scenarios
+import ../share/printing
 import ../share/report { Binding }
 import ./account { joined }
-import ./helpers { agent, open_case }
+import ./helpers { agent, correct_sheet, draft, engineer, escalate, open_case }
 import ./main { play }
 
 with scenarios, test_tabs
@@ -77,5 +78,54 @@ test "the simulator opens on a match's whole pile, and follows its controls" {
       and tab.is_visible("and 488 more")
     tab.type("Pages", "0")
     expect tab.is_visible("Enter a page count from 1 to 2,000.")
+  })
+}
+
+const empty_pages_question = "Does the document have empty pages?"
+
+fn asks_about_empty_pages(tab: BrowserTab) -> Bool {
+  tab.texts(css(".alert")).any(text => text.contains(empty_pages_question))
+}
+
+test "a booklet with nothing inside its cover gets a question, and still isn't explained" {
+  play(() => {
+    (ann, mika) = (joined("ann"), agent("mika"))
+    number = open_case(ann, sheet: "8 1 - -")
+    tab = mika.open_tab("/cases/{number}")
+    expect tab.texts(css(".verdict")) == ["None of the 8 combinations explains this sheet"]
+    expect asks_about_empty_pages(tab)
+    expect not tab.is_visible("Draft this diagnosis")
+    for used in printing.combinations {
+      expect draft(mika, number, used: used) fails e and e.message.contains("doesn't reproduce")
+    }
+
+    escalate(mika, number)
+    expect asks_about_empty_pages(engineer("kenji").open_tab("/cases/{number}"))
+
+    correct_sheet(ann, number, "8 1 ? ?")
+    tab.reload()
+    expect tab.count(css(".match")) == 2 and not asks_about_empty_pages(tab)
+  })
+}
+
+test "empty pages are only asked about if they would account for the sheet" {
+  play(() => {
+    (sheet, page_count, matches, is_asked) = each(
+      ("- 1 - 7", 7, 0, true),
+      ("- 1 2 7", 7, 1, false),
+      ("8 1 1 -", 8, 0, false),
+      ("- - - -", 8, 0, false),
+    )
+    tab = agents_view(sheet, page_count, :left)
+    expect (tab.count(css(".match")), asks_about_empty_pages(tab)) == (matches, is_asked)
+  })
+}
+
+// Page 1 may be empty, or this may be the sheet "- ? - 2v" turned half around.
+test "the question about empty pages comes beside one about how the sheet was held" {
+  play(() => {
+    tab = agents_view("? - 2 -", 5, :left)
+    expect asks_about_empty_pages(tab)
+    expect tab.texts(css(".alert")).any(text => text.contains("held upside down"))
   })
 }

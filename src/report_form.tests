@@ -3,6 +3,7 @@ import server/scenarios { wait }
 import ../share/report { Position, report_of }
 import ./account { joined }
 import ./cases
+import ./helpers { open_case }
 import ./main { play }
 
 with scenarios, test_tabs
@@ -87,5 +88,15 @@ test "the form asks about a long-edge sheet that was read back first" {
     tab = joined("ann").open_tab("/report")
     fill_in(tab, "8", "2 7 1v 8v")
     expect tab.texts(css(".alert")).any(text => text.contains("the back have been swapped"))
+  })
+}
+
+test "wherever a sheet is entered, it says what Blank means" {
+  play(() => {
+    ann = joined("ann")
+    tab = ann.open_tab(each("/report", "/cases/{open_case(ann)}/correct"))
+    expect tab.texts(css(".about-blanks")) == [
+      "“Blank” is only for the blank pages that the printer adds at the end, to make a multiple of four. If your document has empty pages of its own, such as the inside of a cover, choose “Can't tell” for every empty position.",
+    ]
   })
 }
