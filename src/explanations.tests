@@ -1,8 +1,10 @@
 import test_tabs { BrowserTab, css }
 import server/scenarios
 import ../share/printing
-import ../share/report { Binding }
+import ../share/printing { Settings }
+import ../share/report { Binding, Mark, PageCount, Position, Report, Sheet }
 import ./account { joined }
+import ./cases
 import ./helpers { agent, correct_sheet, draft, engineer, escalate, open_case }
 import ./main { play }
 
@@ -127,5 +129,32 @@ test "the question about empty pages comes beside one about how the sheet was he
     tab = agents_view("? - 2 -", 5, :left)
     expect asks_about_empty_pages(tab)
     expect tab.texts(css(".alert")).any(text => text.contains("held upside down"))
+  })
+}
+
+// What's seen of a page that may have nothing on it.
+fn as_seen(printed: Mark, is_empty: Bool) -> Mark {
+  if is_empty { :blank } else { printed }
+}
+
+test "whichever of its pages are empty, a sheet that the settings printed gets a match or a question" (
+  page_count: PageCount,
+  used: Settings,
+  are_empty: (Bool, Bool, Bool, Bool),
+) {
+  printed = printing.top_sheet(page_count, used)
+  sheet = Sheet {
+    front_left: as_seen(printed.front_left, are_empty.0),
+    front_right: as_seen(printed.front_right, are_empty.1),
+    back_left: as_seen(printed.back_left, are_empty.2),
+    back_right: as_seen(printed.back_right, are_empty.3),
+  }
+
+  // With no page number at all, there's nothing to go on.
+  if Position.all.all(position => sheet.at(position) is :blank) { return }
+  play(() => {
+    report = Report { printer: "Kiri L420", page_count, binding: :left, sheet }
+    tab = agent("mika").open_tab("/cases/{joined("ann").send(Server.cases.open(report))}")
+    expect (tab.count(css(".match")) == 0) == asks_about_empty_pages(tab)
   })
 }
