@@ -1,7 +1,7 @@
 # Notes
 
 ## Open questions about the spec
-- **What about a page that's empty in the document, such as the inside of a cover?** We take "Blank" to mean only the padding. So a customer who reports such a page as blank gets no match, and the case can go to the engineers. The form could tell them to choose "Can't tell".
+None.
 
 ## Rules that must always hold
 1. A suggested explanation reproduces every page position that was reported: the same page, the same way up, or a blank.
@@ -28,13 +28,14 @@ On a case that they reported themselves, anyone is just its customer, whatever t
 ## Other rules that a user would notice
 - A booklet has 1 to 2,000 pages, and the cover is page 1. A report can't name a page beyond the count.
 - A position can be reported as "Can't tell", which fits any page. At least one of the four has to be known.
-- A blank has no way up.
+- "Blank" means only the padding, and has no way up. Wherever a sheet is entered, the form says so, and that if the document has empty pages of its own, every empty position should be "Can't tell".
 - The wrong stacking order reverses the order of the sheets and leaves each one's front facing up, so the center sheet lies on top.
 - The short edge is the right flip edge. Flipping on the long edge turns the back half a turn, so its pages are upside down and change places.
 - A sheet that's just as it should be counts as explained. The agent sends a diagnosis that says that nothing has to change, and how to fold the pile.
 - A diagnosis leaves out a setting that makes no difference: the stacking order of one sheet, or the flip edge of one page.
 - A diagnosis only says that the sheet is right if every combination that explains it prints a proper booklet. Otherwise it says to print again, even if the one that was picked needs no change.
 - If a sheet would only be explained when held another way round, the app says so, but never offers that as an explanation.
+- The desk is told to ask whether the document has empty pages just when nothing explains the sheet, it has a page number, and a combination would explain it if every "Blank" were "Can't tell". That comes beside any question about how the sheet was held. It's never an explanation, and the case can still be passed on.
 - A correction that changes nothing is refused, and says to write in the conversation instead. A change to the printer's model counts.
 - A correction puts the case back with the agents, unless it's with the engineers and still unexplained. A diagnosis that was already sent stays in the history.
 - A case has at most one unsent diagnosis, which any agent can change, discard or send. Closing the case discards it. Saving its remark is stopped once if anything has been added to the history meanwhile.

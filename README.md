@@ -16,6 +16,7 @@ About the simulation, for every page count and report (share/):
 - A diagnosis's instructions give the proper value of all three settings, so they mend the booklet even if the customer didn't use the combination that was diagnosed. Drawing them as cards is only tested.
 - A sheet is only called right if the pile reads in order, whichever of the combinations that explain it was used. One that's reported in full, and is right, is always called so.
 - If a sheet that has an explanation is held any other way round, and then has none, the app finds a misreading to ask about. That it names the right one is only tested.
+- The app finds reason to ask about empty pages just when nothing explains a sheet that has a page number, and some combination prints all of its numbered pages as they were reported. Showing the question is only tested.
 
 About every mutation, including any that's added later (src/rules.stet). The server also checks these as it saves:
 - Correcting a report withdraws any unsent diagnosis. A withdrawn one is never sent or brought back, even if the report is changed back. An agent can only dismiss it, or draft afresh without its remark.

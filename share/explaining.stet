@@ -252,3 +252,37 @@ pub proof fn no_misreading_goes_unnoticed(
   spec misread = Report { ..report, sheet: as_held(report.sheet, is_turned_over, is_turned_around) }
   claim is_explained(misread) or not likely_misreadings(misread).is_empty()
 }
+
+// ## Documents with empty pages
+
+// Whether pages that are empty in the document, and were reported as blanks, would account for a
+// report that nothing explains. This too is a reason to ask, and never an explanation.
+pub fn may_have_empty_pages(report: Report) -> Bool {
+  spec has_number = any position: Position { report.sheet.at(position) is :page(_) }
+  spec numbers_fit = any settings: Settings {
+    every position: Position {
+      if report.sheet.at(position) is :page(page) {
+        printing.top_sheet(report.page_count, settings).at(position) == :page(page)
+      }
+    }
+  }
+
+  claim result == (not is_explained(report) and has_number and numbers_fit)
+
+  not is_explained(report)
+    and Position.all.any(position => report.sheet.at(position) is :page(_))
+    and is_explained(Report { ..report, sheet: without_blanks(report.sheet) })
+}
+
+fn without_blanks(sheet: Sheet) -> Sheet {
+  Sheet {
+    front_left: unknown_if_blank(sheet.front_left),
+    front_right: unknown_if_blank(sheet.front_right),
+    back_left: unknown_if_blank(sheet.back_left),
+    back_right: unknown_if_blank(sheet.back_right),
+  }
+}
+
+fn unknown_if_blank(mark: Mark) -> Mark {
+  if mark is :blank { :unknown } else { mark }
+}

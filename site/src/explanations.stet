@@ -30,6 +30,11 @@ pub view Explanations(report: Report, beside_match: view(Settings) = view(_setti
         "Worth asking the customer first. {question_about(misreading)}"
       </div>
     }
+    if explaining.may_have_empty_pages(report) {
+      <div class="alert warning">
+        "Worth asking the customer first. Does the document have empty pages? If so, every empty position should be “Can't tell”, since “Blank” means only the padding at the end."
+      </div>
+    }
     deciding = explaining.deciding_positions(report).map(position => position.label.lower_ascii())
     if not deciding.is_empty() {
       <div class="alert">"To narrow it down, ask the customer about: {deciding.join(", ")}."</div>

@@ -67,6 +67,9 @@ pub view ReportFields(edit report: Draft<Report>) {
         </div>
       </fieldset>
     </div>
+    <p class="muted about-blanks">
+      "“Blank” is only for the blank pages that the printer adds at the end, to make a multiple of four. If your document has empty pages of its own, such as the inside of a cover, choose “Can't tell” for every empty position."
+    </p>
     if @report.value() is some(whole)
         and explaining.likely_misreadings(whole).first() is some(misreading) {
       <p class="alert warning" role="status">
