@@ -1,10 +1,11 @@
 // These need a layout, so they run in Chromium, in a window that's 1,280 wide.
+import calls { Edit }
 import test_tabs { BrowserTab, css }
-import server/scenarios { TestClient, anonymous, checkpoint }
+import server/scenarios { TestClient, anonymous, checkpoint, wait }
 import ../share/report { PrinterModel, Report, report_of }
 import ./account { joined, mailed_code, signed_in }
 import ./cases
-import ./helpers { agent }
+import ./helpers { agent, draft, escalate, file_of, hand_back, send_draft, unexplained }
 import ./main { play }
 import ./people
 import ./reset
@@ -43,5 +44,51 @@ test "a long model or name leaves all seven of the desk's columns in view" {
     _ = open_with_model(named(name, "ann", :customer), printer)
     tab = agent("mika").open_tab("/desk")
     expect columns_in_view(tab) == 7
+  })
+}
+
+// Whether anything that holds what people have typed spills out, or has to be scrolled sideways.
+fn is_too_wide(tab: BrowserTab) -> Bool {
+  tab.overflows_horizontally(css("html, .shell > header, hgroup, .card, {table_box}"))
+}
+
+// Gives the case the longest title and status that a row of the desk can have.
+fn fill_row(number: Int, customer: TestClient, admin: TestClient) {
+  report = file_of(customer, number).report
+  longest = Report { ..report_of(2000, :right, unexplained), printer: report.printer }
+  _ = customer.send(Server.cases.correct(number, Edit.of(report, longest)))
+  escalate(admin, number)
+  hand_back(admin, number)
+  customer.send(Server.cases.write(number, report.printer))
+}
+
+// Wide letters that can't be broken, ones that can, words, and pictures, which are wider still.
+test "no name, address or model is too wide for any screen, and a case shows them in full" {
+  set_time_limit(5m)
+  play(() => {
+    piece = each("W", "Ｗ", "WWW W", "🖨")
+    (name, printer) =
+      (piece.repeat(100 / piece.char_count()), piece.repeat(60 / piece.char_count()))
+    (customer, admin) = (named(name, "w".repeat(64), :customer), named(name, "mika", :admin))
+    (answered, withdrawn) = (open_with_model(customer, printer), open_with_model(customer, printer))
+    draft(admin, answered)
+    send_draft(admin, answered)
+    draft(admin, answered)
+    customer.send(Server.cases.write(answered, printer))
+    draft(admin, withdrawn)
+    fill_row(withdrawn, customer, admin)
+    wait(59m)
+
+    (home, desk) = (customer.open_tab("/cases"), admin.open_tab("/desk"))
+    expect not is_too_wide(home) and not is_too_wide(desk) and columns_in_view(desk) == 7
+    desk.visit("/people")
+    expect not is_too_wide(desk) and columns_in_view(desk) == 4
+    for tab in [home, desk] {
+      for number in [answered, withdrawn] {
+        tab.visit("/cases/{number}")
+        expect not is_too_wide(tab)
+        expect tab.has_text(css("main > header"), "{name} · {printer}")
+      }
+    }
   })
 }
