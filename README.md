@@ -53,7 +53,7 @@ About notes and drafts (src/secrecy.stet and src/main.stet):
 - That a valid report, correction or remark is accepted, that a correction or a remark is saved as it was typed, and the daily limit on reports.
 - The desk's lanes and their order, the notes' text, and that mail arrives and has only a link. src/model.tests plays generated steps on the server and on a plain model, and compares the lanes, notes and mail too.
 - Accounts, and that the routes which aren't about cases give nothing away.
-- Everything on the page, including the drawings and the wording of the advice.
+- Everything on the page, including the drawings and the wording of the advice. src/long_names.tests measures in Chromium that the longest names and models fit a window 1,280 wide, so `stet test` needs that browser.
 - People acting at once, lost replies and restarts.
 
 ## Finding your way

@@ -12,11 +12,16 @@
 .sign-in-again::backdrop { background: var(--background) }
 fieldset[name=code] { display: contents }
 
+/* A name, an address or a model may be one long word. */
+hgroup, .card, .wrap { overflow-wrap: anywhere }
+hgroup { min-width: 0 }
+.account-link { max-width: min(16rem, 30vw); overflow: hidden; text-overflow: ellipsis; white-space: nowrap }
+
 .report-form { width: 100%; max-width: 50rem; margin-inline: auto }
 
 /* Cards that are laid out side by side, as many as fit. */
 .tiles { display: grid; grid-template-columns: repeat(auto-fill, minmax(min(19rem, 100%), 1fr)); gap: 1rem; margin: 0; padding: 0; list-style: none }
-.case-tile { position: relative; overflow-wrap: anywhere }
+.case-tile { position: relative }
 .case-tile:hover { border-color: var(--primary) }
 .case-title { font-weight: 600; color: inherit; text-decoration: none }
 .case-title::after { content: ""; position: absolute; inset: 0 }
@@ -27,17 +32,16 @@ fieldset[name=code] { display: contents }
 .card-header { display: flex; flex-wrap: wrap; justify-content: space-between; align-items: start; gap: .5rem 1rem }
 .compared { display: grid; grid-template-columns: repeat(auto-fit, minmax(min(16rem, 100%), 1fr)); gap: 1rem 2.5rem }
 .compared h3 { margin-bottom: .5rem; font-size: .85rem }
-hgroup { min-width: 0; overflow-wrap: anywhere }
 
 /* Histories and notes */
 .timeline { display: grid; gap: .9rem; margin: 0; padding: 0; list-style: none }
 .timeline > li { display: grid; grid-template-columns: 2rem minmax(0, 1fr); gap: .65rem; align-items: start }
 .milestone { color: var(--muted-foreground) }
 .milestone::before { content: ""; width: .5rem; height: .5rem; margin: .4rem auto 0; border-radius: 50%; background: var(--input) }
-.byline { display: flex; flex-wrap: wrap; align-items: baseline; gap: .1rem .5rem; overflow-wrap: anywhere }
+.byline { display: flex; flex-wrap: wrap; align-items: baseline; gap: .1rem .5rem }
 .byline time { font-size: .75rem; color: var(--muted-foreground) }
-.said { white-space: pre-wrap; overflow-wrap: anywhere }
-.detail { font-size: .8rem; overflow-wrap: anywhere }
+.said { white-space: pre-wrap }
+.detail { font-size: .8rem }
 
 /* Diagnoses */
 .eyebrow { font-size: .75rem; font-weight: 600; letter-spacing: .03em; text-transform: uppercase; color: var(--muted-foreground) }

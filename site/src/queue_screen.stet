@@ -25,10 +25,12 @@ view QueueScreen(
   })
 
   live query = Query { search: @search, sort: @sort, page: @page, page_size: @page_size }
+
+  // What customers type is cut short, and the longest of the rest can wrap, so every column fits.
   live columns = [
-    data_table.column("case", "Case"),
-    data_table.column("customer", "Customer"),
-    data_table.column("printer", "Printer"),
+    data_table.column("case", "Case", cell_class: "wrap"),
+    data_table.column("customer", "Customer", width: 150),
+    data_table.column("printer", "Printer", width: 190),
     data_table.column("sheet", "Top sheet", sortable: false),
     data_table.column("finding", "Simulation", sortable: false),
     data_table.column("status", "Status"),
