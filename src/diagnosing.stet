@@ -11,7 +11,7 @@ import ./cases { Version }
 import ./history
 import ./permissions
 import ./state { CaseNumber, State, Unsent }
-import ./workflow { Case, Diagnosis }
+import ./workflow { Action, Case, Diagnosis }
 
 pub data ShownDraft { diagnosis: Diagnosis, author: Text, is_withdrawn: Bool }
 
@@ -29,20 +29,20 @@ fn proposal_for(db: State, number: CaseNumber, case: Case) -> Proposal {
   Proposal { number, revision: case.revision, draft }
 }
 
-spec fn may_decide(db: State, user: User, seen: Seen<Proposal>) -> Bool {
+spec fn may_decide(db: State, user: User, seen: Seen<Proposal>, action: Action) -> Bool {
   number = seen.value.number
   case = db.cases.row(number) else return false
-  permissions.may_do(user, case, :diagnose) and seen.value == proposal_for(db, number, case)
+  permissions.may_do(user, case, action) and seen.value == proposal_for(db, number, case)
 }
 
 spec fn explains_case(db: State, number: CaseNumber, used: Settings) -> Bool {
   db.cases.row(number) is some(case) and explaining.explains(used, case.report)
 }
 
-// Gives none to anyone who may see the case but not diagnose it.
+// Gives none to anyone who may see the case but can't so much as discard a draft.
 export query proposal(user: User, db: State, number: CaseNumber) -> Proposal? {
   case = access.case(db, user, number, :see)
-  if access.allowed(user, case).has(:diagnose) { proposal_for(db, number, case) } else { none }
+  if access.allowed(user, case).has(:discard) { proposal_for(db, number, case) } else { none }
 }
 
 // Choosing another explanation keeps the remark, unless that was written for an earlier report.
@@ -54,7 +54,8 @@ export mutation draft(
   used: Settings,
 ) {
   claim succeeds
-    == (may_decide(old db, user, seen) and explains_case(old db, seen.value.number, used))
+    == (may_decide(old db, user, seen, :diagnose)
+      and explains_case(old db, seen.value.number, used))
   claim if succeeds {
     db.unsent.row(seen.value.number) is some(saved)
       and saved.diagnosis.used == used
@@ -101,11 +102,11 @@ export mutation set_remark(
 }
 
 export mutation discard(user: User, edit db: State, seen: Seen<Proposal>) {
-  claim succeeds == may_decide(old db, user, seen)
+  claim succeeds == may_decide(old db, user, seen, :discard)
   claim if succeeds { not db.unsent.has(seen.value.number) }
 
   number = seen.value.number
-  case = access.case(db, user, number, :diagnose)
+  case = access.case(db, user, number, :discard)
   seen.check_unchanged(proposal_for(db, number, case))
   db.unsent.remove(number)
 }
@@ -115,7 +116,7 @@ export mutation send(user: User, edit db: State, edit tx: Tx, seen: Seen<Proposa
   spec asked = seen.value.number
   spec shown = seen.value.draft
   claim succeeds
-    == (may_decide(old db, user, seen)
+    == (may_decide(old db, user, seen, :diagnose)
       and shown is some(ready)
       and not ready.is_withdrawn
       and (old db).cases.row(asked)?.report == ready.diagnosis.report

@@ -3,7 +3,7 @@ import server/scenarios { becomes_true }
 import ./account { joined }
 import ./cases
 import ./helpers {
-  agent, correct_sheet, engineer, escalate, file_of, hand_back, open_case, seen, unexplained,
+  agent, correct_sheet, draft, engineer, escalate, file_of, hand_back, open_case, seen, unexplained,
 }
 import ./main { play }
 
@@ -84,5 +84,20 @@ test "an engineer sees a case only once it has been passed on, and does only the
     expect correct_sheet(kenji, number, "8 1 2 7") fails e and e.kind is :forbidden
     hand_back(kenji, number)
     expect file_of(kenji, number).allowed == [:see, :use_notes]
+  })
+}
+
+test "while the engineers have a case, an agent can dismiss a draft but not make one"
+    with test_tabs {
+  play(() => {
+    (ann, mika) = (joined("ann"), agent("mika"))
+    number = open_case(ann)
+    draft(mika, number)
+    correct_sheet(ann, number, unexplained)
+    escalate(mika, number)
+    expect draft(mika, number) fails e and e.message.contains("has to wait")
+    desk = mika.open_tab("/cases/{number}")
+    desk.click("Dismiss")
+    expect desk.count(css(".withdrawn")) == 0
   })
 }

@@ -61,8 +61,8 @@ fn Model.allows(self, step: Step) -> Bool {
     :reopen => @status is :closed
     _ if @status is :closed => false
     :ask => @status is not :with_engineers
-    :draft => @sheet.is_explained
-    :send => @draft is :ready
+    :draft => @status is not :with_engineers and @sheet.is_explained
+    :send => @status is not :with_engineers and @draft is :ready
     :pass_on => @status is not :with_engineers and not @sheet.is_explained
     :hand_back => @status is :with_engineers
     :correct(sheet) => sheet != @sheet

@@ -32,8 +32,8 @@ pub spec fn may_do(user: User, case: Case, action: Action) -> Bool {
     :write => is_customer and not is_closed
     :correct | :close => (is_customer or is_agent) and not is_closed
     :reopen => (is_customer or is_agent) and is_closed
-    :reply | :diagnose => is_agent and not is_closed
-    :ask => is_agent and not is_closed and not is_with_engineers
+    :reply | :discard => is_agent and not is_closed
+    :ask | :diagnose => is_agent and not is_closed and not is_with_engineers
     :escalate => is_agent
       and not is_closed
       and not is_with_engineers

@@ -72,7 +72,7 @@ fn moves(deed: Deed, was: Status, now: Status) -> Bool {
     :customer_wrote(_) if was is :waiting_for_customer | :answered => now is :open
     :customer_wrote(_) | :desk_wrote(_) => now == was
     :desk_asked(_) => was is not :with_engineers and now is :waiting_for_customer
-    :diagnosed(_) => now is :answered
+    :diagnosed(_) => was is not :with_engineers and now is :answered
     :escalated => was is not :with_engineers and now is :with_engineers
     :handed_back => was is :with_engineers and now is :back_from_engineers
     :closed => now is :closed
@@ -188,6 +188,13 @@ pub fn drafts_are_the_agents_own(before: State, after: State, tx: Tx) -> Bool {
       some(:diagnosed(_) | :closed) => new_draft is none
       some(_) => false
     }
+  })
+}
+
+// It can still be discarded, or withdrawn by a correction. `moves` says that it isn't sent.
+pub fn drafts_wait_for_the_engineers(before: State, after: State) -> Bool {
+  after.unsent.all_changes(before.unsent, (number, _, draft) => {
+    before.cases.get(number)?.status != :with_engineers or draft?.is_withdrawn != false
   })
 }
 

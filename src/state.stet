@@ -148,6 +148,12 @@ pub State is saved_state.Stored {
     )
     proved require kept_drafting
 
+    kept_waiting = tx.keeps_rule(
+      "no diagnosis is drafted while the engineers have the case",
+      rules.drafts_wait_for_the_engineers(before, after),
+    )
+    proved require kept_waiting
+
     kept_clearing = tx.keeps_rule(
       "sending a diagnosis or closing a case leaves no draft",
       rules.no_draft_is_left_over(before, after),

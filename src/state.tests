@@ -265,6 +265,27 @@ test "only agents work on a draft, and that isn't in the history" {
   }).contains(rule)
 }
 
+fn force_escalation(edit db: State) { force_deed(edit db, "mika", :escalated) }
+
+test "no diagnosis is drafted or sent while the engineers have the case" {
+  expect broken_rule_after(db => force_escalation(edit db), "ren", :agent, db => {
+    _ = db.unsent.update(1, draft => { draft.diagnosis.remark = "Meanwhile" })
+  }).contains("while the engineers have")
+
+  expect broken_rule_after(
+    db => force_escalation(edit db),
+    "mika",
+    :agent,
+    db => force_send(edit db),
+  ).contains("accounts for it")
+  expect broken_rule_after(
+    db => force_escalation(edit db),
+    "ren",
+    :agent,
+    db => db.unsent.remove(1),
+  ) == ""
+}
+
 test "sending a diagnosis or closing a case leaves no draft" {
   deed = each(Deed.closed, Deed.diagnosed(diagnosis_of("8 1 7v 2v")))
   expect broken_rule("mika", :agent, db => force_deed(edit db, "mika", deed))

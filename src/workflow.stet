@@ -80,6 +80,7 @@ pub type Action =
   | reply
   | ask
   | diagnose
+  | discard
   | escalate
   | hand_back
   | use_notes
@@ -93,6 +94,8 @@ pub fn Case.obstacle(self, action: Action) -> Str? {
     :reopen => if @status is :closed { none } else { "This case is already open." }
     _ if @status is :closed => "This case has been closed. Reopen it first."
     :escalate | :ask if @status is :with_engineers => "This case is already with the engineers."
+    :diagnose if @status is :with_engineers =>
+      "The engineers have this case, so a diagnosis has to wait until they hand it back."
     :escalate if explaining.is_explained(@report) =>
       "A combination of settings explains this sheet, so it isn't one for the engineers."
     :hand_back if @status is not :with_engineers => "This case is no longer with the engineers."
