@@ -3,6 +3,8 @@
 import calls
 import server/backend { User }
 import server/private_rows
+import ../share/explaining
+import ./history
 import ./permissions
 import ./roles
 import ./roles { Role }
@@ -34,12 +36,26 @@ table may(role: Role, action: Action) -> Bool {
   _                | _                                       => false
 }
 
+// Says why nobody can do this to the case as it stands, or gives none if it can be done.
+fn obstacle(db: State, number: CaseNumber, case: Case, action: Action) -> Str? {
+  if case.obstacle(action) is some(reason) { return reason }
+  if action is :escalate
+      and explaining.is_explained(case.report)
+      and not history.has_advice_failed(db, number, case) {
+    return "A combination of settings explains this sheet, so it isn't one for the engineers until the customer has answered a diagnosis."
+  }
+
+  none
+}
+
 // What the page should offer the user for this case.
-pub fn allowed(user: User, case: Case) -> List<Action> {
-  claim every action: Action { result.has(action) == permissions.may_do(user, case, action) }
+pub fn allowed(db: State, user: User, number: CaseNumber, case: Case) -> List<Action> {
+  claim every action: Action {
+    result.has(action) == permissions.may_do(db, user, number, case, action)
+  }
 
   role = role_in(user, case) else return []
-  Action.all.filter(action => may(role, action) and case.obstacle(action) is none)
+  Action.all.filter(action => may(role, action) and obstacle(db, number, case, action) is none)
 }
 
 // Returns the case if the user may do `action` to it now. Otherwise the page shows why they can't.
@@ -56,7 +72,7 @@ pub fn case(db: State, user: User, number: CaseNumber, action: Action) -> Case {
     fail calls.forbidden("As this case's {role.name}, you can't do that.")
   }
 
-  if found.obstacle(action) is some(obstacle) { fail calls.invalid(obstacle) }
+  if obstacle(db, number, found, action) is some(reason) { fail calls.invalid(reason) }
   if role is :customer and action is not :see and is_flooded(db, number, found) {
     fail calls.invalid(
       "This case can't take any more until we've replied. If it's closed, report the booklet again."

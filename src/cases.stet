@@ -87,7 +87,7 @@ export query show(user: User, db: State, number: CaseNumber) -> CaseFile {
     opened_at: case.opened_at,
     answer: history.current_answer(entries),
     history: entries,
-    allowed: access.allowed(user, case),
+    allowed: access.allowed(db, user, number, case),
   }
 }
 

@@ -32,7 +32,8 @@ fn proposal_for(db: State, number: CaseNumber, case: Case) -> Proposal {
 spec fn may_decide(db: State, user: User, seen: Seen<Proposal>, action: Action) -> Bool {
   number = seen.value.number
   case = db.cases.row(number) else return false
-  permissions.may_do(user, case, action) and seen.value == proposal_for(db, number, case)
+  permissions.may_do(db, user, number, case, action)
+    and seen.value == proposal_for(db, number, case)
 }
 
 spec fn explains_case(db: State, number: CaseNumber, used: Settings) -> Bool {
@@ -42,7 +43,11 @@ spec fn explains_case(db: State, number: CaseNumber, used: Settings) -> Bool {
 // Gives none to anyone who may see the case but can't so much as discard a draft.
 export query proposal(user: User, db: State, number: CaseNumber) -> Proposal? {
   case = access.case(db, user, number, :see)
-  if access.allowed(user, case).has(:discard) { proposal_for(db, number, case) } else { none }
+  if access.allowed(db, user, number, case).has(:discard) {
+    proposal_for(db, number, case)
+  } else {
+    none
+  }
 }
 
 // Choosing another explanation keeps the remark, unless that was written for an earlier report.

@@ -38,7 +38,8 @@ test "an unexplained sheet goes to the engineers and back, and the customer sees
   })
 }
 
-test "a sheet that any combination explains can't go to the engineers" with test_tabs {
+test "a sheet that any combination explains can't go to the engineers before a diagnosis"
+    with test_tabs {
   play(() => {
     mika = agent("mika")
     number = open_case(joined("ann"), sheet: each("8 1 7v 2v", "8 1 2 7", "? 1 ? ?"))

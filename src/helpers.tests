@@ -50,6 +50,15 @@ pub fn send_draft(person: TestClient, number: Int) {
   person.send(Server.diagnosing.send(proposal(person, number)))
 }
 
+// Opens a case whose customer has followed its diagnosis, and got the same sheet.
+pub fn case_with_failed_advice(customer: TestClient, person: TestClient) -> Int {
+  number = open_case(customer)
+  draft(person, number)
+  send_draft(person, number)
+  customer.send(Server.cases.write(number, "Short edge prints the same"))
+  number
+}
+
 // No combination prints this, since page 1 is there twice.
 pub const unexplained = "8 1 1 7"
 

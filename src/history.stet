@@ -3,6 +3,7 @@ import server/backend { Tx }
 import ../share/explaining
 import ./account
 import ./case_mail
+import ./rules
 import ./state { CaseNumber, Event, State }
 import ./workflow { Case, Deed, Diagnosis }
 
@@ -105,6 +106,24 @@ pub fn current_answer(history: [Entry]) -> Diagnosis? {
   }
 
   none
+}
+
+// Whether the customer has written since the answer that the case has now. What they wrote is for
+// an agent to judge.
+pub fn has_advice_failed(db: State, number: CaseNumber, case: Case) -> Bool {
+  claim result == rules.advice_has_failed(db, number, case)
+
+  var has_written = false
+  for revision in reverse 0..case.revision {
+    match db.events.get((number, revision))?.deed {
+      some(:diagnosed(_)) => return has_written
+      some(:corrected(_)) => return false
+      some(:customer_wrote(_)) => has_written = true
+      else => {}
+    }
+  }
+
+  false
 }
 
 // Every diagnosis that has been sent explains its case's report, unless that was corrected later.

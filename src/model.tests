@@ -48,6 +48,7 @@ data Model {
   since: Int = -1,
   draft: Draft = :missing,
   has_answer: Bool = false,
+  has_advice_failed: Bool = false,
   is_reply_owed: Bool = false,
   was_passed_on: Bool = false,
   notes: List<Text> = [],
@@ -63,7 +64,7 @@ fn Model.allows(self, step: Step) -> Bool {
     :ask => @status is not :with_engineers
     :draft => @status is not :with_engineers and @sheet.is_explained
     :send => @status is not :with_engineers and @draft is :ready
-    :pass_on => @status is not :with_engineers and not @sheet.is_explained
+    :pass_on => @status is not :with_engineers and (not @sheet.is_explained or @has_advice_failed)
     :hand_back => @status is :with_engineers
     :correct(sheet) => sheet != @sheet
     :write | :reply | :discard | :close => true
@@ -91,6 +92,8 @@ fn Model.apply(edit self, step: Step, index: Int) {
   }
 
   if @status != was { @since = index }
+  if step is :write and @has_answer { @has_advice_failed = true }
+  if step is :send | :correct(_) { @has_advice_failed = false }
   if step is :write { @is_reply_owed = true }
   if step is :reply | :ask | :send | :close { @is_reply_owed = false }
   if step is :reply | :ask | :send { @mails += 1 }
@@ -188,7 +191,15 @@ test "the server agrees with a plain model of a case" (first: Sheet, steps: Step
   play_steps(first, steps)
 }
 
-// Generated steps seldom get this far.
+// Generated steps seldom get as far as a diagnosis, so these begin after one has failed.
+test "it agrees once the advice has failed" (is_passed_on: Bool, steps: Steps) with scenarios {
+  set_time_limit(5m)
+  var first: List<Step> = [:draft, :send, :write, :draft]
+  if is_passed_on { first.push(:pass_on) }
+  play_steps(:full, first + steps)
+}
+
+// Nor do they get this far.
 test "it agrees through a case's whole life" with scenarios {
   play_steps(:faulty, [
     :draft, :note, :ask, :write, :pass_on, :write, :ask, :restart, :reply, :hand_back, :hand_back,

@@ -3,6 +3,7 @@
 import server/backend { User }
 import ../share/explaining
 import ./roles
+import ./rules
 import ./state { CaseNumber, State }
 import ./workflow { Action, Case }
 
@@ -23,7 +24,7 @@ pub spec fn works_on(user: User, case: Case) -> Bool {
 
 pub spec fn may_see(user: User, case: Case) -> Bool { is_own(user, case) or works_on(user, case) }
 
-pub spec fn may_do(user: User, case: Case, action: Action) -> Bool {
+pub spec fn may_do(db: State, user: User, number: CaseNumber, case: Case, action: Action) -> Bool {
   (is_customer, is_agent) = (is_own(user, case), is_agent_on(user, case))
   (is_closed, is_with_engineers) = (case.status is :closed, case.status is :with_engineers)
   match action {
@@ -37,7 +38,7 @@ pub spec fn may_do(user: User, case: Case, action: Action) -> Bool {
     :escalate => is_agent
       and not is_closed
       and not is_with_engineers
-      and not explaining.is_explained(case.report)
+      and (not explaining.is_explained(case.report) or rules.advice_has_failed(db, number, case))
     :hand_back =>
       is_with_engineers and works_on(user, case) and roles.with_rank(user.role) is not :agent
   }
@@ -45,7 +46,7 @@ pub spec fn may_do(user: User, case: Case, action: Action) -> Bool {
 
 pub spec fn allows(db: State, user: User, number: CaseNumber, action: Action) -> Bool {
   db.cases.row(number) is some(case)
-    and may_do(user, case, action)
+    and may_do(db, user, number, case, action)
     and (action is :see or not is_own(user, case) or has_room(db, number, case))
 }
 

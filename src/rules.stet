@@ -138,12 +138,37 @@ fn is_customer_of(db: State, number: CaseNumber, tx: Tx) -> Bool {
   db.cases.get(number)?.customer_id == tx.user_id
 }
 
-pub fn engineers_get_only_the_unexplained(before: State, after: State) -> Bool {
-  after.cases.all_new_values(
-    before.cases,
-    case => (case.status, copy case.report),
-    ((status, report)) => status is not :with_engineers or not explaining.is_explained(report),
-  )
+// A start tests every case, so there's never one that was out of place before a change. A proof
+// doesn't know that, and begins from any rows at all.
+pub fn engineers_get_only_what_advice_cannot_mend(before: State, after: State) -> Bool {
+  after.cases.all_changes(before.cases, (number, _, _) => {
+    not is_wrongly_with_engineers(after, number) or is_wrongly_with_engineers(before, number)
+  })
+}
+
+fn is_wrongly_with_engineers(db: State, number: CaseNumber) -> Bool {
+  db.cases.get(number) is some(case)
+    and case.status is :with_engineers
+    and explaining.is_explained(case.report)
+    and not advice_has_failed(db, number, case)
+}
+
+// This is NOTES.md's definition. The mutations go by `history.has_advice_failed`, which is proved
+// to agree with it.
+pub fn advice_has_failed(db: State, number: CaseNumber, case: Case) -> Bool {
+  any sent in 0..case.revision {
+    deed_at(db, number, sent) is some(:diagnosed(_))
+      and (every later in sent + 1..case.revision {
+        deed_at(db, number, later) is not some(:diagnosed(_) | :corrected(_))
+      })
+      and any later in sent + 1..case.revision {
+        deed_at(db, number, later) is some(:customer_wrote(_))
+      }
+  }
+}
+
+fn deed_at(db: State, number: CaseNumber, revision: Int) -> Deed? {
+  db.events.get((number, revision))?.deed
 }
 
 // ## Diagnoses

@@ -190,8 +190,8 @@ pub State is saved_state.Stored {
 
   fn invariants(before: State, after: State, edit checks: saved_state.Checks) {
     kept_escalation = checks.keeps_rule(
-      "a case is with the engineers only while nothing explains it",
-      rules.engineers_get_only_the_unexplained(before, after),
+      "a case is with the engineers only while nothing explains it, or its advice has failed",
+      rules.engineers_get_only_what_advice_cannot_mend(before, after),
     )
     proved require kept_escalation
   }

@@ -344,7 +344,27 @@ test "a note adds nothing to the history, apart from a handover" {
   }).contains("adds nothing to the history")
 }
 
-test "a case is with the engineers only while nothing explains it" {
-  expect broken_rule("mika", :agent, db => force_deed(edit db, "mika", :escalated))
-    .contains("only while nothing")
+fn rule_broken_by_passing_on(history: [Deed]) -> Text {
+  broken_rule_after(
+    db => {
+      for deed in history { force_deed(edit db, "ann", deed) }
+    },
+    "mika",
+    :agent,
+    db => force_escalation(edit db),
+  )
+}
+
+test "a case is with the engineers only while nothing explains it, or its advice has failed" {
+  (sent, wrote) = (Deed.diagnosed(diagnosis_of("8 1 7v 2v")), Deed.customer_wrote("No better"))
+  corrected = Deed.corrected(report_of(8, :left, "8 1 7v ?"))
+  expect rule_broken_by_passing_on([sent, wrote]) == ""
+  expect rule_broken_by_passing_on([corrected, sent, wrote, :closed, :reopened]) == ""
+  histories: List<List<Deed>> = [
+    [], [wrote], [wrote, sent], [sent, :desk_wrote("Any luck?")], [sent, wrote, sent],
+    [sent, wrote, corrected], [sent, corrected, wrote],
+  ]
+  for deeds in histories {
+    expect rule_broken_by_passing_on(deeds).contains("only while nothing")
+  }
 }

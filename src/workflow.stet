@@ -87,7 +87,7 @@ pub type Action =
   | close
   | reopen
 
-// Says why nobody can do this to the case as it stands, or gives none if it can be done.
+// Says why the case's status rules this out, or gives none if it doesn't.
 pub fn Case.obstacle(self, action: Action) -> Str? {
   match action {
     :see | :use_notes => none
@@ -96,8 +96,6 @@ pub fn Case.obstacle(self, action: Action) -> Str? {
     :escalate | :ask if @status is :with_engineers => "This case is already with the engineers."
     :diagnose if @status is :with_engineers =>
       "The engineers have this case, so a diagnosis has to wait until they hand it back."
-    :escalate if explaining.is_explained(@report) =>
-      "A combination of settings explains this sheet, so it isn't one for the engineers."
     :hand_back if @status is not :with_engineers => "This case is no longer with the engineers."
     else => none
   }

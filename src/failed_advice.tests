@@ -1,0 +1,134 @@
+import calls { Edit }
+import tasks
+import extra/data_table { Query }
+import server/scenarios { TestClient, kill, start }
+import ../share/printing
+import ./account { joined, signed_in }
+import ./cases
+import ./diagnosing
+import ./escalating
+import ./helpers {
+  agent, case_with_failed_advice, correct_sheet, draft, engineer, escalate, file_of, hand_back,
+  open_case, proposal, seen, send_draft, unexplained,
+}
+import ./main { play }
+import ./notes
+import ./queue
+
+with scenarios
+
+fn is_refused(person: TestClient, number: Int) -> Bool {
+  _ = escalate(person, number) catch e { return e.message.contains("isn't one for the engineers") }
+  false
+}
+
+test "an explained case can be passed on once the customer has written after its diagnosis" {
+  play(() => {
+    (ann, mika, kenji) = (joined("ann"), agent("mika"), engineer("kenji"))
+    number = open_case(ann, sheet: "8 1 7v 2v")
+    ann.send(Server.cases.write(number, "Please help"))
+    expect is_refused(mika, number)
+    draft(mika, number)
+    send_draft(mika, number)
+    expect is_refused(mika, number)
+    mika.send(Server.cases.reply(seen(mika, number), "Did that help?"))
+    ann.send(Server.cases.close(seen(ann, number)))
+    ann.send(Server.cases.reopen(seen(ann, number)))
+    expect is_refused(mika, number)
+
+    ann.send(Server.cases.write(number, "Short edge prints the same"))
+    expect escalate(ann, number) fails e and e.kind is :forbidden
+    mika.send(Server.escalating.pass_on(seen(mika, number), "Is the flip edge ignored?"))
+    expect kenji.send(Server.queue.list(none, Query {})).page.rows.map(row => row.number)
+      == [number]
+    expect kenji.send(Server.notes.list(number))?.map(note => copy note.text)
+      == ["Is the flip edge ignored?"]
+    expect ann.send(Server.notes.list(number)) is none
+    kill()
+    start([])
+    file = file_of(ann, number)
+    expect file.status is :with_engineers and file.answer is not none
+  })
+}
+
+test "a draft waits while the engineers have the case, and sending it renews the advice" {
+  play(() => {
+    (ann, mika, kenji) = (joined("ann"), agent("mika"), engineer("kenji"))
+    number = case_with_failed_advice(ann, mika)
+    draft(mika, number)
+    escalate(mika, number)
+    expect send_draft(mika, number) fails e and e.message.contains("has to wait")
+    expect draft(mika, number) fails e and e.message.contains("has to wait")
+    expect mika.send(
+      Server.diagnosing.set_remark(seen(mika, number), Edit.of("", "Meanwhile"))
+    ) fails e and e.message.contains("has to wait")
+
+    hand_back(kenji, number)
+    expect file_of(mika, number).allowed.has(:escalate)
+    send_draft(mika, number)
+    expect is_refused(mika, number)
+    ann.send(Server.cases.write(number, "Still the same"))
+    escalate(mika, number)
+    hand_back(kenji, number)
+    escalate(signed_in("admin"), number)
+  })
+}
+
+test "a correction that's explained goes to the agents, and needs advice of its own" {
+  play(() => {
+    (ann, mika) = (joined("ann"), agent("mika"))
+    number = case_with_failed_advice(ann, mika)
+    escalate(mika, number)
+    correct_sheet(ann, number, "1 8 7 2")
+    file = file_of(ann, number)
+    expect file.status is :open and file.answer is none
+    correct_sheet(ann, number, "8 1 7v 2v")
+    ann.send(Server.cases.write(number, "It's the first sheet again"))
+    expect is_refused(mika, number)
+  })
+}
+
+test "a correction that's unexplained stays with the engineers, and has no answer" {
+  play(() => {
+    (ann, mika) = (joined("ann"), agent("mika"))
+    number = case_with_failed_advice(ann, mika)
+    escalate(mika, number)
+    correct_sheet(ann, number, unexplained)
+    file = file_of(ann, number)
+    expect file.status is :with_engineers and file.answer is none
+  })
+}
+
+test "a diagnosis that called the sheet right can fail too" {
+  play(() => {
+    (ann, mika) = (joined("ann"), agent("mika"))
+    number = open_case(ann, sheet: "8 1 2 7")
+    draft(mika, number, used: printing.proper_settings(:left))
+    send_draft(mika, number)
+    ann.send(Server.cases.write(number, "The second sheet is scrambled"))
+    escalate(mika, number)
+    expect file_of(ann, number).status is :with_engineers
+  })
+}
+
+test "if one agent sends a draft as another passes the case on, just one of them does" {
+  play(() => {
+    (ann, mika, ren) = (joined("ann"), agent("mika"), agent("ren"))
+    number = case_with_failed_advice(ann, mika)
+    draft(mika, number)
+    sending = Server.diagnosing.send(proposal(mika, number))
+    passing = Server.escalating.pass_on(seen(ren, number), "Is the flip edge ignored?")
+    simulate(only: [], () => {
+      replies = tasks.map_index(2, i => if i == 0 {
+        mika.post_call(sending)
+      } else {
+        ren.post_call(passing)
+      })
+
+      (is_sent, is_passed_on) = (replies[0].status() == 200, replies[1].status() == 200)
+      expect is_sent != is_passed_on
+      expect file_of(ann, number).status == if is_sent { :answered } else { :with_engineers }
+      expect (proposal(mika, number).value.draft is none) == is_sent
+    })
+  })
+}
