@@ -64,6 +64,7 @@ pub data CaseFile {
   status: Status,
   opened_at: Moment,
   answer: Diagnosis?,
+  has_advice_failed: Bool,
   history: List<history.Entry>,
   allowed: List<Action>,
 }
@@ -86,6 +87,7 @@ export query show(user: User, db: State, number: CaseNumber) -> CaseFile {
     status: case.status,
     opened_at: case.opened_at,
     answer: history.current_answer(entries),
+    has_advice_failed: history.has_advice_failed(db, number, case),
     history: entries,
     allowed: access.allowed(db, user, number, case),
   }

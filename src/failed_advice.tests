@@ -1,7 +1,8 @@
 import calls { Edit }
 import tasks
+import test_tabs { css }
 import extra/data_table { Query }
-import server/scenarios { TestClient, kill, start }
+import server/scenarios { TestClient, becomes_true, kill, start }
 import ../share/printing
 import ./account { joined, signed_in }
 import ./cases
@@ -130,5 +131,54 @@ test "if one agent sends a draft as another passes the case on, just one of them
       expect file_of(ann, number).status == if is_sent { :answered } else { :with_engineers }
       expect (proposal(mika, number).value.draft is none) == is_sent
     })
+  })
+}
+
+const already_sent = "A combination explains this sheet, and its advice was already sent. The customer has written since, so read whether it helped."
+
+test "the desk is told that the advice was sent, and the customer only that the case has moved"
+    with test_tabs {
+  play(() => {
+    (ann, mika) = (joined("ann"), agent("mika"))
+    number = open_case(ann)
+    draft(mika, number)
+    send_draft(mika, number)
+    (home, desk) = (ann.open_tab("/cases/{number}"), mika.open_tab("/cases/{number}"))
+    expect desk.count(css(".alert, .handover")) == 0
+    home.type("Message", "Short edge prints the same")
+    home.click("Send message")
+    expect becomes_true(10s, () => desk.is_visible(already_sent))
+    desk.type("What should they know?", "Is the flip edge ignored?")
+    desk.click("Pass to engineers")
+
+    lab = engineer("kenji").open_tab("/cases/{number}")
+    expect lab.is_visible(already_sent) and lab.count(css(".match")) == 1
+    expect lab.texts(css(".notes .said")) == ["Is the flip edge ignored?"]
+    expect becomes_true(10s, () => home.is_visible("With our engineers"))
+    expect home.texts(css(".alert"))
+      == ["Our advice didn't help, so our driver engineers are looking into it."]
+    expect home.is_visible("Change 1 setting, and print again")
+    expect not home.screen().contains("ignored")
+
+    correct_sheet(ann, number, unexplained)
+    expect becomes_true(10s, () => home.has_text(css(".alert"), "No combination of settings"))
+    expect becomes_true(10s, () => not lab.is_visible(already_sent))
+  })
+}
+
+test "a draft that's waiting can only be discarded" with test_tabs {
+  play(() => {
+    mika = agent("mika")
+    number = case_with_failed_advice(joined("ann"), mika)
+    draft(mika, number)
+    escalate(mika, number)
+    desk = mika.open_tab("/cases/{number}")
+    expect desk.is_visible("This waits while the engineers have the case.")
+    expect desk.texts(css(".draft button")) == ["Discard"]
+    desk.click("Discard")
+    expect desk.count(css(".draft")) == 0 and not desk.is_visible("Draft this diagnosis")
+    hand_back(engineer("kenji"), number)
+    expect becomes_true(10s, () => desk.is_visible("Draft this diagnosis"))
+    expect desk.is_visible("Pass it to the engineers again")
   })
 }

@@ -75,6 +75,8 @@ test "no name, address or model is too wide for any screen, and a case shows the
     send_draft(admin, answered)
     draft(admin, answered)
     customer.send(Server.cases.write(answered, printer))
+    escalate(admin, answered)
+    hand_back(admin, answered)
     draft(admin, withdrawn)
     fill_row(withdrawn, customer, admin)
     wait(59m)

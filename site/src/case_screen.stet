@@ -28,8 +28,13 @@ view CaseScreen(number: Int) at "/cases/{number}" in Shell {
   <CaseHeader file={@file}/>
   <div class="case-columns">
     <div class="stack">
-      if @file.is_own and next_step(@file.status) is some(text) {
+      if @file.is_own and next_step(@file.status, @file.has_advice_failed) is some(text) {
         <div class="alert primary" role="status">{text}</div>
+      }
+      if not @file.is_own and @file.has_advice_failed {
+        <div class="alert warning">
+          "A combination explains this sheet, and its advice was already sent. The customer has written since, so read whether it helped."
+        </div>
       }
       if @file.answer is some(diagnosis) { <AnswerCard file={@file} diagnosis={diagnosis}/> }
       <ReportCard file={@file}/>
@@ -50,11 +55,12 @@ view CaseScreen(number: Int) at "/cases/{number}" in Shell {
   </div>
 }
 
-table next_step(status: Status) -> Str? {
-  :open or :back_from_engineers => "An agent will look at your sheet, and we'll email you when there's a reply. Keep the pile as it is until then."
-  :with_engineers               => "No combination of settings explains this sheet, so our driver engineers are looking into it."
-  :waiting_for_customer         => "We've asked you something in the conversation. Reply there, or correct the report."
-  :answered or :closed          => none
+table next_step(status: Status, has_advice_failed: Bool) -> Str? {
+  :open or :back_from_engineers | _ => "An agent will look at your sheet, and we'll email you when there's a reply. Keep the pile as it is until then."
+  :with_engineers | true => "Our advice didn't help, so our driver engineers are looking into it."
+  :with_engineers | false => "No combination of settings explains this sheet, so our driver engineers are looking into it."
+  :waiting_for_customer | _ => "We've asked you something in the conversation. Reply there, or correct the report."
+  :answered or :closed | _ => none
 }
 
 view CaseHeader(file: CaseFile) {

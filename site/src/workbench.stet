@@ -12,6 +12,7 @@ import ./wording
 
 pub view Workbench(file: CaseFile, proposal: Proposal) {
   live decision = calls.deciding_on(proposal)
+  live may_diagnose = file.allowed.has(:diagnose)
   live drafted = if proposal.draft is some(draft) and not draft.is_withdrawn {
     some(copy draft.diagnosis.used)
   } else {
@@ -27,7 +28,7 @@ pub view Workbench(file: CaseFile, proposal: Proposal) {
     view beside_match(settings) {
       if @drafted == settings {
         <div><span class="badge primary">"Drafted below"</span></div>
-      } else {
+      } else if @may_diagnose {
         <div>
           <button
             class.primary={@drafted is none and file.answer is none}
@@ -49,6 +50,7 @@ pub view Workbench(file: CaseFile, proposal: Proposal) {
       <DraftCard
         version={file.version}
         draft={draft}
+        is_waiting={not @may_diagnose}
         on.send={await send()}
         on.discard={await Server.diagnosing.discard(@decision.seen)}
       />
@@ -56,7 +58,7 @@ pub view Workbench(file: CaseFile, proposal: Proposal) {
   }
 }
 
-view DraftCard(version: Version, draft: ShownDraft, on.send, on.discard) {
+view DraftCard(version: Version, draft: ShownDraft, is_waiting: Bool, on.send, on.discard) {
   var is_editing = false
 
   <section id="draft" class="card stack draft" aria-label="The draft" tabindex="-1">
@@ -69,10 +71,14 @@ view DraftCard(version: Version, draft: ShownDraft, on.send, on.discard) {
       <RemarkForm version={version} remark={draft.diagnosis.remark} on.close={@is_editing = false}/>
     } else {
       <div class="row">
-        <button class="primary" on.click={await on.send()}>"Send diagnosis"</button>
-        <button on.click={@is_editing = true}>
-          if draft.diagnosis.remark.is_blank() { "Add a remark" } else { "Edit the remark" }
-        </button>
+        if is_waiting {
+          <span class="muted">"This waits while the engineers have the case."</span>
+        } else {
+          <button class="primary" on.click={await on.send()}>"Send diagnosis"</button>
+          <button on.click={@is_editing = true}>
+            if draft.diagnosis.remark.is_blank() { "Add a remark" } else { "Edit the remark" }
+          </button>
+        }
         <button class="ghost end" on.click={await on.discard()}>"Discard"</button>
       </div>
     }
