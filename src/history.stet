@@ -75,6 +75,12 @@ pub fn entries(db: State, number: CaseNumber) -> List<Entry> {
     }
   }
 
+  prove every revision: Int {
+    if db.events.row((number, revision)) is some(event) {
+      any j in 0..rows.size { rows[j].0.1 == revision and history[j].deed == event.deed }
+    }
+  }
+
   prove every i in 0..rows.size {
     if is_corrected_after(db, number, rows[i].0.1) { not is_last_word(history, i) }
   }
@@ -115,6 +121,14 @@ pub fn has_advice_failed(db: State, number: CaseNumber, case: Case) -> Bool {
 
   var has_written = false
   for revision in reverse 0..case.revision {
+    invariant every later in revision..case.revision {
+      db.events.row((number, later))?.deed is not some(:diagnosed(_) | :corrected(_))
+    }
+
+    invariant has_written == any later in revision..case.revision {
+      db.events.row((number, later))?.deed is some(:customer_wrote(_))
+    }
+
     match db.events.get((number, revision))?.deed {
       some(:diagnosed(_)) => return has_written
       some(:corrected(_)) => return false
@@ -124,6 +138,17 @@ pub fn has_advice_failed(db: State, number: CaseNumber, case: Case) -> Bool {
   }
 
   false
+}
+
+// The harm to avoid is that the engineers get a sheet which a setting would mend, when its customer
+// was never told of that setting, or only for another report.
+pub proof fn failed_advice_was_for_this_report(db: State, number: CaseNumber, case: Case) {
+  require answers_fit(db), db.cases.row(number) == case, rules.advice_has_failed(db, number, case)
+  claim any revision: Int {
+    db.events.row((number, revision))?.deed is some(:diagnosed(sent))
+      and sent.report == case.report
+      and explaining.explains(sent.used, case.report)
+  }
 }
 
 // Every diagnosis that has been sent explains its case's report, unless that was corrected later.
@@ -141,8 +166,9 @@ pub spec fn answers_fit(db: State) -> Bool {
 }
 
 spec fn is_corrected_after(db: State, number: CaseNumber, revision: Int) -> Bool {
+  case = db.cases.row(number) else return false
   any later: Int {
-    later > revision and db.events.row((number, later))?.deed is some(:corrected(_))
+    revision < later < case.revision and db.events.row((number, later))?.deed is some(:corrected(_))
   }
 }
 

@@ -56,11 +56,11 @@ view CaseScreen(number: Int) at "/cases/{number}" in Shell {
 }
 
 table next_step(status: Status, has_advice_failed: Bool) -> Str? {
-  :open or :back_from_engineers | _ => "An agent will look at your sheet, and we'll email you when there's a reply. Keep the pile as it is until then."
-  :with_engineers | true => "Our advice didn't help, so our driver engineers are looking into it."
-  :with_engineers | false => "No combination of settings explains this sheet, so our driver engineers are looking into it."
-  :waiting_for_customer | _ => "We've asked you something in the conversation. Reply there, or correct the report."
-  :answered or :closed | _ => none
+  :open or :back_from_engineers | _     => "An agent will look at your sheet, and we'll email you when there's a reply. Keep the pile as it is until then."
+  :with_engineers               | true  => "Our advice didn't help, so our driver engineers are looking into it."
+  :with_engineers               | false => "No combination of settings explains this sheet, so our driver engineers are looking into it."
+  :waiting_for_customer         | _     => "We've asked you something in the conversation. Reply there, or correct the report."
+  :answered or :closed          | _     => none
 }
 
 view CaseHeader(file: CaseFile) {

@@ -23,7 +23,9 @@ pub view Handover(file: CaseFile) {
       </hgroup>
       <label>"What should they know?" <textarea name="question" required></textarea></label>
       <div class="row">
-        <button class.primary={file.status is :open and not file.has_advice_failed}>"Pass to engineers"</button>
+        <button class.primary={file.status is :open and not file.has_advice_failed}>
+          "Pass to engineers"
+        </button>
       </div>
     </form>
   }
