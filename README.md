@@ -1,6 +1,6 @@
 # Booklet Desk
 
-A printer maker's support desk for booklets that came out wrong. A customer enters the page numbers on the top sheet. The app simulates the eight combinations of binding side, flip edge and stacking order, and draws those that match. An agent sends the settings to change, or passes the case to the driver engineers if nothing explains the sheet. NOTES.md has the rules, and who may do what.
+A printer maker's support desk for booklets that came out wrong. A customer enters the page numbers on the top sheet. The app simulates the eight combinations of binding side, flip edge and stacking order, and draws those that match. An agent sends the settings to change, or passes the case to the driver engineers if nothing explains the sheet or that advice has failed. NOTES.md has the rules, and who may do what.
 
     ADMIN_EMAIL=you@example.com ADMIN_PASSWORD=… stet run --watch    # http://127.0.0.1:8081
     stet test
@@ -22,7 +22,8 @@ About every mutation, including any that's added later (src/rules.stet). The ser
 - Correcting a report withdraws any unsent diagnosis. A withdrawn one is never sent or brought back, even if the report is changed back. An agent can only dismiss it, or draft afresh without its remark.
 - A diagnosis is only drafted or sent if it explains the report as it stands, and what's sent is the draft. That holds because the server checks it on each call, and refuses otherwise.
 - Only an agent or an admin works on a draft, and never on their own case. Sending it or closing the case removes it.
-- A case is with the engineers only while no combination explains it.
+- A case is with the engineers only while no combination explains it, or its advice has failed. Advice that has failed was sent for the report as it stands, and explains it.
+- While the engineers have a case, no diagnosis is drafted or sent. One that's unsent can only be discarded or withdrawn.
 - A case stays its customer's. Each change to it adds one event to its history, and its report, its status and whether it has been passed on change just as that event says. No event is added otherwise.
 - Each kind of event comes only from those who may cause it, so only an agent or an admin sends a diagnosis.
 - A customer can't add to a history whose last 50 events include no message or diagnosis from the desk.
@@ -32,7 +33,7 @@ About every mutation, including any that's added later (src/rules.stet). The ser
 About who sees and does what (src/permissions.stet has NOTES.md's table as claims use it):
 - A case opens for just those whom the table names, with all of its own history and no other's. A customer's list has exactly their own cases. The queue has only cases that the person works on, so an engineer's has only those that were passed on.
 - To anyone else, each query and mutation that names a case ends as if there were no such case.
-- Writing, replying, asking, closing, reopening, adding a note, both handovers, and drafting, discarding and sending are accepted just when the table and the case's stage allow them, the screen is up to date, and a customer hasn't reached that limit of 50. A draft also has to explain the report, and not be withdrawn if it's sent. The message or the diagnosis that goes in the history is the one that was asked for.
+- Writing, replying, asking, closing, reopening, adding a note, both handovers, and drafting, discarding and sending are accepted just when the table and the case's stage allow them, the screen is up to date, and a customer hasn't reached that limit of 50. A draft also has to explain the report, and not be withdrawn if it's sent. A case that's passed on has to be unexplained, or its advice has to have failed. The message or the diagnosis that goes in the history is the one that was asked for.
 - A correction that's accepted is in the history.
 - Only a call that names a case's present revision can take it out of the agents' lane, or change its draft, apart from the correction that withdraws one (src/staleness.stet). That the page names the revision that the person saw is only tested.
 - The answer that a case shows explains its present report.
@@ -45,7 +46,7 @@ About notes and drafts (src/secrecy.stet and src/main.stet):
 
 ### Where the proofs stop
 - Those in src/secrecy.stet and src/staleness.stet cover the queries that they name and the mutations in src/mutations.stet. A new export is only tested until it's added there. None covers how long a reply takes.
-- Those about mutations cover this build's changes. Of the rows that an earlier release saved, a start checks only that the engineers have no explained case. So if the simulation is ever changed, an answer that was sent before is still shown though it may no longer explain its report, and the server won't start if a case that's with the engineers has become explained.
+- Those about mutations cover this build's changes. Of the rows that an earlier release saved, a start checks only that each case that's with the engineers is unexplained or has advice that failed. The rest holds of older rows because the simulation hasn't changed, and NOTES.md takes it as final.
 - They take Stet's store and sign-in on trust, and end at what an export returns.
 
 ## What's only tested
@@ -70,3 +71,5 @@ For a hosting service, run `stet release --verify --target x86_64-linux-gnu` and
 - DATA is the folder that it saves in, which has to be on a disk that lasts. After the first start, set DATA_THERE=1, so that it won't start empty if that disk is missing. Back it up with `out/backup --from FOLDER --to NEW_FOLDER`, and never with cp.
 - ADMIN_EMAIL and ADMIN_PASSWORD add an admin. Use an address that's yours, since its mail can reset the password. If no admin can sign in, a new address adds another.
 - SMTP is the mail relay's HOST:PORT, and SMTP_LOGIN is user:password@HOST if it needs a login. MAIL_FROM is the sender's address, and SITE_URL is where a mail's links lead.
+
+One account can save about 16 MB a day, in 20 new cases of 50 long events each, which takes about 18 MB of disk. Room that it leaves in a case can be filled on a later day, and each reply from the desk makes room for another 0.8 MB. Anyone can join, nothing is erased, and it all has to fit in half of the server's memory, so watch that and disable accounts that abuse it.
