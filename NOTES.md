@@ -4,7 +4,7 @@
 None.
 
 ## Rules that must always hold
-1. A suggested explanation reproduces every page position that was reported: the same page, the same way up, or a blank.
+1. A suggested explanation reproduces every page position that was reported: the same printed number, cover or lack of a number, the same way up, or a blank.
 2. Blanks at the end pad a booklet to the next multiple of four pages.
 3. A customer who follows a diagnosis gets a booklet that reads in order, with every page upright.
 4. Correcting a report withdraws any unsent diagnosis, and a withdrawn one is never sent, even if the report is changed back.
@@ -14,6 +14,8 @@ None.
 8. A customer sees and changes only their own cases, and an engineer sees only those that were passed on.
 9. Nothing in a case's history or notes is changed, removed or put in someone else's name.
 10. Each change to a case is in its history, as the one event that accounts for it.
+11. A sheet that's reported truthfully has the combination that printed it among its explanations, whatever the numbering and whichever true choices describe it.
+12. A report that was saved before there were numberings has the usual one, in histories and diagnoses too. Its case keeps its explanations, draft, answer and status.
 
 ### Who may do what
 | Person | Sees | Does |
@@ -26,17 +28,27 @@ None.
 On a case that they reported themselves, anyone is just its customer, whatever their role.
 
 ## Other rules that a user would notice
-- A booklet has 1 to 2,000 pages, and the cover is page 1. A report can't name a page beyond the count.
-- A position can be reported as "Can't tell", which fits any page. At least one of the four has to be known.
+- A booklet has 1 to 2,000 pages, counting its covers and every other unnumbered page.
+- A report's numbering says how many pages at the start have no number, how many at the end have none, and the first number printed. The pages between count up by one. The usual numbering, which the form starts with, is 0, 0 and 1. The form and the case's page say which numbers result.
+- The unnumbered pages may be the whole document, but no more. Printed numbers run from 1 to 2,000.
+- A page number in a report is the printed one. One that the numbering doesn't print is refused, saying which it does.
+- "Front cover" fits the document's first page and "Back cover" its last, numbered or not. "No number" fits any unnumbered page, covers included, and never the padding. It's refused if every page has a number. Each of the three can be upside down, and counts as a known position.
+- A position can be reported as "Can't tell", which fits any page. The form says to choose that for a numbered page whose number isn't shown. At least one of the four has to be known.
 - "Blank" means only the padding, and has no way up. Wherever a sheet is entered, the form says so, and that if the document has empty pages of its own, every empty position should be "Can't tell".
 - The wrong stacking order reverses the order of the sheets and leaves each one's front facing up, so the center sheet lies on top.
 - The short edge is the right flip edge. Flipping on the long edge turns the back half a turn, so its pages are upside down and change places.
+- A reported sheet is drawn as it was entered. A simulated page shows its printed number, or else which cover it is, or else that it has no number. A document's only page is its front cover. The simulator takes a numbering, and a case's link to it carries the case's.
+- Where several combinations match, the desk is told to ask about the positions where they'd be drawn differently, so not about two pages that both just have no number.
 - A sheet that's just as it should be counts as explained. The agent sends a diagnosis that says that nothing has to change, and how to fold the pile.
 - A diagnosis leaves out a setting that makes no difference: the stacking order of one sheet, or the flip edge of one page.
 - A diagnosis only says that the sheet is right if every combination that explains it prints a proper booklet. Otherwise it says to print again, even if the one that was picked needs no change.
+- If a report has unnumbered pages at the end and the booklet needs padding, its diagnosis also says that blanks will follow the back cover, and how many empty pages to insert earlier to bring that cover outside. It says so even when the sheet is right, and in the history too.
 - If a sheet would only be explained when held another way round, the app says so, but never offers that as an explanation.
-- The desk is told to ask whether the document has empty pages just when nothing explains the sheet, it has a page number, and a combination would explain it if every "Blank" were "Can't tell". That comes beside any question about how the sheet was held. It's never an explanation, and the case can still be passed on.
-- A correction that changes nothing is refused, and says to write in the conversation instead. A change to the printer's model counts.
+- The desk is told to ask whether the document has empty pages just when nothing explains the sheet, it has a page number, a cover or "No number", and a combination would explain it if every "Blank" were "Can't tell". That comes beside any question about how the sheet was held. It's never an explanation, and the case can still be passed on.
+- When nothing explains a sheet, the desk and the form ask two more questions beside the others, each just when it has something to list. Each changes one thing alone, and lists in rising order the values that would make the report valid and explained. They're never explanations, and don't stop a report being sent or passed on. The form asks them even of a report that would be refused as it stands.
+  - "Does the numbering start later?" is only asked of the usual numbering, and tries 1 to 4 unnumbered pages at the start.
+  - "Is the page count right?" tries each count within four of the given one.
+- A correction that changes nothing is refused, and says to write in the conversation instead. A change to the printer's model counts, and so does one to the numbering, even if the matches stay the same.
 - A correction puts the case back with the agents, unless it's with the engineers and still unexplained. A diagnosis that was already sent stays in the history.
 - A case has at most one unsent diagnosis, which any agent can change, discard or send. Closing the case discards it. Saving its remark is stopped once if anything has been added to the history meanwhile.
 - An agent can pass on a case whose advice has failed, even if that advice called the sheet right, and again after each hand-back for as long as it has. The agent judges what the customer's message says. Desk messages, notes, closing and reopening make no difference.
@@ -47,6 +59,7 @@ On a case that they reported themselves, anyone is just its customer, whatever t
 - A customer is emailed a link when an agent writes to them or sends a diagnosis. The email has nothing else of the case.
 - The desk's lanes put the longest wait first, counted from when a case got its status, so writing again doesn't lose a customer their place.
 - In a window 1,280 wide, every column of the desk and of the People screen is in view. The desk cuts a long name or model short, and the case's own page shows both in full. The bar at the top cuts one's own name short.
+- "Front cover", "Back cover" and "No number" can be read in every drawing, on a phone and in the desk's rows.
 - A case that's with the engineers is also in the agents' lane while a customer's message has no reply. So an agent's reply on such a case is stopped once if anything has come since they began.
 - Cases are numbered in order from 1001, so a number shows roughly how many there have been.
 - Any admin may disable another.
