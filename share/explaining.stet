@@ -1,4 +1,5 @@
 // Works out which combinations explain a report, and what the customer should change.
+import ./numbering { Numbering }
 import ./printing
 import ./printing { FlipEdge, Settings, Stacking }
 import ./report { Binding, Mark, Page, PageCount, Position, Report, Sheet }
@@ -8,22 +9,47 @@ pub fn contradictions(report: Report, settings: Settings) -> List<Position> {
   claim result.is_empty() == explains(settings, report)
 
   simulated = printing.top_sheet(report.page_count, settings)
-  Position.all.filter(position => not fits(report.sheet.at(position), simulated.at(position)))
+  Position.all.filter(
+    position => not fits(report, report.sheet.at(position), simulated.at(position))
+  )
 }
 
-fn fits(reported: Mark, simulated: Mark) -> Bool { reported is :unknown or reported == simulated }
+fn fits(report: Report, reported: Mark, simulated: Mark) -> Bool {
+  :page(Page { number: ordinal, is_upside_down }) =
+    simulated else return reported is :blank | :unknown
+  match reported {
+    :page(page) => page.is_upside_down == is_upside_down
+      and report.numbering.number_on(report.page_count, ordinal) == page.number
+    :blank => false
+    :unknown => true
+  }
+}
+
+// Whether `said` is true of what the printer put at a position. This goes by the words of NOTES.md
+// and calls nothing in numbering.stet, so that it can judge `fits`.
+spec fn is_true_of(report: Report, said: Mark, printed: Mark) -> Bool {
+  Numbering { unnumbered_at_start, unnumbered_at_end, first_number } = report.numbering
+  numbered = report.page_count - unnumbered_at_start - unnumbered_at_end
+  match (said, printed) {
+    (:unknown, _) | (:blank, :blank) => true
+    (:page(seen), :page(page)) => seen.is_upside_down == page.is_upside_down
+      and 0 <= seen.number - first_number < numbered
+      and page.number == unnumbered_at_start + 1 + seen.number - first_number
+    else => false
+  }
+}
 
 pub fn explains(settings: Settings, report: Report) -> Bool {
+  spec printed = printing.top_sheet(report.page_count, settings)
   claim result == every position: Position {
-    report.sheet.at(position) is :unknown
-      or report.sheet.at(position) == printing.top_sheet(report.page_count, settings).at(position)
+    is_true_of(report, report.sheet.at(position), printed.at(position))
   }
 
   (reported, simulated) = (report.sheet, printing.top_sheet(report.page_count, settings))
-  fits(reported.front_left, simulated.front_left)
-    and fits(reported.front_right, simulated.front_right)
-    and fits(reported.back_left, simulated.back_left)
-    and fits(reported.back_right, simulated.back_right)
+  fits(report, reported.front_left, simulated.front_left)
+    and fits(report, reported.front_right, simulated.front_right)
+    and fits(report, reported.back_left, simulated.back_left)
+    and fits(report, reported.back_right, simulated.back_right)
 }
 
 pub fn explanations(report: Report) -> List<Settings> {

@@ -21,6 +21,16 @@ test "one wrong page, way up or blank rules a combination out" {
   expect not is_explained(report_of(10, :left, sheet))
 }
 
+test "a page number is the printed one" {
+  center = settings(:left, :short_edge, :center_on_top)
+  expect explanations(report_of(16, :left, "8 5 6 7", "2/2/1")) == [center]
+  expect explanations(report_of(16, :left, "108 105 106 107", "2/2/101")) == [center]
+  expect explanations(report_of(16, :left, "10 7 8 9", "2/2/1")).is_empty()
+  expect explanations(report_of(16, :left, "14 ? ? 13", "2/0/1"))
+    == [settings(:left, :short_edge, :cover_on_top)]
+  expect explanations(report_of(16, :left, "14 ? ? 13")).is_empty()
+}
+
 test "an unknown position fits anything, so several combinations can match" {
   expect explanations(report_of(12, :left, "12 1 ? ?"))
     == [settings(:left, :short_edge, :cover_on_top), settings(:left, :long_edge, :cover_on_top)]

@@ -1,4 +1,6 @@
 // Simulates the printer: which page lands where, under each combination of the driver's settings.
+// A printer doesn't know what's on a page, so every page number here is an ordinal. numbering.stet
+// says what's printed on each page.
 import ./report { Binding, Mark, Page, PageCount, Sheet }
 
 pub type FlipEdge = short_edge | long_edge

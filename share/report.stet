@@ -1,4 +1,5 @@
 // What a customer reports: the booklet that they wanted, and what they found on the top sheet.
+import ./numbering { Numbering }
 
 pub type PageCount = Int where 1 <= it <= 2_000, "Enter a page count from 1 to 2,000."
 pub type PageNumber = Int where 1 <= it <= 2_000, "Enter a page number from 1 to 2,000."
@@ -34,24 +35,34 @@ pub fn Sheet.at(self, position: Position) -> Mark {
   }
 }
 
-pub data Report { printer: PrinterModel, page_count: PageCount, binding: Binding, sheet: Sheet }
+// The page numbers in `sheet` are the printed ones, and `page_count` includes the unnumbered pages.
+pub data Report {
+  printer: PrinterModel,
+  page_count: PageCount,
+  binding: Binding,
+  sheet: Sheet,
+  numbering: Numbering = Numbering {},
+}
 
 // Says why the desk can't take this report, or gives none if it can.
 pub fn Report.problem(self) -> Text? {
   spec says_something = any position: Position { @sheet.at(position) is not :unknown }
-  spec is_within_count = every position: Position {
-    if @sheet.at(position) is :page(page) { page.number <= @page_count }
+  spec numbered = @page_count - @numbering.unnumbered_at_start - @numbering.unnumbered_at_end
+  spec is_numbered_properly = numbered >= 0 and @numbering.first_number + numbered - 1 <= 2_000
+  spec is_all_printed = every position: Position {
+    if @sheet.at(position) is :page(page) { 0 <= page.number - @numbering.first_number < numbered }
   }
 
-  claim (result is none) == (says_something and is_within_count)
+  claim (result is none) == (says_something and is_numbered_properly and is_all_printed)
 
+  if @numbering.problem(@page_count) is some(problem) { return problem }
   if Position.all.all(position => @sheet.at(position) is :unknown) {
     return "Tell us what's in at least one of the four positions."
   }
 
   for position in Position.all {
-    if @sheet.at(position) is :page(page) and page.number > @page_count {
-      return "{position.label} can't be page {page.number}, since the document ends at page {@page_count}."
+    if @sheet.at(position) is :page(page) and not @numbering.prints(@page_count, page.number) {
+      return "{position.label} can't be page {page.number}, since {@numbering.describe(@page_count)}."
     }
   }
 

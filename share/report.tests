@@ -1,3 +1,5 @@
+import ./numbering { numbering_of }
+
 // Reads a sheet from its four positions, front first, as in "8 1 7v 2v". A "v" marks a page that's
 // upside down, "-" is a blank, and "?" is unknown.
 pub fn sheet_of(text: Str) -> Sheet {
@@ -13,8 +15,19 @@ pub fn mark_of(word: Str) -> Mark {
   :page(Page { number, is_upside_down: word.ends_with("v") })
 }
 
-pub fn report_of(page_count: PageCount, binding: Binding, sheet: Str) -> Report {
-  Report { printer: "Kiri L420", page_count, binding, sheet: sheet_of(sheet) }
+pub fn report_of(
+  page_count: PageCount,
+  binding: Binding,
+  sheet: Str,
+  numbering: Str = "0/0/1",
+) -> Report {
+  Report {
+    printer: "Kiri L420",
+    page_count,
+    binding,
+    sheet: sheet_of(sheet),
+    numbering: numbering_of(numbering),
+  }
 }
 
 test "a report needs one known position, and no page beyond its count" {
@@ -22,5 +35,15 @@ test "a report needs one known position, and no page beyond its count" {
   expect report_of(10, :left, "? ? ? ?").problem()
     == "Tell us what's in at least one of the four positions."
   expect report_of(10, :left, "- 1 2 11v").problem()
-    == "Back right can't be page 11, since the document ends at page 10."
+    == "Back right can't be page 11, since the numbers run from 1 to 10."
+}
+
+test "a report can only name the numbers that its numbering prints" {
+  expect report_of(16, :left, "101 112 ? ?", "2/2/101").problem() is none
+  expect report_of(16, :left, "13 ? ? ?", "2/2/1").problem()
+    == "Front left can't be page 13, since the numbers run from 1 to 12."
+  expect report_of(16, :left, "100 ? ? ?", "2/2/101").problem()
+    == "Front left can't be page 100, since the numbers run from 101 to 112."
+  expect report_of(16, :left, "? 1 ? ?", "8/8/1").problem()
+    == "Front right can't be page 1, since no page has a number."
 }

@@ -34,7 +34,7 @@ test "a case is opened once, even if it's sent again after the server is killed"
 test "the server refuses a report that names a page beyond its count" with scenarios {
   play(() => {
     expect joined("ann").send(Server.cases.open(report_of(6, :left, "8 1 2 7"))) fails e
-      and e.message == "Front left can't be page 8, since the document ends at page 6."
+      and e.message == "Front left can't be page 8, since the numbers run from 1 to 6."
   })
 }
 

@@ -54,7 +54,7 @@ test "a mistake is explained, and what was typed stays" {
     expect tab.is_visible("Enter a page count from 1 to 2,000.")
     tab.type("Pages in the document", "7")
     tab.click("Send report")
-    expect tab.is_visible("Front left can't be page 8, since the document ends at page 7.")
+    expect tab.is_visible("Front left can't be page 8, since the numbers run from 1 to 7.")
     expect tab.value("Back right page") == "7" and ann.send(Server.cases.mine()).is_empty()
   })
 }

@@ -115,7 +115,7 @@ pub State is saved_state.Stored {
     proved require kept_pace
 
     kept_reports = tx.keeps_rule(
-      "a report has a known position, and no page beyond its count",
+      "a report has a known position, and only what its numbering prints",
       rules.reports_make_sense(before, after),
     )
     proved require kept_reports

@@ -142,8 +142,10 @@ test "each event is the next thing to happen to its case" {
   }).contains("the next thing")
 }
 
-test "a report has a known position, and no page beyond its count" {
-  case = Case { ..case_of("bo"), report: report_of(8, :left, each("? ? ? ?", "9 1 2 7")) }
+test "a report has a known position, and only what its numbering prints" {
+  (sheet, numbering) =
+    each(("? ? ? ?", "0/0/1"), ("9 1 2 7", "0/0/1"), ("8 1 2 7", "1/0/1"), ("- ? ? ?", "5/4/1"))
+  case = Case { ..case_of("bo"), report: report_of(8, :left, sheet, numbering) }
   expect broken_rule("bo", :customer, db => force_open(edit db, "bo", 2, case))
     .contains("a known position")
 }
