@@ -2,7 +2,7 @@
 import ./numbering { Numbering }
 import ./printing
 import ./printing { FlipEdge, Settings, Stacking }
-import ./report { Binding, Mark, Page, PageCount, Position, Report, Sheet }
+import ./report { Binding, Mark, Page, PageCount, Position, Report, Sheet, WayUp }
 
 // The positions where the top sheet that `settings` would print contradicts the report.
 pub fn contradictions(report: Report, settings: Settings) -> List<Position> {
@@ -17,12 +17,17 @@ pub fn contradictions(report: Report, settings: Settings) -> List<Position> {
 fn fits(report: Report, reported: Mark, simulated: Mark) -> Bool {
   :page(Page { number: ordinal, is_upside_down }) =
     simulated else return reported is :blank | :unknown
-  match reported {
-    :page(page) => page.is_upside_down == is_upside_down
-      and report.numbering.number_on(report.page_count, ordinal) == page.number
+  number = report.numbering.number_on(report.page_count, ordinal)
+  is_same_page = match reported {
+    :page(page) => number == page.number
+    :front_cover(_) => ordinal == 1
+    :back_cover(_) => ordinal == report.page_count
+    :no_number(_) => number is none
     :blank => false
-    :unknown => true
+    :unknown => return true
   }
+
+  is_same_page and reported.is_upside_down() == is_upside_down
 }
 
 // Whether `said` is true of what the printer put at a position. This goes by the words of NOTES.md
@@ -35,6 +40,12 @@ spec fn is_true_of(report: Report, said: Mark, printed: Mark) -> Bool {
     (:page(seen), :page(page)) => seen.is_upside_down == page.is_upside_down
       and 0 <= seen.number - first_number < numbered
       and page.number == unnumbered_at_start + 1 + seen.number - first_number
+    (:front_cover(seen), :page(page)) =>
+      seen.is_upside_down == page.is_upside_down and page.number == 1
+    (:back_cover(seen), :page(page)) =>
+      seen.is_upside_down == page.is_upside_down and page.number == report.page_count
+    (:no_number(seen), :page(page)) => seen.is_upside_down == page.is_upside_down
+      and not (unnumbered_at_start < page.number <= unnumbered_at_start + numbered)
     else => false
   }
 }
@@ -246,8 +257,14 @@ fn undo(misreading: Misreading, sheet: Sheet) -> Sheet {
 }
 
 fn turned(mark: Mark) -> Mark {
-  :page(page) = mark else return mark
-  :page(Page { ..page, is_upside_down: not page.is_upside_down })
+  is_upside_down = not mark.is_upside_down()
+  match mark {
+    :page(page) => :page(Page { ..page, is_upside_down })
+    :front_cover(_) => :front_cover(WayUp { is_upside_down })
+    :back_cover(_) => :back_cover(WayUp { is_upside_down })
+    :no_number(_) => :no_number(WayUp { is_upside_down })
+    :blank | :unknown => mark
+  }
 }
 
 // What's seen of a sheet that has been turned over from side to side, or half a turn around, or
@@ -284,19 +301,19 @@ pub proof fn no_misreading_goes_unnoticed(
 // Whether pages that are empty in the document, and were reported as blanks, would account for a
 // report that nothing explains. This too is a reason to ask, and never an explanation.
 pub fn may_have_empty_pages(report: Report) -> Bool {
-  spec has_number = any position: Position { report.sheet.at(position) is :page(_) }
-  spec numbers_fit = any settings: Settings {
+  spec has_page = any position: Position { report.sheet.at(position) is not (:blank | :unknown) }
+  spec pages_fit = any settings: Settings {
     every position: Position {
-      if report.sheet.at(position) is :page(page) {
-        printing.top_sheet(report.page_count, settings).at(position) == :page(page)
-      }
+      said = report.sheet.at(position)
+      said is :blank
+        or is_true_of(report, said, printing.top_sheet(report.page_count, settings).at(position))
     }
   }
 
-  claim result == (not is_explained(report) and has_number and numbers_fit)
+  claim result == (not is_explained(report) and has_page and pages_fit)
 
   not is_explained(report)
-    and Position.all.any(position => report.sheet.at(position) is :page(_))
+    and Position.all.any(position => report.sheet.at(position) is not (:blank | :unknown))
     and is_explained(Report { ..report, sheet: without_blanks(report.sheet) })
 }
 

@@ -31,6 +31,29 @@ test "a page number is the printed one" {
   expect explanations(report_of(16, :left, "14 ? ? 13")).is_empty()
 }
 
+test "a cover fits the first or the last page, numbered or not" {
+  proper = settings(:left, :short_edge, :cover_on_top)
+  expect explanations(report_of(16, :left, "B F N N", "2/2/1")) == [proper]
+  expect explanations(report_of(16, :left, "B F 2 15")) == [proper]
+  expect explanations(report_of(11, :left, "- F N B", "2/2/1")) == [proper]
+  expect explanations(report_of(16, :left, "B F Nv Nv", "2/2/1"))
+    == [settings(:left, :long_edge, :cover_on_top)]
+  expect is_explained(report_of(1, :left, each("- F - -", "- B - -", "- N - -"), "1/0/1"))
+  expect not is_explained(report_of(16, :left, each("F F N N", "Bv F N N", "B F N B"), "2/2/1"))
+}
+
+test "No number fits any unnumbered page, and never a numbered one or the padding" {
+  expect explanations(report_of(16, :left, "N N N N", "2/2/1"))
+    == [settings(:left, :short_edge, :cover_on_top), settings(:right, :short_edge, :cover_on_top)]
+  expect not is_explained(report_of(16, :left, "B F N N", each("1/2/1", "2/1/1")))
+  expect not is_explained(report_of(10, :left, "N F N N", "2/2/1"))
+}
+
+test "a sheet is only called right if its covers can be told apart" {
+  expect is_surely_right(report_of(16, :left, "B F N N", "2/2/1"))
+  expect not is_surely_right(report_of(16, :left, "N N N N", "2/2/1"))
+}
+
 test "an unknown position fits anything, so several combinations can match" {
   expect explanations(report_of(12, :left, "12 1 ? ?"))
     == [settings(:left, :short_edge, :cover_on_top), settings(:left, :long_edge, :cover_on_top)]
@@ -101,4 +124,11 @@ test "a sheet that was held the wrong way is noticed, but isn't explained" {
   expect likely_misreadings(report_of(8, :left, "2 7 1v 8v")) == [:back_read_first_and_upside_down]
   expect likely_misreadings(report_of(8, :left, each("8 1 2 7", "8 1 1 8"))).is_empty()
   expect not is_explained(report_of(8, :left, each("1v 8v 7v 2v", "2 7 8 1")))
+}
+
+test "covers and unnumbered pages can be held the wrong way, or be beside empty pages" {
+  expect likely_misreadings(report_of(16, :left, "Fv Bv Nv Nv", "2/2/1")) == [:held_upside_down]
+  expect likely_misreadings(report_of(16, :left, "N N B F", "2/2/1")) == [:back_read_first]
+  expect may_have_empty_pages(report_of(16, :left, each("B F - -", "N - - -"), "2/2/1"))
+  expect not may_have_empty_pages(report_of(16, :left, "F F - -", "2/2/1"))
 }

@@ -83,7 +83,7 @@ pub proof fn nothing_else_is_printed(count: PageCount, settings: Settings, depth
     match printed_sheet(count, settings, depth).at(position) {
       :page(page) => page.number <= count
       :blank => true
-      :unknown => false
+      else => false
     }
   }
 }

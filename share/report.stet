@@ -20,9 +20,25 @@ pub table Position | label: Str {
 }
 
 pub data Page { number: PageNumber, is_upside_down: Bool = false }
+pub data WayUp { is_upside_down: Bool = false }
 
-// What's at one position. It's unknown if the customer can't tell, as when a page has no number.
-pub type Mark = page(Page) | blank | unknown
+// What's at one position. It's unknown if the customer can't tell, as when a numbered page doesn't
+// show its number.
+pub type Mark =
+  | page(Page)
+  | blank
+  | unknown
+  | front_cover(WayUp)
+  | back_cover(WayUp)
+  | no_number(WayUp)
+
+pub fn Mark.is_upside_down(self) -> Bool {
+  match self {
+    :page(page) => page.is_upside_down
+    :front_cover(way) | :back_cover(way) | :no_number(way) => way.is_upside_down
+    :blank | :unknown => false
+  }
+}
 
 pub data Sheet { front_left: Mark, front_right: Mark, back_left: Mark, back_right: Mark }
 
@@ -50,7 +66,11 @@ pub fn Report.problem(self) -> Text? {
   spec numbered = @page_count - @numbering.unnumbered_at_start - @numbering.unnumbered_at_end
   spec is_numbered_properly = numbered >= 0 and @numbering.first_number + numbered - 1 <= 2_000
   spec is_all_printed = every position: Position {
-    if @sheet.at(position) is :page(page) { 0 <= page.number - @numbering.first_number < numbered }
+    match @sheet.at(position) {
+      :page(page) => 0 <= page.number - @numbering.first_number < numbered
+      :no_number(_) => numbered < @page_count
+      else => true
+    }
   }
 
   claim (result is none) == (says_something and is_numbered_properly and is_all_printed)
@@ -63,6 +83,10 @@ pub fn Report.problem(self) -> Text? {
   for position in Position.all {
     if @sheet.at(position) is :page(page) and not @numbering.prints(@page_count, page.number) {
       return "{position.label} can't be page {page.number}, since {@numbering.describe(@page_count)}."
+    }
+
+    if @sheet.at(position) is :no_number(_) and @numbering.unnumbered_count() == 0 {
+      return "{position.label} can't be “No number”, since every page has one. If some don't, say how many."
     }
   }
 

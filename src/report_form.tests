@@ -12,15 +12,22 @@ with scenarios, test_tabs
 pub fn enter_sheet(tab: BrowserTab, sheet: Str) {
   for i, word in sheet.split(' ').list() {
     label = Position.all[i].label
-    tab.type(
-      label,
-      if word == "-" { "Blank" } else if word == "?" { "Can't tell" } else { "Page number" },
-    )
+    name = word.replace("v", "")
+    tab.type(label, choice_for(name))
     if word == "-" or word == "?" { continue }
-    tab.type("{label} page", word.replace("v", ""))
+    if choice_for(name) == "Page number" { tab.type("{label} page", name) }
     box: Text = "{label} is upside down"
     if tab.is_checked(box) != word.ends_with("v") { tab.click(box) }
   }
+}
+
+table choice_for(name: Str) -> Str {
+  "F"  => "Front cover"
+  "B"  => "Back cover"
+  "N"  => "No number"
+  "-"  => "Blank"
+  "?"  => "Can't tell"
+  else => "Page number"
 }
 
 fn fill_in(tab: BrowserTab, page_count: Str, sheet: Str) {
@@ -42,6 +49,54 @@ test "the form draws the sheet as it's typed, and saves just that" {
     tab.click("Send report")
     expect tab.address() == "/cases/1001"
     expect ann.send(Server.cases.mine()).map(it => it.report) == [report_of(10, :right, "1 - 2v ?")]
+  })
+}
+
+test "a position can be a cover or have no number, either way up" {
+  play(() => {
+    ann = joined("ann")
+    tab = ann.open_tab("/report")
+    fill_in(tab, "16", "F Bv Nv N")
+    expect tab.texts(css(".page"))
+      == ["Front cover", "Back cover upside down", "No number upside down", "No number"]
+    expect tab.texts(css(".upside-down .words")) == ["Back cover", "No number"]
+    tab.click("Send report")
+    expect tab.screen().contains("Back left can't be “No number”, since every page has one.")
+    enter_sheet(tab, "Fv B 15 2v")
+    tab.click("Send report")
+    expect ann.send(Server.cases.mine()).map(it => it.report)
+      == [report_of(16, :right, "Fv B 15 2v")]
+  })
+}
+
+test "a position stays upside down when it's given another choice" {
+  play(() => {
+    ann = joined("ann")
+    tab = ann.open_tab("/cases/{open_case(ann, "B Fv 7v 2v")}/correct")
+    tab.type("Front right", "Page number")
+    expect tab.is_checked("Front right is upside down")
+    tab.type("Front right page", "1")
+    tab.type("Back left", "Back cover")
+    tab.type("Back right", "Front cover")
+    tab.click("Back right is upside down")
+    tab.type("Back right", "Page number")
+    tab.click("Save correction")
+    expect tab.texts(css(".conversation .detail")) == [
+      "Front right: front cover upside down → 1 upside down",
+      "Back left: 7 upside down → back cover upside down",
+      "Back right: 2 upside down → 2",
+    ]
+  })
+}
+
+test "each choice and its way up are still there after a reload" {
+  play(() => {
+    tab = joined("ann").open_tab("/report")
+    fill_in(tab, "16", "F Bv Nv 2v")
+    wait(5s)
+    tab.reload()
+    expect tab.texts(css(".page"))
+      == ["Front cover", "Back cover upside down", "No number upside down", "2 upside down"]
   })
 }
 

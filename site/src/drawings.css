@@ -19,6 +19,7 @@ figcaption { margin-top: .35rem; text-align: center; font-size: .75rem; color: v
     linear-gradient(#c5c9d8 0 0) bottom left / 70% 3% no-repeat;
 }
 .ink b { font-size: 32cqw; line-height: 1; letter-spacing: -.03em; border-bottom: .07em solid }
+.words { width: min-content; justify-self: center; font-size: max(.7rem, 18cqw); line-height: 1.1; font-weight: 600; text-align: center; overflow-wrap: normal; white-space: normal }
 .upside-down { rotate: 180deg; color: #a4480b }
 
 /* An upside-down 6 looks like a 9, so the number is repeated upright. */

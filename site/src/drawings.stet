@@ -1,7 +1,7 @@
 // Drawings of pages and sheets. Their size follows the font's, so a parent can scale them.
 import ../../share/printing
 import ../../share/printing { Settings }
-import ../../share/report { Binding, Mark, PageCount, Position, Sheet }
+import ../../share/report { Binding, Mark, PageCount, Position, Sheet, WayUp }
 
 pub view PageDrawing(mark: Mark, is_flagged: Bool = false) {
   <div class="page" class.flagged={is_flagged}>
@@ -12,9 +12,20 @@ pub view PageDrawing(mark: Mark, is_flagged: Bool = false) {
         </div>
       </div>
       :page(page) => <div class="ink"><b>"{page.number}"</b></div>
+      :front_cover(way) => <Words text="Front cover" way={way}/>
+      :back_cover(way) => <Words text="Back cover" way={way}/>
+      :no_number(way) => <Words text="No number" way={way}/>
       :blank => <i class="blank">"blank"</i>
       :unknown => <i class="unknown" title="The customer couldn't tell">"?"</i>
     }
+  </div>
+}
+
+// A page that's known by something other than its number.
+view Words(text: Str, way: WayUp) {
+  <div class="ink" class.upside-down={way.is_upside_down}>
+    <span class="words">{text}</span>
+    if way.is_upside_down { <span class="sr-only">" upside down"</span> }
   </div>
 }
 

@@ -80,10 +80,30 @@ pub view ReportFields(edit report: Draft<Report>) {
 }
 
 view MarkFields(position: Position, edit mark: Draft<Mark>) {
+  // Each choice has its own way up in the draft, so a new choice is given the one that was shown.
+  // That's only done if it has to be, since the page then can't put the typing back after a reload.
+  fn turn(is_upside_down: Bool) {
+    held = is_ticked(@mark) else return
+    if held == is_upside_down { return }
+    @mark.page.is_upside_down.set(is_upside_down)
+    @mark.front_cover.is_upside_down.set(is_upside_down)
+    @mark.back_cover.is_upside_down.set(is_upside_down)
+    @mark.no_number.is_upside_down.set(is_upside_down)
+  }
+
+  was_upside_down = is_ticked(@mark)
+
   <div class="mark">
     <div class="preview" aria-hidden="true"><PageDrawing mark={@mark.value() else :unknown}/></div>
-    <select aria-label={position.label} value={edit @mark}>
+    <select
+      aria-label={position.label}
+      value={edit @mark}
+      on.change={if was_upside_down is some(is_upside_down) { turn(is_upside_down) }}
+    >
       <option value="page">"Page number"</option>
+      <option value="front_cover">"Front cover"</option>
+      <option value="back_cover">"Back cover"</option>
+      <option value="no_number">"No number"</option>
       <option value="blank">"Blank"</option>
       <option value="unknown">"Can't tell"</option>
     </select>
@@ -97,16 +117,30 @@ view MarkFields(position: Position, edit mark: Draft<Mark>) {
           required
         />
       </div>
-      <label>
-        <input
-          type="checkbox"
-          aria-label="{position.label} is upside down"
-          checked={edit @mark.page.is_upside_down}
-        />
-        "Upside down"
-      </label>
+      <UpsideDownBox position={position} is_checked={edit @mark.page.is_upside_down}/>
+    } else if @mark.front_cover.is_on() {
+      <UpsideDownBox position={position} is_checked={edit @mark.front_cover.is_upside_down}/>
+    } else if @mark.back_cover.is_on() {
+      <UpsideDownBox position={position} is_checked={edit @mark.back_cover.is_upside_down}/>
+    } else if @mark.no_number.is_on() {
+      <UpsideDownBox position={position} is_checked={edit @mark.no_number.is_upside_down}/>
     }
   </div>
+}
+
+// Whether the chosen case is upside down, even if its number hasn't been typed. It's none if that
+// case has no way up.
+fn is_ticked(mark: Draft<Mark>) -> Bool? {
+  if mark.page.is_on() { return mark.page.is_upside_down.value() }
+  chosen = try mark.value()
+  if chosen is :blank | :unknown { none } else { chosen.is_upside_down() }
+}
+
+view UpsideDownBox(position: Position, edit is_checked: Draft<Bool>) {
+  <label>
+    <input type="checkbox" aria-label="{position.label} is upside down" checked={edit @is_checked}/>
+    "Upside down"
+  </label>
 }
 
 table usual_for(binding: Binding) -> Str {

@@ -68,12 +68,16 @@ pub fn summary(diagnosis: Diagnosis) -> Text {
 }
 
 pub fn describe(mark: Mark) -> Text {
-  match mark {
-    :page(page) if page.is_upside_down => "{page.number} upside down"
+  name: Text = match mark {
     :page(page) => "{page.number}"
+    :front_cover(_) => "front cover"
+    :back_cover(_) => "back cover"
+    :no_number(_) => "no number"
     :blank => "blank"
     :unknown => "can't tell"
   }
+
+  if mark.is_upside_down() { "{name} upside down" } else { name }
 }
 
 // A line for each part of a report that has changed.
