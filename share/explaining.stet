@@ -75,9 +75,18 @@ pub fn is_explained(report: Report) -> Bool {
   printing.combinations.any(settings => explains(settings, report))
 }
 
-// The positions where the explanations disagree. Learning one of them would rule some out.
+// The top sheet that `settings` would print of the customer's document, as they'd see it.
+pub fn labeled_top_sheet(report: Report, settings: Settings) -> Sheet {
+  require report.numbering.problem(report.page_count) is none
+
+  report.numbering.label_sheet(report.page_count, printing.top_sheet(report.page_count, settings))
+}
+
+// The positions where the explanations look different. Learning one of them would rule some out.
 pub fn deciding_positions(report: Report) -> List<Position> {
-  sheets = explanations(report).map(settings => printing.top_sheet(report.page_count, settings))
+  require report.numbering.problem(report.page_count) is none
+
+  sheets = explanations(report).map(settings => labeled_top_sheet(report, settings))
   Position.all.filter(position => sheets.any(sheet => sheet.at(position) != sheets[0].at(position)))
 }
 

@@ -62,6 +62,9 @@ test "an unknown position fits anything, so several combinations can match" {
 test "the positions that would tell the explanations apart are named" {
   expect deciding_positions(report_of(12, :left, "12 1 ? ?")) == [:back_left, :back_right]
   expect deciding_positions(report_of(4, :left, each("4 1 2 3", "4 4 4 4"))).is_empty()
+
+  // Pages 2 and 15 change places on the back, but nobody could tell.
+  expect deciding_positions(report_of(16, :left, "N N N N", "2/2/1")) == [:front_left, :front_right]
 }
 
 test "the positions that rule a combination out are named" {

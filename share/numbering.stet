@@ -1,6 +1,6 @@
 // Which of a document's pages have a number printed on them, and what it is. A page's *ordinal* is
 // where it comes in the document, counting from 1, whatever is printed on it.
-import ./report { PageCount, PageNumber }
+import ./report { Mark, Page, PageCount, PageNumber, Sheet, WayUp }
 
 pub type UnnumberedCount = Int where 0 <= it <= 2_000, "Enter a number of pages from 0 to 2,000."
 
@@ -43,6 +43,31 @@ pub fn Numbering.prints(self, page_count: PageCount, number: PageNumber) -> Bool
 pub fn Numbering.number_on(self, page_count: PageCount, ordinal: PageNumber) -> Int? {
   if ordinal <= @unnumbered_at_start or ordinal > page_count - @unnumbered_at_end { return none }
   @first_number + ordinal - @unnumbered_at_start - 1
+}
+
+// What someone would see of a simulated page: its printed number, or else which cover it is, or
+// else that it has no number.
+pub fn Numbering.label(self, page_count: PageCount, simulated: Mark) -> Mark {
+  require @problem(page_count) is none
+
+  :page(Page { number: ordinal, is_upside_down }) = simulated else return simulated
+  match @number_on(page_count, ordinal) {
+    some(number) => :page(Page { number, is_upside_down })
+    none if ordinal == 1 => :front_cover(WayUp { is_upside_down })
+    none if ordinal == page_count => :back_cover(WayUp { is_upside_down })
+    none => :no_number(WayUp { is_upside_down })
+  }
+}
+
+pub fn Numbering.label_sheet(self, page_count: PageCount, simulated: Sheet) -> Sheet {
+  require @problem(page_count) is none
+
+  Sheet {
+    front_left: @label(page_count, simulated.front_left),
+    front_right: @label(page_count, simulated.front_right),
+    back_left: @label(page_count, simulated.back_left),
+    back_right: @label(page_count, simulated.back_right),
+  }
 }
 
 // Says which numbers are printed, in words that can follow "since".

@@ -1,3 +1,5 @@
+import ./report { sheet_of }
+
 // Reads a numbering such as "2/2/1", which gives the unnumbered pages at the start, those at the
 // end, and the first number.
 pub fn numbering_of(text: Str) -> Numbering {
@@ -13,6 +15,17 @@ expect usual_numbering == numbering_of("0/0/1")
 test "the pages between the unnumbered ones count up from the first number" {
   expect List.filled_by(6, i => numbering_of("1/2/101").number_on(6, i + 1))
     == [none, 101, 102, 103, none, none]
+}
+
+test "a page shows its number, or else which cover it is, or else that it has none" {
+  (page_count, numbering, simulated, labeled) = each(
+    (16, "2/2/1", "16 1 15v 2v", "B F Nv Nv"),
+    (16, "2/2/101", "14 3 4v 13", "112 101 102v 111"),
+    (16, "2/0/1", "16 1 2 15", "14 F N 13"),
+    (11, "0/1/5", "- 1 2 11v", "- 5 6 Bv"),
+    (1, "0/1/1", "- 1 - -", "- F - -"),
+  )
+  expect numbering_of(numbering).label_sheet(page_count, sheet_of(simulated)) == sheet_of(labeled)
 }
 
 test "a numbering says which numbers it prints" {

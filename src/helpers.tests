@@ -19,8 +19,9 @@ pub fn open_case(
   sheet: Str = "8 1 7v 2v",
   page_count: PageCount = 8,
   binding: Binding = :left,
+  numbering: Str = "0/0/1",
 ) -> Int {
-  customer.send(Server.cases.open(report_of(page_count, binding, sheet)))
+  customer.send(Server.cases.open(report_of(page_count, binding, sheet, numbering)))
 }
 
 pub fn correct_sheet(person: TestClient, number: Int, sheet: Str) {

@@ -2,6 +2,7 @@
 import calls
 import calls { Seen }
 import widgets/relative_time { RelativeTime }
+import ../../share/explaining
 import ../../share/printing
 import ../../src/cases
 import ../../src/cases { CaseFile }
@@ -92,13 +93,14 @@ view CaseHeader(file: CaseFile) {
 
 view ReportCard(file: CaseFile) {
   report = file.report
-  proper = printing.top_sheet(report.page_count, printing.proper_settings(report.binding))
+  proper = explaining.labeled_top_sheet(report, printing.proper_settings(report.binding))
 
   <section class="card stack" aria-label="The report">
     <header class="card-header">
       <hgroup>
         <h2>"The top sheet"</h2>
         <p class="padding">{wording.describe_padding(report.page_count)}</p>
+        <p class="numbers">{wording.describe_numbering(report.page_count, report.numbering)}</p>
       </hgroup>
       if file.allowed.has(:correct) {
         <a class="button small" href="/cases/{file.version.number}/correct">"Correct the report"</a>

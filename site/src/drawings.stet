@@ -1,4 +1,5 @@
 // Drawings of pages and sheets. Their size follows the font's, so a parent can scale them.
+import ../../share/numbering { Numbering }
 import ../../share/printing
 import ../../share/printing { Settings }
 import ../../share/report { Binding, Mark, PageCount, Position, Sheet, WayUp }
@@ -68,12 +69,18 @@ pub view SheetThumbnail(sheet: Sheet) {
 const most_folded_pages = 12
 
 // The first pages that a reader would find, in the order that they'd come to them.
-pub view FoldedDrawing(page_count: PageCount, settings: Settings, binding: Binding) {
+pub view FoldedDrawing(
+  page_count: PageCount,
+  numbering: Numbering,
+  settings: Settings,
+  binding: Binding,
+) {
   total = printing.padded_count(page_count)
 
   <div class="reading">
     for place in 1..=min(total, most_folded_pages) {
-      <PageDrawing mark={printing.folded_page(page_count, settings, binding, place)}/>
+      simulated = printing.folded_page(page_count, settings, binding, place)
+      <PageDrawing mark={numbering.label(page_count, simulated)}/>
     }
     if total > most_folded_pages { <small>"and {total - most_folded_pages} more"</small> }
   </div>

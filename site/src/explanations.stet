@@ -47,9 +47,10 @@ pub view Explanations(report: Report, beside_match: view(Settings) = view(_setti
 
 view Match(report: Report, settings: Settings, children: view()) {
   changes = explaining.changes(report, settings)
+  numbering = report.numbering
 
   <article class="match">
-    <SheetDrawing sheet={printing.top_sheet(report.page_count, settings)}/>
+    <SheetDrawing sheet={explaining.labeled_top_sheet(report, settings)}/>
     <div class="stack">
       <SettingBadges settings={settings} wrong={changes}/>
       <p class="advice">{wording.advice(report, settings)}</p>
@@ -58,11 +59,16 @@ view Match(report: Report, settings: Settings, children: view()) {
     <div class="folded">
       <small>
         "Folded as it is, the booklet reads like this. "
-        <a href="/simulator?pages={report.page_count}&wanted={report.binding.name}&binding={settings.binding.name}&flip_edge={settings.flip_edge.name}&stacking={settings.stacking.name}">
+        <a href="/simulator?pages={report.page_count}&unnumbered_at_start={numbering.unnumbered_at_start}&unnumbered_at_end={numbering.unnumbered_at_end}&first_number={numbering.first_number}&wanted={report.binding.name}&binding={settings.binding.name}&flip_edge={settings.flip_edge.name}&stacking={settings.stacking.name}">
           "See the whole pile"
         </a>
       </small>
-      <FoldedDrawing page_count={report.page_count} settings={settings} binding={report.binding}/>
+      <FoldedDrawing
+        page_count={report.page_count}
+        numbering={numbering}
+        settings={settings}
+        binding={report.binding}
+      />
     </div>
   </article>
 }
@@ -91,7 +97,7 @@ pub view RuledOut(report: Report) {
           wrong = explaining.contradictions(report, settings)
           <li>
             <SettingBadges settings={settings}/>
-            <SheetDrawing sheet={printing.top_sheet(report.page_count, settings)} flagged={wrong}/>
+            <SheetDrawing sheet={explaining.labeled_top_sheet(report, settings)} flagged={wrong}/>
             <small class="reason">{reason(wrong)}</small>
           </li>
         }

@@ -1,6 +1,7 @@
 // The words that several screens use for the same things.
 import ../../share/explaining
 import ../../share/explaining { Choice, Setting }
+import ../../share/numbering { Numbering }
 import ../../share/printing
 import ../../share/printing { FlipEdge, Settings, Stacking }
 import ../../share/report { Binding, Mark, PageCount, Position, Report }
@@ -17,6 +18,20 @@ pub fn describe_padding(count: PageCount) -> Text {
     0 => "{pages} on {sheets}, with no blanks"
     blanks => "{pages} on {sheets}, with {blanks.with_noun("blank", "blanks")} at the end"
   }
+}
+
+pub fn describe_numbering(count: PageCount, numbering: Numbering) -> Text {
+  (start, end) = (numbering.unnumbered_at_start, numbering.unnumbered_at_end)
+  var parts = List<Text>()
+  if start > 0 {
+    parts.push("{start.with_noun("unnumbered page", "unnumbered pages")} at the start")
+  }
+
+  if end > 0 {
+    parts.push("{end.with_noun("unnumbered page", "unnumbered pages")} at the end")
+  }
+
+  "With {if parts.is_empty() { "every page numbered" } else { parts.join(" and ") }}, {numbering.describe(count)}."
 }
 
 // What one of the settings is set to.
