@@ -1,12 +1,15 @@
 import calls { Edit }
 import test_tabs { css }
 import server/scenarios
+import ../share/explaining
 import ../share/report { report_of }
 import ./account { joined }
 import ./cases
-import ./helpers { agent, correct_sheet, draft, file_of, open_case, seen, send_draft }
+import ./helpers {
+  agent, correct_numbering, correct_sheet, draft, file_of, long_edge, open_case, seen, send_draft,
+}
 import ./main { play }
-import ./report_form { enter_sheet }
+import ./report_form { enter_numbering, enter_sheet }
 
 with scenarios
 
@@ -35,6 +38,37 @@ test "a customer corrects a report twice, and the history says what changed" wit
       "Front left: blank → can't tell",
       "Back left: 7 upside down → 7",
     ]
+  })
+}
+
+test "the history says which parts of the numbering changed" with test_tabs {
+  play(() => {
+    ann = joined("ann")
+    tab = ann.open_tab("/cases/{open_case(ann, "B F Nv Nv", numbering: "2/3/1")}")
+    for numbering in ["2/3/5", "4/2/5"] {
+      tab.click("Correct the report")
+      enter_numbering(tab, numbering)
+      tab.click("Save correction")
+    }
+
+    expect tab.texts(css(".conversation .detail")) == [
+      "First number printed: 1 → 5",
+      "Unnumbered at the start: 2 → 4",
+      "Unnumbered at the end: 3 → 2",
+    ]
+  })
+}
+
+test "changing only the numbering withdraws a draft for good, though the match is the same" {
+  play(() => {
+    (ann, mika) = (joined("ann"), agent("mika"))
+    number = open_case(ann, "B F Nv Nv", page_count: 16, numbering: "2/2/1")
+    draft(mika, number)
+    for numbering in ["2/2/3", "2/2/1"] {
+      correct_numbering(ann, number, numbering)
+      expect explaining.explanations(file_of(ann, number).report) == [long_edge]
+      expect send_draft(mika, number) fails e and e.message.contains("was withdrawn")
+    }
   })
 }
 

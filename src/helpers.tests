@@ -1,6 +1,7 @@
 // The people and cases that the scenes begin with.
 import calls { Edit, Seen }
 import server/scenarios { TestClient }
+import ../share/numbering { numbering_of }
 import ../share/printing { Settings }
 import ../share/report { Binding, PageCount, Report, report_of, sheet_of }
 import ./cases { CaseFile, Version }
@@ -27,6 +28,12 @@ pub fn open_case(
 pub fn correct_sheet(person: TestClient, number: Int, sheet: Str) {
   report = file_of(person, number).report
   corrected = Report { ..report, sheet: sheet_of(sheet) }
+  _ = person.send(Server.cases.correct(number, Edit.of(report, corrected)))
+}
+
+pub fn correct_numbering(person: TestClient, number: Int, numbering: Str) {
+  report = file_of(person, number).report
+  corrected = Report { ..report, numbering: numbering_of(numbering) }
   _ = person.send(Server.cases.correct(number, Edit.of(report, corrected)))
 }
 

@@ -3,26 +3,30 @@
 import calls { Edit, Seen }
 import extra/data_table { Query }
 import server/scenarios { TestClient, checkpoint, kill, start, wait }
+import ../share/report { Report, report_of }
 import ./account { joined }
 import ./cases
 import ./diagnosing
 import ./diagnosing { Proposal }
 import ./escalating
-import ./helpers {
-  agent, correct_sheet, engineer, file_of, long_edge, open_case, seen, unexplained,
-}
+import ./helpers { agent, engineer, file_of, long_edge, seen, unexplained }
 import ./main { play }
 import ./notes
 import ./queue
 import ./queue { Lane }
 import ./workflow { Status }
 
-// `long_edge` explains the first two.
-table Sheet | text: Str   | is_explained: Bool {
-  full      | "8 1 7v 2v" | true
-  partial   | "8 1 7v ?"  | true
-  faulty    | "8 1 1 7"   | false
+// `long_edge` explains those that are explained. The last three differ only in their numbering.
+table Sheet       | text: Str   | numbering: Str | is_explained: Bool {
+  full            | "8 1 7v 2v" | "0/0/1"        | true
+  partial         | "8 1 7v ?"  | "0/0/1"        | true
+  faulty          | "8 1 1 7"   | "0/0/1"        | false
+  misnumbered     | "B F 5v ?"  | "0/0/1"        | false
+  numbered_later  | "B F 5v ?"  | "2/0/1"        | true
+  numbered_higher | "B F 5v ?"  | "3/1/2"        | true
 }
+
+fn report_with(sheet: Sheet) -> Report { report_of(8, :left, sheet.text, sheet.numbering) }
 
 type Step =
   | correct(Sheet)
@@ -121,7 +125,9 @@ fn take_step(people: People, step: Step, index: Int) {
   shown = Seen.of(mika.send(Server.diagnosing.proposal(number))
     else Proposal { number, revision: version.value.revision, draft: none })
   match step {
-    :correct(sheet) => correct_sheet(ann, number, sheet.text)
+    :correct(sheet) => _ = ann.send(
+      Server.cases.correct(number, Edit.of(file_of(ann, number).report, report_with(sheet)))
+    )
     :write => ann.send(Server.cases.write(number, "Any news?"))
     :reply => mika.send(Server.cases.reply(version, "Not yet."))
     :ask => mika.send(Server.cases.ask(version, "Which tray?"))
@@ -164,7 +170,7 @@ fn compare(people: People, model: Model) {
 fn play_steps(first: Sheet, steps: [Step]) {
   play(() => {
     people = People { ann: joined("ann"), mika: agent("mika"), kenji: engineer("kenji") }
-    expect open_case(people.ann, sheet: first.text) == number
+    expect people.ann.send(Server.cases.open(report_with(first))) == number
     since = checkpoint()
     var model = Model { sheet: first }
     for index, step in steps {
@@ -206,5 +212,13 @@ test "it agrees through a case's whole life" with scenarios {
     :pass_on, :correct(:full), :draft, :correct(:partial), :send, :correct(:full), :restart, :send,
     :draft, :discard, :draft, :send, :send, :write, :draft, :close, :note, :write, :reopen, :send,
     :correct(:faulty),
+  ])
+}
+
+test "it agrees when only the numbering is corrected" with scenarios {
+  play_steps(:misnumbered, [
+    :draft, :pass_on, :correct(:numbered_later), :pass_on, :draft, :correct(:numbered_higher),
+    :send, :restart, :correct(:numbered_later), :send, :draft, :send, :write,
+    :correct(:numbered_later), :pass_on, :correct(:numbered_higher), :pass_on,
   ])
 }

@@ -1,9 +1,10 @@
-import test_tabs { BrowserTab, css }
+import calls { Edit }
+import test_tabs { BrowserTab, css, role }
 import server/scenarios { wait }
 import ../share/report { Position, report_of }
 import ./account { joined }
 import ./cases
-import ./helpers { open_case }
+import ./helpers { file_of, open_case }
 import ./main { play }
 
 with scenarios, test_tabs
@@ -19,6 +20,17 @@ pub fn enter_sheet(tab: BrowserTab, sheet: Str) {
     box: Text = "{label} is upside down"
     if tab.is_checked(box) != word.ends_with("v") { tab.click(box) }
   }
+}
+
+const numbering_fields: List<Text> = [
+  "Unnumbered at the start",
+  "Unnumbered at the end",
+  "First number printed",
+]
+
+// Fills in a numbering such as "2/2/1".
+pub fn enter_numbering(tab: BrowserTab, numbering: Str) {
+  for i, part in numbering.split('/').list() { tab.type(numbering_fields[i], part) }
 }
 
 table choice_for(name: Str) -> Str {
@@ -49,6 +61,78 @@ test "the form draws the sheet as it's typed, and saves just that" {
     tab.click("Send report")
     expect tab.address() == "/cases/1001"
     expect ann.send(Server.cases.mine()).map(it => it.report) == [report_of(10, :right, "1 - 2v ?")]
+  })
+}
+
+test "the form starts with the usual numbering, and shows which numbers result" {
+  play(() => {
+    tab = joined("ann").open_tab("/report")
+    expect numbering_fields.map(field => tab.value(field)) == ["0", "0", "1"]
+    expect tab.has_text(css(".about-count"), "The page count includes every unnumbered page")
+    expect tab.has_text(
+      css(".about-numbers"),
+      "For a numbered page whose number isn't shown, choose “Can't tell”.",
+    )
+    tab.type("Pages in the document", "16")
+    (numbering, shown) = each(
+      ("0/0/1", "With every page numbered, the numbers run from 1 to 16."),
+      ("2/2/1", "the numbers run from 1 to 12."),
+      ("1/0/101", "With 1 unnumbered page at the start, the numbers run from 101 to 115."),
+      ("0/16/1", "With 16 unnumbered pages at the end, no page has a number."),
+      ("9/8/1", "There can't be 17 unnumbered pages"),
+    )
+    enter_numbering(tab, numbering)
+    expect tab.has_text(css(".numbers"), shown)
+  })
+}
+
+test "a numbering is saved as it was typed" {
+  play(() => {
+    ann = joined("ann")
+    tab = ann.open_tab("/report")
+    numbering = each("8/8/1", "2/2/1989", "3/1/5")
+    fill_in(tab, "16", "B F N N")
+    enter_numbering(tab, numbering)
+    tab.click("Send report")
+    expect ann.send(Server.cases.mine()).map(it => it.report)
+      == [report_of(16, :right, "B F N N", numbering)]
+  })
+}
+
+test "the form and the server refuse what a numbering can't print, and say why" {
+  play(() => {
+    (sheet, numbering, reason) = each(
+      ("13 ? ? ?", "2/2/1", "the numbers run from 1 to 12."),
+      ("100 ? ? ?", "2/2/101", "the numbers run from 101 to 112."),
+      ("B F N N", "9/8/1", "17 unnumbered pages"),
+      ("B F N N", "2/2/1990", "would be 2,001"),
+      ("B F N N", "0/0/1", "every page has one"),
+    )
+    ann = joined("ann")
+    tab = ann.open_tab("/report")
+    fill_in(tab, "16", sheet)
+    enter_numbering(tab, numbering)
+    tab.click("Send report")
+    expect tab.has_text(role(:alert), reason)
+
+    refused = report_of(16, :left, sheet, numbering)
+    expect ann.send(Server.cases.open(refused)) fails e and e.message.contains(reason)
+    expect ann.send(Server.cases.mine()).is_empty()
+    number = open_case(ann)
+    expect ann.send(
+      Server.cases.correct(number, Edit.of(file_of(ann, number).report, refused))
+    ) fails e and e.message.contains(reason)
+  })
+}
+
+test "a numbering that's left empty or is out of range isn't sent" {
+  play(() => {
+    ann = joined("ann")
+    tab = ann.open_tab("/report")
+    fill_in(tab, "16", "B F ? ?")
+    enter_numbering(tab, each("/0/1", "0/0/", "-1/0/1", "0/2001/1", "0/0/0", "8/8/2001"))
+    tab.click("Send report")
+    expect tab.address() == "/report" and ann.send(Server.cases.mine()).is_empty()
   })
 }
 

@@ -2,6 +2,7 @@ h2 { display: flex; align-items: center; gap: .6rem }
 .step { display: grid; place-content: center; width: 1.7rem; height: 1.7rem; border-radius: 50%; font-size: .9rem; background: var(--primary); color: var(--primary-foreground) }
 
 .pair { display: grid; grid-template-columns: repeat(auto-fit, minmax(min(17rem, 100%), 1fr)); gap: 1rem 1.5rem; align-items: start }
+.numbering { display: grid; grid-template-columns: repeat(auto-fit, minmax(min(11rem, 100%), 1fr)); gap: 1rem 1.5rem; align-items: start }
 fieldset { min-width: 0; max-width: none; width: 100%; margin: 0; padding: 0; border: 0 }
 
 .choice { display: flex; align-items: center; gap: .9rem; padding: .75rem 1rem; border: 1px solid var(--border); border-radius: var(--radius); cursor: pointer }

@@ -2,9 +2,11 @@
 import editing { Draft }
 import ../../share/explaining
 import ../../share/explaining { Misreading }
-import ../../share/report { Binding, Mark, Position, Report }
+import ../../share/numbering { Numbering }
+import ../../share/report { Binding, Mark, PageCount, Position, Report }
 import ./drawings { CoverDrawing, PageDrawing }
 import ./layout { Field }
+import ./wording
 
 pub view ReportFields(edit report: Draft<Report>) {
   <section class="card stack">
@@ -21,9 +23,10 @@ pub view ReportFields(edit report: Draft<Report>) {
         value={edit @report.page_count}
         inputmode="numeric"
         required
-        placeholder="Counting the cover"
+        placeholder="Counting the covers"
       />
     </div>
+    <NumberingFields page_count={@report.page_count.value()} numbering={edit @report.numbering}/>
     <fieldset class="pair">
       <legend>"Where should the spine be?"</legend>
       for binding in Binding.all key binding {
@@ -67,6 +70,9 @@ pub view ReportFields(edit report: Draft<Report>) {
         </div>
       </fieldset>
     </div>
+    <p class="muted about-numbers">
+      "Enter each number as it's printed. “No number” is for the unnumbered pages at the start or the end. For a numbered page whose number isn't shown, choose “Can't tell”."
+    </p>
     <p class="muted about-blanks">
       "“Blank” is only for the blank pages that the printer adds at the end, to make a multiple of four. If your document has empty pages of its own, such as the inside of a cover, choose “Can't tell” for every empty position."
     </p>
@@ -77,6 +83,41 @@ pub view ReportFields(edit report: Draft<Report>) {
       </p>
     }
   </section>
+}
+
+view NumberingFields(page_count: PageCount?, edit numbering: Draft<Numbering>) {
+  <fieldset class="stack">
+    <legend>"How are the pages numbered?"</legend>
+    <p class="muted about-count">
+      "The page count includes every unnumbered page, such as the covers. The pages between the unnumbered ones count up by one."
+    </p>
+    <div class="numbering">
+      <Field
+        label="Unnumbered at the start"
+        value={edit @numbering.unnumbered_at_start}
+        inputmode="numeric"
+        required
+      />
+      <Field
+        label="Unnumbered at the end"
+        value={edit @numbering.unnumbered_at_end}
+        inputmode="numeric"
+        required
+      />
+      <Field
+        label="First number printed"
+        value={edit @numbering.first_number}
+        inputmode="numeric"
+        required
+      />
+    </div>
+    if page_count is some(count) and @numbering.value() is some(entered) {
+      problem = entered.problem(count)
+      <p class="numbers" class.danger={problem is not none} role="status">
+        {problem else wording.describe_numbering(count, entered)}
+      </p>
+    }
+  </fieldset>
 }
 
 view MarkFields(position: Position, edit mark: Draft<Mark>) {

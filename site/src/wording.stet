@@ -103,6 +103,19 @@ pub fn differences(before: Report, after: Report) -> List<Text> {
     lines.push("Pages: {before.page_count} → {after.page_count}")
   }
 
+  (old_numbering, new_numbering) = (before.numbering, after.numbering)
+  for (label, was, now) in [
+    (
+      "Unnumbered at the start",
+      old_numbering.unnumbered_at_start,
+      new_numbering.unnumbered_at_start,
+    ),
+    ("Unnumbered at the end", old_numbering.unnumbered_at_end, new_numbering.unnumbered_at_end),
+    ("First number printed", old_numbering.first_number, new_numbering.first_number),
+  ] {
+    if was != now { lines.push("{label}: {was} → {now}") }
+  }
+
   if before.binding != after.binding {
     lines.push("Spine: {before.binding.name} → {after.binding.name}")
   }
