@@ -228,6 +228,13 @@ pub proof fn no_spoiled_pile_is_called_right(report: Report, actual: Settings, p
     == printing.intended_page(report.page_count, place)
 }
 
+// Unnumbered pages at the end mean that there's a back cover, and no setting keeps the padding from
+// following it. This is how many empty pages would take the padding's place, if there's any.
+pub fn pages_to_insert(report: Report) -> Int? {
+  padding = printing.padded_count(report.page_count) - report.page_count
+  if report.numbering.unnumbered_at_end > 0 and padding > 0 { padding } else { none }
+}
+
 // ## Sheets that may have been misread
 
 pub type Misreading = held_upside_down | back_read_first | back_read_first_and_upside_down

@@ -6,7 +6,7 @@ import ../../share/explaining { Instruction }
 import ../../src/cases
 import ../../src/cases { CaseFile }
 import ../../src/workflow { Diagnosis }
-import ./wording { choice_label }
+import ./wording { back_cover_advice, choice_label }
 
 pub view AnswerCard(file: CaseFile, diagnosis: Diagnosis) {
   <section class="card stack answer" aria-label="The diagnosis">
@@ -48,6 +48,7 @@ pub view DiagnosisText(diagnosis: Diagnosis) {
       <SettingCard instruction={instruction}/>
     }
   </ul>
+  if back_cover_advice(diagnosis.report) is some(advice) { <p class="alert back-cover">{advice}</p> }
   if not diagnosis.remark.is_blank() { <blockquote class="said">{diagnosis.remark}</blockquote> }
 }
 

@@ -72,6 +72,12 @@ pub fn advice(report: Report, used: Settings) -> Text {
   if steps.is_empty() { "No setting has to change." } else { steps.join(" ") }
 }
 
+// What a diagnosis adds if the padding keeps the back cover from being outside.
+pub fn back_cover_advice(report: Report) -> Text? {
+  count = try explaining.pages_to_insert(report)
+  "{count.with_noun("blank", "blanks")} will follow the back cover. To bring it to the outside, insert {count.with_noun("empty page", "empty pages")} earlier in the document."
+}
+
 // A diagnosis in a line. Unlike `advice`, this allows for another combination having been used.
 pub fn summary(diagnosis: Diagnosis) -> Text {
   Diagnosis { report, used, .. } = diagnosis
