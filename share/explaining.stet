@@ -1,5 +1,5 @@
 // Works out which combinations explain a report, and what the customer should change.
-import ./numbering { Numbering }
+import ./numbering { Numbering, UnnumberedCount, usual_numbering }
 import ./printing
 import ./printing { FlipEdge, Settings, Stacking }
 import ./report { Binding, Mark, Page, PageCount, Position, Report, Sheet, WayUp }
@@ -344,4 +344,35 @@ fn without_blanks(sheet: Sheet) -> Sheet {
 
 fn unknown_if_blank(mark: Mark) -> Mark {
   if mark is :blank { :unknown } else { mark }
+}
+
+// ## Documents that may have been described wrongly
+// Each list changes one thing in a report that nothing explains. They're only reasons to ask.
+
+// The counts of unnumbered pages at the start that would account for it, if it gives none.
+pub fn likely_unnumbered_counts(report: Report) -> List<UnnumberedCount> {
+  if is_explained(report) or report.numbering != usual_numbering { return [] }
+  var counts = List<UnnumberedCount>()
+  for count in 1..=4 {
+    numbering = Numbering { unnumbered_at_start: count }
+    if is_valid_and_explained(Report { ..report, numbering }) { counts.push(count) }
+  }
+
+  counts
+}
+
+// The page counts within four of the given one that would account for it.
+pub fn likely_page_counts(report: Report) -> List<PageCount> {
+  if is_explained(report) { return [] }
+  var counts = List<PageCount>()
+  for near in report.page_count - 4..=report.page_count + 4 {
+    page_count = PageCount.of(near) else continue
+    if is_valid_and_explained(Report { ..report, page_count }) { counts.push(page_count) }
+  }
+
+  counts
+}
+
+fn is_valid_and_explained(report: Report) -> Bool {
+  report.problem() is none and is_explained(report)
 }

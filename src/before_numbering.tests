@@ -29,7 +29,7 @@ fn saved_diagnosis() -> Diagnosis {
   Diagnosis { report: report_of(8, :left, "8 1 7v 2v"), used: long_edge, remark: "" }
 }
 
-test "an old case that was with the engineers still is" {
+test "an old case that was with the engineers still is, and now has a question" {
   play_on_old_data(() => {
     mika = signed_in("mika")
     file = file_of(mika, passed_on)
@@ -37,6 +37,9 @@ test "an old case that was with the engineers still is" {
     expect file.history.map(entry => copy entry.deed) == [:reported(file.report), :escalated]
     tab = mika.open_tab("/cases/{passed_on}")
     expect tab.texts(css(".verdict")) == ["None of the 8 combinations explains this sheet"]
+    expect tab.texts(css(".alert")) == [
+      "Worth asking the customer first. Does the numbering start later? The sheet would fit a document with 2 unnumbered pages at the start.",
+    ]
   })
 }
 

@@ -3,8 +3,9 @@ import test_tabs { BrowserTab, css }
 import server/scenarios
 import ../share/report { PageCount }
 import ./account { joined }
-import ./helpers { agent, correct_numbering, open_case }
+import ./helpers { agent, correct_numbering, engineer, escalate, file_of, open_case }
 import ./main { play }
+import ./report_form { enter_numbering, fill_in }
 
 with scenarios, test_tabs
 
@@ -154,5 +155,85 @@ test "it says so beside a change of settings, and only if there are unnumbered p
     tab.click("Draft this diagnosis")
     expect tab.texts(css(".changed small")) == ["Flip edge"]
     expect tab.screen().contains("insert 3 empty pages") == is_said
+  })
+}
+
+fn desk_questions(tab: BrowserTab) -> List<Text> {
+  tab.texts(css("[aria-label=Explanations] .alert"))
+    .map(text => text.replace("Worth asking the customer first. ", ""))
+}
+
+const starts_two_later = "Does the numbering start later? The sheet would fit a document with 2 unnumbered pages at the start."
+
+fn count_question(counts: Str) -> Text {
+  "Is the page count right? The sheet would fit a document of {counts} pages."
+}
+
+test "a numbering that starts later is asked about, and correcting it brings the case back" {
+  play(() => {
+    (ann, mika) = (joined("ann"), agent("mika"))
+    home = ann.open_tab("/report")
+    fill_in(home, "16", "14 ? ? 13")
+    home.click("On the left")
+    expect home.texts(css(".alert")) == ["{starts_two_later} If you have it right, go ahead."]
+    home.click("Send report")
+
+    desk = mika.open_tab("/cases/1001")
+    expect desk_questions(desk) == [starts_two_later] and desk.count(css(".match")) == 0
+    escalate(mika, 1001)
+    expect desk_questions(engineer("kenji").open_tab("/cases/1001")) == [starts_two_later]
+
+    home.click("Correct the report")
+    expect home.has_text(css(".alert"), starts_two_later)
+    enter_numbering(home, "2/0/1")
+    expect home.count(css(".alert")) == 0
+    home.click("Save correction")
+    expect home.texts(css(".detail")) == ["Unnumbered at the start: 0 → 2"]
+    expect drawn(home, ".proper") == "14 F N 13" and file_of(ann, 1001).status is :open
+    desk.reload()
+    expect desk.count(css(".match")) == 1 and desk_questions(desk).is_empty()
+  })
+}
+
+test "the desk gets just the questions that have something to list" {
+  play(() => {
+    (held, empty) =
+      ("Could the sheet have been held upside down?", "Does the document have empty pages?")
+    (sheet, page_count, numbering, expected): (Str, Int, Str, List<Text>) = each(
+      ("N F N N", 10, "2/2/1", [count_question("8 or 12")]),
+      ("Fv Bv Nv Nv", 16, "2/2/1", [held]),
+      ("B F - -", 16, "2/2/1", [empty]),
+      ("6 3 4 5", 9, "0/0/1", [starts_two_later, count_question("6, 7 or 8")]),
+      ("- 1 2 7", 8, "0/0/1", [empty, count_question("7")]),
+      ("8 1 1 7", 8, "0/0/1", []),
+    )
+    tab = agents_view(sheet, page_count: page_count, numbering: numbering)
+    asked = desk_questions(tab)
+    expect asked.size == expected.size
+      and every i, question in expected { asked[i].starts_with(question) }
+    expect tab.count(css(".match")) == 0 and tab.is_visible("Pass to engineers")
+  })
+}
+
+test "the form asks both questions, beside one about how the sheet was held" {
+  play(() => {
+    tab = joined("ann").open_tab("/report")
+    fill_in(tab, "9", "6 3 4 5")
+    expect tab.texts(css(".alert")) == [starts_two_later, count_question("6, 7 or 8")].map(
+      question => "{question} If you have it right, go ahead."
+    )
+    fill_in(tab, "8", "2 ? ? ?")
+    expect tab.texts(css(".alert")).map(text => Text(text.cut('?').0))
+      == ["Could the front and the back have been swapped", "Does the numbering start later"]
+  })
+}
+
+test "the form asks of a report that would be refused too, but doesn't say to go ahead" {
+  play(() => {
+    tab = joined("ann").open_tab("/report")
+    (page_count, sheet, question) =
+      each(("16", "14 F N 13", Text(starts_two_later)), ("7", "8 1 2 7", count_question("8")))
+    fill_in(tab, page_count, sheet)
+    expect tab.texts(css(".alert")) == [question]
   })
 }

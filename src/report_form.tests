@@ -42,7 +42,7 @@ table choice_for(name: Str) -> Str {
   else => "Page number"
 }
 
-fn fill_in(tab: BrowserTab, page_count: Str, sheet: Str) {
+pub fn fill_in(tab: BrowserTab, page_count: Str, sheet: Str) {
   tab.type("Printer model", "Kiri L420")
   tab.type("Pages in the document", page_count)
   tab.click("On the right")

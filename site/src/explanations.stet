@@ -5,7 +5,7 @@ import ../../share/printing
 import ../../share/printing { Settings }
 import ../../share/report { Position, Report }
 import ./drawings { FoldedDrawing, SheetDrawing }
-import ./report_fields { question_about }
+import ./report_fields { question_about, questions_about_document }
 import ./wording
 import ./wording { choice_in }
 
@@ -34,6 +34,9 @@ pub view Explanations(report: Report, beside_match: view(Settings) = view(_setti
       <div class="alert warning">
         "Worth asking the customer first. Does the document have empty pages? If so, every empty position should be “Can't tell”, since “Blank” means only the padding at the end."
       </div>
+    }
+    for i, question in questions_about_document(report) key i {
+      <div class="alert warning">"Worth asking the customer first. {question}"</div>
     }
     deciding = explaining.deciding_positions(report).map(position => position.label.lower_ascii())
     if not deciding.is_empty() {
