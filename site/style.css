@@ -56,6 +56,6 @@ hgroup { min-width: 0 }
 .badges { display: inline-flex; flex-wrap: wrap; gap: .3rem }
 
 /* The simulator */
-.controls { display: grid; grid-template-columns: repeat(auto-fit, minmax(9rem, 1fr)); gap: 1rem }
+.controls { display: grid; grid-template-columns: repeat(auto-fit, minmax(max(9rem, 22%), 1fr)); gap: 1rem }
 .pile { gap: 1.25rem 2.5rem }
 .pile .eyebrow { margin-bottom: .4rem }

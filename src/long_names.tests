@@ -5,7 +5,7 @@ import server/scenarios { TestClient, anonymous, checkpoint, wait }
 import ../share/report { PrinterModel, Report, report_of }
 import ./account { joined, mailed_code, signed_in }
 import ./cases
-import ./helpers { agent, draft, escalate, file_of, hand_back, send_draft, unexplained }
+import ./helpers { agent, draft, escalate, file_of, hand_back, open_case, send_draft }
 import ./main { play }
 import ./people
 import ./reset
@@ -52,10 +52,10 @@ fn is_too_wide(tab: BrowserTab) -> Bool {
   tab.overflows_horizontally(css("html, .shell > header, hgroup, .card, {table_box}"))
 }
 
-// Gives the case the longest title and status that a row of the desk can have.
+// Gives the case the longest title, sheet and status that a row of the desk can have.
 fn fill_row(number: Int, customer: TestClient, admin: TestClient) {
   report = file_of(customer, number).report
-  longest = Report { ..report_of(2000, :right, unexplained), printer: report.printer }
+  longest = Report { ..report_of(2000, :right, "N Nv Fv 1999", "1/0/1"), printer: report.printer }
   _ = customer.send(Server.cases.correct(number, Edit.of(report, longest)))
   escalate(admin, number)
   hand_back(admin, number)
@@ -91,6 +91,42 @@ test "no name, address or model is too wide for any screen, and a case shows the
         expect not is_too_wide(tab)
         expect tab.has_text(css("main > header"), "{name} · {printer}")
       }
+    }
+  })
+}
+
+// Whether each label is inside its page, on two lines of a size that can be read.
+fn are_labels_readable(tab: BrowserTab) -> Bool {
+  pages = tab.bounding_boxes(css(".page:has(.words)"))
+  labels = tab.bounding_boxes(css(".words"))
+  pages.size == labels.size and every i, label in labels {
+    page = pages[i]
+    page.x <= label.x
+      and label.x + label.width <= page.x + page.width
+      and page.y <= label.y
+      and label.y + label.height <= page.y + page.height
+      and label.height >= 24.0
+  }
+}
+
+test "the labels for covers and unnumbered pages can be read on every screen, even on a phone" {
+  set_time_limit(5m)
+  play(() => {
+    (ann, mika) = (joined("ann"), agent("mika"))
+    number = open_case(ann, "B F Nv Nv", page_count: 16, numbering: "2/2/1")
+    (home, desk) = (ann.open_tab("/"), mika.open_tab("/"))
+    width = each(1_280, 390, 360, 320)
+    for (tab, address) in [
+      (home, "/cases"),
+      (home, "/cases/{number}/correct"),
+      (desk, "/desk"),
+      (desk, "/cases/{number}"),
+      (desk, "/simulator?pages=8&unnumbered_at_start=4&unnumbered_at_end=4&flip_edge=long_edge"),
+    ] {
+      tab.resize(width, 800)
+      tab.visit(address)
+      expect are_labels_readable(tab)
+      expect not tab.overflows_horizontally(css("html, .card, td, {table_box}"))
     }
   })
 }

@@ -31,9 +31,8 @@ test "every simulated page shows its number, or else its cover, or else that it 
   play(() => {
     tab = agents_view("B F Nv Nv")
     expect matched_settings(tab) == "Left binding, Long edge, Cover on top"
-    expect tab.texts(css(".numbers")) == [
-      "With 2 unnumbered pages at the start and 2 unnumbered pages at the end, the numbers run from 1 to 12.",
-    ]
+    expect tab.texts(css(".numbers"))
+      == ["With 2 unnumbered pages at the start and 2 at the end, the numbers run from 1 to 12."]
     expect drawn(tab, ".reported") == "B F Nv Nv" and drawn(tab, ".proper") == "B F N N"
     expect drawn(tab, ".match .sheet") == "B F Nv Nv"
     expect drawn(tab, ".reading") == "F Nv 1 11v 3 9v 5 7v 6v 8 4v 10"

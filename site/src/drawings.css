@@ -6,7 +6,7 @@ figcaption { margin-top: .35rem; text-align: center; font-size: .75rem; color: v
 .paper { display: grid; grid-template-columns: 1fr 1fr; box-shadow: 0 0 0 1px #c9c4b8, 0 .15em .4em #0002 }
 .paper > .page + .page { border-left: 1px dashed #c9c4b8 }
 
-.page { container-type: inline-size; position: relative; aspect-ratio: 1 / 1.35; background: #fffefa; color: #1f2a4d }
+.page { container-type: inline-size; position: relative; aspect-ratio: 1 / 1.35; background: #fffefa; color: #1f2a4d; overflow-wrap: normal }
 .page > *, .ink { position: absolute; inset: 0; display: grid; place-content: center }
 .flagged { background: #fdeeea; outline: 2px solid #c8401f; outline-offset: -3px }
 
@@ -19,7 +19,7 @@ figcaption { margin-top: .35rem; text-align: center; font-size: .75rem; color: v
     linear-gradient(#c5c9d8 0 0) bottom left / 70% 3% no-repeat;
 }
 .ink b { font-size: 32cqw; line-height: 1; letter-spacing: -.03em; border-bottom: .07em solid }
-.words { width: min-content; justify-self: center; font-size: max(.7rem, 18cqw); line-height: 1.1; font-weight: 600; text-align: center; overflow-wrap: normal; white-space: normal }
+.words { width: min-content; justify-self: center; font-size: max(.7rem, 18cqw); line-height: 1.1; font-weight: 600; text-align: center; white-space: normal }
 .upside-down { rotate: 180deg; color: #a4480b }
 
 /* An upside-down 6 looks like a 9, so the number is repeated upright. */
@@ -30,14 +30,21 @@ i { font-style: normal; color: #716c60 }
 .unknown { font-size: 32cqw; background: repeating-linear-gradient(135deg, #0000 0 5px, #ece8dd 5px 7px) }
 
 .reading { display: flex; flex-wrap: wrap; align-items: center; gap: .4em; direction: ltr }
-.reading > .page { width: 3em; box-shadow: 0 0 0 1px #c9c4b8 }
+.reading > .page { width: 3.4em; box-shadow: 0 0 0 1px #c9c4b8 }
 
 .thumbnail { display: flex; gap: 1px; margin-block: .3rem; direction: ltr }
-.thumbnail > .page { flex: none; width: 2.1rem; aspect-ratio: 1 / 1.2; box-shadow: 0 0 0 1px #c9c4b8 }
+.thumbnail > .page { flex: none; width: 2.8rem; aspect-ratio: 1 / .9; box-shadow: 0 0 0 1px #c9c4b8 }
 .thumbnail > .page:nth-child(3) { margin-left: .4rem }
 .thumbnail .ink { background: none }
+.thumbnail .words { font-weight: 500 }
 .thumbnail b { font-size: .8rem }
 .thumbnail .turned::after { content: none }
+
+/* On the narrowest phones, the back goes under the front. */
+@media (max-width: 22rem) {
+  .thumbnail { flex-wrap: wrap; max-width: 6rem }
+  .thumbnail > .page:nth-child(3) { margin-left: 0 }
+}
 
 .cover {
   flex: none; width: 2.4em; height: 3.2em; border: 1px solid #c9c4b8; border-left: .4em solid var(--primary);

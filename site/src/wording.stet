@@ -22,16 +22,14 @@ pub fn describe_padding(count: PageCount) -> Text {
 
 pub fn describe_numbering(count: PageCount, numbering: Numbering) -> Text {
   (start, end) = (numbering.unnumbered_at_start, numbering.unnumbered_at_end)
-  var parts = List<Text>()
-  if start > 0 {
-    parts.push("{start.with_noun("unnumbered page", "unnumbered pages")} at the start")
+  unnumbered: Text = match (start, end) {
+    (0, 0) => "every page numbered"
+    (0, _) => "{end.with_noun("unnumbered page", "unnumbered pages")} at the end"
+    (_, 0) => "{start.with_noun("unnumbered page", "unnumbered pages")} at the start"
+    else => "{start.with_noun("unnumbered page", "unnumbered pages")} at the start and {end.with_commas()} at the end"
   }
 
-  if end > 0 {
-    parts.push("{end.with_noun("unnumbered page", "unnumbered pages")} at the end")
-  }
-
-  "With {if parts.is_empty() { "every page numbered" } else { parts.join(" and ") }}, {numbering.describe(count)}."
+  "With {unnumbered}, {numbering.describe(count)}."
 }
 
 // What one of the settings is set to.
