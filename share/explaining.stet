@@ -75,9 +75,55 @@ pub fn is_explained(report: Report) -> Bool {
   printing.combinations.any(settings => explains(settings, report))
 }
 
+// The harm to avoid is that a customer tells the truth, and is refused or has a sound driver sent
+// to the engineers.
+pub proof fn the_truth_is_accepted_and_explained(report: Report, used: Settings) {
+  require every position: Position {
+    is_true_of(
+      report,
+      report.sheet.at(position),
+      printing.top_sheet(report.page_count, used).at(position),
+    )
+  }
+
+  spec says_something = any position: Position { report.sheet.at(position) is not :unknown }
+  claim explanations(report).has(used)
+  claim if says_something and report.numbering.problem(report.page_count) is none {
+    report.problem() is none
+  }
+}
+
+// A report that was saved before there were numberings is explained just as it was then.
+pub proof fn old_reports_keep_their_explanations(report: Report, settings: Settings) {
+  require report.numbering == usual_numbering
+  require every position: Position { report.sheet.at(position) is :page(_) | :blank | :unknown }
+  claim explains(settings, report) == every position: Position {
+    report.sheet.at(position) is :unknown
+      or report.sheet.at(position) == printing.top_sheet(report.page_count, settings).at(position)
+  }
+}
+
+// A drawing never contradicts the matching, and says as much of a page as a customer could.
+pub proof fn labels_are_true(report: Report, printed: Mark, said: Mark) {
+  require report.numbering.problem(report.page_count) is none
+  require printed is :blank or (printed is :page(page) and page.number <= report.page_count)
+
+  spec label = report.numbering.label(report.page_count, printed)
+  claim label is not :unknown and is_true_of(report, label, printed)
+  claim if is_true_of(report, said, printed) {
+    match said {
+      :page(_) => label == said
+      :front_cover(_) => label is :page(_) | :front_cover(_)
+      :back_cover(_) => label is not :no_number(_)
+      else => true
+    }
+  }
+}
+
 // The top sheet that `settings` would print of the customer's document, as they'd see it.
 pub fn labeled_top_sheet(report: Report, settings: Settings) -> Sheet {
   require report.numbering.problem(report.page_count) is none
+  claim explains(settings, Report { ..report, sheet: result })
 
   report.numbering.label_sheet(report.page_count, printing.top_sheet(report.page_count, settings))
 }
@@ -214,9 +260,15 @@ pub proof fn instructions_mend_any_booklet(
 // Whether the customer may fold the pile that they have, without printing again. They may have used
 // any combination that explains the report, so this doesn't go by the one that was diagnosed.
 pub fn is_surely_right(report: Report) -> Bool {
-  // Nobody whose whole top sheet is right has to print again.
-  spec proper = printing.top_sheet(report.page_count, printing.proper_settings(report.binding))
-  claim if report.sheet == proper { result }
+  // Nobody whose whole top sheet is right has to print again, unless they only said of its front
+  // cover that it has no number.
+  spec is_whole = every position: Position { report.sheet.at(position) is not :unknown }
+  spec cover = report.sheet.at(if report.binding is :left { :front_right } else { :front_left })
+  claim if is_whole
+      and cover is not :no_number(_)
+      and explains(printing.proper_settings(report.binding), report) {
+    result
+  }
 
   is_explained(report) and explanations(report).all(used => changes(report, used).is_empty())
 }
@@ -231,8 +283,21 @@ pub proof fn no_spoiled_pile_is_called_right(report: Report, actual: Settings, p
 // Unnumbered pages at the end mean that there's a back cover, and no setting keeps the padding from
 // following it. This is how many empty pages would take the padding's place, if there's any.
 pub fn pages_to_insert(report: Report) -> Int? {
+  claim (result is not none)
+    == (report.numbering.unnumbered_at_end > 0 and report.page_count % 4 != 0)
+  claim if result is some(count) { 1 <= count <= 3 and (report.page_count + count) % 4 == 0 }
+
   padding = printing.padded_count(report.page_count) - report.page_count
   if report.numbering.unnumbered_at_end > 0 and padding > 0 { padding } else { none }
+}
+
+// Someone who inserts that many gets a booklet whose last page is on the outside, beside its first.
+pub proof fn inserting_brings_the_back_cover_outside(report: Report, longer: PageCount) {
+  require pages_to_insert(report) == longer - report.page_count
+
+  spec sheet = printing.top_sheet(longer, printing.proper_settings(report.binding))
+  spec outside = [sheet.front_left, sheet.front_right]
+  claim outside.has(:page(Page { number: 1 })) and outside.has(:page(Page { number: longer }))
 }
 
 // ## Sheets that may have been misread
@@ -273,6 +338,15 @@ fn undo(misreading: Misreading, sheet: Sheet) -> Sheet {
 }
 
 fn turned(mark: Mark) -> Mark {
+  claim match (mark, result) {
+    (:page(was), :page(now)) => now.number == was.number and now != was
+    (:front_cover(was), :front_cover(now))
+      | (:back_cover(was), :back_cover(now))
+      | (:no_number(was), :no_number(now)) => now != was
+    (:blank, :blank) | (:unknown, :unknown) => true
+    else => false
+  }
+
   is_upside_down = not mark.is_upside_down()
   match mark {
     :page(page) => :page(Page { ..page, is_upside_down })
@@ -351,6 +425,23 @@ fn unknown_if_blank(mark: Mark) -> Mark {
 
 // The counts of unnumbered pages at the start that would account for it, if it gives none.
 pub fn likely_unnumbered_counts(report: Report) -> List<UnnumberedCount> {
+  claim every count: UnnumberedCount {
+    other = Report {
+      ..report,
+      numbering: Numbering { ..report.numbering, unnumbered_at_start: count },
+    }
+
+    result.has(count)
+      == (not is_explained(report)
+        and report.numbering
+          == Numbering { unnumbered_at_start: 0, unnumbered_at_end: 0, first_number: 1 }
+        and 1 <= count <= 4
+        and other.problem() is none
+        and is_explained(other))
+  }
+
+  claim every i in 1..result.size { result[i - 1] < result[i] }
+
   if is_explained(report) or report.numbering != usual_numbering { return [] }
   var counts = List<UnnumberedCount>()
   for count in 1..=4 {
@@ -363,6 +454,17 @@ pub fn likely_unnumbered_counts(report: Report) -> List<UnnumberedCount> {
 
 // The page counts within four of the given one that would account for it.
 pub fn likely_page_counts(report: Report) -> List<PageCount> {
+  claim every page_count: PageCount {
+    other = Report { ..report, page_count }
+    result.has(page_count)
+      == (not is_explained(report)
+        and (page_count - report.page_count).abs() <= 4
+        and other.problem() is none
+        and is_explained(other))
+  }
+
+  claim every i in 1..result.size { result[i - 1] < result[i] }
+
   if is_explained(report) { return [] }
   var counts = List<PageCount>()
   for near in report.page_count - 4..=report.page_count + 4 {

@@ -1,4 +1,4 @@
-import ./report { report_of }
+import ./report { mark_of, report_of }
 
 fn settings(
   binding: Binding,
@@ -90,6 +90,58 @@ test "whatever the printer did is among the explanations of its sheet" (
   expect report.problem() is none
   for other in printing.combinations {
     expect contradictions(report, other).is_empty() == explains(other, report)
+  }
+}
+
+// Each thing that could truly be said of a page, in a document that's numbered one page at a time.
+fn true_choices(report: Report, printed: Mark) -> List<Mark> {
+  :page(Page { number: ordinal, is_upside_down }) = printed else return [:unknown, :blank]
+  var numbers = List<Int?>(), next: Int = report.numbering.first_number
+  numbers.grow_by(report.numbering.unnumbered_at_start, none)
+  while numbers.size < report.page_count - report.numbering.unnumbered_at_end {
+    numbers.push(next)
+    next += 1
+  }
+
+  numbers.grow_by(report.numbering.unnumbered_at_end, none)
+  way = WayUp { is_upside_down }
+  var choices: List<Mark> = [:unknown]
+  choices.push(
+    if numbers[ordinal - 1] is some(number) {
+      :page(Page { number, is_upside_down })
+    } else {
+      :no_number(way)
+    }
+  )
+  if ordinal == 1 { choices.push(:front_cover(way)) }
+  if ordinal == numbers.size { choices.push(:back_cover(way)) }
+  choices
+}
+
+test "in every small booklet, a choice fits a position just when it's true of it" {
+  words = "? - F B N Fv Bv Nv 1 2 3 4 5 6 7 8 9 10 11 1v 2v 3v 4v 5v 6v 7v 8v 9v 10v 11v"
+  marks = words.split(' ').list().map(word => mark_of(word))
+  (page_count, first_number) = (each(1..=9), each(1, 3))
+  for at_start in 0..=page_count {
+    for at_end in 0..=page_count - at_start {
+      var report = report_of(page_count, :left, "? ? ? ?", "{at_start}/{at_end}/{first_number}")
+      for used in printing.combinations {
+        printed = printing.top_sheet(page_count, used)
+        for position in Position.all {
+          choices = true_choices(report, printed.at(position))
+          for mark in marks {
+            report.sheet = Sheet {
+              front_left: mark,
+              front_right: mark,
+              back_left: mark,
+              back_right: mark,
+            }
+
+            expect contradictions(report, used).has(position) != choices.has(mark)
+          }
+        }
+      }
+    }
   }
 }
 

@@ -14,6 +14,13 @@ pub fn record(edit db: State, edit tx: Tx, number: CaseNumber, case: Case, deed:
   claim case_mail.tell_customer.calls.size == if is_reply { 1 } else { 0 }
   claim before case_mail.tell_customer(_, to, about) { to == case.customer_id and about == number }
 
+  // Only a new diagnosis or a correction undoes advice that has failed.
+  claim if succeeds
+      and rules.advice_has_failed(old db, number, case)
+      and deed is not (:diagnosed(_) | :corrected(_)) {
+    db.cases.row(number) is some(saved) and rules.advice_has_failed(db, number, saved)
+  }
+
   db.events.insert((number, case.revision), Event { author_id: tx.user_id, at: tx.now, deed })
   db.cases.put(number, case.after(deed, tx.now))
   match deed {

@@ -48,7 +48,9 @@ pub view DiagnosisText(diagnosis: Diagnosis) {
       <SettingCard instruction={instruction}/>
     }
   </ul>
-  if back_cover_advice(diagnosis.report) is some(advice) { <p class="alert back-cover">{advice}</p> }
+  if back_cover_advice(diagnosis.report) is some(advice) {
+    <p class="alert back-cover">{advice}</p>
+  }
   if not diagnosis.remark.is_blank() { <blockquote class="said">{diagnosis.remark}</blockquote> }
 }
 

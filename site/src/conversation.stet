@@ -45,7 +45,11 @@ view HistoryEntry(entry: Entry, earlier: [Entry]) {
     :diagnosed(diagnosis) => <Milestone
       at={at}
       text="{author} sent a diagnosis"
-      details={[wording.summary(diagnosis), wording.back_cover_advice(diagnosis.report) else "", diagnosis.remark]}
+      details={[
+        wording.summary(diagnosis),
+        wording.back_cover_advice(diagnosis.report) else "",
+        diagnosis.remark,
+      ]}
     />
     :escalated => <Milestone at={at} text="{author} passed the case to the driver engineers"/>
     :handed_back => <Milestone at={at} text="{author} handed the case back to support"/>

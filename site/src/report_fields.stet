@@ -206,7 +206,9 @@ pub table question_about(misreading: Misreading) -> Str {
 pub fn questions_about_document(report: Report) -> List<Text> {
   var questions = List<Text>()
   if any_of(explaining.likely_unnumbered_counts(report), "unnumbered page") is some(counts) {
-    questions.push("Does the numbering start later? The sheet would fit a document with {counts} at the start.")
+    questions.push(
+      "Does the numbering start later? The sheet would fit a document with {counts} at the start."
+    )
   }
 
   if any_of(explaining.likely_page_counts(report), "page") is some(counts) {
