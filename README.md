@@ -1,6 +1,6 @@
 # Booklet Desk
 
-A printer maker's support desk for booklets that came out wrong. A customer enters the page numbers on the top sheet. The app simulates the eight combinations of binding side, flip edge and stacking order, and draws those that match. An agent sends the settings to change, or passes the case to the driver engineers if nothing explains the sheet or that advice has failed. NOTES.md has the rules, and who may do what.
+A printer maker's support desk for booklets that came out wrong. A customer says how the document is numbered, and enters what's printed on the top sheet: page numbers, covers or pages with no number. The app simulates the eight combinations of binding side, flip edge and stacking order, and draws those that match. An agent sends the settings to change, or passes the case to the driver engineers if nothing explains the sheet or that advice has failed. NOTES.md has the rules, and who may do what.
 
     ADMIN_EMAIL=you@example.com ADMIN_PASSWORD=… stet run --watch    # http://127.0.0.1:8081
     stet test
@@ -9,14 +9,19 @@ A printer maker's support desk for booklets that came out wrong. A customer ente
 It needs Node 22.15 or later, and prints its mail in place of sending it. Anyone can join as a customer. The admin invites agents and engineers on the People screen, and can do the work of both. Any admin can demote or disable another.
 
 ## What's proved
-About the simulation, for every page count and report (share/):
-- The explanations are exactly the combinations whose simulated top sheet has every reported position: the same page the same way up, or a blank.
+About the simulation, for every page count, numbering and report (share/):
+- The explanations are exactly the combinations whose simulated top sheet has every reported position: the same printed number, cover or lack of a number, the same way up, or a blank.
+- A sheet that's reported truthfully has the combination that printed it among its explanations, whichever true choices describe it. If its numbering is possible and it has a known position, the check on reports finds nothing wrong with it.
+- A report with the usual numbering, and only page numbers, blanks and "Can't tell", has just the explanations that it had before there were numberings.
+- A simulated page's label is its printed number, or else which cover it is, or else that it has no number, and is the same way up as the page. That each drawing uses those labels is only tested.
 - Under all eight combinations, each page is printed once, and the only blanks are those that pad the booklet to the next multiple of four. The other binding swaps left and right, the long edge turns the back half a turn, and the other stacking order reverses the pile.
 - With the proper settings, or with the advised changes made to any others, the folded booklet has its pages in order and upright, and then its blanks. No advised change could be skipped.
 - A diagnosis's instructions give the proper value of all three settings, so they mend the booklet even if the customer didn't use the combination that was diagnosed. Drawing them as cards is only tested.
-- A sheet is only called right if the pile reads in order, whichever of the combinations that explain it was used. One that's reported in full, and is right, is always called so.
+- A sheet is only called right if the pile reads in order, whichever of the combinations that explain it was used. One that's reported in full, and is right, is always called so, unless its front cover is only given as "No number".
+- There are empty pages to insert just when a report has unnumbered pages at the end and the booklet needs padding. They make up the next multiple of four, which puts the last page on the outside. That the diagnosis says so is only tested.
 - If a sheet that has an explanation is held any other way round, and then has none, the app finds a misreading to ask about. That it names the right one is only tested.
-- The app finds reason to ask about empty pages just when nothing explains a sheet that has a page number, and some combination prints all of its numbered pages as they were reported. Showing the question is only tested.
+- The app finds reason to ask about empty pages just when nothing explains a sheet that has a page number, a cover or "No number", and some combination prints all of those as they were reported. Showing the question is only tested.
+- The lists for "Does the numbering start later?" and "Is the page count right?" have exactly the counts that NOTES.md asks for, in rising order, and are empty if the sheet is explained. Showing them is only tested.
 
 About every mutation, including any that's added later (src/rules.stet). The server also checks these as it saves:
 - Correcting a report withdraws any unsent diagnosis. A withdrawn one is never sent or brought back, even if the report is changed back. An agent can only dismiss it, or draft afresh without its remark.
@@ -27,7 +32,7 @@ About every mutation, including any that's added later (src/rules.stet). The ser
 - A case stays its customer's. Each change to it adds one event to its history, and its report, its status and whether it has been passed on change just as that event says. No event is added otherwise.
 - Each kind of event comes only from those who may cause it, so only an agent or an admin sends a diagnosis.
 - A customer can't add to a history whose last 50 events include no message or diagnosis from the desk.
-- A saved report has a known position, and no page beyond its count.
+- A saved report has a known position, no more unnumbered pages than pages, and no number above 2,000. It names only numbers that its numbering prints, and only says "No number" if some page has none.
 - Histories and notes are only added to, in one's own name, and only an admin sets someone else's name. A customer never writes a note, and an engineer only on a case that was passed on.
 
 About who sees and does what (src/permissions.stet has NOTES.md's table as claims use it):
@@ -46,7 +51,7 @@ About notes and drafts (src/secrecy.stet and src/main.stet):
 
 ### Where the proofs stop
 - Those in src/secrecy.stet and src/staleness.stet cover the queries that they name and the mutations in src/mutations.stet. A new export is only tested until it's added there. None covers how long a reply takes.
-- Those about mutations cover this build's changes. Of the rows that an earlier release saved, a start checks only that each case that's with the engineers is unexplained or has advice that failed. The rest holds of older rows because the simulation hasn't changed, and NOTES.md takes it as final.
+- Those about mutations cover this build's changes. Of the rows that an earlier release saved, a start checks only that each case that's with the engineers is unexplained or has advice that failed. The rest holds of older rows because they're explained just as they were. That they're read with the usual numbering is only tested, by src/before_numbering.tests, on a data folder that the earlier build wrote.
 - They take Stet's store and sign-in on trust, and end at what an export returns.
 
 ## What's only tested
@@ -54,11 +59,11 @@ About notes and drafts (src/secrecy.stet and src/main.stet):
 - That a valid report, correction or remark is accepted, that a correction or a remark is saved as it was typed, and the daily limit on reports.
 - The desk's lanes and their order, the notes' text, and that mail arrives and has only a link. src/model.tests plays generated steps on the server and on a plain model, and compares the lanes, notes and mail too.
 - Accounts, and that the routes which aren't about cases give nothing away.
-- Everything on the page, including the drawings and the wording of the advice. src/long_names.tests measures in Chromium that the longest names and models fit a window 1,280 wide, so `stet test` needs that browser.
+- Everything on the page, including the drawings and the wording of the advice. src/long_names.tests measures in Chromium that the longest names and models fit a window 1,280 wide, and that the labels on pages fit there and on a phone, so `stet test` needs that browser.
 - People acting at once, lost replies and restarts.
 
 ## Finding your way
-- share/ has the simulation, which the server and the page both run.
+- share/ has the simulation, which the server and the page both run. printing.stet says which page lands where, numbering.stet what's printed on it, and explaining.stet compares that with a report.
 - src/ is the server. Start with state.stet, workflow.stet and access.stet. permissions.stet, secrecy.stet, staleness.stet and mutations.stet are only for proofs. Its .tests files play scenes with several people.
 - site/ is the page, which starts in site/src/app.stet.
 
@@ -71,5 +76,7 @@ For a hosting service, run `stet release --verify --target x86_64-linux-gnu` and
 - DATA is the folder that it saves in, which has to be on a disk that lasts. After the first start, set DATA_THERE=1, so that it won't start empty if that disk is missing. Back it up with `out/backup --from FOLDER --to NEW_FOLDER`, and never with cp.
 - ADMIN_EMAIL and ADMIN_PASSWORD add an admin. Use an address that's yours, since its mail can reset the password. If no admin can sign in, a new address adds another.
 - SMTP is the mail relay's HOST:PORT, and SMTP_LOGIN is user:password@HOST if it needs a login. MAIL_FROM is the sender's address, and SITE_URL is where a mail's links lead.
+
+A build from before there were numberings won't start once a report uses one, or a cover or "No number", so take a backup before you upgrade.
 
 One account can save about 16 MB a day, in 20 new cases of 50 long events each, which takes about 18 MB of disk. Room that it leaves in a case can be filled on a later day, and each reply from the desk makes room for another 0.8 MB. Anyone can join, nothing is erased, and it all has to fit in half of the server's memory, so watch that and disable accounts that abuse it.
