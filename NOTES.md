@@ -16,6 +16,8 @@ None.
 10. Each change to a case is in its history, as the one event that accounts for it.
 11. A sheet that's reported truthfully has the combination that printed it among its explanations, whatever the numbering and whichever true choices describe it.
 12. A report that was saved before there were numberings has the usual one, in histories and diagnoses too. Its case keeps its explanations, draft, answer and status.
+13. Each entry of "Found before on this printer" is the latest finding of another case with the same model, word for word and in its author's name.
+14. Listing findings changes no case, note or draft, and mails nobody.
 
 ### Who may do what
 | Person | Sees | Does |
@@ -65,3 +67,7 @@ On a case that they reported themselves, anyone is just its customer, whatever t
 - Any admin may disable another.
 - One person can report at most 20 booklets in any 24 hours. Nothing is ever erased, not even spam.
 - Once a case has had 50 events in a row with no message or diagnosis from the desk, its customer can't write, correct, close or reopen until there is one. The desk isn't limited.
+- "Found before on this printer" is on a case's page for those who can read its notes. It has the other cases with the same model, as both reports stand now, each once with the latest finding that was handed back on it, whatever its status. Other notes and questions don't count.
+  - The newest finding is first, and in a tie the higher case number. It shows three, and says how many more there are. With none, there's no heading.
+  - A case that the reader reported is neither listed nor counted, since they're its customer (rule 7). So two people at the desk can see different lists.
+  - Models are the same if they differ only in capitals, spaces, hyphens and the width of their characters, including half-width katakana. Any dash or minus sign counts as a hyphen, but the long vowel mark "ー" doesn't.
