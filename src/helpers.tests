@@ -3,7 +3,8 @@ import calls { Edit, Seen }
 import server/scenarios { TestClient }
 import ../share/numbering { numbering_of }
 import ../share/printing { Settings }
-import ../share/report { Binding, PageCount, Report, report_of, sheet_of }
+import ../share/report { Binding, PageCount, PrinterModel, Report, report_of, sheet_of }
+import ../share/words { Message }
 import ./cases { CaseFile, Version }
 import ./diagnosing { Proposal }
 import ./escalating
@@ -35,6 +36,11 @@ pub fn correct_numbering(person: TestClient, number: Int, numbering: Str) {
   report = file_of(person, number).report
   corrected = Report { ..report, numbering: numbering_of(numbering) }
   _ = person.send(Server.cases.correct(number, Edit.of(report, corrected)))
+}
+
+pub fn correct_model(person: TestClient, number: Int, printer: PrinterModel) {
+  report = file_of(person, number).report
+  _ = person.send(Server.cases.correct(number, Edit.of(report, Report { ..report, printer })))
 }
 
 pub fn file_of(person: TestClient, number: Int) -> CaseFile {
@@ -74,6 +80,6 @@ pub fn escalate(person: TestClient, number: Int) {
   person.send(Server.escalating.pass_on(seen(person, number), "Nothing explains this."))
 }
 
-pub fn hand_back(person: TestClient, number: Int) {
-  person.send(Server.escalating.hand_back(seen(person, number), "It's a fault in driver 4.2."))
+pub fn hand_back(person: TestClient, number: Int, finding: Message = "It's a fault in driver 4.2.") {
+  person.send(Server.escalating.hand_back(seen(person, number), finding))
 }

@@ -17,6 +17,7 @@ import ../share/misprints
 import ./access
 import ./account_mail
 import ./case_mail
+import ./findings
 import ./history
 import ./notes
 import ./people
@@ -27,7 +28,7 @@ import ./state { database }
 
 // There's no other way to look inside a note, so no mutation can copy one to a case or a mail.
 claim never uses private_rows.read_as except [access.notes]
-claim never uses access.notes except [notes.list]
+claim never uses access.notes except [notes.list, findings.list]
 
 // A customer is only mailed about a case by `history.record`, which claims when it does that.
 claim never uses case_mail.tell_customer except [history.record]

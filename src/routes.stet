@@ -7,6 +7,7 @@ import ./case_mail
 import ./cases
 import ./diagnosing
 import ./escalating
+import ./findings
 import ./notes
 import ./people
 import ./queue
@@ -25,6 +26,7 @@ pub fn add(edit router: backend.Router) {
   cases.add_routes(edit router)
   diagnosing.add_routes(edit router)
   escalating.add_routes(edit router)
+  findings.add_routes(edit router)
   notes.add_routes(edit router)
   people.add_routes(edit router)
   queue.add_routes(edit router)

@@ -6,6 +6,7 @@ import server/saved_state
 import server/store
 import ../share/words { Message }
 import ./history
+import ./printers
 import ./roles { Role }
 import ./rules
 import ./workflow { Case, Deed, Diagnosis }
@@ -26,12 +27,19 @@ pub type NoteKind = plain | question | finding
 
 pub data Note { at: Moment, text: Message, kind: NoteKind = :plain }
 
-pub data CaseIndexes { customer: store.Index<Text>, is_closed: store.Index<Bool> }
+pub data CaseIndexes {
+  customer: store.Index<Text>,
+  is_closed: store.Index<Bool>,
+
+  // This only has the cases that have been passed on, since no other can have a finding.
+  model: store.Index<Text>,
+}
 
 pub CaseIndexes is store.Indexes<CaseNumber, Case> {
   fn add_keys(edit self, _number: CaseNumber, case: Case) {
     @customer.add(case.customer_id)
     @is_closed.add(case.status is :closed)
+    if case.was_escalated { @model.add(printers.model_key(case.report.printer)) }
   }
 }
 
