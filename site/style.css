@@ -47,8 +47,10 @@ hgroup { min-width: 0 }
 .eyebrow { font-size: .75rem; font-weight: 600; letter-spacing: .03em; text-transform: uppercase; color: var(--muted-foreground) }
 .draft { border: 2px dashed var(--primary); outline: 0 }
 .withdrawn { border: 2px dashed var(--warning) }
-.notes { background: light-dark(#fdf6df, #2b2512); border-color: light-dark(#ecd998, #5a4c1c) }
-.notes h2 { display: flex; align-items: center; gap: .4rem }
+.notes, .findings { background: light-dark(#fdf6df, #2b2512); border-color: light-dark(#ecd998, #5a4c1c) }
+.notes h2, .findings h2 { display: flex; align-items: center; gap: .4rem }
+.findings ol { display: grid; grid-template-columns: minmax(0, 1fr); gap: .9rem; margin: 0; padding: 0; list-style: none }
+.findings li + li { padding-top: .9rem; border-top: 1px solid light-dark(#ecd998, #5a4c1c) }
 
 /* The desk */
 .desk-search { flex: 0 1 22rem; display: grid }

@@ -114,6 +114,11 @@ test "the labels for covers and unnumbered pages can be read on every screen, ev
   play(() => {
     (ann, mika) = (joined("ann"), agent("mika"))
     number = open_case(ann, "B F Nv Nv", page_count: 16, numbering: "2/2/1")
+
+    // The first case's page then has this one's sheet among the earlier findings.
+    found = open_case(ann, "B B Fv Nv", page_count: 16, numbering: "2/2/1")
+    escalate(mika, found)
+    hand_back(signed_in("admin"), found)
     (home, desk) = (ann.open_tab("/"), mika.open_tab("/"))
     width = each(1_280, 390, 360, 320)
     for (tab, address) in [

@@ -7,12 +7,14 @@ import ../../share/printing
 import ../../src/cases
 import ../../src/cases { CaseFile }
 import ../../src/diagnosing
+import ../../src/findings
 import ../../src/notes
 import ../../src/workflow { Status }
 import ./answer { AnswerCard }
 import ./conversation { Conversation }
 import ./drawings { SheetDrawing }
 import ./explanations { Explanations, RuledOut }
+import ./findings_card { FindingsCard }
 import ./handover { Handover }
 import ./layout { Shell }
 import ./notes_card { NotesCard }
@@ -24,6 +26,7 @@ view CaseScreen(number: Int) at "/cases/{number}" in Shell {
   live file = await Server.cases.show(number)
   live proposal = await Server.diagnosing.proposal(number)
   live internal_notes = await Server.notes.list(number)
+  live found_before = await Server.findings.list(number)
 
   <title>"Case {number}"</title>
   <CaseHeader file={@file}/>
@@ -52,6 +55,7 @@ view CaseScreen(number: Int) at "/cases/{number}" in Shell {
     <div class="stack">
       <Conversation file={@file}/>
       if @internal_notes is some(shown) { <NotesCard number={number} shown={shown}/> }
+      if @found_before is some(found) and not found.newest.is_empty() { <FindingsCard found={found}/> }
     </div>
   </div>
 }
