@@ -154,12 +154,40 @@ pub fn notes(db: State, user: User, number: CaseNumber) -> List<(Text, Note)>? {
     }
   }
 
+  // They're all of its notes, as they were saved and in order.
+  spec indexes = note_indexes(db, number)
+  claim if result is some(shown) {
+    shown.size == indexes.size
+      and (every i, index in indexes { note_at(db, number, index) == shown[i] })
+      and (every i in 0..indexes.size {
+        every j in 0..i { indexes[j] < indexes[i] }
+      })
+      and every index: Int { note_at(db, number, index) is none or indexes.has(index) }
+  }
+
   role = try role_in(user, try db.cases.get(number))
   if not may(role, :use_notes) { return none }
   rows = db.notes.all().under(number).to_list()
   prove every (key, stored) in rows { db.notes.row((number, key.1))?.owner == stored.owner }
+  prove every (key, _) in rows { key.0 == number }
+  prove every i in 0..rows.size { indexes[i] == rows[i].0.1 }
+  prove every i in 0..rows.size {
+    every j in 0..i { rows[j].0.1 < rows[i].0.1 }
+  }
+
   rows.map(((_, stored)) => {
     note = stored.read(private_rows.read_as(stored.owner)) else panic("its owner can read it")
     (copy stored.owner, copy note)
   })
+}
+
+// A saved note, after its author's id.
+pub spec fn note_at(db: State, number: CaseNumber, index: Int) -> (Text, Note)? {
+  stored = try db.notes.row((number, index))
+  (stored.owner, try stored.read(private_rows.read_as(stored.owner)))
+}
+
+// Where each of a case's notes is saved, in order.
+pub spec fn note_indexes(db: State, number: CaseNumber) -> [Int] {
+  db.notes.all().under(number).to_list().map(((key, _)) => key.1)
 }

@@ -80,6 +80,10 @@ pub fn escalate(person: TestClient, number: Int) {
   person.send(Server.escalating.pass_on(seen(person, number), "Nothing explains this."))
 }
 
-pub fn hand_back(person: TestClient, number: Int, finding: Message = "It's a fault in driver 4.2.") {
+pub fn hand_back(
+  person: TestClient,
+  number: Int,
+  finding: Message = "It's a fault in driver 4.2.",
+) {
   person.send(Server.escalating.hand_back(seen(person, number), finding))
 }

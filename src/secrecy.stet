@@ -10,6 +10,7 @@ import ./access
 import ./cases
 import ./cases { Version }
 import ./diagnosing
+import ./findings
 import ./mutations
 import ./mutations { Mutation, effect }
 import ./notes
@@ -53,6 +54,7 @@ pub fn customers_learn_nothing(
     outcome(() => cases.show(user, db, number)),
     outcome(() => diagnosing.proposal(user, db, number)),
     outcome(() => notes.list(user, db, number)),
+    outcome(() => findings.list(user, db, number)),
   )
 
   db.notes = other_notes
@@ -62,6 +64,7 @@ pub fn customers_learn_nothing(
     outcome(() => cases.show(user, db, number)),
     outcome(() => diagnosing.proposal(user, db, number)),
     outcome(() => notes.list(user, db, number)),
+    outcome(() => findings.list(user, db, number)),
   )
 
   proof_only(identical(before, after))
@@ -212,9 +215,13 @@ pub fn strangers_find_no_case(db: State, user: User, number: CaseNumber) -> Proo
   file = outcome(() => cases.show(user, db, number))
   proposal = outcome(() => diagnosing.proposal(user, db, number))
   listed = outcome(() => notes.list(user, db, number))
+  found = outcome(() => findings.list(user, db, number))
   refusal = access.no_such_case()
   proof_only(
-    identical((file, proposal, listed), (:refused(refusal), :refused(refusal), :refused(refusal)))
+    identical(
+      (file, proposal, listed, found),
+      (:refused(refusal), :refused(refusal), :refused(refusal), :refused(refusal)),
+    )
   )
 }
 

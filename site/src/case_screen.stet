@@ -55,7 +55,9 @@ view CaseScreen(number: Int) at "/cases/{number}" in Shell {
     <div class="stack">
       <Conversation file={@file}/>
       if @internal_notes is some(shown) { <NotesCard number={number} shown={shown}/> }
-      if @found_before is some(found) and not found.newest.is_empty() { <FindingsCard found={found}/> }
+      if @found_before is some(found) and not found.newest.is_empty() {
+        <FindingsCard found={found}/>
+      }
     </div>
   </div>
 }

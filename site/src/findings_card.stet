@@ -10,7 +10,9 @@ pub view FindingsCard(found: FoundBefore) {
     <ol>
       for finding in found.newest { <FindingEntry finding={finding}/> }
     </ol>
-    if found.more > 0 { <p class="muted more">"and {found.more.with_commas()} more"</p> }
+    if found.more > 0 {
+      <p class="muted more">"and {found.more.with_commas()} more"</p>
+    }
   </section>
 }
 
