@@ -1,6 +1,6 @@
 # Booklet Desk
 
-A printer maker's support desk for booklets that came out wrong. A customer says how the document is numbered, and enters what's printed on the top sheet: page numbers, covers or pages with no number. The app simulates the eight combinations of binding side, flip edge and stacking order, and draws those that match. An agent sends the settings to change, or passes the case to the driver engineers if nothing explains the sheet or that advice has failed. NOTES.md has the rules, and who may do what.
+A printer maker's support desk for booklets that came out wrong. A customer says how the document is numbered, and enters what's printed on the top sheet: page numbers, covers or pages with no number. The app simulates the eight combinations of binding side, flip edge and stacking order, and draws those that match. An agent sends the settings to change, or passes the case to the driver engineers if nothing explains the sheet or that advice has failed. A case's page shows the desk what the engineers have already found on the same printer model. NOTES.md has the rules, and who may do what.
 
     ADMIN_EMAIL=you@example.com ADMIN_PASSWORD=… stet run --watch    # http://127.0.0.1:8081
     stet test
@@ -46,8 +46,14 @@ About who sees and does what (src/permissions.stet has NOTES.md's table as claim
 About notes and drafts (src/secrecy.stet and src/main.stet):
 - A customer's queries and mutations give the same replies and refusals, and save and mail the same, whatever notes and drafts are saved. The same goes for staff on a case that they reported, and the queue tells them nothing of it.
 - Adding a note, or drafting, editing or discarding a diagnosis, changes no case or history and mails nobody. What's written with a handover makes no difference to those either.
-- Only the query that lists notes can look inside one, and it gives them only to those who work on the case.
+- Only the queries that list notes and earlier findings can look inside a note, and only for those who work on its case.
 - Only `history.record` queues mail about a case. It does so just when the desk writes, asks or sends a diagnosis, once, and for that case's customer. That every event goes through it is only tested.
+
+About "Found before on this printer" (src/findings.stet):
+- Each entry is the latest finding saved on another case with the same model, word for word, with its author's name and time, and that case's present page count and sheet. Which spellings are the same model is only tested.
+- The entries and "and 2 more" add up to the other cases of that model that were passed on, have a finding and aren't the reader's own. Three are shown if there are that many.
+- The entries are newest first, with the higher number first in a tie. Cutting the list to three never drops one that should come before those it keeps.
+- Listing is a query, so the compiler doesn't let it change a case, note or draft, or queue mail.
 
 ### Where the proofs stop
 - Those in src/secrecy.stet and src/staleness.stet cover the queries that they name and the mutations in src/mutations.stet. A new export is only tested until it's added there. None covers how long a reply takes.
@@ -58,8 +64,9 @@ About notes and drafts (src/secrecy.stet and src/main.stet):
 - That the simulation prints what a real printer would. It's compared with sheets that were worked out by hand, and not with a printer.
 - That a valid report, correction or remark is accepted, that a correction or a remark is saved as it was typed, and the daily limit on reports.
 - The desk's lanes and their order, the notes' text, and that mail arrives and has only a link. src/model.tests plays generated steps on the server and on a plain model, and compares the lanes, notes and mail too.
+- That a hand-back saves its finding as it was typed, that no case is listed twice, and that findings which an earlier build saved are listed. src/findings.tests compares everyone's list with a plain model, and src/found_before.tests reads the page.
 - Accounts, and that the routes which aren't about cases give nothing away.
-- Everything on the page, including the drawings and the wording of the advice. src/long_names.tests measures in Chromium that the longest names and models fit a window 1,280 wide, and that the labels on pages fit there and on a phone, so `stet test` needs that browser.
+- Everything on the page, including the drawings and the wording of the advice. src/long_names.tests measures in Chromium that the longest names and models fit a window 1,280 wide, and that the labels on pages fit there and on a phone. src/found_before.tests does so for the longest finding, so `stet test` needs that browser.
 - People acting at once, lost replies and restarts.
 
 ## Finding your way
