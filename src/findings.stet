@@ -24,6 +24,7 @@ pub data FoundBefore { newest: List<Finding>, more: Int }
 
 // The case's customer gets none, whether or not there are any.
 export query list(user: User, db: State, number: CaseNumber) -> FoundBefore? {
+  claim succeeds == permissions.allows(db, user, number, :see)
   claim if succeeds {
     (result is not none)
       == (db.cases.row(number) is some(asked) and permissions.works_on(user, asked))
