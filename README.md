@@ -9,19 +9,21 @@ A printer maker's support desk for booklets that came out wrong. A customer says
 It needs Node 22.15 or later, and prints its mail in place of sending it. Anyone can join as a customer. The admin invites agents and engineers on the People screen, and can do the work of both. Any admin can demote or disable another.
 
 ## What's proved
-About the simulation, for every page count, numbering and report (share/):
+The proofs cover what the simulation works out and what the server saves and returns. That the page shows those answers, in its drawings, diagnoses and questions, is only tested.
+
+About the simulation, for every page count, numbering and report (share/). These take it that the printer prints one of the eight combinations, just as they're simulated:
 - The explanations are exactly the combinations whose simulated top sheet has every reported position: the same printed number, cover or lack of a number, the same way up, or a blank.
-- A sheet that's reported truthfully has the combination that printed it among its explanations, whichever true choices describe it. If its numbering is possible and it has a known position, the check on reports finds nothing wrong with it.
+- A sheet that's reported truthfully has the combination that printed it among its explanations, whichever true choices describe it. That takes the right page count and numbering, and "Blank" used only for the padding. If its numbering is possible and it has a known position, the check on reports finds nothing wrong with it.
 - A report with the usual numbering, and only page numbers, blanks and "Can't tell", has just the explanations that it had before there were numberings.
-- A simulated page's label is its printed number, or else which cover it is, or else that it has no number, and is the same way up as the page. That each drawing uses those labels is only tested.
+- A simulated page's label is its printed number, or else which cover it is, or else that it has no number, and is the same way up as the page.
 - Under all eight combinations, each page is printed once, and the only blanks are those that pad the booklet to the next multiple of four. The other binding swaps left and right, the long edge turns the back half a turn, and the other stacking order reverses the pile.
 - With the proper settings, or with the advised changes made to any others, the folded booklet has its pages in order and upright, and then its blanks. No advised change could be skipped.
-- A diagnosis's instructions give the proper value of all three settings, so they mend the booklet even if the customer didn't use the combination that was diagnosed. Drawing them as cards is only tested.
+- A diagnosis's instructions give the proper value of all three settings, so they mend the booklet even if the customer didn't use the combination that was diagnosed.
 - A sheet is only called right if the pile reads in order, whichever of the combinations that explain it was used. One that's reported in full, and is right, is always called so, unless its front cover is only given as "No number".
-- There are empty pages to insert just when a report has unnumbered pages at the end and the booklet needs padding. They make up the next multiple of four, which puts the last page on the outside. That the diagnosis says so is only tested.
-- If a sheet that has an explanation is held any other way round, and then has none, the app finds a misreading to ask about. That it names the right one is only tested.
-- The app finds reason to ask about empty pages just when nothing explains a sheet that has a page number, a cover or "No number", and some combination prints all of those as they were reported. Showing the question is only tested.
-- The lists for "Does the numbering start later?" and "Is the page count right?" have exactly the counts that NOTES.md asks for, in rising order, and are empty if the sheet is explained. Showing them is only tested.
+- Inserting empty pages is advised just when a report has unnumbered pages at the end and the booklet needs padding. They make up the next multiple of four, which puts the last page on the outside.
+- If a sheet has no explanation only because it was held the wrong way round, the app finds reason to ask how it was held. That it suggests the right way is only tested.
+- The app finds reason to ask about empty pages just when nothing explains a sheet that has a page number, a cover or "No number", and some combination prints all of those as they were reported.
+- The lists for "Does the numbering start later?" and "Is the page count right?" have exactly the counts that NOTES.md asks for, in rising order, and are empty if the sheet is explained.
 
 About every mutation, including any that's added later (src/rules.stet). The server also checks these as it saves:
 - Correcting a report withdraws any unsent diagnosis. A withdrawn one is never sent or brought back, even if the report is changed back. An agent can only dismiss it, or draft afresh without its remark.
@@ -38,19 +40,24 @@ About every mutation, including any that's added later (src/rules.stet). The ser
 About who sees and does what (src/permissions.stet has NOTES.md's table as claims use it):
 - A case opens for just those whom the table names, with all of its own history and no other's. A customer's list has exactly their own cases. The queue has only cases that the person works on, so an engineer's has only those that were passed on.
 - To anyone else, each query and mutation that names a case ends as if there were no such case.
-- Writing, replying, asking, closing, reopening, adding a note, both handovers, and drafting, discarding and sending are accepted just when the table and the case's stage allow them, the screen is up to date, and a customer hasn't reached that limit of 50. A draft also has to explain the report, and not be withdrawn if it's sent. A case that's passed on has to be unexplained, or its advice has to have failed. The message or the diagnosis that goes in the history is the one that was asked for.
+- Writing a message or a note, closing, reopening, passing on, handing back, and drafting, discarding or sending a diagnosis are accepted just when the table and the case's status allow them, and these hold too:
+  - The screen is up to date. A customer's message and a note don't need that.
+  - A customer hasn't reached that limit of 50 events.
+  - A diagnosis that's drafted or sent explains the report, and one that's sent hasn't been withdrawn.
+  - A case that's passed on is unexplained, or its advice has failed.
+- The message or the diagnosis that goes in the history is the one that was sent.
 - A correction that's accepted is in the history.
-- Only a call that names a case's present revision can take it out of the agents' lane, or change its draft, apart from the correction that withdraws one (src/staleness.stet). That the page names the revision that the person saw is only tested.
-- The answer that a case shows explains its present report.
+- A case can't be taken out of the agents' lane, or have its draft changed, from a screen that's missing part of its history (src/staleness.stet). The exception is a correction, which withdraws the draft. That the page tells the server truly what the person saw is only tested.
+- If a case shows an answer, that explains its present report. That it shows the latest diagnosis that was sent is only tested.
 
 About notes and drafts (src/secrecy.stet and src/main.stet):
 - A customer's queries and mutations give the same replies and refusals, and save and mail the same, whatever notes and drafts are saved. The same goes for staff on a case that they reported, and the queue tells them nothing of it.
 - Adding a note, or drafting, editing or discarding a diagnosis, changes no case or history and mails nobody. What's written with a handover makes no difference to those either.
 - Only the queries that list notes and earlier findings can look inside a note, and only for those who work on its case.
-- Only `history.record` queues mail about a case. It does so just when the desk writes, asks or sends a diagnosis, once, and for that case's customer. That every event goes through it is only tested.
+- Mail about a case is only queued when the desk writes, asks or sends a diagnosis, and for that case's customer. That each of those queues just one, and that it goes to the customer's address, is only tested.
 
 About "Found before on this printer" (src/findings.stet):
-- Each entry is the latest finding saved on another case with the same model, word for word, with its author's name and time, and that case's present page count and sheet. Which spellings are the same model is only tested.
+- Each entry is the latest finding saved on another case with the same model, word for word, with its author's name and time, and that case's present page count and sheet. Two things that this rests on are only tested: which spellings are the same model, and that just a hand-back saves a finding, so that other notes and questions aren't listed.
 - The entries and "and 2 more" add up to the other cases of that model that were passed on, have a finding and aren't the reader's own. Three are shown if there are that many.
 - The entries are newest first, with the higher number first in a tie. Cutting the list to three never drops one that should come before those it keeps.
 - Listing is a query, so the compiler doesn't let it change a case, note or draft, or queue mail.
@@ -64,7 +71,7 @@ About "Found before on this printer" (src/findings.stet):
 - That the simulation prints what a real printer would. It's compared with sheets that were worked out by hand, and not with a printer.
 - That a valid report, correction or remark is accepted, that a correction or a remark is saved as it was typed, and the daily limit on reports.
 - The desk's lanes and their order, the notes' text, and that mail arrives and has only a link. src/model.tests plays generated steps on the server and on a plain model, and compares the lanes, notes and mail too.
-- That a hand-back saves its finding as it was typed, that no case is listed twice, and that findings which an earlier build saved are listed. src/findings.tests compares everyone's list with a plain model, and src/found_before.tests reads the page.
+- That a hand-back saves its finding as it was typed, that no case is listed or counted twice, and that findings which an earlier build saved are listed. src/findings.tests compares everyone's list with a plain model, and src/found_before.tests reads the page.
 - Accounts, and that the routes which aren't about cases give nothing away.
 - Everything on the page, including the drawings and the wording of the advice. src/long_names.tests measures in Chromium that the longest names and models fit a window 1,280 wide, and that the labels on pages fit there and on a phone. src/found_before.tests does so for the longest finding, so `stet test` needs that browser.
 - People acting at once, lost replies and restarts.
