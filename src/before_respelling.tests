@@ -1,0 +1,44 @@
+// Starts this build on a data folder that commit 029cb8e wrote, in a scene. In that build, any
+// correction took away a case's answer. A test's client would repeat that scene's idempotency keys,
+// so these save only through the page.
+import test_tabs { css }
+import server/scenarios { wait }
+import ./account { signed_in }
+import ./helpers { file_of }
+import ./main { play_on }
+
+with scenarios, test_tabs
+
+const first_log: [u8] = embed "before_respelling/state.0"
+const second_log: [u8] = embed "before_respelling/state.1"
+
+// Ann's advice failed on both of these. Mika passed on the first, and then respelled its model. On
+// the second, Ann changed the sheet, changed it back, and respelled the model.
+const respelled = 1001
+const changed_back = 1002
+
+fn play_on_old_data(scene: fn()) {
+  play_on([("data/state.0", first_log), ("data/state.1", second_log)], () => {
+    wait(1h)  // The clock starts where it did when the data was saved.
+    scene()
+  })
+}
+
+test "an old case gets back the answer that respelling its model took, and can be passed on" {
+  play_on_old_data(() => {
+    mika = signed_in("mika")
+    expect file_of(mika, respelled).status is :open
+    tab = mika.open_tab("/cases/{respelled}")
+    expect tab.texts(css(".answer .headline")) == ["Change 1 setting, and print again"]
+    tab.type("What should they know?", "Is the flip edge ignored?")
+    tab.click("Pass to engineers")
+    expect file_of(mika, respelled).status is :with_engineers
+  })
+}
+
+test "an old case doesn't get back an answer that another correction took" {
+  play_on_old_data(() => {
+    file = file_of(signed_in("mika"), changed_back)
+    expect file.status is :open and file.answer is none and not file.allowed.has(:escalate)
+  })
+}
