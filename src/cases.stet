@@ -8,6 +8,7 @@ import ./access
 import ./account
 import ./history
 import ./permissions
+import ./rules
 import ./state { CaseNumber, State }
 import ./workflow { Action, Case, Diagnosis, Status }
 
@@ -128,6 +129,16 @@ export mutation correct(
   claim if succeeds {
     history.latest(db, number) == :corrected(result)
       and db.cases.row(number)?.revision != (old db).cases.row(number)?.revision
+  }
+
+  // The harm to avoid is that a case loses its place or its failed advice, though the booklet that
+  // it's about is just what it was.
+  claim if succeeds
+      and (old db).cases.row(number) is some(was)
+      and Report { ..result, printer: was.report.printer } == was.report {
+    db.cases.row(number) is some(saved)
+      and saved.status == (if was.status is :waiting_for_customer { :open } else { was.status })
+      and rules.advice_has_failed(db, number, saved) == rules.advice_has_failed(old db, number, was)
   }
 
   case = access.case(db, user, number, :correct)

@@ -9,7 +9,7 @@ import ./cases
 import ./diagnosing
 import ./diagnosing { Proposal }
 import ./escalating
-import ./helpers { agent, engineer, file_of, long_edge, seen, unexplained }
+import ./helpers { agent, correct_model, engineer, file_of, long_edge, seen, unexplained }
 import ./main { play }
 import ./notes
 import ./queue
@@ -30,6 +30,8 @@ fn report_with(sheet: Sheet) -> Report { report_of(8, :left, sheet.text, sheet.n
 
 type Step =
   | correct(Sheet)
+  | respell(is_by_agent: Bool)
+  | correct_with_model(Sheet)
   | write
   | reply
   | ask
@@ -71,17 +73,21 @@ fn Model.allows(self, step: Step) -> Bool {
     :pass_on => @status is not :with_engineers and (not @sheet.is_explained or @has_advice_failed)
     :hand_back => @status is :with_engineers
     :correct(sheet) => sheet != @sheet
-    :write | :reply | :discard | :close => true
+    :respell(_) | :correct_with_model(_) | :write | :reply | :discard | :close => true
   }
 }
 
 fn Model.apply(edit self, step: Step, index: Int) {
   was = @status
   match step {
-    :correct(sheet) => {
-      (@sheet, @has_answer) = (sheet, false)
+    :correct(sheet) | :correct_with_model(sheet) if sheet != @sheet => {
+      (@sheet, @has_answer, @has_advice_failed) = (sheet, false, false)
       if @draft is :ready { @draft = :withdrawn }
       if sheet.is_explained or was is not :with_engineers { @status = :open }
+    }
+    :respell(_) | :correct(_) | :correct_with_model(_) => {
+      if @draft is :ready { @draft = :withdrawn }
+      if was is :waiting_for_customer { @status = :open }
     }
     :write => if was is :answered | :waiting_for_customer { @status = :open }
     :ask => @status = :waiting_for_customer
@@ -97,7 +103,7 @@ fn Model.apply(edit self, step: Step, index: Int) {
 
   if @status != was { @since = index }
   if step is :write and @has_answer { @has_advice_failed = true }
-  if step is :send | :correct(_) { @has_advice_failed = false }
+  if step is :send { @has_advice_failed = false }
   if step is :write { @is_reply_owed = true }
   if step is :reply | :ask | :send | :close { @is_reply_owed = false }
   if step is :reply | :ask | :send { @mails += 1 }
@@ -125,9 +131,14 @@ fn take_step(people: People, step: Step, index: Int) {
   shown = Seen.of(mika.send(Server.diagnosing.proposal(number))
     else Proposal { number, revision: version.value.revision, draft: none })
   match step {
-    :correct(sheet) => _ = ann.send(
-      Server.cases.correct(number, Edit.of(file_of(ann, number).report, report_with(sheet)))
-    )
+    :correct(sheet) | :correct_with_model(sheet) => {
+      report = file_of(ann, number).report
+      printer = if step is :correct(_) { report.printer } else { "Kiri L{index}" }
+      corrected = Report { ..report_with(sheet), printer }
+      _ = ann.send(Server.cases.correct(number, Edit.of(report, corrected)))
+    }
+    :respell(is_by_agent) =>
+      correct_model(if is_by_agent { mika } else { ann }, number, "Kiri L{index}")
     :write => ann.send(Server.cases.write(number, "Any news?"))
     :reply => mika.send(Server.cases.reply(version, "Not yet."))
     :ask => mika.send(Server.cases.ask(version, "Which tray?"))
@@ -153,8 +164,8 @@ fn rows(person: TestClient, lane: Lane) -> List<queue.Row> {
 fn compare(people: People, model: Model) {
   People { ann, mika, kenji } = people
   file = file_of(ann, number)
-  expect (file.status, file.answer is not none, file.history.size)
-    == (model.status, model.has_answer, model.events)
+  expect (file.status, file.answer is not none, file.has_advice_failed, file.history.size)
+    == (model.status, model.has_answer, model.has_advice_failed, model.events)
   draft: Draft = match mika.send(Server.diagnosing.proposal(number))?.draft?.is_withdrawn {
     none => :missing
     some(false) => :ready
@@ -221,4 +232,14 @@ test "it agrees when only the numbering is corrected" with scenarios {
     :send, :restart, :correct(:numbered_later), :send, :draft, :send, :write,
     :correct(:numbered_later), :pass_on, :correct(:numbered_higher), :pass_on,
   ])
+}
+
+test "it agrees when only the model is corrected, at every stage" with scenarios {
+  respell = each(Step.respell(true), Step.respell(false), Step.correct_with_model(:full))
+  first: List<Step> = [:draft, :send]
+  stages: List<Step> = [
+    :note, :draft, :send, :ask, :write, :pass_on, :write, :restart, :hand_back, :close, :reopen,
+    :pass_on, :hand_back, :correct_with_model(:partial), :correct(:full), :pass_on,
+  ]
+  play_steps(:full, first + stages.flat_map(stage => [stage, respell]))
 }
