@@ -8,8 +8,8 @@ None.
 2. Blanks at the end pad a booklet to the next multiple of four pages.
 3. A customer who follows a diagnosis gets a booklet that reads in order, with every page upright.
 4. Correcting a report withdraws any unsent diagnosis, and a withdrawn one is never sent, even if the report is changed back.
-5. A diagnosis is only sent, or shown as a case's answer, for the report as it stands.
-6. A case is with the engineers only while no combination explains its sheet, or its advice has failed. Its advice has failed when a diagnosis has been sent, and since the latest one the customer has written and the report hasn't been corrected.
+5. A diagnosis is only sent for the report as it stands. A case's answer explains its sheet as it stands, and no correction leaves it there except one of the model alone.
+6. A case is with the engineers only while no combination explains its sheet, or its advice has failed. Its advice has failed when a diagnosis has been sent, and since the latest one the customer has written and nothing but the model has been corrected.
 7. Customers never see the notes between agents and engineers, or an unsent diagnosis, and can't tell that there are any.
 8. A customer sees and changes only their own cases, and an engineer sees only those that were passed on.
 9. Nothing in a case's history or notes is changed, removed or put in someone else's name.
@@ -51,7 +51,8 @@ On a case that they reported themselves, anyone is just its customer, whatever t
   - "Does the numbering start later?" is only asked of the usual numbering, and tries 1 to 4 unnumbered pages at the start.
   - "Is the page count right?" tries each count within four of the given one.
 - A correction that changes nothing is refused, and says to write in the conversation instead. A change to the printer's model counts, and so does one to the numbering, even if the matches stay the same.
-- A correction puts the case back with the agents, unless it's with the engineers and still unexplained. A diagnosis that was already sent stays in the history.
+- A correction of the model alone, whoever makes it, keeps the case's answer and whether its advice has failed. It leaves the status as it is, except that a case that's waiting for its customer goes back to the agents. The answer goes by the history, so an older case has one that only such a correction once took away.
+- Any other correction takes a sent answer off the case, as the form says, even if the report is changed back. It puts the case back with the agents, unless it's with the engineers and still unexplained. A diagnosis that was already sent stays in the history.
 - A case has at most one unsent diagnosis, which any agent can change, discard or send. Closing the case discards it. Saving its remark is stopped once if anything has been added to the history meanwhile.
 - An agent can pass on a case whose advice has failed, even if that advice called the sheet right, and again after each hand-back for as long as it has. The agent judges what the customer's message says. Desk messages, notes, closing and reopening make no difference.
 - Agents and engineers are told that such a sheet is explained, and that its advice was already sent. The answer stays on the case when it's passed on, and the customer sees only that it has moved.

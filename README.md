@@ -29,7 +29,7 @@ About every mutation, including any that's added later (src/rules.stet). The ser
 - Correcting a report withdraws any unsent diagnosis. A withdrawn one is never sent or brought back, even if the report is changed back. An agent can only dismiss it, or draft afresh without its remark.
 - A diagnosis is only drafted or sent if it explains the report as it stands, and what's sent is the draft. That holds because the server checks it on each call, and refuses otherwise.
 - Only an agent or an admin works on a draft, and never on their own case. Sending it or closing the case removes it.
-- A case is with the engineers only while no combination explains it, or its advice has failed. Advice that has failed was sent for the report as it stands, and explains it.
+- A case is with the engineers only while no combination explains it, or its advice has failed. Advice that has failed was sent for the report as it stands, but for its model, and explains it.
 - While the engineers have a case, no diagnosis is drafted or sent. One that's unsent can only be discarded or withdrawn.
 - A case stays its customer's. Each change to it adds one event to its history, and its report, its status and whether it has been passed on change just as that event says. No event is added otherwise.
 - Each kind of event comes only from those who may cause it, so only an agent or an admin sends a diagnosis.
@@ -46,9 +46,9 @@ About who sees and does what (src/permissions.stet has NOTES.md's table as claim
   - A diagnosis that's drafted or sent explains the report, and one that's sent hasn't been withdrawn.
   - A case that's passed on is unexplained, or its advice has failed.
 - The message or the diagnosis that goes in the history is the one that was sent.
-- A correction that's accepted is in the history.
+- A correction that's accepted is in the history. One of the model alone keeps whether the advice has failed, and keeps the status unless the case was waiting for its customer.
 - A case can't be taken out of the agents' lane, or have its draft changed, from a screen that's missing part of its history (src/staleness.stet). The exception is a correction, which withdraws the draft. That the page tells the server truly what the person saw is only tested.
-- If a case shows an answer, that explains its present report. That it shows the latest diagnosis that was sent is only tested.
+- A case's answer is the latest diagnosis that was sent, just when nothing but the model has been corrected since. If it has one, that explains its present report.
 
 About notes and drafts (src/secrecy.stet and src/main.stet):
 - A customer's queries and mutations give the same replies and refusals, and save and mail the same, whatever notes and drafts are saved. The same goes for staff on a case that they reported, and the queue tells them nothing of it.

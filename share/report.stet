@@ -60,6 +60,12 @@ pub data Report {
   numbering: Numbering = Numbering {},
 }
 
+// Whether two reports differ in the printer's model at most, so that advice for one suits the
+// other.
+pub fn Report.is_same_booklet(self, other: Report) -> Bool {
+  Report { ..self, printer: other.printer } == other
+}
+
 // Says why the desk can't take this report, or gives none if it can.
 pub fn Report.problem(self) -> Text? {
   spec says_something = any position: Position { @sheet.at(position) is not :unknown }

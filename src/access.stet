@@ -8,6 +8,7 @@ import ./history
 import ./permissions
 import ./roles
 import ./roles { Role }
+import ./rules
 import ./state { CaseNumber, Note, State }
 import ./workflow { Action, Case }
 
@@ -38,6 +39,11 @@ table may(role: Role, action: Action) -> Bool {
 
 // Says why nobody can do this to the case as it stands, or gives none if it can be done.
 fn obstacle(db: State, number: CaseNumber, case: Case, action: Action) -> Str? {
+  spec needs_engineers =
+    not explaining.is_explained(case.report) or rules.advice_has_failed(db, number, case)
+  claim (result is none)
+    == (case.obstacle(action) is none and (action is not :escalate or needs_engineers))
+
   if case.obstacle(action) is some(reason) { return reason }
   if action is :escalate
       and explaining.is_explained(case.report)

@@ -75,8 +75,11 @@ export query show(user: User, db: State, number: CaseNumber) -> CaseFile {
   claim if succeeds { db.cases.row(number)?.report == result.report }
   claim if succeeds { history.is_history_of(db, number, result.history) }
   claim if succeeds and history.answers_fit(db) and result.answer is some(answer) {
-    answer.report == result.report and explaining.explains(answer.used, result.report)
+    rules.differ_in_model_at_most(answer.report, result.report)
+      and explaining.explains(answer.used, result.report)
   }
+
+  claim if succeeds { history.is_answer_of(db, number, result.answer) }
 
   case = access.case(db, user, number, :see)
   entries = history.entries(db, number)
@@ -135,7 +138,7 @@ export mutation correct(
   // it's about is just what it was.
   claim if succeeds
       and (old db).cases.row(number) is some(was)
-      and Report { ..result, printer: was.report.printer } == was.report {
+      and rules.differ_in_model_at_most(result, was.report) {
     db.cases.row(number) is some(saved)
       and saved.status == (if was.status is :waiting_for_customer { :open } else { was.status })
       and rules.advice_has_failed(db, number, saved) == rules.advice_has_failed(old db, number, was)

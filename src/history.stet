@@ -14,10 +14,10 @@ pub fn record(edit db: State, edit tx: Tx, number: CaseNumber, case: Case, deed:
   claim case_mail.tell_customer.calls.size == if is_reply { 1 } else { 0 }
   claim before case_mail.tell_customer(_, to, about) { to == case.customer_id and about == number }
 
-  // Only a new diagnosis or a correction undoes advice that has failed.
+  // Only a new diagnosis, or a correction of more than the model, undoes advice that has failed.
   claim if succeeds
       and rules.advice_has_failed(old db, number, case)
-      and deed is not (:diagnosed(_) | :corrected(_)) {
+      and rules.leaves_advice(deed, case.report) {
     db.cases.row(number) is some(saved) and rules.advice_has_failed(db, number, saved)
   }
 
@@ -64,9 +64,12 @@ pub spec fn is_history_of(db: State, number: CaseNumber, history: [Entry]) -> Bo
 pub fn entries(db: State, number: CaseNumber) -> List<Entry> {
   claim is_history_of(db, number, result)
   claim if answers_fit(db) and current_answer(result) is some(answer) {
-    db.cases.row(number)?.report == answer.report
-      and explaining.explains(answer.used, answer.report)
+    db.cases.row(number) is some(case)
+      and rules.differ_in_model_at_most(answer.report, case.report)
+      and explaining.explains(answer.used, case.report)
   }
+
+  claim is_answer_of(db, number, current_answer(result))
 
   rows = db.events.all().under(number).to_list()
   prove every (key, event) in rows { key.0 == number and db.events.row((number, key.1)) == event }
@@ -89,36 +92,61 @@ pub fn entries(db: State, number: CaseNumber) -> List<Entry> {
   }
 
   prove every i in 0..rows.size {
-    if is_corrected_after(db, number, rows[i].0.1) { not is_last_word(history, i) }
+    if history[i].deed is :diagnosed(sent) {
+      is_last_word(history, i, sent) == still_stands(db, number, rows[i].0.1, sent)
+    }
   }
 
   history
 }
 
-spec fn is_last_word(history: [Entry], at: Int) -> Bool {
-  every later, entry in history {
-    later <= at or entry.deed is not (:diagnosed(_) | :corrected(_))
+// A case's answer is the diagnosis in its history that still stands, if there is one.
+pub spec fn is_answer_of(db: State, number: CaseNumber, answer: Diagnosis?) -> Bool {
+  if answer is some(shown) {
+    any revision: Int {
+      db.events.row((number, revision))?.deed == :diagnosed(shown)
+        and still_stands(db, number, revision, shown)
+    }
+  } else {
+    every revision: Int {
+      if db.events.row((number, revision))?.deed is some(:diagnosed(sent)) {
+        not still_stands(db, number, revision, sent)
+      }
+    }
   }
 }
 
-// The last diagnosis that was sent, unless the report has been corrected since.
+spec fn still_stands(db: State, number: CaseNumber, revision: Int, sent: Diagnosis) -> Bool {
+  every later: Int {
+    later <= revision or rules.leaves_advice(db.events.row((number, later))?.deed, sent.report)
+  }
+}
+
+spec fn is_last_word(history: [Entry], at: Int, sent: Diagnosis) -> Bool {
+  every later, entry in history { later <= at or rules.leaves_advice(entry.deed, sent.report) }
+}
+
+// The last diagnosis that was sent, unless more than the model has been corrected since.
 pub fn current_answer(history: [Entry]) -> Diagnosis? {
   claim every i, entry in history {
-    if entry.deed is :diagnosed(sent) and is_last_word(history, i) { result == sent }
+    if entry.deed is :diagnosed(sent) and is_last_word(history, i, sent) { result == sent }
   }
 
   claim if result is some(answer) {
     any i in 0..history.size {
-      history[i].deed == :diagnosed(answer) and is_last_word(history, i)
+      history[i].deed == :diagnosed(answer) and is_last_word(history, i, answer)
     }
   }
 
-  for entry in reverse history {
-    if entry.deed is :diagnosed(diagnosis) { return diagnosis }
-    if entry.deed is :corrected(_) { return none }
+  last = try history.find_last_where(entry => entry.deed is :diagnosed(_))
+  :diagnosed(diagnosis) = history[last].deed else panic("that's what was looked for")
+  for entry in history[last + 1..] {
+    if entry.deed is :corrected(report) and not report.is_same_booklet(diagnosis.report) {
+      return none
+    }
   }
 
-  none
+  diagnosis
 }
 
 // Whether the customer has written since the answer that the case has now. What they wrote is for
@@ -129,7 +157,7 @@ pub fn has_advice_failed(db: State, number: CaseNumber, case: Case) -> Bool {
   var has_written = false
   for revision in reverse 0..case.revision {
     invariant every later in revision..case.revision {
-      db.events.row((number, later))?.deed is not some(:diagnosed(_) | :corrected(_))
+      rules.leaves_advice(db.events.row((number, later))?.deed, case.report)
     }
 
     invariant has_written == any later in revision..case.revision {
@@ -137,8 +165,8 @@ pub fn has_advice_failed(db: State, number: CaseNumber, case: Case) -> Bool {
     }
 
     match db.events.get((number, revision))?.deed {
-      some(:diagnosed(_)) => return has_written
-      some(:corrected(_)) => return false
+      some(:diagnosed(sent)) => return has_written and sent.report.is_same_booklet(case.report)
+      some(:corrected(report)) if not report.is_same_booklet(case.report) => return false
       some(:customer_wrote(_)) => has_written = true
       else => {}
     }
@@ -148,17 +176,18 @@ pub fn has_advice_failed(db: State, number: CaseNumber, case: Case) -> Bool {
 }
 
 // The harm to avoid is that the engineers get a sheet which a setting would mend, when its customer
-// was never told of that setting, or only for another report.
+// was never told of that setting, or only for another booklet.
 pub proof fn failed_advice_was_for_this_report(db: State, number: CaseNumber, case: Case) {
   require answers_fit(db), db.cases.row(number) == case, rules.advice_has_failed(db, number, case)
   claim any revision: Int {
     db.events.row((number, revision))?.deed is some(:diagnosed(sent))
-      and sent.report == case.report
+      and rules.differ_in_model_at_most(sent.report, case.report)
       and explaining.explains(sent.used, case.report)
   }
 }
 
-// Every diagnosis that has been sent explains its case's report, unless that was corrected later.
+// Every diagnosis that has been sent explains its case's report, unless more than the model was
+// corrected later.
 pub spec fn answers_fit(db: State) -> Bool {
   every number: CaseNumber {
     every revision: Int {
@@ -166,16 +195,19 @@ pub spec fn answers_fit(db: State) -> Bool {
         db.cases.row(number) is some(case)
           and revision < case.revision
           and explaining.explains(sent.used, sent.report)
-          and (sent.report == case.report or is_corrected_after(db, number, revision))
+          and (rules.differ_in_model_at_most(sent.report, case.report)
+            or is_corrected_after(db, number, revision, sent))
       }
     }
   }
 }
 
-spec fn is_corrected_after(db: State, number: CaseNumber, revision: Int) -> Bool {
+spec fn is_corrected_after(db: State, number: CaseNumber, revision: Int, sent: Diagnosis) -> Bool {
   case = db.cases.row(number) else return false
   any later: Int {
-    revision < later < case.revision and db.events.row((number, later))?.deed is some(:corrected(_))
+    revision < later < case.revision
+      and db.events.row((number, later))?.deed is some(:corrected(report))
+      and not rules.differ_in_model_at_most(report, sent.report)
   }
 }
 

@@ -2,6 +2,7 @@
 // compares the State before the change with the one after. state.stet names them and applies them.
 import server/saved_state { Tx }
 import ../share/explaining
+import ../share/report { Report }
 import ./roles
 import ./roles { Role }
 import ./state { CaseNumber, State, Unsent }
@@ -55,17 +56,19 @@ fn accounts_for(deed: Deed, was: Case, case: Case) -> Bool {
   }
 
   has_right_report
-    and moves(deed, was.status, case.status)
+    and moves(deed, was.report, was.status, case.status)
     and case.was_escalated == (was.was_escalated or deed is :escalated)
     and case.opened_at == was.opened_at
     and case.revision == was.revision + 1
 }
 
-// Whether `deed` can take a case from one status to the other.
-fn moves(deed: Deed, was: Status, now: Status) -> Bool {
+// Whether `deed` can take a case that had this report from one status to the other.
+fn moves(deed: Deed, was_reported: Report, was: Status, now: Status) -> Bool {
   if was is :closed { return deed is :reopened and now is :open }
   match deed {
     :reported(_) | :reopened => false
+    :corrected(report) if differ_in_model_at_most(report, was_reported) => now
+      == if was is :waiting_for_customer { :open } else { was }
     :corrected(report) if was is :with_engineers and not explaining.is_explained(report) =>
       now == was
     :corrected(_) => now is :open
@@ -77,6 +80,15 @@ fn moves(deed: Deed, was: Status, now: Status) -> Bool {
     :handed_back => was is :with_engineers and now is :back_from_engineers
     :closed => now is :closed
   }
+}
+
+// This doesn't call `Report.is_same_booklet`, so that a slip there is caught here.
+pub fn differ_in_model_at_most(one: Report, other: Report) -> Bool {
+  Report { printer: _, page_count, binding, sheet, numbering } = one
+  page_count == other.page_count
+    and binding == other.binding
+    and sheet == other.sheet
+    and numbering == other.numbering
 }
 
 // Without this, a history could say that something happened, and leave the case as it was.
@@ -157,14 +169,24 @@ fn is_wrongly_with_engineers(db: State, number: CaseNumber) -> Bool {
 // to agree with it.
 pub fn advice_has_failed(db: State, number: CaseNumber, case: Case) -> Bool {
   any sent in 0..case.revision {
-    deed_at(db, number, sent) is some(:diagnosed(_))
+    is_advice_for(deed_at(db, number, sent), case.report)
       and (every later in sent + 1..case.revision {
-        deed_at(db, number, later) is not some(:diagnosed(_) | :corrected(_))
+        leaves_advice(deed_at(db, number, later), case.report)
       })
       and any later in sent + 1..case.revision {
         deed_at(db, number, later) is some(:customer_wrote(_))
       }
   }
+}
+
+fn is_advice_for(deed: Deed?, report: Report) -> Bool {
+  deed is some(:diagnosed(sent)) and differ_in_model_at_most(sent.report, report)
+}
+
+// Whether advice that was sent for `report` still stands after this.
+pub fn leaves_advice(deed: Deed?, report: Report) -> Bool {
+  if deed is some(:corrected(corrected)) { return differ_in_model_at_most(corrected, report) }
+  deed is not some(:diagnosed(_))
 }
 
 fn deed_at(db: State, number: CaseNumber, revision: Int) -> Deed? {

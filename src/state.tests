@@ -1,7 +1,8 @@
 // These tests break each rule on purpose. The mutations never do, so nothing else would notice if a
 // rule were weakened or removed.
-import ../share/report { report_of }
+import ../share/report { Report, report_of }
 import ./helpers { long_edge, unexplained }
+import ./workflow { Status }
 
 const now = Moment.epoch()
 
@@ -130,6 +131,29 @@ test "an event can't come at the wrong stage of a case" {
     :customer,
     db => force_deed(edit db, "ann", :customer_wrote("Wait")),
   ).contains(rule)
+}
+
+test "correcting only the model doesn't move a case, unless it's waiting for its customer" {
+  respelling = Deed.corrected(Report { ..case_of("ann").report, printer: "Kiri L-420" })
+  (was, right, wrong) = each(
+    (Status.answered, Status.answered, Status.open),
+    (Status.back_from_engineers, Status.back_from_engineers, Status.open),
+    (Status.waiting_for_customer, Status.open, Status.waiting_for_customer),
+  )
+  for status in [right, wrong] {
+    broken = broken_rule_after(
+      db => force_change(edit db, case => { case.status = was }),
+      "ann",
+      :customer,
+      db => {
+        force_deed(edit db, "ann", respelling)
+        force_draft(edit db, "8 1 7v 2v", is_withdrawn: true)
+        force_change(edit db, case => { case.status = status })
+      },
+    )
+
+    expect if status == right { broken == "" } else { broken.contains("accounts for it") }
+  }
 }
 
 test "each event is the next thing to happen to its case" {
@@ -360,11 +384,16 @@ fn rule_broken_by_passing_on(history: [Deed]) -> Text {
 test "a case is with the engineers only while nothing explains it, or its advice has failed" {
   (sent, wrote) = (Deed.diagnosed(diagnosis_of("8 1 7v 2v")), Deed.customer_wrote("No better"))
   corrected = Deed.corrected(report_of(8, :left, "8 1 7v ?"))
+  respelled = Deed.corrected(Report { ..case_of("ann").report, printer: "Kiri L-420" })
   expect rule_broken_by_passing_on([sent, wrote]) == ""
-  expect rule_broken_by_passing_on([corrected, sent, wrote, :closed, :reopened]) == ""
+  sent_afresh = Deed.diagnosed(diagnosis_of("8 1 7v ?"))
+  expect rule_broken_by_passing_on([corrected, sent_afresh, wrote, :closed, :reopened]) == ""
+  expect rule_broken_by_passing_on([sent, respelled, wrote]) == ""
+  expect rule_broken_by_passing_on([sent, wrote, respelled]) == ""
   histories: List<List<Deed>> = [
     [], [wrote], [wrote, sent], [sent, :desk_wrote("Any luck?")], [sent, wrote, sent],
-    [sent, wrote, corrected], [sent, corrected, wrote],
+    [sent, wrote, corrected], [sent, corrected, wrote], [corrected, sent, wrote], [sent, respelled],
+    [sent, wrote, corrected, respelled],
   ]
   for deeds in histories {
     expect rule_broken_by_passing_on(deeds).contains("only while nothing")

@@ -41,7 +41,7 @@ pub data Case {
 }
 
 pub fn Case.after(self, deed: Deed, now: Moment) -> Case {
-  status = next_status(@status, deed)
+  status = next_status(@status, @report, deed)
   Case {
     ..self,
     report: if deed is :corrected(report) { report } else { @report },
@@ -57,9 +57,15 @@ pub fn Case.after(self, deed: Deed, now: Moment) -> Case {
   }
 }
 
-fn next_status(status: Status, deed: Deed) -> Status {
+fn next_status(status: Status, was_reported: Report, deed: Deed) -> Status {
   match deed {
     :reported(_) | :reopened => :open
+    :corrected(report) if report.is_same_booklet(was_reported) => if status
+        is :waiting_for_customer {
+      :open
+    } else {
+      status
+    }
     :corrected(report) if status is :with_engineers and not explaining.is_explained(report) =>
       status
     :corrected(_) => :open

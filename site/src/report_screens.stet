@@ -46,7 +46,7 @@ view CorrectionScreen(number: Int) at "/cases/{number}/correct" in Shell {
     <hgroup>
       <h1>"Correct the report"</h1>
       <p>
-        "Case #{number} will be looked at afresh, and any diagnosis that hasn't been sent is withdrawn."
+        "Any diagnosis that hasn't been sent is withdrawn. Changing anything but the printer model also takes a sent answer off case #{number}, and it will be looked at afresh."
       </p>
     </hgroup>
     <ReportFields report={edit @draft}/>
