@@ -1,9 +1,9 @@
-// Starts this build on a data folder that commit 029cb8e wrote, in a scene. In that build, any
-// correction took away a case's answer. A test's client would repeat that scene's idempotency keys,
-// so these save only through the page.
+// Starts this build on a data folder that commit 029cb8e wrote, in a scene. A test's client would
+// repeat that scene's idempotency keys, so these save only through the page.
 import test_tabs { css }
 import server/scenarios { wait }
 import ./account { signed_in }
+import ./disabling { disabled_notice }
 import ./helpers { file_of }
 import ./main { play_on }
 
@@ -12,10 +12,14 @@ with scenarios, test_tabs
 const first_log: [u8] = embed "before_respelling/state.0"
 const second_log: [u8] = embed "before_respelling/state.1"
 
-// Ann's advice failed on both of these. Mika passed on the first, and then respelled its model. On
-// the second, Ann changed the sheet, changed it back, and respelled the model.
+// Ann's advice failed on both of these. Mika passed on the first, and then respelled its model,
+// which left it Open with no answer. On the second, Ann changed the sheet, changed it back, and
+// respelled the model.
 const respelled = 1001
 const changed_back = 1002
+
+// Eve reported this, and then the admin disabled her.
+const spam = 1004
 
 fn play_on_old_data(scene: fn()) {
   play_on([("data/state.0", first_log), ("data/state.1", second_log)], () => {
@@ -40,5 +44,19 @@ test "an old case doesn't get back an answer that another correction took" {
   play_on_old_data(() => {
     file = file_of(signed_in("mika"), changed_back)
     expect file.status is :open and file.answer is none and not file.allowed.has(:escalate)
+  })
+}
+
+test "an account that was already disabled has its case out of the lanes until it's enabled" {
+  play_on_old_data(() => {
+    tab = signed_in("admin").open_tab("/cases/{spam}")
+    expect tab.is_visible(disabled_notice)
+    tab.click("Desk")
+    expect tab.texts(css(".row-link b")) == ["#1001", "#1002", "#1003"]
+    tab.click("People")
+    tab.click("Change eve@example.com")
+    tab.click("Enable")
+    tab.click("Desk")
+    expect tab.texts(css(".row-link b")) == ["#1001", "#1002", "#1003", "#1004"]
   })
 }

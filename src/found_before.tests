@@ -1,6 +1,6 @@
 // The list "Found before on this printer", as a case's page shows it.
 import test_tabs { BrowserTab, css }
-import server/scenarios { TestClient, becomes_true, checkpoint, stored_rows, wait }
+import server/scenarios { TestClient, becomes_true, checkpoint, wait }
 import ../share/report { PrinterModel, Report, report_of }
 import ../share/words { Message }
 import ./account { joined, signed_in }
@@ -8,7 +8,7 @@ import ./cases
 import ./findings
 import ./helpers {
   agent, correct_model, correct_sheet, draft, engineer, escalate, file_of, hand_back, open_case,
-  seen, send_draft, unexplained,
+  saved_work, seen, send_draft, unexplained,
 }
 import ./main { play, play_on }
 import ./notes
@@ -156,12 +156,6 @@ test "an engineer and an admin get an agent's list, and looking saves and mails 
     wait(1m)
     expect saved_work() == before and since.outgoing_calls("MAIL").is_empty()
   })
-}
-
-fn saved_work() -> List<Text> {
-  ["cases", "events", "unsent", "notes"].flat_map(
-    table => stored_rows(table).map(row => "{table} {row.key} {row.value}")
-  )
 }
 
 test "a case with a list can still be diagnosed" {

@@ -1,6 +1,6 @@
 // The people and cases that the scenes begin with.
 import calls { Edit, Seen }
-import server/scenarios { TestClient }
+import server/scenarios { TestClient, stored_rows }
 import ../share/numbering { numbering_of }
 import ../share/printing { Settings }
 import ../share/report { Binding, PageCount, PrinterModel, Report, report_of, sheet_of }
@@ -86,4 +86,11 @@ pub fn hand_back(
   finding: Message = "It's a fault in driver 4.2.",
 ) {
   person.send(Server.escalating.hand_back(seen(person, number), finding))
+}
+
+// Every case, history, draft and note, as it's stored.
+pub fn saved_work() -> List<Text> {
+  ["cases", "events", "unsent", "notes"].flat_map(
+    table => stored_rows(table).map(row => "{table} {row.key} {row.value}")
+  )
 }

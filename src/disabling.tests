@@ -1,0 +1,82 @@
+// What becomes of an account's cases while it's disabled.
+import test_tabs { BrowserTab, css }
+import server/scenarios { TestClient, becomes_true, checkpoint, wait }
+import ./account { joined, signed_in }
+import ./cases
+import ./helpers {
+  agent, draft, engineer, escalate, file_of, hand_back, open_case, saved_work, seen, send_draft,
+  unexplained,
+}
+import ./main { play }
+import ./people { invited }
+
+with scenarios, test_tabs
+
+pub const disabled_notice = "This customer's account is disabled, so they won't be emailed. The case is only listed in “All cases” until it's enabled."
+
+fn set_disabled(id: Text, is_disabled: Bool) {
+  signed_in("admin").send(Server.people.set_disabled(id, is_disabled))
+}
+
+fn numbers(tab: BrowserTab) -> List<Text> { tab.texts(css(".row-link b")) }
+
+fn comes_to_count(tab: BrowserTab, counts: [Text]) -> Bool {
+  becomes_true(1s, () => tab.texts(css(".lane-count")) == counts)
+}
+
+fn is_told(person: TestClient, number: Int) -> Bool {
+  person.open_tab("/cases/{number}").is_visible(disabled_notice)
+}
+
+test "a disabled account's cases leave the lanes, and come back in their places" {
+  play(() => {
+    ((eve, eve_id), ann, mika) = (invited("eve"), joined("ann"), agent("mika"))
+    for customer in [copy eve, copy eve, eve, ann] {
+      _ = open_case(customer, unexplained)
+      wait(1m)
+    }
+
+    escalate(mika, 1002)
+    mika.send(Server.cases.ask(seen(mika, 1003), "Which tray?"))
+    (desk, before) = (mika.open_tab("/desk"), saved_work())
+    expect desk.texts(css(".lane-count")) == ["2", "1", "1"]
+
+    set_disabled(eve_id, true)
+    expect comes_to_count(desk, ["1", "0", "0"]) and numbers(desk) == ["#1004"]
+    desk.click("All cases")
+    expect numbers(desk) == ["#1004", "#1003", "#1002", "#1001"]
+    expect desk.texts(css(".lane-count")) == ["1", "0", "0"]
+    expect desk.texts(css("tbody tr")).map(row => row.contains("Account disabled"))
+      == [false, true, true, true]
+    expect [1004, 1003, 1002, 1001].map(number => is_told(mika, number))
+      == [false, true, true, true]
+    expect is_told(engineer("kenji"), 1002) and saved_work() == before
+
+    wait(1h)
+    set_disabled(eve_id, false)
+    expect comes_to_count(desk, ["2", "1", "1"]) and not desk.screen().contains("disabled")
+    desk.click(css("[role=tab]", showing: "Needs an agent"))
+    expect numbers(desk) == ["#1001", "#1004"]
+    expect not is_told(mika, 1001) and saved_work() == before
+  })
+}
+
+test "its cases can still be worked on, with no mail, and their findings still count" {
+  play(() => {
+    ((eve, eve_id), mika) = (invited("eve"), agent("mika"))
+    (faulty, explained) = (open_case(eve, unexplained), open_case(eve))
+    tab = mika.open_tab("/cases/{explained}")
+    set_disabled(eve_id, true)
+    expect becomes_true(1s, () => tab.is_visible(disabled_notice))
+
+    (kenji, ann) = (engineer("kenji"), joined("ann"))
+    since = checkpoint()
+    escalate(mika, faulty)
+    hand_back(kenji, faulty)
+    draft(mika, explained)
+    send_draft(mika, explained)
+    wait(1m)
+    expect file_of(mika, explained).status is :answered and since.outgoing_calls("MAIL").is_empty()
+    expect mika.open_tab("/cases/{open_case(ann)}").texts(css(".findings a")) == ["#{faulty}"]
+  })
+}
