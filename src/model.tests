@@ -4,7 +4,7 @@ import calls { Edit, Seen }
 import extra/data_table { Query }
 import server/scenarios { TestClient, checkpoint, kill, start, wait }
 import ../share/report { Report, report_of }
-import ./account { joined }
+import ./account { signed_in }
 import ./cases
 import ./diagnosing
 import ./diagnosing { Proposal }
@@ -12,6 +12,7 @@ import ./escalating
 import ./helpers { agent, correct_model, engineer, file_of, long_edge, seen, unexplained }
 import ./main { play }
 import ./notes
+import ./people { invited }
 import ./queue
 import ./queue { Lane }
 import ./workflow { Status }
@@ -44,6 +45,7 @@ type Step =
   | close
   | reopen
   | restart
+  | set_disabled(Bool)
 
 type Draft = missing | ready | withdrawn
 
@@ -57,14 +59,19 @@ data Model {
   has_advice_failed: Bool = false,
   is_reply_owed: Bool = false,
   was_passed_on: Bool = false,
+  is_disabled: Bool = false,
   notes: List<Text> = [],
   events: Int = 1,
   mails: Int = 0,
 }
 
+fn Step.is_the_customers(self) -> Bool {
+  self is :correct(_) | :correct_with_model(_) | :respell(false) | :write | :close | :reopen
+}
+
 fn Model.allows(self, step: Step) -> Bool {
   match step {
-    :note | :restart => true
+    :note | :restart | :set_disabled(_) => true
     :reopen => @status is :closed
     _ if @status is :closed => false
     :ask => @status is not :with_engineers
@@ -98,6 +105,7 @@ fn Model.apply(edit self, step: Step, index: Int) {
     :hand_back => @status = :back_from_engineers
     :close => (@status, @draft) = (:closed, :missing)
     :reopen => @status = :open
+    :set_disabled(is_disabled) => @is_disabled = is_disabled
     :reply | :note | :restart => {}
   }
 
@@ -106,14 +114,16 @@ fn Model.apply(edit self, step: Step, index: Int) {
   if step is :send { @has_advice_failed = false }
   if step is :write { @is_reply_owed = true }
   if step is :reply | :ask | :send | :close { @is_reply_owed = false }
-  if step is :reply | :ask | :send { @mails += 1 }
+  if step is :reply | :ask | :send and not @is_disabled { @mails += 1 }
   if step is :note | :pass_on | :hand_back { @notes.push("{index}") }
-  if step is not (:draft | :discard | :note | :restart) { @events += 1 }
+  if step is not (:draft | :discard | :note | :restart | :set_disabled(_)) { @events += 1 }
 }
 
 fn Model.is_in(self, lane: Lane) -> Bool {
   match (lane, @status) {
-    (:everything, _) | (:engineers, :with_engineers) => true
+    (:everything, _) => true
+    _ if @is_disabled => false
+    (:engineers, :with_engineers) => true
     (:customers, :answered | :waiting_for_customer) => true
     (:agents, :open | :back_from_engineers) => true
     (:agents, :with_engineers) => @is_reply_owed
@@ -121,13 +131,13 @@ fn Model.is_in(self, lane: Lane) -> Bool {
   }
 }
 
-data People { ann: TestClient, mika: TestClient, kenji: TestClient }
+data People { ann: TestClient, ann_id: Text, mika: TestClient, kenji: TestClient }
 
 const number = 1001
 
 fn take_step(people: People, step: Step, index: Int) {
-  People { ann, mika, kenji } = people
-  version = seen(ann, number)
+  People { ann, ann_id, mika, kenji } = people
+  version = seen(mika, number)
   shown = Seen.of(mika.send(Server.diagnosing.proposal(number))
     else Proposal { number, revision: version.value.revision, draft: none })
   match step {
@@ -154,6 +164,8 @@ fn take_step(people: People, step: Step, index: Int) {
       kill()
       start([])
     }
+    :set_disabled(is_disabled) =>
+      signed_in("admin").send(Server.people.set_disabled(ann_id, is_disabled))
   }
 }
 
@@ -162,8 +174,8 @@ fn rows(person: TestClient, lane: Lane) -> List<queue.Row> {
 }
 
 fn compare(people: People, model: Model) {
-  People { ann, mika, kenji } = people
-  file = file_of(ann, number)
+  People { ann, mika, kenji, .. } = people
+  file = file_of(if model.is_disabled { mika } else { ann }, number)
   expect (file.status, file.answer is not none, file.has_advice_failed, file.history.size)
     == (model.status, model.has_answer, model.has_advice_failed, model.events)
   draft: Draft = match mika.send(Server.diagnosing.proposal(number))?.draft?.is_withdrawn {
@@ -174,21 +186,31 @@ fn compare(people: People, model: Model) {
 
   expect draft == model.draft
   expect mika.send(Server.notes.list(number))?.map(note => copy note.text) == model.notes
-  for lane in Lane.all { expect rows(mika, lane).is_empty() != model.is_in(lane) }
+  counts = [Lane.agents, :engineers, :customers].map(lane => if model.is_in(lane) { 1 } else { 0 })
+  for lane in Lane.all {
+    found = mika.send(Server.queue.list(lane, Query {}))
+    expect found.page.rows.is_empty() != model.is_in(lane)
+    expect [found.counts.agents, found.counts.engineers, found.counts.customers] == counts
+  }
+
   expect rows(kenji, :everything).is_empty() != model.was_passed_on
 }
 
 fn play_steps(first: Sheet, steps: [Step]) {
   play(() => {
-    people = People { ann: joined("ann"), mika: agent("mika"), kenji: engineer("kenji") }
+    (ann, ann_id) = invited("ann")
+    var people = People { ann, ann_id, mika: agent("mika"), kenji: engineer("kenji") }
     expect people.ann.send(Server.cases.open(report_with(first))) == number
     since = checkpoint()
     var model = Model { sheet: first }
     for index, step in steps {
       waiting_since = rows(people.mika, :everything)[0].since
-      if model.allows(step) {
+      if model.is_disabled and step.is_the_customers() {
+        expect take_step(people, step, index) fails e and e.kind is :signed_out
+      } else if model.allows(step) {
         take_step(people, step, index)
         model.apply(step, index)
+        if step is :set_disabled(false) { people.ann = signed_in("ann") }
       } else {
         expect take_step(people, step, index) fails e and e.kind is :invalid | :not_found
       }
@@ -242,4 +264,18 @@ test "it agrees when only the model is corrected, at every stage" with scenarios
     :pass_on, :hand_back, :correct_with_model(:partial), :correct(:full), :pass_on,
   ]
   play_steps(:full, first + stages.flat_map(stage => [stage, respell]))
+}
+
+test "it agrees while the desk works on a disabled account's case" with scenarios {
+  stages: List<Step> = [
+    :note, :ask, :draft, :send, :write, :pass_on, :write, :reply, :hand_back, :respell(true),
+    :close,
+  ]
+
+  // Each step is tried while Ann is disabled, and hers are taken again once she's enabled.
+  play_steps(:full, stages.flat_map(stage => {
+    var steps: List<Step> = [:set_disabled(true), stage, :restart, :set_disabled(false)]
+    if stage.is_the_customers() { steps.push(stage) }
+    steps
+  }))
 }
