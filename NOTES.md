@@ -18,6 +18,7 @@ None.
 12. A report that was saved before there were numberings has the usual one, in histories and diagnoses too. Its case keeps its explanations, draft, answer and status.
 13. Each entry of "Found before on this printer" is the latest finding of another case with the same model, word for word and in its author's name.
 14. Listing findings changes no case, note or draft, and mails nobody.
+15. Disabling or enabling an account changes no case, history, note or draft.
 
 ### Who may do what
 | Person | Sees | Does |
@@ -59,14 +60,15 @@ On a case that they reported themselves, anyone is just its customer, whatever t
 - While the engineers have a case, no diagnosis can be drafted or sent. One that's unsent waits as it is: it can be discarded, but its remark can't be changed.
 - A customer's message puts a case that was waiting for them back with the agents.
 - A closed case has to be reopened before anything but a note is added.
-- A customer is emailed a link when an agent writes to them or sends a diagnosis. The email has nothing else of the case.
+- A customer is emailed a link when an agent writes to them or sends a diagnosis, unless their account is disabled. The email has nothing else of the case.
 - The desk's lanes put the longest wait first, counted from when a case got its status, so writing again doesn't lose a customer their place.
 - In a window 1,280 wide, every column of the desk and of the People screen is in view. The desk cuts a long name or model short, and the case's own page shows both in full. The bar at the top cuts one's own name short.
 - "Front cover", "Back cover" and "No number" can be read in every drawing, on a phone and in the desk's rows.
 - A case that's with the engineers is also in the agents' lane while a customer's message has no reply. So an agent's reply on such a case is stopped once if anything has come since they began.
 - Cases are numbered in order from 1001, so a number shows roughly how many there have been.
 - Any admin may disable another.
-- One person can report at most 20 booklets in any 24 hours. Nothing is ever erased, not even spam.
+- While an account is disabled, the cases that it reported are left out of the three lanes and their counts. They stay in "All cases", where their rows say that the account is disabled. Their pages tell the desk so too, and that the customer won't be emailed. They can still be worked on, and their findings still count. Enabling the account puts each back in its lane, with its wait counted as before, and sends none of the mail that was missed.
+- One account can report at most 20 booklets in any 24 hours. The limit is for an account, so someone with several can report 20 with each. Nothing is ever erased, not even spam.
 - Once a case has had 50 events in a row with no message or diagnosis from the desk, its customer can't write, correct, close or reopen until there is one. The desk isn't limited.
 - "Found before on this printer" is on a case's page for those who can read its notes. It has the other cases with the same model, as both reports stand now, each once with the latest finding that was handed back on it, whatever its status. Other notes and questions don't count.
   - The newest finding is first, and in a tie the higher case number. It shows three, and says how many more there are. With none, there's no heading.

@@ -40,6 +40,7 @@ About every mutation, including any that's added later (src/rules.stet). The ser
 About who sees and does what (src/permissions.stet has NOTES.md's table as claims use it):
 - A case opens for just those whom the table names, with all of its own history and no other's. A customer's list has exactly their own cases. The queue has only cases that the person works on, so an engineer's has only those that were passed on.
 - To anyone else, each query and mutation that names a case ends as if there were no such case.
+- While an account is listed as disabled, no row of the three lanes is one of its cases, and its rows in "All cases" say so. Disabling or enabling an account changes that list alone, and so no case, history, note or draft. That the list has just the disabled accounts, including those that an earlier build disabled, is only tested, and so are the lanes' counts.
 - Writing a message or a note, closing, reopening, passing on, handing back, and drafting, discarding or sending a diagnosis are accepted just when the table and the case's status allow them, and these hold too:
   - The screen is up to date. A customer's message and a note don't need that.
   - A customer hasn't reached that limit of 50 events.
@@ -47,7 +48,7 @@ About who sees and does what (src/permissions.stet has NOTES.md's table as claim
   - A case that's passed on is unexplained, or its advice has failed.
 - The message or the diagnosis that goes in the history is the one that was sent.
 - A correction that's accepted is in the history. One of the model alone keeps whether the advice has failed, and keeps the status unless the case was waiting for its customer.
-- A case can't be taken out of the agents' lane, or have its draft changed, from a screen that's missing part of its history (src/staleness.stet). The exception is a correction, which withdraws the draft. That the page tells the server truly what the person saw is only tested.
+- A case can't be taken out of the agents' lane, or have its draft changed, from a screen that's missing part of its history (src/staleness.stet). The exceptions are a correction, which withdraws the draft, and disabling its customer. That the page tells the server truly what the person saw is only tested.
 - A case's answer is the latest diagnosis that was sent, just when nothing but the model has been corrected since. If it has one, that explains its present report.
 
 About notes and drafts (src/secrecy.stet and src/main.stet):
@@ -93,4 +94,4 @@ For a hosting service, run `stet release --verify --target x86_64-linux-gnu` and
 
 A build from before there were numberings won't start once a report uses one, or a cover or "No number", so take a backup before you upgrade.
 
-One account can save about 16 MB a day, in 20 new cases of 50 long events each, which takes about 18 MB of disk. Room that it leaves in a case can be filled on a later day, and each reply from the desk makes room for another 0.8 MB. Anyone can join, nothing is erased, and it all has to fit in half of the server's memory, so watch that and disable accounts that abuse it.
+One account can save about 16 MB a day, in 20 new cases of 50 long events each, which takes about 18 MB of disk. Room that it leaves in a case can be filled on a later day, and each reply from the desk makes room for another 0.8 MB. Anyone can join, nothing is erased, and it all has to fit in half of the server's memory, so watch that and disable accounts that abuse it. That also takes their cases out of the desk's lanes.

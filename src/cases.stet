@@ -14,7 +14,7 @@ import ./workflow { Action, Case, Diagnosis, Status }
 
 const first_number = 1001
 
-// Anyone can join, so this keeps one person from burying the queue.
+// Anyone can join, so this keeps one account from burying the queue.
 const most_cases_a_day = 20
 
 pub data OwnCase { key number: CaseNumber, report: Report, status: Status, opened_at: Moment }
@@ -60,6 +60,7 @@ pub fn check_unchanged(seen: Seen<Version>, case: Case) {
 pub data CaseFile {
   version: Version,
   customer: Text,
+  is_customer_disabled: Bool,
   is_own: Bool,
   report: Report,
   status: Status,
@@ -86,6 +87,7 @@ export query show(user: User, db: State, number: CaseNumber) -> CaseFile {
   CaseFile {
     version: Version { number, revision: case.revision },
     customer: account.name_of(db, case.customer_id),
+    is_customer_disabled: db.disabled.has(case.customer_id),
     is_own: access.role_in(user, case) == :customer,
     report: case.report,
     status: case.status,

@@ -1,4 +1,5 @@
 // What becomes of an account's cases while it's disabled.
+import tasks
 import test_tabs { BrowserTab, css }
 import server/scenarios { TestClient, becomes_true, checkpoint, wait }
 import ./account { joined, signed_in }
@@ -52,7 +53,7 @@ test "a disabled account's cases leave the lanes, and come back in their places"
       == [false, true, true, true]
     expect is_told(engineer("kenji"), 1002) and saved_work() == before
 
-    wait(1h)
+    wait(1m)
     set_disabled(eve_id, false)
     expect comes_to_count(desk, ["2", "1", "1"]) and not desk.screen().contains("disabled")
     desk.click(css("[role=tab]", showing: "Needs an agent"))
@@ -78,5 +79,23 @@ test "its cases can still be worked on, with no mail, and their findings still c
     wait(1m)
     expect file_of(mika, explained).status is :answered and since.outgoing_calls("MAIL").is_empty()
     expect mika.open_tab("/cases/{open_case(ann)}").texts(css(".findings a")) == ["#{faulty}"]
+  })
+}
+
+test "if one admin disables an account as another enables it, the desk agrees with the account" {
+  play(() => {
+    ((eve, eve_id), (ren, _), admin) = (invited("eve"), invited("ren", :admin), signed_in("admin"))
+    number = open_case(eve)
+    simulate(only: [], () => {
+      replies = tasks.map_index(2, i => if i == 0 {
+        admin.post_call(Server.people.set_disabled(eve_id, true))
+      } else {
+        ren.post_call(Server.people.set_disabled(eve_id, false))
+      })
+
+      expect replies.all(reply => reply.status() == 200)
+      is_disabled = admin.send(Server.people.list()).any(person => person.is_disabled)
+      expect file_of(admin, number).is_customer_disabled == is_disabled
+    })
   })
 }

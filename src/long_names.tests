@@ -8,6 +8,7 @@ import ./cases
 import ./helpers { agent, draft, escalate, file_of, hand_back, open_case, send_draft }
 import ./main { play }
 import ./people
+import ./people { id_of }
 import ./reset
 import ./roles { Role }
 import ./state { UserName }
@@ -92,6 +93,11 @@ test "no name, address or model is too wide for any screen, and a case shows the
         expect tab.has_text(css("main > header"), "{name} · {printer}")
       }
     }
+
+    admin.send(Server.people.set_disabled(id_of(admin, "w".repeat(64)), true))
+    desk.visit("/desk?lane=everything")
+    expect desk.count(css(".badge", text: "Account disabled")) == 2
+    expect not is_too_wide(desk) and columns_in_view(desk) == 7
   })
 }
 

@@ -11,6 +11,7 @@ import server/config
 import server/earlier_pages
 import server/http
 import server/mail
+import server/members
 import server/private_rows
 import server/saved_state
 import ../share/misprints
@@ -29,6 +30,10 @@ import ./state { database }
 // There's no other way to look inside a note, so no mutation can copy one to a case or a mail.
 claim never uses private_rows.read_as except [access.notes]
 claim never uses access.notes except [notes.list, findings.list]
+
+// The desk goes by `State.disabled`, which this mutation keeps up to date.
+claim never uses members.disable except [people.set_disabled]
+claim never uses members.enable except [people.set_disabled]
 
 // A customer is only mailed about a case by `history.record`, which claims when it does that.
 claim never uses case_mail.tell_customer except [history.record]
@@ -49,6 +54,7 @@ fn main() {
     // After a deploy, a returning visitor then downloads only what has changed in the scripts.
     earlier_pages.remember(edit page, database.upload_folder().path)
     people.add_first_admin()
+    people.list_disabled_accounts()
 
     // Up to four cores serve requests. They share what's provided above, and each has its own
     // copy of anything that's created inside this call (stet doc SERVICE.cores).

@@ -14,7 +14,7 @@ import ./diagnosing
 import ./diagnosing { Proposal }
 import ./escalating
 import ./notes
-import ./state { CaseIndexes, CaseNumber, Event, State, UserName }
+import ./state { AccountIds, CaseIndexes, CaseNumber, Event, State, UserName }
 import ./workflow { Case }
 
 // Add a case for each new mutation, with all of its arguments.
@@ -85,13 +85,19 @@ pub data Visible {
   cases: store.Table<CaseNumber, Case, store.InMemory, CaseIndexes>,
   events: store.Table<(CaseNumber, Int), Event>,
   names: store.Table<Text, UserName>,
+  disabled: AccountIds,
 }
 
 pub fn visible(db: State) -> Visible {
   // A new table won't compile until it's listed here, as a reminder to say who sees it.
-  State { cases: _, events: _, names: _, unsent: _, notes: _ } = db
+  State { cases: _, events: _, names: _, disabled: _, unsent: _, notes: _ } = db
 
-  Visible { cases: copy db.cases, events: copy db.events, names: copy db.names }
+  Visible {
+    cases: copy db.cases,
+    events: copy db.events,
+    names: copy db.names,
+    disabled: copy db.disabled,
+  }
 }
 
 // A mutation that's refused or fails saves nothing.

@@ -7,6 +7,7 @@ import fields
 import server/backend { After, Staff, Tx }
 import server/members
 import server/password_reset
+import server/rules
 import ./account
 import ./account { UserName }
 import ./account_mail
@@ -24,6 +25,19 @@ pub fn add_first_admin() {
     Role.admin.rank(),
     (draft, admin) => { draft.state.names.insert(admin.id, "Admin") },
   )
+}
+
+// An earlier build may have disabled accounts without listing them.
+pub fn list_disabled_accounts() {
+  database.change(rules.no_caller(), (db, tx) => {
+    for member in tx.members.list().items { copy_whether_disabled(edit db, tx, member.id) }
+  })
+}
+
+fn copy_whether_disabled(edit db: State, tx: Tx, id: Str) {
+  is_disabled = tx.members.get(id)?.disabled == true
+  if is_disabled == db.disabled.has(id) { return }
+  if is_disabled { db.disabled.put(id, ()) } else { db.disabled.remove(id) }
 }
 
 pub data Person {
@@ -72,23 +86,34 @@ Invitation is backend.Change {
 export mutation withdraw(staff: Staff, edit db: State, edit tx: Tx, id: Text) {
   members.withdraw_invitation(edit tx, id, members.as_staff(staff), database)
   db.names.remove(id)
+  copy_whether_disabled(edit db, tx, id)
 }
 
 export mutation set_role(staff: Staff, edit _db: State, edit tx: Tx, id: Text, role: Role) {
   members.set_role(edit tx, id, role.rank(), members.as_staff(staff), database)
 }
 
-// For someone who has left. They're signed out and can't sign in, and their rows stay.
+// For a spammer, or someone who has left. They're signed out and can't sign in, and their cases
+// leave the desk's lanes.
 export mutation set_disabled(
   staff: Staff,
-  edit _db: State,
+  edit db: State,
   edit tx: Tx,
   id: Text,
   is_disabled: Bool,
 ) {
+  // No case, history, note or draft changes, so enabling the account puts each back as it was.
+  claim identical(db, State { ..old db, disabled: db.disabled })
+  claim db.disabled.differs_only_at((old db).disabled, id)
+  claim if succeeds {
+    db.disabled.has(id) == (tx.members.get(id)?.disabled == true)
+  }
+
   if is_disabled {
     members.disable(edit tx, id, members.as_staff(staff), database)
   } else {
     members.enable(edit tx, id, members.as_staff(staff), database)
   }
+
+  copy_whether_disabled(edit db, tx, id)
 }

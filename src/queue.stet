@@ -9,24 +9,27 @@ import ./access
 import ./account
 import ./permissions
 import ./roles
-import ./state { CaseNumber, State }
+import ./state { AccountIds, CaseNumber, State }
 import ./workflow { Case, Status }
 
 pub type Lane = agents | engineers | customers | everything
 
 // A case that's with the engineers also needs an agent while its customer is owed a reply.
-pub fn is_in(lane: Lane, case: Case) -> Bool {
-  match lane {
+pub fn is_in(lane: Lane, case: Case, disabled: AccountIds) -> Bool {
+  has_turn = match lane {
     :agents => case.status is :open | :back_from_engineers or case.is_reply_owed
     :engineers => case.status is :with_engineers
     :customers => case.status is :waiting_for_customer | :answered
-    :everything => true
+    :everything => return true
   }
+
+  has_turn and not disabled.has(case.customer_id)
 }
 
 pub data Row {
   number: CaseNumber,
   customer: Text,
+  is_customer_disabled: Bool,
   report: Report,
   status: Status,
   since: Moment,
@@ -42,44 +45,49 @@ pub data Queue { lane: Lane, counts: Counts, page: ServerPage<Row> }
 // With no lane, it gives the one that the user works from.
 export query list(user: User, db: State, chosen: Lane?, query: Query) -> Queue {
   claim if succeeds {
-    every row in result.page.rows { is_theirs_to_see(user, db, row) }
+    every row in result.page.rows { may_be_listed(user, db, result.lane, row) }
   }
 
   lane = chosen
     else if roles.with_rank(user.role) is :engineer { Lane.engineers } else { Lane.agents }
   cases = access.desk_cases(db, user, with_closed: lane is :everything)
+  disabled = db.disabled
   counts = Counts {
-    agents: cases.count(((_, case)) => is_in(:agents, case)),
-    engineers: cases.count(((_, case)) => is_in(:engineers, case)),
-    customers: cases.count(((_, case)) => is_in(:customers, case)),
+    agents: cases.count(((_, case)) => is_in(:agents, case, disabled)),
+    engineers: cases.count(((_, case)) => is_in(:engineers, case, disabled)),
+    customers: cases.count(((_, case)) => is_in(:customers, case, disabled)),
   }
 
   var rows = cases
-    .filter(((_, case)) => is_in(lane, case))
+    .filter(((_, case)) => is_in(lane, case, disabled))
     .map(((number, case)) => row_for(db, number, case))
-  prove every row in rows { is_theirs_to_see(user, db, row) }
+  prove every row in rows { may_be_listed(user, db, lane, row) }
   words = query.search_words()
   rows.retain(
     row => words.all(
       word => text_search.contains("#{row.number} {row.customer} {row.report.printer}", word)
     )
   )
-  prove every row in rows { is_theirs_to_see(user, db, row) }
+  prove every row in rows { may_be_listed(user, db, lane, row) }
   sort(edit rows, query.order(if lane is :everything { "-case" } else { "since" }))
-  prove every row in rows { is_theirs_to_see(user, db, row) }
+  prove every row in rows { may_be_listed(user, db, lane, row) }
   Queue { lane, counts, page: query.page_of(rows) }
 }
 
-spec fn is_theirs_to_see(user: User, db: State, row: Row) -> Bool {
+// A disabled account's cases are only in the list of everything, and their rows say so.
+spec fn may_be_listed(user: User, db: State, lane: Lane, row: Row) -> Bool {
   db.cases.row(row.number) is some(case)
     and permissions.works_on(user, case)
     and row.report == case.report
+    and row.is_customer_disabled == db.disabled.has(case.customer_id)
+    and (lane is :everything or not row.is_customer_disabled)
 }
 
 fn row_for(db: State, number: CaseNumber, case: Case) -> Row {
   Row {
     number,
     customer: account.name_of(db, case.customer_id),
+    is_customer_disabled: db.disabled.has(case.customer_id),
     report: case.report,
     status: case.status,
     since: case.since,

@@ -13,6 +13,12 @@ pub fn names_are_own(before: State, after: State, tx: Tx) -> Bool {
     or after.names.all_changes(before.names, (id, _, _) => id == tx.user_id)
 }
 
+pub fn disabled_follows_the_accounts(before: State, after: State, tx: Tx) -> Bool {
+  after.disabled.all_changes(before.disabled, (id, _, row) => {
+    (row is not none) == (tx.members.get(id)?.disabled == true)
+  })
+}
+
 // ## Cases
 
 pub fn cases_stay_theirs(before: State, after: State, tx: Tx) -> Bool {

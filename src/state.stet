@@ -16,6 +16,7 @@ pub type UserName = Text
   where not it.is_blank() and it.char_count() <= 100, "Enter a name of up to 100 characters."
 
 pub type CaseNumber = Int
+pub type AccountIds = store.Table<Text, ()>
 
 pub data Event { author_id: Text, at: Moment, deed: Deed }
 
@@ -46,6 +47,10 @@ pub CaseIndexes is store.Indexes<CaseNumber, Case> {
 pub type State {
   // By user id. Show these to others, and not email addresses.
   pub names: store.Table<Text, UserName> = store.Table(),
+
+  // The ids of the disabled accounts. A query that read the accounts themselves would be polled,
+  // and couldn't be reasoned about in secrecy.stet. people.stet keeps this copy true.
+  pub disabled: AccountIds = store.Table(),
   pub cases: store.Table<CaseNumber, Case, store.InMemory, CaseIndexes> = store.Table(),
 
   // By case, and then by the revision that the event followed.
@@ -78,13 +83,19 @@ pub State is saved_state.Stored {
   // A change that breaks a rule saves nothing. `proved require` shows that no mutation tries to.
   fn rules(before: State, after: State, edit tx: saved_state.Tx) {
     // A new table won't compile until it's listed here, as a reminder to give it rules.
-    State { names: _, cases: _, events: _, unsent: _, notes: _ } = after
+    State { names: _, disabled: _, cases: _, events: _, unsent: _, notes: _ } = after
 
     kept_names = tx.keeps_rule(
       "only an admin can set someone else's name",
       rules.names_are_own(before, after, tx),
     )
     proved require kept_names
+
+    kept_accounts = tx.keeps_rule(
+      "an account is only listed as disabled, or no longer so, if that's true",
+      rules.disabled_follows_the_accounts(before, after, tx),
+    )
+    proved require kept_accounts
 
     kept_owners = tx.keeps_rule(
       "a case belongs for good to whoever reported it",

@@ -61,6 +61,10 @@ test "only an admin can set someone else's name" {
     .contains("someone else's name")
 }
 
+test "an account is only listed as disabled if it is" {
+  expect broken_rule("bo", :admin, db => db.disabled.put("ann", ())).contains("listed as disabled")
+}
+
 test "a case belongs for good to whoever reported it" {
   expect broken_rule("bo", :customer, db => force_open(edit db, "bo", 2, case_of("bo"))) == ""
   rule = "belongs for good"

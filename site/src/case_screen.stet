@@ -35,6 +35,11 @@ view CaseScreen(number: Int) at "/cases/{number}" in Shell {
       if @file.is_own and next_step(@file.status, @file.has_advice_failed) is some(text) {
         <div class="alert primary" role="status">{text}</div>
       }
+      if @file.is_customer_disabled {
+        <div class="alert danger">
+          "This customer's account is disabled, so they won't be emailed. The case is only listed in “All cases” until it's enabled."
+        </div>
+      }
       if not @file.is_own and @file.has_advice_failed {
         <div class="alert warning">
           "A combination explains this sheet, and its advice was already sent. The customer has written since, so read whether it helped."

@@ -90,6 +90,7 @@ view Cell(row: Row, field: Str) {
     "finding" => <Finding report={row.report}/>
     "status" => <span class="badges">
       <StatusBadge status={row.status} is_own={false}/>
+      if row.is_customer_disabled { <span class="badge danger">"Account disabled"</span> }
       if row.has_draft { <span class="badge">"Draft"</span> }
       if row.is_reply_owed { <span class="badge warning">"New message"</span> }
     </span>
