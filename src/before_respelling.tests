@@ -6,6 +6,7 @@ import ./account { signed_in }
 import ./disabling { disabled_notice }
 import ./helpers { file_of }
 import ./main { play_on }
+import ./report_form { fill_in }
 
 with scenarios, test_tabs
 
@@ -17,6 +18,9 @@ const second_log: [u8] = embed "before_respelling/state.1"
 // respelled the model.
 const respelled = 1001
 const changed_back = 1002
+
+// Kenji handed this back. Its model is "Kiri Lー420", with the long vowel mark.
+const found = 1003
 
 // Eve reported this, and then the admin disabled her.
 const spam = 1004
@@ -58,5 +62,27 @@ test "an account that was already disabled has its case out of the lanes until i
     tab.click("Enable")
     tab.click("Desk")
     expect tab.texts(css(".row-link b")) == ["#1001", "#1002", "#1003", "#1004"]
+  })
+}
+
+test "an old finding is listed whatever was typed for the hyphen, and its model shows as typed" {
+  play_on_old_data(() => {
+    (printer, is_same) = each(
+      ("Kiri L-420", true),
+      ("Kiri Lｰ420", true),
+      ("Ｋｉｒｉ\u{3000}Ｌー４２０", true),
+      ("Kiri\u{200b}L420", true),
+      ("Kiri L4200", false),
+      ("Kiri L一420", false),  // That's the kanji for one.
+    )
+    (home, mika) = (signed_in("ann").open_tab("/report"), signed_in("mika"))
+    fill_in(home, "8", "8 1 7v 2v")
+    home.type("Printer model", printer)
+    home.click("Send report")
+    desk = mika.open_tab("/cases/1005")
+    expect desk.texts(css(".findings a")).join("") == if is_same { "#{found}" } else { "" }
+    expect file_of(mika, 1005).report.printer == printer
+    desk.visit("/cases/{found}")
+    expect desk.has_text(css("main > header"), "Kiri Lー420")
   })
 }
