@@ -10,6 +10,7 @@ import ./notes
 table Printer | typed: Str       | model: Int {
   plain       | "Kiri L420"      | 420
   wide        | "ｋｉｒｉ－l420" | 420
+  pasted      | "Kiri\u{200b}Lー420" | 420
   other       | "Kiri L4200"     | 4200
 }
 
