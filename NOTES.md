@@ -73,4 +73,4 @@ On a case that they reported themselves, anyone is just its customer, whatever t
 - "Found before on this printer" is on a case's page for those who can read its notes. It has the other cases with the same model, as both reports stand now, each once with the latest finding that was handed back on it, whatever its status. Other notes and questions don't count.
   - The newest finding is first, and in a tie the higher case number. It shows three, and says how many more there are. With none, there's no heading.
   - A case that the reader reported is neither listed nor counted, since they're its customer (rule 7). So two people at the desk can see different lists.
-  - Models are the same if they differ only in capitals, spaces, hyphens and the width of their characters, including half-width katakana. Any dash or minus sign counts as a hyphen, but the long vowel mark "ー" doesn't.
+  - Models are the same if they differ only in capitals, spaces, hyphens, invisible formatting characters and the width of their characters, including half-width katakana. Any dash or minus sign counts as a hyphen, and so does the long vowel mark "ー", at full or half width and wherever it is. The invisible ones are Unicode's format characters and the others that it says to ignore, such as variation selectors. A model is always shown as it was typed.

@@ -2,6 +2,8 @@
 
 A printer maker's support desk for booklets that came out wrong. A customer says how the document is numbered, and enters what's printed on the top sheet: page numbers, covers or pages with no number. The app simulates the eight combinations of binding side, flip edge and stacking order, and draws those that match. An agent sends the settings to change, or passes the case to the driver engineers if nothing explains the sheet or that advice has failed. A case's page shows the desk what the engineers have already found on the same printer model. NOTES.md has the rules, and who may do what.
 
+A Japanese keyboard types the long vowel mark "ー" for the hyphen key, so it's ignored in a model, as hyphens are. Two models that differ only in that mark, such as "カラー" and "カラ", therefore count as one, and share their findings.
+
     ADMIN_EMAIL=you@example.com ADMIN_PASSWORD=… stet run --watch    # http://127.0.0.1:8081
     stet test
     stet prove

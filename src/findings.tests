@@ -7,11 +7,11 @@ import ./helpers { agent, correct_model, engineer, escalate, hand_back, open_cas
 import ./main { play }
 import ./notes
 
-table Printer | typed: Str       | model: Int {
-  plain       | "Kiri L420"      | 420
-  wide        | "ｋｉｒｉ－l420" | 420
+table Printer | typed: Str           | model: Int {
+  plain       | "Kiri L420"          | 420
+  wide        | "ｋｉｒｉ－l420"     | 420
   pasted      | "Kiri\u{200b}Lー420" | 420
-  other       | "Kiri L4200"     | 4200
+  other       | "Kiri L4200"         | 4200
 }
 
 type Place = Int where 0 <= it < 7  // in the list of cases

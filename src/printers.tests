@@ -17,7 +17,7 @@ test "anything else does" {
 }
 
 expect model_key("ｷﾘ ﾌﾟﾘﾝﾀｰ") == model_key("キリ　プリンター")
-expect model_key("キリ カラー") != model_key("キリ カラ")
+expect model_key("キリ カラー") == model_key("キリ カラ")
 expect model_key("ÉCLAIR") == model_key("e\u{301}clair")
 expect model_key("éclair") != model_key("eclair")
 
