@@ -1,7 +1,7 @@
 // Coming back to a report or a correction that hasn't been sent.
 import test_tabs { BrowserTab, css }
 import server/scenarios { TestClient, wait }
-import ../share/report { report_of }
+import ../share/report { Binding, Position, report_of }
 import ./account { joined }
 import ./cases
 import ./helpers { open_case }
@@ -47,4 +47,119 @@ test "a form comes back as it was left after an upside-down position is given an
     tab.click(form.button)
     expect ann.send(Server.cases.mine()).map(it => it.report) == [report_of(8, :right, "8 1 Bv 2v")]
   })
+}
+
+table Choice  | label: Str {
+  page        | "Page number"
+  front_cover | "Front cover"
+  back_cover  | "Back cover"
+  no_number   | "No number"
+  blank       | "Blank"
+  unknown     | "Can't tell"
+}
+
+table Typed | text: Str {
+  nothing   | ""
+  small     | "2"
+  too_large | "2001"
+  word      | "桐"
+}
+
+const text_fields: List<Text> = [
+  "Printer model",
+  "Pages in the document",
+  "Unnumbered at the start",
+  "Unnumbered at the end",
+  "First number printed",
+  "Front left page",
+  "Front right page",
+  "Back left page",
+  "Back right page",
+]
+
+type FieldIndex = Int where 0 <= it < 9
+
+type Step =
+  | type_in(FieldIndex, Typed)
+  | bind(Binding)
+  | choose(Position, Choice)
+  | turn(Position)
+  | leave(Absence)
+
+type Steps = List<Step> where it.size <= 15
+
+fn is_drawn(tab: BrowserTab, label: Str) -> Bool {
+  tab.count(css("[aria-label='{label}']")) == 1 or tab.count(css("label", text: label)) == 1
+}
+
+// It's none if the position's choice has no way up.
+fn is_upside_down(tab: BrowserTab, position: Position) -> Bool? {
+  box: Text = "{position.label} is upside down"
+  if is_drawn(tab, box) { tab.is_checked(box) } else { none }
+}
+
+fn take_step(tab: BrowserTab, step: Step) {
+  match step {
+    :type_in(i, typed) => if is_drawn(tab, text_fields[i]) { tab.type(text_fields[i], typed.text) }
+    :bind(binding) => tab.click("On the {binding.name}")
+    :choose(position, choice) => {
+      was = is_upside_down(tab, position)
+      tab.type(position.label, choice.label)
+      if was is not none and choice is not (:blank | :unknown) {
+        expect is_upside_down(tab, position) == was
+      }
+    }
+    :turn(position) => if is_upside_down(tab, position) is not none {
+      tab.click("{position.label} is upside down")
+    }
+    :leave(absence) => leave_and_return(tab, absence)
+  }
+}
+
+// All that the form's fields hold.
+fn entries(tab: BrowserTab) -> List<Text> {
+  typed =
+    text_fields.filter(label => is_drawn(tab, label)).map(label => "{label}: {tab.value(label)}")
+  bindings = Binding.all.map(binding => "{tab.is_checked("On the {binding.name}")}")
+  choices = Position.all.map(
+    position => "{tab.value(position.label)} {is_upside_down(tab, position) == true}"
+  )
+  typed + bindings + choices
+}
+
+// Bo takes the same steps as Ann, but never leaves.
+fn play_steps(form: Form, steps: [Step]) {
+  play(() => {
+    (anns, bos) = (open_form(joined("ann"), form), open_form(joined("bo"), form))
+    expect entries(anns).size == 15
+    for step in steps {
+      take_step(anns, step)
+      if step is :leave(_) {
+        expect entries(anns) == entries(bos) and not anns.screen().contains("You had typed")
+      } else {
+        take_step(bos, step)
+      }
+    }
+  })
+}
+
+test "leaving and coming back makes no difference to a form" (
+  form: Form,
+  steps: Steps,
+  last: Absence,
+) {
+  set_time_limit(5m)
+  play_steps(form, steps + [Step.leave(last)])
+}
+
+// Generated steps seldom change the choice of a position that they've turned.
+test "nor does it between the choices of an upside-down position" {
+  set_time_limit(5m)
+  away = Step.leave(each(Absence.reload, Absence.link_and_back))
+  var steps: List<Step> = [:type_in(0, :word), :turn(:back_left)]
+  for choice in Choice.all.reversed() + Choice.all {
+    steps.extend([:choose(:back_left, choice), away, :turn(:back_left), away])
+  }
+
+  play_steps(each(Form.report, Form.correction), steps)
 }
