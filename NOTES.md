@@ -35,9 +35,10 @@ On a case that they reported themselves, anyone is just its customer, whatever t
 - A report's numbering says how many pages at the start have no number, how many at the end have none, and the first number printed. The pages between count up by one. The usual numbering, which the form starts with, is 0, 0 and 1. The form and the case's page say which numbers result.
 - The unnumbered pages may be the whole document, but no more. Printed numbers run from 1 to 2,000.
 - A page number in a report is the printed one. One that the numbering doesn't print is refused, saying which it does.
-- "Front cover" fits the document's first page and "Back cover" its last, numbered or not. "No number" fits any unnumbered page, covers included, and never the padding. It's refused if every page has a number. Each of the three can be upside down, and counts as a known position. A position that's upside down stays so when it's changed between these and a page number.
+- "Front cover" fits the document's first page and "Back cover" its last, numbered or not. "No number" fits any unnumbered page, covers included, and never the padding. It's refused if every page has a number. Each of the three can be upside down, and counts as a known position. A position that's upside down stays so when it's given another choice, and is so again after a turn as "Blank" or "Can't tell".
 - A position can be reported as "Can't tell", which fits any page. The form says to choose that for a numbered page whose number isn't shown. At least one of the four has to be known.
 - "Blank" means only the padding, and has no way up. Wherever a sheet is entered, the form says so, and that if the document has empty pages of its own, every empty position should be "Can't tell".
+- The report form and the correction form come back as they were left, whatever choices were changed, after a reload, Back or a later visit. Each then says that it hasn't been saved, and offers to discard it. It stays on the device, for that account alone and through a sign-out, until it's sent, canceled or discarded, or for six months.
 - The wrong stacking order reverses the order of the sheets and leaves each one's front facing up, so the center sheet lies on top.
 - The short edge is the right flip edge. Flipping on the long edge turns the back half a turn, so its pages are upside down and change places.
 - A reported sheet is drawn as it was entered. A simulated page shows its printed number, or else which cover it is, or else that it has no number. A document's only page is its front cover. The simulator takes a numbering, and a case's link to it carries the case's.

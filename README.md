@@ -84,7 +84,7 @@ About "Found before on this printer" (src/findings.stet):
 - src/ is the server. Start with state.stet, workflow.stet and access.stet. permissions.stet, secrecy.stet, staleness.stet and mutations.stet are only for proofs. Its .tests files play scenes with several people.
 - site/ is the page, which starts in site/src/app.stet.
 
-The page uses Stet's look, data table, tabs, menus, dialog, toasts, avatars and icons. It leaves out extra/diff_view, since a correction changes a few fields and not a text, and extra/panes, since a case's two columns scroll as one page and stack on a phone. No part draws a sheet of paper, so site/src/drawings.stet does.
+The page uses Stet's look, data table, tabs, menus, dialog, toasts, drafts, avatars and icons. It leaves out extra/diff_view, since a correction changes a few fields and not a text, and extra/panes, since a case's two columns scroll as one page and stack on a phone. No part draws a sheet of paper, so site/src/drawings.stet does.
 
 ## Putting it online
 For a hosting service, run `stet release --verify --target x86_64-linux-gnu` and then `stet deploy docker`, which adds a Dockerfile and out/backup. Ship everything in out/, and give it these settings. `stet doc DEPLOY BACKUPS` has the rest.

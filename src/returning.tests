@@ -1,10 +1,10 @@
 // Coming back to a report or a correction that hasn't been sent.
 import test_tabs { BrowserTab, css }
 import server/scenarios { TestClient, wait }
-import ../share/report { Binding, Position, report_of }
+import ../share/report { Binding, Position, Report, report_of }
 import ./account { joined }
 import ./cases
-import ./helpers { open_case }
+import ./helpers { correct_model, file_of, open_case }
 import ./main { play }
 import ./report_form { fill_in }
 
@@ -46,6 +46,58 @@ test "a form comes back as it was left after an upside-down position is given an
     expect not tab.screen().contains("You had typed")
     tab.click(form.button)
     expect ann.send(Server.cases.mine()).map(it => it.report) == [report_of(8, :right, "8 1 Bv 2v")]
+  })
+}
+
+test "what has been sent or canceled doesn't come back" {
+  play(() => {
+    ann = joined("ann")
+    tab = open_form(ann, :report)
+    untouched = entries(tab)
+    fill_in(tab, "8", "8 1 7v 2v")
+    tab.click("Send report")
+    tab.click("New report")
+    expect entries(tab) == untouched
+
+    tab.visit("/cases/1001/correct")
+    saved = entries(tab)
+    tab.type("Back left", "Back cover")
+    wait(3s)
+    tab.click("Cancel")
+    tab.click("Correct the report")
+    expect entries(tab) == saved and not tab.screen().contains("You typed this earlier")
+  })
+}
+
+test "a correction comes back on its own case, beside what was saved meanwhile" {
+  play(() => {
+    ann = joined("ann")
+    (number, other) = (open_case(ann), open_case(ann))
+    tab = ann.open_tab("/cases/{number}/correct")
+    tab.type("Back left", "Back cover")
+    wait(3s)
+    tab.visit("/cases/{other}/correct")
+    expect tab.value("Back left page") == "7"
+
+    correct_model(ann, number, "Kiri L-420")
+    tab.visit("/cases/{number}/correct")
+    expect tab.value("Printer model") == "Kiri L-420" and tab.value("Back left") == "back_cover"
+    tab.click("Save correction")
+    expect file_of(ann, number).report
+      == Report { ..report_of(8, :left, "8 1 Bv 2v"), printer: "Kiri L-420" }
+  })
+}
+
+test "a report whose reply was lost isn't made again after a reload" {
+  play(() => {
+    ann = joined("ann")
+    tab = open_form(ann, :report)
+    fill_in(tab, "8", "8 1 7v 2v")
+    tab.set_network(:lost_reply(1))
+    tab.click("Send report")
+    tab.reload()
+    wait(45s)
+    expect ann.send(Server.cases.mine()).size == 1 and tab.value("Printer model") == ""
   })
 }
 

@@ -1,4 +1,5 @@
 // What the screens share.
+import drafts
 import icons { Icon }
 import router
 import widgets/toasts
@@ -54,7 +55,7 @@ pub view Shell(children: view()) in Layout {
         <button class="ghost small" on.click={Server.sign_out("/")}>"Sign out"</button>
       </div>
     </header>
-    <main class="flow">children()</main>
+    <main class="flow"><drafts.UnsavedDrafts/> children()</main>
   </div>
   <toasts.ToastList/>
 }

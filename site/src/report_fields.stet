@@ -129,10 +129,7 @@ view NumberingFields(page_count: PageCount?, edit numbering: Draft<Numbering>) {
 
 view MarkFields(position: Position, edit mark: Draft<Mark>) {
   // Each choice has its own way up in the draft, so a new choice is given the one that was shown.
-  // That's only done if it has to be, since the page then can't put the typing back after a reload.
   fn turn(is_upside_down: Bool) {
-    held = is_ticked(@mark) else return
-    if held == is_upside_down { return }
     @mark.page.is_upside_down.set(is_upside_down)
     @mark.front_cover.is_upside_down.set(is_upside_down)
     @mark.back_cover.is_upside_down.set(is_upside_down)

@@ -1,4 +1,5 @@
 // The screens for reporting a booklet, and for correcting the report.
+import drafts
 import editing
 import editing { Draft }
 import router
@@ -24,6 +25,7 @@ view NewReportScreen() at "/report" in Shell {
       <h1>"Report a booklet"</h1>
       <p>"Have the misprinted pile beside you, just as it came out. One sheet is all we need."</p>
     </hgroup>
+    <drafts.Autosave name="report"/>
     <ReportFields report={edit @draft}/>
     <footer><button class="primary">"Send report"</button></footer>
   </form>
@@ -49,9 +51,10 @@ view CorrectionScreen(number: Int) at "/cases/{number}/correct" in Shell {
         "Any diagnosis that hasn't been sent is withdrawn. Changing anything but the printer model also takes a sent answer off case #{number}, and it will be looked at afresh."
       </p>
     </hgroup>
+    <drafts.Autosave name="correction"/>
     <ReportFields report={edit @draft}/>
     <footer>
-      <button type="button" on.click={router.push("/cases/{number}")}>"Cancel"</button>
+      <button type="button" on.click={form.reset(); router.push("/cases/{number}")}>"Cancel"</button>
       <button class="primary">"Save correction"</button>
     </footer>
   </form>
