@@ -31,7 +31,7 @@ fn open_with_model(customer: TestClient, printer: PrinterModel) -> Int {
 const table_box = ":has(> table)"
 
 // How many of a table's columns can be seen whole without scrolling sideways.
-fn columns_in_view(tab: BrowserTab) -> Int {
+pub fn columns_in_view(tab: BrowserTab) -> Int {
   shown = tab.bounding_box(css(table_box))
   tab.bounding_boxes(css("thead th")).count(box => box.x + box.width <= shown.x + shown.width)
 }

@@ -23,7 +23,8 @@ figcaption { margin-top: .35rem; text-align: center; font-size: .75rem; color: v
 .upside-down { rotate: 180deg; color: #a4480b }
 
 /* An upside-down 6 looks like a 9, so the number is repeated upright. */
-.turned::after { content: "↻" attr(data-number) / ""; position: absolute; left: 7%; bottom: 3%; font-size: max(.62rem, 14cqw); line-height: 1.2; font-weight: 600; color: #1f2a4d; background: #fffefa; padding-right: .15em }
+.upright::after { content: "↻" attr(data-number) / "" }
+.upright { position: absolute; left: 7%; bottom: 3%; font-size: max(.62rem, 14cqw); line-height: 1.2; font-weight: 600; color: #1f2a4d; background: #fffefa; padding-right: .15em }
 
 i { font-style: normal; color: #716c60 }
 .blank { font-size: max(.6rem, 16cqw) }
@@ -38,7 +39,7 @@ i { font-style: normal; color: #716c60 }
 .thumbnail .ink { background: none }
 .thumbnail .words { font-weight: 500 }
 .thumbnail b { font-size: .8rem }
-.thumbnail .turned::after { content: none }
+.thumbnail .upright { display: none }
 
 /* On the narrowest phones, the back goes under the front. */
 @media (max-width: 22rem) {

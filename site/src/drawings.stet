@@ -7,10 +7,11 @@ import ../../share/report { Binding, Mark, PageCount, Position, Sheet, WayUp }
 pub view PageDrawing(mark: Mark, is_flagged: Bool = false) {
   <div class="page" class.flagged={is_flagged}>
     match mark {
-      :page(page) if page.is_upside_down => <div class="turned" data-number="{page.number}">
+      :page(page) if page.is_upside_down => <div class="turned">
         <div class="ink upside-down">
           <b>"{page.number}"</b><span class="sr-only">" upside down"</span>
         </div>
+        <span class="upright" data-number="{page.number}"></span>
       </div>
       :page(page) => <div class="ink"><b>"{page.number}"</b></div>
       :front_cover(way) => <Words text="Front cover" way={way}/>
