@@ -1,5 +1,5 @@
 // An upside-down number is repeated upright. These need a layout, so they run in Chromium.
-import test_tabs { BoundingBox, BrowserTab, css }
+import test_tabs { BoundingBox, BrowserTab, css, open_tab }
 import server/scenarios { TestClient }
 import ../share/printing { Settings }
 import ./account { joined }
@@ -60,5 +60,28 @@ test "the desk's rows and the earlier findings repeat an upside-down number upri
     tab.resize(390, 800)
     tab.visit("/cases/1002")
     expect repeated_upright(tab, ".findings") == ["9", "8"]
+  })
+}
+
+test "so does every drawing on every screen, at every width" {
+  set_time_limit(5m)
+  play(() => {
+    (ann, mika) = (joined("ann"), agent("mika"))
+    fill_desk(ann, mika)
+    (home, desk) = (ann.open_tab("/"), mika.open_tab("/"))
+    width = each(1_280, 390, 320)
+    for (tab, address) in [
+      (open_tab("/", browser: "visitor"), "/"),
+      (home, "/cases"),
+      (home, "/cases/1002/correct"),
+      (desk, "/desk"),
+      (desk, "/cases/1002"),
+      (desk, "/simulator?pages=2000&flip_edge=long_edge"),
+    ] {
+      tab.resize(width, 800)
+      tab.visit(address)
+      if address == "/cases/1002" { tab.click("7 ruled out") }
+      expect not repeated_upright(tab, "body").is_empty()
+    }
   })
 }
