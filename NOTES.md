@@ -65,6 +65,7 @@ On a case that they reported themselves, anyone is just its customer, whatever t
 - The desk's lanes put the longest wait first, counted from when a case got its status, so writing again doesn't lose a customer their place.
 - In a window 1,280 wide, every column of the desk and of the People screen is in view. The desk cuts a long name or model short, and the case's own page shows both in full. The bar at the top cuts one's own name short.
 - "Front cover", "Back cover" and "No number" can be read in every drawing, on a phone and in the desk's rows.
+- Every drawing repeats an upside-down number upright, including the desk's rows and "Found before on this printer".
 - A case that's with the engineers is also in the agents' lane while a customer's message has no reply. So an agent's reply on such a case is stopped once if anything has come since they began.
 - Cases are numbered in order from 1001, so a number shows roughly how many there have been.
 - Any admin may disable another.

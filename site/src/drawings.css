@@ -39,7 +39,8 @@ i { font-style: normal; color: #716c60 }
 .thumbnail .ink { background: none }
 .thumbnail .words { font-weight: 500 }
 .thumbnail b { font-size: .8rem }
-.thumbnail .upright { display: none }
+.thumbnail .turned .ink { bottom: 45% }
+.thumbnail .upright { left: 50%; translate: -50%; padding: 0; font-size: .75rem; white-space: nowrap }
 
 /* On the narrowest phones, the back goes under the front. */
 @media (max-width: 22rem) {
