@@ -75,8 +75,9 @@ About "Found before on this printer" (src/findings.stet):
 - That a valid report, correction or remark is accepted, that a correction or a remark is saved as it was typed, and the daily limit on reports.
 - The desk's lanes and their order, the notes' text, and that mail arrives and has only a link. src/model.tests plays generated steps on the server and on a plain model, and compares the lanes, notes and mail too.
 - That a hand-back saves its finding as it was typed, that no case is listed or counted twice, and that findings which an earlier build saved are listed. src/findings.tests compares everyone's list with a plain model, and src/found_before.tests reads the page.
+- That the cases and accounts which an earlier build saved get back their answers, leave the lanes and share their findings as NOTES.md says. src/before_respelling.tests starts on such a data folder.
 - Accounts, and that the routes which aren't about cases give nothing away.
-- Everything on the page, including the drawings and the wording of the advice. src/long_names.tests measures in Chromium that the longest names and models fit a window 1,280 wide, and that the labels on pages fit there and on a phone. src/found_before.tests does so for the longest finding, so `stet test` needs that browser.
+- Everything on the page, including the drawings and the wording of the advice. src/long_names.tests measures in Chromium that the longest names and models fit a window 1,280 wide, and that the labels on pages fit there and on a phone. src/found_before.tests does so for the longest finding, and src/upright.tests for the upright repeat of an upside-down number, so `stet test` needs that browser. src/returning.tests fills in both forms with generated steps, and checks that a reload or Back makes no difference.
 - People acting at once, lost replies and restarts.
 
 ## Finding your way
@@ -94,6 +95,6 @@ For a hosting service, run `stet release --verify --target x86_64-linux-gnu` and
 - ADMIN_EMAIL and ADMIN_PASSWORD add an admin. Use an address that's yours, since its mail can reset the password. If no admin can sign in, a new address adds another.
 - SMTP is the mail relay's HOST:PORT, and SMTP_LOGIN is user:password@HOST if it needs a login. MAIL_FROM is the sender's address, and SITE_URL is where a mail's links lead.
 
-A build from before there were numberings won't start once a report uses one, or a cover or "No number", so take a backup before you upgrade.
+An earlier build may not start on data that this one has saved, as once an account is listed as disabled, so take a backup before you upgrade.
 
 One account can save about 16 MB a day, in 20 new cases of 50 long events each, which takes about 18 MB of disk. Room that it leaves in a case can be filled on a later day, and each reply from the desk makes room for another 0.8 MB. Anyone can join, nothing is erased, and it all has to fit in half of the server's memory, so watch that and disable accounts that abuse it. That also takes their cases out of the desk's lanes.

@@ -36,7 +36,7 @@ pub fn list_disabled_accounts() {
 
 fn copy_whether_disabled(edit db: State, tx: Tx, id: Str) {
   is_disabled = tx.members.get(id)?.disabled == true
-  if is_disabled == db.disabled.has(id) { return }
+  if is_disabled == db.disabled.has(id) { return }  // so that a start seldom has anything to save
   if is_disabled { db.disabled.put(id, ()) } else { db.disabled.remove(id) }
 }
 

@@ -73,8 +73,8 @@ fn moves(deed: Deed, was_reported: Report, was: Status, now: Status) -> Bool {
   if was is :closed { return deed is :reopened and now is :open }
   match deed {
     :reported(_) | :reopened => false
-    :corrected(report) if differ_in_model_at_most(report, was_reported) => now
-      == if was is :waiting_for_customer { :open } else { was }
+    :corrected(_) if was is :waiting_for_customer => now is :open
+    :corrected(report) if differ_in_model_at_most(report, was_reported) => now == was
     :corrected(report) if was is :with_engineers and not explaining.is_explained(report) =>
       now == was
     :corrected(_) => now is :open

@@ -60,12 +60,8 @@ pub fn Case.after(self, deed: Deed, now: Moment) -> Case {
 fn next_status(status: Status, was_reported: Report, deed: Deed) -> Status {
   match deed {
     :reported(_) | :reopened => :open
-    :corrected(report) if report.is_same_booklet(was_reported) => if status
-        is :waiting_for_customer {
-      :open
-    } else {
-      status
-    }
+    :corrected(_) if status is :waiting_for_customer => :open
+    :corrected(report) if report.is_same_booklet(was_reported) => status
     :corrected(report) if status is :with_engineers and not explaining.is_explained(report) =>
       status
     :corrected(_) => :open

@@ -54,7 +54,15 @@ view CorrectionScreen(number: Int) at "/cases/{number}/correct" in Shell {
     <drafts.Autosave name="correction"/>
     <ReportFields report={edit @draft}/>
     <footer>
-      <button type="button" on.click={form.reset(); router.push("/cases/{number}")}>"Cancel"</button>
+      <button
+        type="button"
+        on.click={
+          form.reset()
+          router.push("/cases/{number}")
+        }
+      >
+        "Cancel"
+      </button>
       <button class="primary">"Save correction"</button>
     </footer>
   </form>
