@@ -50,7 +50,7 @@ About who sees and does what (src/permissions.stet has NOTES.md's table as claim
   - A case that's passed on is unexplained, or its advice has failed.
 - The message or the diagnosis that goes in the history is the one that was sent.
 - A correction that's accepted is in the history. One of the model alone keeps whether the advice has failed, and keeps the status unless the case was waiting for its customer.
-- A case can't be taken out of the agents' lane, or have its draft changed, from a screen that's missing part of its history (src/staleness.stet). The exceptions are a correction, which withdraws the draft, and disabling its customer. That the page tells the server truly what the person saw is only tested.
+- A case can't be taken out of the agents' lane, or have its draft changed, from a screen that's missing part of its history (src/staleness.stet). The exception is a correction, which withdraws the draft. An admin needs no up-to-date screen to disable an account, which hides its cases from the lanes. That the page tells the server truly what the person saw is only tested.
 - A case's answer is the latest diagnosis that was sent, just when nothing but the model has been corrected since. If it has one, that explains its present report.
 
 About notes and drafts (src/secrecy.stet and src/main.stet):

@@ -15,15 +15,18 @@ import ./workflow { Case, Status }
 pub type Lane = agents | engineers | customers | everything
 
 // A case that's with the engineers also needs an agent while its customer is owed a reply.
-pub fn is_in(lane: Lane, case: Case, disabled: AccountIds) -> Bool {
-  has_turn = match lane {
+pub fn is_in(lane: Lane, case: Case) -> Bool {
+  match lane {
     :agents => case.status is :open | :back_from_engineers or case.is_reply_owed
     :engineers => case.status is :with_engineers
     :customers => case.status is :waiting_for_customer | :answered
-    :everything => return true
+    :everything => true
   }
+}
 
-  has_turn and not disabled.has(case.customer_id)
+// A disabled account's cases keep their places in the three lanes, but aren't listed or counted.
+fn is_listed_in(lane: Lane, case: Case, disabled: AccountIds) -> Bool {
+  is_in(lane, case) and (lane is :everything or not disabled.has(case.customer_id))
 }
 
 pub data Row {
@@ -53,13 +56,13 @@ export query list(user: User, db: State, chosen: Lane?, query: Query) -> Queue {
   cases = access.desk_cases(db, user, with_closed: lane is :everything)
   disabled = db.disabled
   counts = Counts {
-    agents: cases.count(((_, case)) => is_in(:agents, case, disabled)),
-    engineers: cases.count(((_, case)) => is_in(:engineers, case, disabled)),
-    customers: cases.count(((_, case)) => is_in(:customers, case, disabled)),
+    agents: cases.count(((_, case)) => is_listed_in(:agents, case, disabled)),
+    engineers: cases.count(((_, case)) => is_listed_in(:engineers, case, disabled)),
+    customers: cases.count(((_, case)) => is_listed_in(:customers, case, disabled)),
   }
 
   var rows = cases
-    .filter(((_, case)) => is_in(lane, case, disabled))
+    .filter(((_, case)) => is_listed_in(lane, case, disabled))
     .map(((number, case)) => row_for(db, number, case))
   prove every row in rows { may_be_listed(user, db, lane, row) }
   words = query.search_words()
