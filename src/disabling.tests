@@ -1,15 +1,17 @@
 // What becomes of an account's cases while it's disabled.
 import tasks
 import test_tabs { BrowserTab, css }
-import server/scenarios { TestClient, becomes_true, checkpoint, wait }
-import ./account { joined, signed_in }
+import server/scenarios { TestClient, anonymous, becomes_true, checkpoint, wait }
+import ./account { joined, mailed_code, signed_in }
 import ./cases
 import ./helpers {
   agent, draft, engineer, escalate, file_of, hand_back, open_case, saved_work, seen, send_draft,
   unexplained,
 }
 import ./main { play }
-import ./people { invited }
+import ./notes
+import ./people { id_of, invited }
+import ./reset
 
 with scenarios, test_tabs
 
@@ -79,6 +81,47 @@ test "its cases can still be worked on, with no mail, and their findings still c
     wait(1m)
     expect file_of(mika, explained).status is :answered and since.outgoing_calls("MAIL").is_empty()
     expect mika.open_tab("/cases/{open_case(ann)}").texts(css(".findings a")) == ["#{faulty}"]
+  })
+}
+
+test "disabling an agent leaves the cases that they worked on, and their draft and note" {
+  play(() => {
+    (ann, mika, (nao, nao_id)) = (joined("ann"), agent("mika"), invited("nao", :agent))
+    number = open_case(ann)
+    draft(nao, number)
+    nao.send(Server.notes.add(number, "It's the flip edge."))
+    set_disabled(nao_id, true)
+    tab = mika.open_tab("/desk")
+    expect numbers(tab) == ["#{number}"]
+
+    tab.visit("/cases/{number}")
+    expect not tab.screen().contains("disabled")
+    expect tab.is_visible("Draft by nao · The customer can't see it yet")
+    expect tab.texts(css(".notes .byline b")) == ["nao"]
+    tab.click("Send diagnosis")
+    expect tab.texts(css(".conversation .said"))
+      == ["ann reported the booklet", "mika sent a diagnosis"]
+  })
+}
+
+test "someone whose invitation was disabled and withdrawn can join as an ordinary customer" {
+  play(() => {
+    (admin, since) = (signed_in("admin"), checkpoint())
+    admin.send(Server.people.invite("cy", "cy@example.com", :agent))
+    (id, code) = (id_of(admin, "cy"), mailed_code("cy", since))
+    set_disabled(id, true)
+    tab = admin.open_tab("/people")
+    tab.click("Change cy@example.com")
+    tab.click("Withdraw the invitation")
+    expect not tab.screen().contains("cy@example.com")
+    expect anonymous().send(Server.reset.set_password(code, "a-password")) fails _
+
+    cy = joined("cy")
+    expect cy.send(Server.account.my_role()) is :customer
+    number = open_case(cy)
+    tab.click("Desk")
+    expect numbers(tab) == ["#{number}"] and not tab.screen().contains("disabled")
+    expect not is_told(admin, number)
   })
 }
 

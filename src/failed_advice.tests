@@ -52,6 +52,25 @@ test "an explained case can be passed on once the customer has written after its
   })
 }
 
+test "closing and reopening takes a case from the engineers, and it can be passed on again" {
+  play(() => {
+    (ann, mika, kenji) = (joined("ann"), agent("mika"), engineer("kenji"))
+    number = case_with_failed_advice(ann, mika)
+    sent = file_of(ann, number).answer
+    escalate(mika, number)
+    ann.send(Server.cases.close(seen(ann, number)))
+    ann.send(Server.cases.reopen(seen(ann, number)))
+    file = file_of(kenji, number)
+    expect file.status is :open and sent is not none and file.answer == sent
+
+    kenji.send(Server.notes.add(number, "I had nearly found it."))
+    expect hand_back(kenji, number) fails e
+      and e.message == "This case is no longer with the engineers."
+    escalate(mika, number)
+    expect file_of(ann, number).status is :with_engineers
+  })
+}
+
 test "a draft waits while the engineers have the case, and sending it renews the advice" {
   play(() => {
     (ann, mika, kenji) = (joined("ann"), agent("mika"), engineer("kenji"))

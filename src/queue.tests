@@ -1,5 +1,6 @@
 import test_tabs { BrowserTab, css }
 import server/scenarios { TestClient, wait }
+import ../share/report { Report, report_of }
 import ./account { joined }
 import ./cases
 import ./helpers {
@@ -146,5 +147,26 @@ test "the list can be sorted by a column, either way" with test_tabs {
     tab.click("Case")
     tab.click("Case")
     expect numbers(tab) == ["#1003", "#1002", "#1001"]
+  })
+}
+
+test "all cases can be sorted by printer or status, and searched by number" with test_tabs {
+  play(() => {
+    (ann, mika) = (joined("ann"), agent("mika"))
+    for printer in ["sakura X1", "kiri l420", "Ume 3"] {
+      _ = ann.send(Server.cases.open(Report { ..report_of(8, :left, unexplained), printer }))
+    }
+
+    escalate(mika, 1001)
+    mika.send(Server.cases.ask(seen(mika, 1003), "Which tray?"))
+    tab = mika.open_tab("/desk")
+    tab.click("All cases")
+    tab.click("Printer")
+    expect numbers(tab) == ["#1002", "#1001", "#1003"]
+    tab.click("Status")
+    expect numbers(tab) == ["#1002", "#1003", "#1001"]
+    tab.type("Search by number, name or printer", "#1003")
+    wait(2s)
+    expect numbers(tab) == ["#1003"]
   })
 }

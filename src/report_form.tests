@@ -173,6 +173,17 @@ test "a position stays upside down when it's given another choice" {
   })
 }
 
+test "it's upside down again after a turn as Blank and Can't tell" {
+  play(() => {
+    ann = joined("ann")
+    tab = ann.open_tab("/cases/{open_case(ann)}/correct")
+    for choice in ["Blank", "Can't tell", "Back cover"] { tab.type("Back left", choice) }
+    tab.click("Save correction")
+    expect tab.texts(css(".conversation .detail"))
+      == ["Back left: 7 upside down → back cover upside down"]
+  })
+}
+
 test "each choice and its way up are still there after a reload" {
   play(() => {
     tab = joined("ann").open_tab("/report")

@@ -1,10 +1,10 @@
 // Coming back to a report or a correction that hasn't been sent.
-import test_tabs { BrowserTab, css }
+import test_tabs { BrowserTab, css, open_tab }
 import server/scenarios { TestClient, wait }
 import ../share/report { Binding, Position, Report, report_of }
-import ./account { joined }
+import ./account { joined, sign_in_by_form }
 import ./cases
-import ./helpers { correct_model, file_of, open_case }
+import ./helpers { agent, correct_model, correct_sheet, file_of, open_case }
 import ./main { play }
 import ./report_form { fill_in }
 
@@ -69,6 +69,30 @@ test "what has been sent or canceled doesn't come back" {
   })
 }
 
+test "a form waits through a sign-out for its own account alone, until it's discarded" {
+  play(() => {
+    (_, _, tab) = (joined("ann"), joined("eve"), open_tab("/report"))
+    sign_in_by_form(tab, "ann", "a-password")
+    untouched = entries(tab)
+    fill_in(tab, "8", "8 1 7v 2v")
+    tab.click("On the left")
+    typed = entries(tab)
+    wait(3s)
+    for (name, expected) in [("eve", copy untouched), ("ann", typed)] {
+      tab.click("Sign out")
+      sign_in_by_form(tab, name, "a-password")
+      tab.click("New report")
+      expect entries(tab) == expected
+      expect tab.screen().contains("You typed this earlier") == (name == "ann")
+    }
+
+    tab.click("Discard")
+    expect entries(tab) == untouched
+    tab.reload()
+    expect entries(tab) == untouched and not tab.screen().contains("You typed this earlier")
+  })
+}
+
 test "a correction comes back on its own case, beside what was saved meanwhile" {
   play(() => {
     ann = joined("ann")
@@ -85,6 +109,27 @@ test "a correction comes back on its own case, beside what was saved meanwhile" 
     tab.click("Save correction")
     expect file_of(ann, number).report
       == Report { ..report_of(8, :left, "8 1 Bv 2v"), printer: "Kiri L-420" }
+  })
+}
+
+test "a correction that comes back asks which to keep if the same position was saved meanwhile" {
+  play(() => {
+    ann = joined("ann")
+    number = open_case(ann)
+    tab = agent("mika").open_tab("/cases/{number}/correct")
+    tab.type("Back left page", "5")
+    wait(3s)
+    tab.click("Desk")
+    correct_sheet(ann, number, "8 1 6v 2v")
+    tab.back()
+    tab.click("Save correction")
+    expect file_of(ann, number).report == report_of(8, :left, "8 1 6v 2v")
+    expect tab.is_visible("Keep mine") and tab.is_visible("Use theirs")
+
+    tab.click("Keep mine")
+    tab.click("Save correction")
+    expect tab.texts(css(".conversation .detail"))
+      == ["Back left: 7 upside down → 6 upside down", "Back left: 6 upside down → 5 upside down"]
   })
 }
 
