@@ -4,11 +4,10 @@ import calls
 import server/backend { User }
 import server/private_rows
 import ../share/explaining
-import ./history
+import ./answers
 import ./permissions
 import ./roles
 import ./roles { Role }
-import ./rules
 import ./state { CaseNumber, Note, State }
 import ./workflow { Action, Case }
 
@@ -40,14 +39,14 @@ table may(role: Role, action: Action) -> Bool {
 // Says why nobody can do this to the case as it stands, or gives none if it can be done.
 fn obstacle(db: State, number: CaseNumber, case: Case, action: Action) -> Str? {
   spec needs_engineers =
-    not explaining.is_explained(case.report) or rules.advice_has_failed(db, number, case)
+    not explaining.is_explained(case.report) or answers.advice_has_failed(db, number, case)
   claim (result is none)
     == (case.obstacle(action) is none and (action is not :escalate or needs_engineers))
 
   if case.obstacle(action) is some(reason) { return reason }
   if action is :escalate
       and explaining.is_explained(case.report)
-      and not history.has_advice_failed(db, number, case) {
+      and answers.current(db, number, case)?.has_failed != true {
     return "A combination of settings explains this sheet, so it isn't one for the engineers until the customer has answered a diagnosis."
   }
 

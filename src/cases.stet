@@ -6,9 +6,9 @@ import ../share/report { Report }
 import ../share/words { Message }
 import ./access
 import ./account
+import ./answers
 import ./history
 import ./permissions
-import ./rules
 import ./state { CaseNumber, State }
 import ./workflow { Action, Case, Diagnosis, Status }
 
@@ -75,15 +75,18 @@ export query show(user: User, db: State, number: CaseNumber) -> CaseFile {
   claim succeeds == (db.cases.row(number) is some(asked) and permissions.may_see(user, asked))
   claim if succeeds { db.cases.row(number)?.report == result.report }
   claim if succeeds { history.is_history_of(db, number, result.history) }
-  claim if succeeds and history.answers_fit(db) and result.answer is some(answer) {
-    rules.differ_in_model_at_most(answer.report, result.report)
+  claim if succeeds and answers.all_fit(db) and result.answer is some(answer) {
+    answers.differ_in_model_at_most(answer.report, result.report)
       and explaining.explains(answer.used, result.report)
   }
 
-  claim if succeeds { history.is_answer_of(db, number, result.answer) }
+  claim if succeeds and db.cases.row(number) is some(saved) {
+    answers.is_answer_of(db, number, saved, result.answer)
+      and result.has_advice_failed == answers.advice_has_failed(db, number, saved)
+  }
 
   case = access.case(db, user, number, :see)
-  entries = history.entries(db, number)
+  current = answers.current(db, number, case)
   CaseFile {
     version: Version { number, revision: case.revision },
     customer: account.name_of(db, case.customer_id),
@@ -92,9 +95,9 @@ export query show(user: User, db: State, number: CaseNumber) -> CaseFile {
     report: case.report,
     status: case.status,
     opened_at: case.opened_at,
-    answer: history.current_answer(entries),
-    has_advice_failed: history.has_advice_failed(db, number, case),
-    history: entries,
+    answer: current?.diagnosis,
+    has_advice_failed: current?.has_failed == true,
+    history: history.entries(db, number),
     allowed: access.allowed(db, user, number, case),
   }
 }
@@ -140,10 +143,11 @@ export mutation correct(
   // it's about is just what it was.
   claim if succeeds
       and (old db).cases.row(number) is some(was)
-      and rules.differ_in_model_at_most(result, was.report) {
+      and answers.differ_in_model_at_most(result, was.report) {
     db.cases.row(number) is some(saved)
       and saved.status == (if was.status is :waiting_for_customer { :open } else { was.status })
-      and rules.advice_has_failed(db, number, saved) == rules.advice_has_failed(old db, number, was)
+      and answers.advice_has_failed(db, number, saved)
+        == answers.advice_has_failed(old db, number, was)
   }
 
   case = access.case(db, user, number, :correct)

@@ -2,8 +2,8 @@
 // no code with access.stet or `Case.obstacle`, which are proved against it.
 import server/backend { User }
 import ../share/explaining
+import ./answers
 import ./roles
-import ./rules
 import ./state { CaseNumber, State }
 import ./workflow { Action, Case }
 
@@ -38,7 +38,7 @@ pub spec fn may_do(db: State, user: User, number: CaseNumber, case: Case, action
     :escalate => is_agent
       and not is_closed
       and not is_with_engineers
-      and (not explaining.is_explained(case.report) or rules.advice_has_failed(db, number, case))
+      and (not explaining.is_explained(case.report) or answers.advice_has_failed(db, number, case))
     :hand_back =>
       is_with_engineers and works_on(user, case) and roles.with_rank(user.role) is not :agent
   }

@@ -3,6 +3,7 @@
 import server/saved_state { Tx }
 import ../share/explaining
 import ../share/report { Report }
+import ./answers
 import ./roles
 import ./roles { Role }
 import ./state { CaseNumber, State, Unsent }
@@ -74,7 +75,7 @@ fn moves(deed: Deed, was_reported: Report, was: Status, now: Status) -> Bool {
   match deed {
     :reported(_) | :reopened => false
     :corrected(_) if was is :waiting_for_customer => now is :open
-    :corrected(report) if differ_in_model_at_most(report, was_reported) => now == was
+    :corrected(report) if answers.differ_in_model_at_most(report, was_reported) => now == was
     :corrected(report) if was is :with_engineers and not explaining.is_explained(report) =>
       now == was
     :corrected(_) => now is :open
@@ -86,15 +87,6 @@ fn moves(deed: Deed, was_reported: Report, was: Status, now: Status) -> Bool {
     :handed_back => was is :with_engineers and now is :back_from_engineers
     :closed => now is :closed
   }
-}
-
-// This doesn't call `Report.is_same_booklet`, so that a slip there is caught here.
-pub fn differ_in_model_at_most(one: Report, other: Report) -> Bool {
-  Report { printer: _, page_count, binding, sheet, numbering } = one
-  page_count == other.page_count
-    and binding == other.binding
-    and sheet == other.sheet
-    and numbering == other.numbering
 }
 
 // Without this, a history could say that something happened, and leave the case as it was.
@@ -168,35 +160,7 @@ fn is_wrongly_with_engineers(db: State, number: CaseNumber) -> Bool {
   db.cases.get(number) is some(case)
     and case.status is :with_engineers
     and explaining.is_explained(case.report)
-    and not advice_has_failed(db, number, case)
-}
-
-// This is NOTES.md's definition. The mutations go by `history.has_advice_failed`, which is proved
-// to agree with it.
-pub fn advice_has_failed(db: State, number: CaseNumber, case: Case) -> Bool {
-  any sent in 0..case.revision {
-    is_advice_for(deed_at(db, number, sent), case.report)
-      and (every later in sent + 1..case.revision {
-        leaves_advice(deed_at(db, number, later), case.report)
-      })
-      and any later in sent + 1..case.revision {
-        deed_at(db, number, later) is some(:customer_wrote(_))
-      }
-  }
-}
-
-fn is_advice_for(deed: Deed?, report: Report) -> Bool {
-  deed is some(:diagnosed(sent)) and differ_in_model_at_most(sent.report, report)
-}
-
-// Whether advice that was sent for `report` still stands after this.
-pub fn leaves_advice(deed: Deed?, report: Report) -> Bool {
-  if deed is some(:corrected(corrected)) { return differ_in_model_at_most(corrected, report) }
-  deed is not some(:diagnosed(_))
-}
-
-fn deed_at(db: State, number: CaseNumber, revision: Int) -> Deed? {
-  db.events.get((number, revision))?.deed
+    and not answers.advice_has_failed(db, number, case)
 }
 
 // ## Diagnoses

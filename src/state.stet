@@ -5,7 +5,7 @@ import server/private_rows { Private }
 import server/saved_state
 import server/store
 import ../share/words { Message }
-import ./history
+import ./answers
 import ./printers
 import ./roles { Role }
 import ./rules
@@ -203,7 +203,7 @@ pub State is saved_state.Stored {
 
     // Only the tests that break a rule on purpose skip a proof, as package.stet makes sure.
     if not tx.skips_proof {
-      proved require if history.answers_fit(before) { history.answers_fit(after) }
+      proved require if answers.all_fit(before) { answers.all_fit(after) }
     }
   }
 
