@@ -1,4 +1,4 @@
-import ./report { mark_of, report_of }
+import ./report { Binding, PageCount, WayUp, mark_of, report_of }
 
 fn settings(
   binding: Binding,
@@ -47,11 +47,6 @@ test "No number fits any unnumbered page, and never a numbered one or the paddin
     == [settings(:left, :short_edge, :cover_on_top), settings(:right, :short_edge, :cover_on_top)]
   expect not is_explained(report_of(16, :left, "B F N N", each("1/2/1", "2/1/1")))
   expect not is_explained(report_of(10, :left, "N F N N", "2/2/1"))
-}
-
-test "a sheet is only called right if its covers can be told apart" {
-  expect is_surely_right(report_of(16, :left, "B F N N", "2/2/1"))
-  expect not is_surely_right(report_of(16, :left, "N N N N", "2/2/1"))
 }
 
 test "an unknown position fits anything, so several combinations can match" {
@@ -143,73 +138,4 @@ test "in every small booklet, a choice fits a position just when it's true of it
       }
     }
   }
-}
-
-test "the advice names the settings that are wrong for the binding that was wanted" {
-  used = settings(:left, :long_edge, :center_on_top)
-  expect changes(report_of(8, :right, "6 3 5v 4v"), used) == [:binding, :flip_edge, :stacking]
-  expect changes(report_of(8, :left, "6 3 5v 4v"), used) == [:flip_edge, :stacking]
-  expect changes(report_of(8, :left, "8 1 2 7"), printing.proper_settings(:left)).is_empty()
-}
-
-test "no change is advised that the booklet could do without" {
-  for page_count in 1..=13 {
-    report = report_of(page_count, each(Binding.left, Binding.right), "? 1 ? ?")
-    for used in printing.combinations {
-      for setting in changes(report, used) {
-        var skipped = advised_settings(report, used)
-        match setting {
-          :binding => skipped.binding = used.binding
-          :flip_edge => skipped.flip_edge = used.flip_edge
-          :stacking => skipped.stacking = used.stacking
-        }
-
-        expect any place in 1..=page_count {
-          printing.folded_page(page_count, skipped, report.binding, place)
-            != printing.intended_page(page_count, place)
-        }
-      }
-    }
-  }
-}
-
-test "a sheet that was held the wrong way is noticed, but isn't explained" {
-  expect likely_misreadings(report_of(8, :left, "1v 8v 7v 2v")) == [:held_upside_down]
-  expect likely_misreadings(report_of(8, :left, "2 7 8 1")) == [:back_read_first]
-  expect likely_misreadings(report_of(8, :left, "2 7 1v 8v")) == [:back_read_first_and_upside_down]
-  expect likely_misreadings(report_of(8, :left, each("8 1 2 7", "8 1 1 8"))).is_empty()
-  expect not is_explained(report_of(8, :left, each("1v 8v 7v 2v", "2 7 8 1")))
-}
-
-test "covers and unnumbered pages can be held the wrong way, or be beside empty pages" {
-  expect likely_misreadings(report_of(16, :left, "Fv Bv Nv Nv", "2/2/1")) == [:held_upside_down]
-  expect likely_misreadings(report_of(16, :left, "N N B F", "2/2/1")) == [:back_read_first]
-  expect may_have_empty_pages(report_of(16, :left, each("B F - -", "N - - -"), "2/2/1"))
-  expect not may_have_empty_pages(report_of(16, :left, "F F - -", "2/2/1"))
-}
-
-test "only the usual numbering is asked about, for one to four pages at the start" {
-  expect ["15 ? ? 14", "14 ? ? 13", "12 ? ? 11", "11 ? ? 10"].map(
-    sheet => likely_unnumbered_counts(report_of(16, :left, sheet))
-  ) == [[1], [2], [4], []]
-  expect likely_unnumbered_counts(report_of(16, :left, "B F N ?")) == [2, 3, 4]
-  expect likely_unnumbered_counts(
-    report_of(16, :left, "14 ? ? 13", each("1/0/1", "0/1/1", "0/0/2"))
-  ).is_empty()
-}
-
-test "page counts within four are listed, if the report would be valid with them" {
-  expect likely_page_counts(report_of(9, :left, "6 3 4 5")) == [6, 7, 8]
-  expect likely_page_counts(report_of(12, :left, "8 1 2 7")) == [8]
-  expect likely_page_counts(report_of(13, :left, "8 1 2 7")).is_empty()
-  expect likely_page_counts(report_of(10, :left, "N F N N", "2/2/1")) == [8, 12]
-  expect likely_page_counts(report_of(10, :left, "N F N N", "5/4/1")) == [12]
-  expect likely_page_counts(report_of(10, :left, "N F N N", "2/2/1995")) == [8]
-  expect likely_page_counts(report_of(1, :left, "B F ? ?")) == [4]
-  expect likely_page_counts(report_of(2_000, :left, "- F ? ?")) == [1_997, 1_998, 1_999]
-}
-
-test "a sheet that's explained gets neither question" {
-  report = report_of(16, :left, "B F ? ?")
-  expect likely_unnumbered_counts(report).is_empty() and likely_page_counts(report).is_empty()
 }

@@ -1,8 +1,8 @@
 // A diagnosis as the customer reads it. An agent previews a draft with the same view.
 import calls { Seen }
 import icons { Icon }
-import ../../share/explaining
-import ../../share/explaining { Instruction }
+import ../../share/advising
+import ../../share/advising { Instruction }
 import ../../src/cases
 import ../../src/cases { CaseFile }
 import ../../src/workflow { Diagnosis }
@@ -27,11 +27,11 @@ pub view AnswerCard(file: CaseFile, diagnosis: Diagnosis) {
 }
 
 pub view DiagnosisText(diagnosis: Diagnosis) {
-  changes = explaining.changes(diagnosis.report, diagnosis.used)
+  changes = advising.changes(diagnosis.report, diagnosis.used)
 
   <hgroup>
     <h2 class="headline">
-      if explaining.is_surely_right(diagnosis.report) {
+      if advising.is_surely_right(diagnosis.report) {
         "Your top sheet is as it should be"
       } else if changes.is_empty() {
         "Check these settings, and print again"
@@ -44,7 +44,7 @@ pub view DiagnosisText(diagnosis: Diagnosis) {
     </p>
   </hgroup>
   <ul class="settings">
-    for instruction in explaining.instructions(diagnosis.report, diagnosis.used) {
+    for instruction in advising.instructions(diagnosis.report, diagnosis.used) {
       <SettingCard instruction={instruction}/>
     }
   </ul>

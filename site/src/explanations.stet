@@ -1,8 +1,10 @@
 // What the desk sees of the simulation: the combinations that match a report, and those that don't.
+import ../../share/advising
+import ../../share/advising { Setting }
 import ../../share/explaining
-import ../../share/explaining { Setting }
 import ../../share/printing
 import ../../share/printing { Settings }
+import ../../share/questioning
 import ../../share/report { Position, Report }
 import ./drawings { FoldedDrawing, SheetDrawing }
 import ./report_fields { question_about, questions_about_document }
@@ -25,12 +27,12 @@ pub view Explanations(report: Report, beside_match: view(Settings) = view(_setti
         "Either the sheet was misread, or the driver is at fault. The nearest misses are below."
       </p>
     }
-    for misreading in explaining.likely_misreadings(report) key misreading {
+    for misreading in questioning.likely_misreadings(report) key misreading {
       <div class="alert warning">
         "Worth asking the customer first. {question_about(misreading)}"
       </div>
     }
-    if explaining.may_have_empty_pages(report) {
+    if questioning.may_have_empty_pages(report) {
       <div class="alert warning">
         "Worth asking the customer first. Does the document have empty pages? If so, every empty position should be “Can't tell”, since “Blank” means only the padding at the end."
       </div>
@@ -49,7 +51,7 @@ pub view Explanations(report: Report, beside_match: view(Settings) = view(_setti
 }
 
 view Match(report: Report, settings: Settings, children: view()) {
-  changes = explaining.changes(report, settings)
+  changes = advising.changes(report, settings)
   numbering = report.numbering
 
   <article class="match">

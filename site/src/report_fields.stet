@@ -1,8 +1,8 @@
 // The fields of a report, for making one and for correcting it.
 import editing { Draft }
-import ../../share/explaining
-import ../../share/explaining { Misreading }
 import ../../share/numbering { Numbering }
+import ../../share/questioning
+import ../../share/questioning { Misreading }
 import ../../share/report { Binding, Mark, PageCount, Position, Report }
 import ./drawings { CoverDrawing, PageDrawing }
 import ./layout { Field }
@@ -77,7 +77,7 @@ pub view ReportFields(edit report: Draft<Report>) {
       "“Blank” is only for the blank pages that the printer adds at the end, to make a multiple of four. If your document has empty pages of its own, such as the inside of a cover, choose “Can't tell” for every empty position."
     </p>
     if @report.value() is some(whole) {
-      if explaining.likely_misreadings(whole).first() is some(misreading) {
+      if questioning.likely_misreadings(whole).first() is some(misreading) {
         <p class="alert warning" role="status">
           {question_about(misreading)} " If you have it right, go ahead."
         </p>
@@ -202,13 +202,13 @@ pub table question_about(misreading: Misreading) -> Str {
 // What to ask if another numbering or page count would account for a sheet that nothing explains.
 pub fn questions_about_document(report: Report) -> List<Text> {
   var questions = List<Text>()
-  if any_of(explaining.likely_unnumbered_counts(report), "unnumbered page") is some(counts) {
+  if any_of(questioning.likely_unnumbered_counts(report), "unnumbered page") is some(counts) {
     questions.push(
       "Does the numbering start later? The sheet would fit a document with {counts} at the start."
     )
   }
 
-  if any_of(explaining.likely_page_counts(report), "page") is some(counts) {
+  if any_of(questioning.likely_page_counts(report), "page") is some(counts) {
     questions.push("Is the page count right? The sheet would fit a document of {counts}.")
   }
 

@@ -1,6 +1,6 @@
 // The words that several screens use for the same things.
-import ../../share/explaining
-import ../../share/explaining { Choice, Setting }
+import ../../share/advising
+import ../../share/advising { Choice, Setting }
 import ../../share/numbering { Numbering }
 import ../../share/printing
 import ../../share/printing { FlipEdge, Settings, Stacking }
@@ -34,7 +34,7 @@ pub fn describe_numbering(count: PageCount, numbering: Numbering) -> Text {
 
 // What one of the settings is set to.
 pub fn choice_in(settings: Settings, setting: Setting) -> Str {
-  choice_label(explaining.choice_in(settings, setting))
+  choice_label(advising.choice_in(settings, setting))
 }
 
 pub fn choice_label(choice: Choice) -> Str {
@@ -62,8 +62,8 @@ pub table stacking_label(stacking: Stacking) -> Str {
 
 // What someone who printed with `used` should do, in a sentence for each change.
 pub fn advice(report: Report, used: Settings) -> Text {
-  advised = explaining.advised_settings(report, used)
-  steps = explaining.changes(report, used).map(setting => {
+  advised = advising.advised_settings(report, used)
+  steps = advising.changes(report, used).map(setting => {
     "Set {setting.label.lower_ascii()} to “{choice_in(advised, setting)}”."
   })
 
@@ -72,14 +72,14 @@ pub fn advice(report: Report, used: Settings) -> Text {
 
 // What a diagnosis adds if the padding keeps the back cover from being outside.
 pub fn back_cover_advice(report: Report) -> Text? {
-  count = try explaining.pages_to_insert(report)
+  count = try advising.pages_to_insert(report)
   "{count.with_noun("blank", "blanks")} will follow the back cover. To bring it to the outside, insert {count.with_noun("empty page", "empty pages")} earlier in the document."
 }
 
 // A diagnosis in a line. Unlike `advice`, this allows for another combination having been used.
 pub fn summary(diagnosis: Diagnosis) -> Text {
   Diagnosis { report, used, .. } = diagnosis
-  if explaining.changes(report, used).is_empty() and not explaining.is_surely_right(report) {
+  if advising.changes(report, used).is_empty() and not advising.is_surely_right(report) {
     return "Check each setting, and print again."
   }
 
