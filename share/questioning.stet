@@ -1,5 +1,5 @@
 // Reasons to question a customer about a sheet that nothing explains. None of them is ever an
-// explanation.
+// explanation. site/src/questions.stet puts them into words.
 import ./explaining { is_explained, is_true_of }
 import ./numbering { Numbering, UnnumberedCount, usual_numbering }
 import ./printing

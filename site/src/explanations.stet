@@ -4,10 +4,9 @@ import ../../share/advising { Setting }
 import ../../share/explaining
 import ../../share/printing
 import ../../share/printing { Settings }
-import ../../share/questioning
 import ../../share/report { Position, Report }
 import ./drawings { FoldedDrawing, SheetDrawing }
-import ./report_fields { question_about, questions_about_document }
+import ./questions
 import ./wording
 import ./wording { choice_in }
 
@@ -27,18 +26,8 @@ pub view Explanations(report: Report, beside_match: view(Settings) = view(_setti
         "Either the sheet was misread, or the driver is at fault. The nearest misses are below."
       </p>
     }
-    for misreading in questioning.likely_misreadings(report) key misreading {
-      <div class="alert warning">
-        "Worth asking the customer first. {question_about(misreading)}"
-      </div>
-    }
-    if questioning.may_have_empty_pages(report) {
-      <div class="alert warning">
-        "Worth asking the customer first. Does the document have empty pages? If so, every empty position should be “Can't tell”, since “Blank” means only the padding at the end."
-      </div>
-    }
-    for i, question in questions_about_document(report) key i {
-      <div class="alert warning">"Worth asking the customer first. {question}"</div>
+    for i, question in questions.for_desk(report) key i {
+      <div class="alert warning">{question}</div>
     }
     deciding = explaining.deciding_positions(report).map(position => position.label.lower_ascii())
     if not deciding.is_empty() {

@@ -1,11 +1,10 @@
 // The fields of a report, for making one and for correcting it.
 import editing { Draft }
 import ../../share/numbering { Numbering }
-import ../../share/questioning
-import ../../share/questioning { Misreading }
 import ../../share/report { Binding, Mark, PageCount, Position, Report }
 import ./drawings { CoverDrawing, PageDrawing }
 import ./layout { Field }
+import ./questions
 import ./wording
 
 pub view ReportFields(edit report: Draft<Report>) {
@@ -77,16 +76,8 @@ pub view ReportFields(edit report: Draft<Report>) {
       "“Blank” is only for the blank pages that the printer adds at the end, to make a multiple of four. If your document has empty pages of its own, such as the inside of a cover, choose “Can't tell” for every empty position."
     </p>
     if @report.value() is some(whole) {
-      if questioning.likely_misreadings(whole).first() is some(misreading) {
-        <p class="alert warning" role="status">
-          {question_about(misreading)} " If you have it right, go ahead."
-        </p>
-      }
-      for i, question in questions_about_document(whole) key i {
-        <p class="alert warning" role="status">
-          {question}
-          if whole.problem() is none { " If you have it right, go ahead." }
-        </p>
+      for i, question in questions.for_form(whole) key i {
+        <p class="alert warning" role="status">{question}</p>
       }
     }
   </section>
@@ -191,33 +182,4 @@ view UpsideDownBox(position: Position, edit is_checked: Draft<Bool>) {
 table usual_for(binding: Binding) -> Str {
   :left  => "English, or Japanese that runs across"
   :right => "Vertical Japanese, and manga"
-}
-
-pub table question_about(misreading: Misreading) -> Str {
-  :held_upside_down                => "Could the sheet have been held upside down? The side that was facing up should read upright."
-  :back_read_first                 => "Could the front and the back have been swapped? The front is the side that was facing up on the pile."
-  :back_read_first_and_upside_down => "Could the front and the back have been swapped? Turn the sheet over from top to bottom, and see if that side was the one facing up."
-}
-
-// What to ask if another numbering or page count would account for a sheet that nothing explains.
-pub fn questions_about_document(report: Report) -> List<Text> {
-  var questions = List<Text>()
-  if any_of(questioning.likely_unnumbered_counts(report), "unnumbered page") is some(counts) {
-    questions.push(
-      "Does the numbering start later? The sheet would fit a document with {counts} at the start."
-    )
-  }
-
-  if any_of(questioning.likely_page_counts(report), "page") is some(counts) {
-    questions.push("Is the page count right? The sheet would fit a document of {counts}.")
-  }
-
-  questions
-}
-
-// Gives words such as "6, 7 or 8 pages", or none if there's nothing to list.
-fn any_of(counts: [Int], noun: Str) -> Text? {
-  last = (try counts.last()).with_noun(noun, "{noun}s")
-  others = counts[..counts.size - 1].map(count => count.with_commas())
-  if others.is_empty() { last } else { "{others.join(", ")} or {last}" }
 }
