@@ -2,12 +2,11 @@ import calls { Edit }
 import server/access_test { Customer }
 import server/scenarios { TestClient, anonymous }
 import server/two_worlds
-import ../share/report { report_of }
 import ./account { joined, signed_in }
 import ./cases
 import ./diagnosing
 import ./helpers {
-  correct_sheet, draft, escalate, file_of, hand_back, open_case, proposal, seen, send_draft,
+  correct_report, draft, escalate, file_of, hand_back, open_case, proposal, seen, send_draft,
   unexplained,
 }
 import ./main { play }
@@ -56,7 +55,7 @@ test "a customer can't tell that their case has notes or a draft" with scenarios
     ann.send(Server.cases.write(other, "Any news?"))
     ann.send(Server.cases.close(seen(ann, other)))
     ann.send(Server.cases.reopen(seen(ann, other)))
-    correct_sheet(ann, number, "8 1 ? ?")
+    correct_report(ann, number, sheet: "8 1 ? ?")
     work_a_case(ann, signed_in("admin"))
     work_a_case(bo, signed_in("admin"))
   })
@@ -95,14 +94,9 @@ fn work_a_case(customer: TestClient, admin: TestClient) {
   number = open_case(customer, sheet: unexplained)
   escalate(admin, number)
   hand_back(admin, number)
-  for report in [
-    report_of(8, :right, "- - - -"), report_of(8, :left, "? ? ? 2v"),
-    report_of(8, :left, "8 1 7v ?"),
-  ] {
-    _ = customer.send(
-      Server.cases.correct(number, Edit.of(file_of(customer, number).report, report))
-    )
-  }
+  correct_report(customer, number, sheet: "- - - -", binding: :right)
+  correct_report(customer, number, sheet: "? ? ? 2v", binding: :left)
+  correct_report(customer, number, sheet: "8 1 7v ?")
 
   draft(admin, number)
   admin.send(Server.diagnosing.discard(proposal(admin, number)))

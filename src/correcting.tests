@@ -5,9 +5,7 @@ import ../share/explaining
 import ../share/report { report_of }
 import ./account { joined }
 import ./cases
-import ./helpers {
-  agent, correct_numbering, correct_sheet, draft, file_of, long_edge, open_case, seen, send_draft,
-}
+import ./helpers { agent, correct_report, draft, file_of, long_edge, open_case, seen, send_draft }
 import ./main { play }
 import ./report_form { enter_numbering, enter_sheet }
 
@@ -65,7 +63,7 @@ test "changing only the numbering withdraws a draft for good, though the match i
     number = open_case(ann, "B F Nv Nv", page_count: 16, numbering: "2/2/1")
     draft(mika, number)
     for numbering in ["2/2/3", "2/2/1"] {
-      correct_numbering(ann, number, numbering)
+      correct_report(ann, number, numbering: numbering)
       expect explaining.explanations(file_of(ann, number).report) == [long_edge]
       expect send_draft(mika, number) fails e and e.message.contains("was withdrawn")
     }
@@ -77,9 +75,10 @@ test "a correction puts the case back with the agents, unless it changes nothing
     (ann, mika) = (joined("ann"), agent("mika"))
     number = open_case(ann, "8 1 7v 2v")
     mika.send(Server.cases.ask(seen(mika, number), "Are you sure?"))
-    expect correct_sheet(ann, number, "8 1 7v 2v") fails e and e.message.contains("Nothing in")
+    expect correct_report(ann, number, sheet: "8 1 7v 2v") fails e
+      and e.message.contains("Nothing in")
     expect file_of(ann, number).status is :waiting_for_customer
-    correct_sheet(ann, number, "8 1 2 7")
+    correct_report(ann, number, sheet: "8 1 2 7")
     expect file_of(ann, number).status is :open
   })
 }
@@ -104,18 +103,20 @@ test "a correction is refused if it's impossible, out of date, a stranger's or t
   play(() => {
     (ann, mika) = (joined("ann"), agent("mika"))
     number = open_case(ann, "8 1 7v 2v")
-    expect correct_sheet(ann, number, "9 1 7v 2v") fails e and e.message.contains("can't be page 9")
+    expect correct_report(ann, number, sheet: "9 1 7v 2v") fails e
+      and e.message.contains("can't be page 9")
 
     stale = Server.cases.correct(
       number,
       Edit.of(file_of(ann, number).report, report_of(8, :left, "8 1 ? ?")),
     )
     expect joined("bo").send(stale) fails e and e.kind is :not_found
-    correct_sheet(mika, number, "8 1 2 7")
+    correct_report(mika, number, sheet: "8 1 2 7")
     expect ann.send(stale) fails e and e.code == "changed_elsewhere"
 
     ann.send(Server.cases.close(seen(ann, number)))
-    expect correct_sheet(ann, number, "8 1 ? ?") fails e and e.message.contains("has been closed")
+    expect correct_report(ann, number, sheet: "8 1 ? ?") fails e
+      and e.message.contains("has been closed")
     expect file_of(ann, number).report == report_of(8, :left, "8 1 2 7")
   })
 }

@@ -5,7 +5,7 @@ import ../share/report { report_of }
 import ./account { joined }
 import ./cases
 import ./helpers {
-  agent, correct_sheet, draft, file_of, long_edge, open_case, proposal, seen, send_draft,
+  agent, correct_report, draft, file_of, long_edge, open_case, proposal, seen, send_draft,
 }
 import ./main { play }
 
@@ -60,9 +60,9 @@ test "a correction withdraws the draft, even if that still fits or the report is
     _ = mika.send(
       Server.diagnosing.set_remark(seen(mika, number), Edit.of("", "For the first report"))
     )
-    correct_sheet(each(ann, mika), number, "8 1 7v ?")
+    correct_report(each(ann, mika), number, sheet: "8 1 7v ?")
     expect send_draft(mika, number) fails e and e.message.contains("was withdrawn")
-    correct_sheet(ann, number, "8 1 7v 2v")
+    correct_report(ann, number, sheet: "8 1 7v 2v")
     expect send_draft(mika, number) fails e and e.message.contains("was withdrawn")
 
     draft(mika, number)
@@ -76,7 +76,8 @@ test "saving a report unchanged leaves the draft, and closing the case discards 
     (ann, mika) = (joined("ann"), agent("mika"))
     number = open_case(ann, sheet: "8 1 7v 2v")
     draft(mika, number)
-    expect correct_sheet(ann, number, "8 1 7v 2v") fails e and e.message.contains("Nothing in")
+    expect correct_report(ann, number, sheet: "8 1 7v 2v") fails e
+      and e.message.contains("Nothing in")
     expect proposal(mika, number).value.draft?.is_withdrawn == false
     ann.send(Server.cases.close(seen(ann, number)))
     ann.send(Server.cases.reopen(seen(ann, number)))

@@ -3,7 +3,8 @@ import server/scenarios { becomes_true }
 import ./account { joined }
 import ./cases
 import ./helpers {
-  agent, correct_sheet, draft, engineer, escalate, file_of, hand_back, open_case, seen, unexplained,
+  agent, correct_report, draft, engineer, escalate, file_of, hand_back, open_case, seen,
+  unexplained,
 }
 import ./main { play }
 
@@ -54,13 +55,13 @@ test "a correction takes a case from the engineers only if it's then explained" 
     number = open_case(ann, sheet: unexplained)
     escalate(mika, number)
     stale = seen(kenji, number)
-    correct_sheet(ann, number, "8 1 3 7")
+    correct_report(ann, number, sheet: "8 1 3 7")
     ann.send(Server.cases.write(number, "Any news?"))
     expect file_of(ann, number).status is :with_engineers
     expect kenji.send(Server.escalating.hand_back(stale, "Page 1 twice")) fails e
       and e.code == "changed_elsewhere"
 
-    correct_sheet(ann, number, "8 1 2 7")
+    correct_report(ann, number, sheet: "8 1 2 7")
     expect file_of(ann, number).status is :open
     expect hand_back(kenji, number) fails e
       and e.message == "This case is no longer with the engineers."
@@ -82,7 +83,7 @@ test "an engineer sees a case only once it has been passed on, and does only the
     expect kenji.send(Server.cases.reply(seen(kenji, number), "Hello")) fails e
       and e.kind is :forbidden
     expect kenji.send(Server.cases.close(seen(kenji, number))) fails e and e.kind is :forbidden
-    expect correct_sheet(kenji, number, "8 1 2 7") fails e and e.kind is :forbidden
+    expect correct_report(kenji, number, sheet: "8 1 2 7") fails e and e.kind is :forbidden
     hand_back(kenji, number)
     expect file_of(kenji, number).allowed == [:see, :use_notes]
   })
@@ -94,7 +95,7 @@ test "while the engineers have a case, an agent can dismiss a draft but not make
     (ann, mika) = (joined("ann"), agent("mika"))
     number = open_case(ann)
     draft(mika, number)
-    correct_sheet(ann, number, unexplained)
+    correct_report(ann, number, sheet: unexplained)
     escalate(mika, number)
     expect draft(mika, number) fails e and e.message.contains("has to wait")
     desk = mika.open_tab("/cases/{number}")

@@ -5,7 +5,7 @@ import ../share/printing { Settings }
 import ../share/report { Binding, Mark, PageCount, Position, Report, Sheet }
 import ./account { joined }
 import ./cases
-import ./helpers { agent, correct_sheet, draft, engineer, escalate, open_case }
+import ./helpers { agent, correct_report, draft, engineer, escalate, open_case }
 import ./main { play }
 
 with scenarios, test_tabs
@@ -104,7 +104,7 @@ test "a booklet with nothing inside its cover gets a question, and still isn't e
     escalate(mika, number)
     expect asks_about_empty_pages(engineer("kenji").open_tab("/cases/{number}"))
 
-    correct_sheet(ann, number, "8 1 ? ?")
+    correct_report(ann, number, sheet: "8 1 ? ?")
     tab.reload()
     expect tab.count(css(".match")) == 2 and not asks_about_empty_pages(tab)
   })

@@ -9,7 +9,7 @@ import ./cases
 import ./diagnosing
 import ./escalating
 import ./helpers {
-  agent, case_with_failed_advice, correct_sheet, draft, engineer, escalate, file_of, hand_back,
+  agent, case_with_failed_advice, correct_report, draft, engineer, escalate, file_of, hand_back,
   open_case, proposal, seen, send_draft, unexplained,
 }
 import ./main { play }
@@ -99,10 +99,10 @@ test "a correction that's explained goes to the agents, and needs advice of its 
     (ann, mika) = (joined("ann"), agent("mika"))
     number = case_with_failed_advice(ann, mika)
     escalate(mika, number)
-    correct_sheet(ann, number, "1 8 7 2")
+    correct_report(ann, number, sheet: "1 8 7 2")
     file = file_of(ann, number)
     expect file.status is :open and file.answer is none
-    correct_sheet(ann, number, "8 1 7v 2v")
+    correct_report(ann, number, sheet: "8 1 7v 2v")
     ann.send(Server.cases.write(number, "It's the first sheet again"))
     expect is_refused(mika, number)
   })
@@ -113,7 +113,7 @@ test "a correction that's unexplained stays with the engineers, and has no answe
     (ann, mika) = (joined("ann"), agent("mika"))
     number = case_with_failed_advice(ann, mika)
     escalate(mika, number)
-    correct_sheet(ann, number, unexplained)
+    correct_report(ann, number, sheet: unexplained)
     file = file_of(ann, number)
     expect file.status is :with_engineers and file.answer is none
   })
@@ -179,7 +179,7 @@ test "the desk is told that the advice was sent, and the customer only that the 
     expect home.is_visible("Change 1 setting, and print again")
     expect not home.screen().contains("ignored")
 
-    correct_sheet(ann, number, unexplained)
+    correct_report(ann, number, sheet: unexplained)
     expect becomes_true(10s, () => home.has_text(css(".alert"), "No combination of settings"))
     expect becomes_true(10s, () => not lab.is_visible(already_sent))
   })

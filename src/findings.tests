@@ -3,7 +3,7 @@ import server/scenarios { TestClient, kill, start, wait }
 import ../share/report { sheet_of }
 import ./account { joined, signed_in }
 import ./cases
-import ./helpers { agent, correct_model, engineer, escalate, hand_back, open_case, seen }
+import ./helpers { agent, correct_report, engineer, escalate, hand_back, open_case, seen }
 import ./main { play }
 import ./notes
 
@@ -54,7 +54,7 @@ fn take_step(people: People, edit model: Model, place: Place, step: Step, index:
     }
     :note => admin.send(Server.notes.add(number, "Just a note"))
     :correct(printer) => {
-      if printer != case.printer { correct_model(admin, number, printer.typed) }
+      if printer != case.printer { correct_report(admin, number, printer: printer.typed) }
       case.printer = printer
     }
     :close => {

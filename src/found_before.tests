@@ -1,14 +1,13 @@
 // The list "Found before on this printer", as a case's page shows it.
 import test_tabs { BrowserTab, css }
 import server/scenarios { TestClient, becomes_true, checkpoint, wait }
-import ../share/report { PrinterModel, Report, report_of }
 import ../share/words { Message }
 import ./account { joined, signed_in }
 import ./cases
 import ./findings
 import ./helpers {
-  agent, correct_model, correct_sheet, draft, engineer, escalate, file_of, hand_back, open_case,
-  saved_work, seen, send_draft, unexplained,
+  agent, correct_report, draft, engineer, escalate, file_of, hand_back, open_case, saved_work, seen,
+  send_draft, unexplained,
 }
 import ./main { play, play_on }
 import ./notes
@@ -31,10 +30,6 @@ fn desk_with_cases(count: Int) -> Desk {
 fn Desk.find(self, number: Int, finding: Message = update) {
   escalate(@mika, number)
   hand_back(@kenji, number, finding)
-}
-
-fn Desk.open_with_model(self, printer: PrinterModel) -> Int {
-  @ann.send(Server.cases.open(Report { ..report_of(8, :left, unexplained), printer }))
 }
 
 // The list's links, and then how many more there are. It has a heading just when it has any.
@@ -83,11 +78,11 @@ test "models match whatever their capitals, spaces, hyphens and width, and only 
     desk = desk_with_cases(1)
     desk.find(1001)
     for printer in ["kiri l-420", "KIRIL420", "Ｋｉｒｉ\u{3000}Ｌ４２０"] {
-      expect listed_on(desk.mika, desk.open_with_model(printer)) == ["#1001"]
+      expect listed_on(desk.mika, open_case(desk.ann, unexplained, printer: printer)) == ["#1001"]
     }
 
     for printer in ["Kiri L42", "Kiri L4200", "Kiri L420 Pro"] {
-      expect listed_on(desk.mika, desk.open_with_model(printer)) == []
+      expect listed_on(desk.mika, open_case(desk.ann, unexplained, printer: printer)) == []
     }
   })
 }
@@ -130,12 +125,12 @@ test "the list goes by each report as it stands" {
   play(() => {
     desk = desk_with_cases(2)
     desk.find(1001)
-    correct_model(desk.ann, 1001, "Kiri L900")
+    correct_report(desk.ann, 1001, printer: "Kiri L900")
     expect listed_on(desk.mika, 1002) == []
-    correct_model(desk.ann, 1002, "kiri l900")
+    correct_report(desk.ann, 1002, printer: "kiri l900")
     expect listed_on(desk.mika, 1002) == ["#1001"]
 
-    correct_sheet(desk.ann, 1001, "F 2v - ?")
+    correct_report(desk.ann, 1001, sheet: "F 2v - ?")
     expect desk.mika.open_tab("/cases/1002").texts(css(".findings .page"))
       == ["Front cover", "2 upside down", "blank", "?"]
   })

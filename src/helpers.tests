@@ -22,25 +22,32 @@ pub fn open_case(
   page_count: PageCount = 8,
   binding: Binding = :left,
   numbering: Str = "0/0/1",
+  printer: PrinterModel = "Kiri L420",
 ) -> Int {
-  customer.send(Server.cases.open(report_of(page_count, binding, sheet, numbering)))
+  report = Report { ..report_of(page_count, binding, sheet, numbering), printer }
+  customer.send(Server.cases.open(report))
 }
 
-pub fn correct_sheet(person: TestClient, number: Int, sheet: Str) {
-  report = file_of(person, number).report
-  corrected = Report { ..report, sheet: sheet_of(sheet) }
-  _ = person.send(Server.cases.correct(number, Edit.of(report, corrected)))
-}
+// Corrects the parts that are given, and leaves the rest as they are.
+pub fn correct_report(
+  person: TestClient,
+  number: Int,
+  sheet: Str? = none,
+  page_count: PageCount? = none,
+  binding: Binding? = none,
+  numbering: Str? = none,
+  printer: Str? = none,
+) {
+  was = file_of(person, number).report
+  corrected = Report {
+    sheet: sheet.map(text => sheet_of(text)) else was.sheet,
+    page_count: page_count else was.page_count,
+    binding: binding else was.binding,
+    numbering: numbering.map(text => numbering_of(text)) else was.numbering,
+    printer: printer else was.printer,
+  }
 
-pub fn correct_numbering(person: TestClient, number: Int, numbering: Str) {
-  report = file_of(person, number).report
-  corrected = Report { ..report, numbering: numbering_of(numbering) }
-  _ = person.send(Server.cases.correct(number, Edit.of(report, corrected)))
-}
-
-pub fn correct_model(person: TestClient, number: Int, printer: PrinterModel) {
-  report = file_of(person, number).report
-  _ = person.send(Server.cases.correct(number, Edit.of(report, Report { ..report, printer })))
+  _ = person.send(Server.cases.correct(number, Edit.of(was, corrected)))
 }
 
 pub fn file_of(person: TestClient, number: Int) -> CaseFile {

@@ -1,11 +1,11 @@
 // These need a layout, so they run in Chromium, in a window that's 1,280 wide.
-import calls { Edit }
 import test_tabs { BrowserTab, css }
 import server/scenarios { TestClient, anonymous, checkpoint, wait }
-import ../share/report { PrinterModel, Report, report_of }
 import ./account { joined, mailed_code, signed_in }
 import ./cases
-import ./helpers { agent, draft, escalate, file_of, hand_back, open_case, send_draft }
+import ./helpers {
+  agent, correct_report, draft, escalate, file_of, hand_back, open_case, send_draft,
+}
 import ./main { play }
 import ./people
 import ./people { id_of }
@@ -23,10 +23,6 @@ fn named(name: UserName, login: Str, role: Role) -> TestClient {
   signed_in(login)
 }
 
-fn open_with_model(customer: TestClient, printer: PrinterModel) -> Int {
-  customer.send(Server.cases.open(Report { ..report_of(8, :left, "8 1 7v 2v"), printer }))
-}
-
 // The box that a table scrolls in.
 const table_box = ":has(> table)"
 
@@ -42,7 +38,7 @@ test "a long model or name leaves all seven of the desk's columns in view" {
       ("ann", "KIRI_OFFICECOLOR_MFC_L9630CDN_SERIES_PCL6_NETWORK_COPY_00001"),
       ("桐".repeat(100), "Ｗ".repeat(60)),
     )
-    _ = open_with_model(named(name, "ann", :customer), printer)
+    _ = open_case(named(name, "ann", :customer), printer: printer)
     tab = agent("mika").open_tab("/desk")
     expect columns_in_view(tab) == 7
   })
@@ -55,12 +51,17 @@ fn is_too_wide(tab: BrowserTab) -> Bool {
 
 // Gives the case the longest title, sheet and status that a row of the desk can have.
 fn fill_row(number: Int, customer: TestClient, admin: TestClient) {
-  report = file_of(customer, number).report
-  longest = Report { ..report_of(2000, :right, "N Nv Fv 1999", "1/0/1"), printer: report.printer }
-  _ = customer.send(Server.cases.correct(number, Edit.of(report, longest)))
+  correct_report(
+    customer,
+    number,
+    sheet: "N Nv Fv 1999",
+    page_count: 2000,
+    binding: :right,
+    numbering: "1/0/1",
+  )
   escalate(admin, number)
   hand_back(admin, number)
-  customer.send(Server.cases.write(number, report.printer))
+  customer.send(Server.cases.write(number, file_of(customer, number).report.printer))
 }
 
 // Wide letters that can't be broken, ones that can, words, and pictures, which are wider still.
@@ -71,7 +72,8 @@ test "no name, address or model is too wide for any screen, and a case shows the
     (name, printer) =
       (piece.repeat(100 / piece.char_count()), piece.repeat(60 / piece.char_count()))
     (customer, admin) = (named(name, "w".repeat(64), :customer), named(name, "mika", :admin))
-    (answered, withdrawn) = (open_with_model(customer, printer), open_with_model(customer, printer))
+    (answered, withdrawn) =
+      (open_case(customer, printer: printer), open_case(customer, printer: printer))
     draft(admin, answered)
     send_draft(admin, answered)
     draft(admin, answered)

@@ -1,15 +1,16 @@
 // Plays generated steps on the real server and on a plain model of one case, which was written from
 // NOTES.md. It covers what no claim does: the lanes, the waits, the notes' text and the mail.
-import calls { Edit, Seen }
+import calls { Seen }
 import extra/data_table { Query }
 import server/scenarios { TestClient, checkpoint, kill, start, wait }
-import ../share/report { Report, report_of }
 import ./account { signed_in }
 import ./cases
 import ./diagnosing
 import ./diagnosing { Proposal }
 import ./escalating
-import ./helpers { agent, correct_model, engineer, file_of, long_edge, seen, unexplained }
+import ./helpers {
+  agent, correct_report, engineer, file_of, long_edge, open_case, seen, unexplained,
+}
 import ./main { play }
 import ./notes
 import ./people { invited }
@@ -26,8 +27,6 @@ table Sheet       | text: Str   | numbering: Str | is_explained: Bool {
   numbered_later  | "B F 5v ?"  | "2/0/1"        | true
   numbered_higher | "B F 5v ?"  | "3/1/2"        | true
 }
-
-fn report_with(sheet: Sheet) -> Report { report_of(8, :left, sheet.text, sheet.numbering) }
 
 type Step =
   | correct(Sheet)
@@ -141,14 +140,16 @@ fn take_step(people: People, step: Step, index: Int) {
   shown = Seen.of(mika.send(Server.diagnosing.proposal(number))
     else Proposal { number, revision: version.value.revision, draft: none })
   match step {
-    :correct(sheet) | :correct_with_model(sheet) => {
-      report = file_of(ann, number).report
-      printer = if step is :correct(_) { report.printer } else { "Kiri L{index}" }
-      corrected = Report { ..report_with(sheet), printer }
-      _ = ann.send(Server.cases.correct(number, Edit.of(report, corrected)))
-    }
+    :correct(sheet) => correct_report(ann, number, sheet: sheet.text, numbering: sheet.numbering)
+    :correct_with_model(sheet) => correct_report(
+      ann,
+      number,
+      sheet: sheet.text,
+      numbering: sheet.numbering,
+      printer: "Kiri L{index}",
+    )
     :respell(is_by_agent) =>
-      correct_model(if is_by_agent { mika } else { ann }, number, "Kiri L{index}")
+      correct_report(if is_by_agent { mika } else { ann }, number, printer: "Kiri L{index}")
     :write => ann.send(Server.cases.write(number, "Any news?"))
     :reply => mika.send(Server.cases.reply(version, "Not yet."))
     :ask => mika.send(Server.cases.ask(version, "Which tray?"))
@@ -200,7 +201,7 @@ fn play_steps(first: Sheet, steps: [Step]) {
   play(() => {
     (ann, ann_id) = invited("ann")
     var people = People { ann, ann_id, mika: agent("mika"), kenji: engineer("kenji") }
-    expect people.ann.send(Server.cases.open(report_with(first))) == number
+    expect open_case(people.ann, first.text, numbering: first.numbering) == number
     since = checkpoint()
     var model = Model { sheet: first }
     for index, step in steps {

@@ -3,7 +3,7 @@ import test_tabs { BrowserTab, css }
 import server/scenarios
 import ../share/report { PageCount }
 import ./account { joined }
-import ./helpers { agent, correct_numbering, engineer, escalate, file_of, open_case }
+import ./helpers { agent, correct_report, engineer, escalate, file_of, open_case }
 import ./main { play }
 import ./report_form { enter_numbering, fill_in }
 
@@ -140,7 +140,7 @@ test "a diagnosis says how to bring a back cover outside, even if the sheet is r
     expect home.texts(css(".answer .back-cover")) == [advice]
 
     // The history keeps what was said of the report that it was sent for.
-    correct_numbering(ann, number, "2/0/1")
+    correct_report(ann, number, numbering: "2/0/1")
     home.reload()
     expect home.texts(css(".detail"))
       == ["No setting has to change.", advice, "Unnumbered at the end: 2 → 0"]

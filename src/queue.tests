@@ -1,10 +1,9 @@
 import test_tabs { BrowserTab, css }
 import server/scenarios { TestClient, wait }
-import ../share/report { Report, report_of }
 import ./account { joined }
 import ./cases
 import ./helpers {
-  agent, correct_sheet, draft, engineer, escalate, hand_back, open_case, seen, send_draft,
+  agent, correct_report, draft, engineer, escalate, hand_back, open_case, seen, send_draft,
   unexplained,
 }
 import ./main { play }
@@ -122,7 +121,7 @@ test "a customer keeps their place when they write or correct, but their draft i
     draft(mika, first)
     wait(1h)
     ann.send(Server.cases.write(first, "Hello?"))
-    correct_sheet(ann, first, "8 1 ? ?")
+    correct_report(ann, first, sheet: "8 1 ? ?")
     expect agents_lane(mika).map(row => (row.number, row.has_draft))
       == [(first, false), (second, false)]
   })
@@ -154,7 +153,7 @@ test "all cases can be sorted by printer or status, and searched by number" with
   play(() => {
     (ann, mika) = (joined("ann"), agent("mika"))
     for printer in ["sakura X1", "kiri l420", "Ume 3"] {
-      _ = ann.send(Server.cases.open(Report { ..report_of(8, :left, unexplained), printer }))
+      _ = open_case(ann, unexplained, printer: printer)
     }
 
     escalate(mika, 1001)

@@ -1,12 +1,10 @@
 // Corrections that change only the printer's model.
-import calls { Edit }
 import test_tabs { css }
 import server/scenarios { TestClient, kill, start, wait }
-import ../share/report { PageCount, PrinterModel, Report }
 import ./account { joined }
 import ./cases
 import ./helpers {
-  agent, case_with_failed_advice, correct_model, draft, engineer, escalate, file_of, hand_back,
+  agent, case_with_failed_advice, correct_report, draft, engineer, escalate, file_of, hand_back,
   open_case, proposal, seen, send_draft,
 }
 import ./main { play }
@@ -24,7 +22,7 @@ test "a case whose advice has failed keeps its answer, and stays with the engine
     (ann, mika, kenji) = (joined("ann"), agent("mika"), engineer("kenji"))
     number = case_with_failed_advice(ann, mika)
     escalate(mika, number)
-    correct_model(mika, number, "Kiri L-420")
+    correct_report(mika, number, printer: "Kiri L-420")
     expect file_of(mika, number).status is :with_engineers
     kill()
     start([])
@@ -54,17 +52,11 @@ test "an answer that was sent while the form was open stays, and a draft is stil
     expect sent is not none and file.answer == sent
 
     draft(mika, number)
-    correct_model(ann, number, "Sakura X2")
+    correct_report(ann, number, printer: "Sakura X2")
     expect proposal(mika, number).value.draft?.is_withdrawn == true
     expect send_draft(mika, number) fails e and e.message.contains("was withdrawn")
     expect file_of(ann, number).status is :answered and file_of(ann, number).answer == sent
   })
-}
-
-fn correct_both(person: TestClient, number: Int, printer: PrinterModel, page_count: PageCount) {
-  report = file_of(person, number).report
-  corrected = Report { ..report, printer, page_count }
-  _ = person.send(Server.cases.correct(number, Edit.of(report, corrected)))
 }
 
 test "any other correction takes the answer for good, and a respelling ends a wait for a reply" {
@@ -73,14 +65,14 @@ test "any other correction takes the answer for good, and a respelling ends a wa
     number = open_case(ann)
     draft(mika, number)
     send_draft(mika, number)
-    correct_both(ann, number, "Kiri L-420", 9)
+    correct_report(ann, number, page_count: 9, printer: "Kiri L-420")
     expect file_of(ann, number).status is :open and answers_on(ann, number) == []
-    correct_both(ann, number, "Kiri L-420", 8)
-    correct_model(ann, number, "Kiri L420")
+    correct_report(ann, number, page_count: 8, printer: "Kiri L-420")
+    correct_report(ann, number, printer: "Kiri L420")
     expect answers_on(ann, number) == []
 
     mika.send(Server.cases.ask(seen(mika, number), "Which model is it?"))
-    correct_model(ann, number, "Kiri L460")
+    correct_report(ann, number, printer: "Kiri L460")
     expect file_of(ann, number).status is :open
   })
 }

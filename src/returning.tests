@@ -4,7 +4,7 @@ import server/scenarios { TestClient, wait }
 import ../share/report { Binding, Position, Report, report_of }
 import ./account { joined, sign_in_by_form }
 import ./cases
-import ./helpers { agent, correct_model, correct_sheet, file_of, open_case }
+import ./helpers { agent, correct_report, file_of, open_case }
 import ./main { play }
 import ./report_form { fill_in }
 
@@ -103,7 +103,7 @@ test "a correction comes back on its own case, beside what was saved meanwhile" 
     tab.visit("/cases/{other}/correct")
     expect tab.value("Back left page") == "7"
 
-    correct_model(ann, number, "Kiri L-420")
+    correct_report(ann, number, printer: "Kiri L-420")
     tab.visit("/cases/{number}/correct")
     expect tab.value("Printer model") == "Kiri L-420" and tab.value("Back left") == "back_cover"
     tab.click("Save correction")
@@ -120,7 +120,7 @@ test "a correction that comes back asks which to keep if the same position was s
     tab.type("Back left page", "5")
     wait(3s)
     tab.click("Desk")
-    correct_sheet(ann, number, "8 1 6v 2v")
+    correct_report(ann, number, sheet: "8 1 6v 2v")
     tab.back()
     tab.click("Save correction")
     expect file_of(ann, number).report == report_of(8, :left, "8 1 6v 2v")

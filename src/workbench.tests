@@ -2,7 +2,7 @@ import test_tabs { css }
 import server/scenarios { becomes_true, wait }
 import ../share/printing { Settings }
 import ./account { joined }
-import ./helpers { agent, correct_sheet, draft, file_of, open_case, proposal, send_draft }
+import ./helpers { agent, correct_report, draft, file_of, open_case, proposal, send_draft }
 import ./main { play }
 
 with scenarios, test_tabs
@@ -63,7 +63,7 @@ test "an agent whose Send is overtaken by a correction is told that the draft wa
     desk.click("Draft this diagnosis")
     desk.set_network(:late_request(2s))
     desk.click("Send diagnosis")
-    correct_sheet(ann, number, "6 3 4 5")
+    correct_report(ann, number, sheet: "6 3 4 5")
     wait(10s)
     expect desk.screen().contains("The report has been corrected, so that diagnosis was withdrawn.")
     expect desk.is_visible("The report was corrected, so mika's draft has been withdrawn.")
@@ -83,7 +83,7 @@ test "a remark that was written for an earlier report isn't saved on the new dra
     desk.type("Remark for the customer", "Leave the binding side alone.")
     desk.hide()
     wait(1m)
-    correct_sheet(ann, number, "1 8 7 2")
+    correct_report(ann, number, sheet: "1 8 7 2")
     draft(ren, number, used: printing.proper_settings(:right))
     desk.show()
     wait(3s)
@@ -118,7 +118,7 @@ test "after a correction, a sent diagnosis is only in the history" {
     number = open_case(ann)
     draft(mika, number)
     send_draft(mika, number)
-    correct_sheet(ann, number, "6 3 4 5")
+    correct_report(ann, number, sheet: "6 3 4 5")
     home = ann.open_tab("/cases/{number}")
     expect home.count(css(".answer")) == 0 and home.is_visible("With support")
     expect home.texts(css(".detail"))[0] == "Set flip edge to “Short edge”."
