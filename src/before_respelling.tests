@@ -3,10 +3,9 @@
 import test_tabs { css }
 import server/scenarios { wait }
 import ./account { signed_in }
-import ./disabling { disabled_notice }
 import ./helpers { file_of }
 import ./main { play_on }
-import ./report_form { fill_in }
+import ./page_helpers { case_numbers, disabled_notice, fill_in }
 
 with scenarios, test_tabs
 
@@ -56,12 +55,12 @@ test "an account that was already disabled has its case out of the lanes until i
     tab = signed_in("admin").open_tab("/cases/{spam}")
     expect tab.is_visible(disabled_notice)
     tab.click("Desk")
-    expect tab.texts(css(".row-link b")) == ["#1001", "#1002", "#1003"]
+    expect case_numbers(tab) == ["#1001", "#1002", "#1003"]
     tab.click("People")
     tab.click("Change eve@example.com")
     tab.click("Enable")
     tab.click("Desk")
-    expect tab.texts(css(".row-link b")) == ["#1001", "#1002", "#1003", "#1004"]
+    expect case_numbers(tab) == ["#1001", "#1002", "#1003", "#1004"]
   })
 }
 

@@ -7,7 +7,7 @@ import ./account { joined }
 import ./cases
 import ./helpers { agent, correct_report, draft, file_of, long_edge, open_case, seen, send_draft }
 import ./main { play }
-import ./report_form { enter_numbering, enter_sheet }
+import ./page_helpers { enter_numbering, enter_sheet }
 
 with scenarios
 

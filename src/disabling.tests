@@ -10,18 +10,15 @@ import ./helpers {
 }
 import ./main { play }
 import ./notes
+import ./page_helpers { case_numbers, disabled_notice }
 import ./people { id_of, invited }
 import ./reset
 
 with scenarios, test_tabs
 
-pub const disabled_notice = "This customer's account is disabled, so they won't be emailed. The case is only listed in “All cases” until it's enabled."
-
 fn set_disabled(id: Text, is_disabled: Bool) {
   signed_in("admin").send(Server.people.set_disabled(id, is_disabled))
 }
-
-fn numbers(tab: BrowserTab) -> List<Text> { tab.texts(css(".row-link b")) }
 
 fn comes_to_count(tab: BrowserTab, counts: [Text]) -> Bool {
   becomes_true(1s, () => tab.texts(css(".lane-count")) == counts)
@@ -45,9 +42,9 @@ test "a disabled account's cases leave the lanes, and come back in their places"
     expect desk.texts(css(".lane-count")) == ["2", "1", "1"]
 
     set_disabled(eve_id, true)
-    expect comes_to_count(desk, ["1", "0", "0"]) and numbers(desk) == ["#1004"]
+    expect comes_to_count(desk, ["1", "0", "0"]) and case_numbers(desk) == ["#1004"]
     desk.click("All cases")
-    expect numbers(desk) == ["#1004", "#1003", "#1002", "#1001"]
+    expect case_numbers(desk) == ["#1004", "#1003", "#1002", "#1001"]
     expect desk.texts(css(".lane-count")) == ["1", "0", "0"]
     expect desk.texts(css("tbody tr")).map(row => row.contains("Account disabled"))
       == [false, true, true, true]
@@ -59,7 +56,7 @@ test "a disabled account's cases leave the lanes, and come back in their places"
     set_disabled(eve_id, false)
     expect comes_to_count(desk, ["2", "1", "1"]) and not desk.screen().contains("disabled")
     desk.click(css("[role=tab]", showing: "Needs an agent"))
-    expect numbers(desk) == ["#1001", "#1004"]
+    expect case_numbers(desk) == ["#1001", "#1004"]
     expect not is_told(mika, 1001) and saved_work() == before
   })
 }
@@ -92,7 +89,7 @@ test "disabling an agent leaves the cases that they worked on, and their draft a
     nao.send(Server.notes.add(number, "It's the flip edge."))
     set_disabled(nao_id, true)
     tab = mika.open_tab("/desk")
-    expect numbers(tab) == ["#{number}"]
+    expect case_numbers(tab) == ["#{number}"]
 
     tab.visit("/cases/{number}")
     expect not tab.screen().contains("disabled")
@@ -120,7 +117,7 @@ test "someone whose invitation was disabled and withdrawn can join as an ordinar
     expect cy.send(Server.account.my_role()) is :customer
     number = open_case(cy)
     tab.click("Desk")
-    expect numbers(tab) == ["#{number}"] and not tab.screen().contains("disabled")
+    expect case_numbers(tab) == ["#{number}"] and not tab.screen().contains("disabled")
     expect not is_told(admin, number)
   })
 }

@@ -2,22 +2,18 @@ import test_tabs { BrowserTab, css }
 import server/scenarios
 import ../share/printing
 import ../share/printing { Settings }
-import ../share/report { Binding, Mark, PageCount, Position, Report, Sheet }
+import ../share/report { Mark, PageCount, Position, Report, Sheet }
 import ./account { joined }
 import ./cases
 import ./helpers { agent, correct_report, draft, engineer, escalate, open_case }
 import ./main { play }
+import ./page_helpers { agents_view }
 
 with scenarios, test_tabs
 
-fn agents_view(sheet: Str, page_count: Int, binding: Binding) -> BrowserTab {
-  agent("mika")
-    .open_tab("/cases/{open_case(joined("ann"), sheet, page_count: page_count, binding: binding)}")
-}
-
 test "the one match is drawn, with its advice and how it reads when folded" {
   play(() => {
-    tab = agents_view("6 3 5v ?", 7, :right)
+    tab = agents_view("6 3 5v ?", page_count: 7, binding: :right)
     expect tab.texts(css(".verdict")) == ["1 of the 8 combinations explains this sheet"]
     expect tab.texts(css(".match .sheet .page")) == ["6", "3", "5 upside down", "4 upside down"]
     expect tab.texts(css(".match .badge.warning")) == ["Left binding", "Long edge", "Center on top"]
@@ -33,7 +29,7 @@ test "the one match is drawn, with its advice and how it reads when folded" {
 
 test "with several matches, the agent is told what to ask" {
   play(() => {
-    tab = agents_view("16 1 ? ?", 16, :left)
+    tab = agents_view("16 1 ? ?", page_count: 16)
     expect tab.texts(css(".verdict")) == ["2 of the 8 combinations explain this sheet"]
     expect tab.is_visible("To narrow it down, ask the customer about: back left, back right.")
     expect tab.texts(css(".advice"))
@@ -44,7 +40,7 @@ test "with several matches, the agent is told what to ask" {
 
 test "with no match, the nearest miss comes first, and its wrong page is ringed" {
   play(() => {
-    tab = agents_view("3 6 5 3", 8, :left)
+    tab = agents_view("3 6 5 3")
     expect tab.texts(css(".verdict")) == ["None of the 8 combinations explains this sheet"]
     expect tab.count(css(".match")) == 0 and tab.count(css(".misses li")) == 8
     expect tab.texts(css(".misses li:first-child .badge"))
@@ -57,7 +53,7 @@ test "with no match, the nearest miss comes first, and its wrong page is ringed"
 
 test "a sheet that was read back first is a question, and not a match" {
   play(() => {
-    tab = agents_view("2 7 8 1", 8, :left)
+    tab = agents_view("2 7 8 1")
     expect tab.has_text(css(".alert"), "front and the back have been swapped")
     expect tab.count(css(".match")) == 0
   })
@@ -65,7 +61,7 @@ test "a sheet that was read back first is a question, and not a match" {
 
 test "the simulator opens on a match's whole pile, and follows its controls" {
   play(() => {
-    tab = agents_view("6 3 5v 4v", 7, :right)
+    tab = agents_view("6 3 5v 4v", page_count: 7, binding: :right)
     tab.click("See the whole pile")
     expect tab.texts(css(".pile .page")) == [
       "6", "3", "5 upside down", "4 upside down", "blank", "1", "7 upside down", "2 upside down",
@@ -118,7 +114,7 @@ test "empty pages are only asked about if they would account for the sheet" {
       ("8 1 1 -", 8, 0, false),
       ("- - - -", 8, 0, false),
     )
-    tab = agents_view(sheet, page_count, :left)
+    tab = agents_view(sheet, page_count: page_count)
     expect (tab.count(css(".match")), asks_about_empty_pages(tab)) == (matches, is_asked)
   })
 }
@@ -126,7 +122,7 @@ test "empty pages are only asked about if they would account for the sheet" {
 // Page 1 may be empty, or this may be the sheet "- ? - 2v" turned half around.
 test "the question about empty pages comes beside one about how the sheet was held" {
   play(() => {
-    tab = agents_view("? - 2 -", 5, :left)
+    tab = agents_view("? - 2 -", page_count: 5)
     expect asks_about_empty_pages(tab)
     expect tab.texts(css(".alert")).any(text => text.contains("held upside down"))
   })

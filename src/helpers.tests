@@ -1,4 +1,4 @@
-// The people and cases that the scenes begin with.
+// The people and cases that the scenes begin with. page_helpers.tests has what needs a page.
 import calls { Edit, Seen }
 import server/scenarios { TestClient, stored_rows }
 import ../share/numbering { numbering_of }

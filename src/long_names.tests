@@ -7,6 +7,7 @@ import ./helpers {
   agent, correct_report, draft, escalate, file_of, hand_back, open_case, send_draft,
 }
 import ./main { play }
+import ./page_helpers { columns_in_view, is_inside, table_box }
 import ./people
 import ./people { id_of }
 import ./reset
@@ -21,15 +22,6 @@ fn named(name: UserName, login: Str, role: Role) -> TestClient {
   signed_in("admin").send(Server.people.invite(name, "{login}@example.com", role))
   anonymous().send(Server.reset.set_password(mailed_code(login, since), "a-password"))
   signed_in(login)
-}
-
-// The box that a table scrolls in.
-const table_box = ":has(> table)"
-
-// How many of a table's columns can be seen whole without scrolling sideways.
-pub fn columns_in_view(tab: BrowserTab) -> Int {
-  shown = tab.bounding_box(css(table_box))
-  tab.bounding_boxes(css("thead th")).count(box => box.x + box.width <= shown.x + shown.width)
 }
 
 test "a long model or name leaves all seven of the desk's columns in view" {
@@ -107,14 +99,8 @@ test "no name, address or model is too wide for any screen, and a case shows the
 fn are_labels_readable(tab: BrowserTab) -> Bool {
   pages = tab.bounding_boxes(css(".page:has(.words)"))
   labels = tab.bounding_boxes(css(".words"))
-  pages.size == labels.size and every i, label in labels {
-    page = pages[i]
-    page.x <= label.x
-      and label.x + label.width <= page.x + page.width
-      and page.y <= label.y
-      and label.y + label.height <= page.y + page.height
-      and label.height >= 24.0
-  }
+  pages.size == labels.size
+    and every i, label in labels { is_inside(label, pages[i]) and label.height >= 24.0 }
 }
 
 test "the labels for covers and unnumbered pages can be read on every screen, even on a phone" {

@@ -1,35 +1,16 @@
 // Scenes about booklets that have unnumbered pages, or whose numbers don't start at 1.
 import test_tabs { BrowserTab, css }
 import server/scenarios
-import ../share/report { PageCount }
 import ./account { joined }
 import ./helpers { agent, correct_report, engineer, escalate, file_of, open_case }
 import ./main { play }
-import ./report_form { enter_numbering, fill_in }
+import ./page_helpers { agents_view, drawn, enter_numbering, fill_in, matched_settings }
 
 with scenarios, test_tabs
 
-fn agents_view(sheet: Str, page_count: PageCount = 16, numbering: Str = "2/2/1") -> BrowserTab {
-  number = open_case(joined("ann"), sheet, page_count: page_count, numbering: numbering)
-  agent("mika").open_tab("/cases/{number}")
-}
-
-// The pages that are drawn inside `selector`, written as `sheet_of` reads them.
-fn drawn(tab: BrowserTab, selector: Str) -> Text {
-  tab.texts(css("{selector} .page"))
-    .join(" ")
-    .replace("Front cover", "F")
-    .replace("Back cover", "B")
-    .replace("No number", "N")
-    .replace("blank", "-")
-    .replace(" upside down", "v")
-}
-
-fn matched_settings(tab: BrowserTab) -> Text { tab.texts(css(".match .badge")).join(", ") }
-
 test "every simulated page shows its number, or else its cover, or else that it has none" {
   play(() => {
-    tab = agents_view("B F Nv Nv")
+    tab = agents_view("B F Nv Nv", page_count: 16, numbering: "2/2/1")
     expect matched_settings(tab) == "Left binding, Long edge, Cover on top"
     expect tab.texts(css(".numbers"))
       == ["With 2 unnumbered pages at the start and 2 at the end, the numbers run from 1 to 12."]
@@ -44,7 +25,7 @@ test "every simulated page shows its number, or else its cover, or else that it 
 
 test "a reported sheet is drawn as it was entered, even if its covers have numbers" {
   play(() => {
-    tab = agents_view("B F 2 15", numbering: "0/0/1")
+    tab = agents_view("B F 2 15", page_count: 16)
     expect tab.count(css(".match")) == 1
     expect tab.texts(css(".numbers")) == ["With every page numbered, the numbers run from 1 to 16."]
     expect drawn(tab, ".reported") == "B F 2 15" and drawn(tab, ".proper") == "16 1 2 15"
@@ -59,7 +40,7 @@ test "a case's link opens the simulator with its numbering" {
       ("8 5 6 7", "2/2/1", "8 5 6 7 10 3 4 9 12 1 2 11 B F N N"),
       ("107 104 105 106", "3/1/101", "107 104 105 106 109 102 103 108 111 N 101 110 B F N 112"),
     )
-    tab = agents_view(sheet, numbering: numbering)
+    tab = agents_view(sheet, page_count: 16, numbering: numbering)
     expect matched_settings(tab) == "Left binding, Short edge, Center on top"
     tab.click("See the whole pile")
     expect drawn(tab, ".pile") == pile
@@ -86,7 +67,7 @@ test "the simulator follows its numbering, and says why one is impossible" {
 
 test "a back that's upside down only needs the flip edge changed" {
   play(() => {
-    tab = agents_view("B F Nv Nv")
+    tab = agents_view("B F Nv Nv", page_count: 16, numbering: "2/2/1")
     tab.click("Draft this diagnosis")
     expect tab.texts(css(".changed small")) == ["Flip edge"]
     expect not tab.screen().contains("insert")
@@ -95,7 +76,7 @@ test "a back that's upside down only needs the flip edge changed" {
 
 test "a sheet with its covers in place is called right" {
   play(() => {
-    tab = agents_view("B F N N")
+    tab = agents_view("B F N N", page_count: 16, numbering: "2/2/1")
     expect matched_settings(tab) == "Left binding, Short edge, Cover on top"
     tab.click("Draft this diagnosis")
     expect tab.texts(css(".headline")) == ["Your top sheet is as it should be"]
@@ -104,7 +85,7 @@ test "a sheet with its covers in place is called right" {
 
 test "a sheet with no numbers or covers could be bound on either side, so it isn't called right" {
   play(() => {
-    tab = agents_view("N N N N")
+    tab = agents_view("N N N N", page_count: 16, numbering: "2/2/1")
     expect matched_settings(tab)
       == "Left binding, Short edge, Cover on top, Right binding, Short edge, Cover on top"
     expect tab.is_visible("To narrow it down, ask the customer about: front left, front right.")
@@ -173,7 +154,6 @@ test "a numbering that starts later is asked about, and correcting it brings the
     (ann, mika) = (joined("ann"), agent("mika"))
     home = ann.open_tab("/report")
     fill_in(home, "16", "14 ? ? 13")
-    home.click("On the left")
     expect home.texts(css(".alert")) == ["{starts_two_later} If you have it right, go ahead."]
     home.click("Send report")
 

@@ -4,7 +4,7 @@ import server/scenarios
 import ./account { joined }
 import ./helpers { agent }
 import ./main { play }
-import ./report_form { fill_in }
+import ./page_helpers { fill_in }
 
 with scenarios, test_tabs
 
@@ -20,7 +20,6 @@ test "the form asks about one way of holding a sheet, and the desk about each an
     )
     home = joined("ann").open_tab("/report")
     fill_in(home, "8", sheet)
-    home.click("On the left")
     expect home.texts(css(".alert")) == on_form.map(it => "{it} If you have it right, go ahead.")
     home.click("Send report")
     expect agent("mika").open_tab("/cases/1001").texts(css(".alert"))

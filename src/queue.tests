@@ -1,4 +1,4 @@
-import test_tabs { BrowserTab, css }
+import test_tabs { css }
 import server/scenarios { TestClient, wait }
 import ./account { joined }
 import ./cases
@@ -7,10 +7,9 @@ import ./helpers {
   unexplained,
 }
 import ./main { play }
+import ./page_helpers { case_numbers }
 
 with scenarios
-
-fn numbers(tab: BrowserTab) -> List<Text> { tab.texts(css(".row-link b")) }
 
 // Cases 1001 to 1007, a minute apart: open, answered, with the engineers, closed, back from the
 // engineers, waiting for the customer, and open with a draft.
@@ -45,20 +44,20 @@ test "each lane has its own cases, with the longest wait first" with test_tabs {
     _ = open_case(mika)
     tab = mika.open_tab("/")
     expect tab.texts(css(".lane-count")) == ["3", "1", "2"]
-    expect numbers(tab) == ["#1001", "#1007", "#1005"]
+    expect case_numbers(tab) == ["#1001", "#1007", "#1005"]
     expect tab.texts(css(".thumbnail .page"))[..8]
       == ["8", "1", "?", "?", "8", "1", "7 upside down", "2 upside down"]
     expect tab.texts(css(".finding")) == ["2 matches", "1 match", "No match"]
     expect tab.texts(css(".badges .badge")) == ["Open", "Open", "Draft", "Back from engineers"]
     tab.click(css("[role=tab]", showing: "With engineers"))
-    expect numbers(tab) == ["#1003"]
+    expect case_numbers(tab) == ["#1003"]
     tab.click(css("[role=tab]", showing: "With customers"))
-    expect numbers(tab) == ["#1002", "#1006"]
+    expect case_numbers(tab) == ["#1002", "#1006"]
     tab.click("All cases")
-    expect numbers(tab) == ["#1007", "#1006", "#1005", "#1004", "#1003", "#1002", "#1001"]
+    expect case_numbers(tab) == ["#1007", "#1006", "#1005", "#1004", "#1003", "#1002", "#1001"]
     tab.type("Search by number, name or printer", "BO kiri")
     wait(2s)
-    expect numbers(tab) == ["#1004", "#1001"]
+    expect case_numbers(tab) == ["#1004", "#1001"]
   })
 }
 
@@ -67,9 +66,9 @@ test "an engineer starts at their own lane, and finds only what was passed on" w
     kenji = engineer("kenji")
     fill_desk(joined("ann"), joined("bo"), agent("mika"), kenji)
     tab = kenji.open_tab("/")
-    expect numbers(tab) == ["#1003"] and tab.texts(css(".lane-count")) == ["1", "1", "0"]
+    expect case_numbers(tab) == ["#1003"] and tab.texts(css(".lane-count")) == ["1", "1", "0"]
     tab.click("All cases")
-    expect numbers(tab) == ["#1005", "#1003"]
+    expect case_numbers(tab) == ["#1005", "#1003"]
   })
 }
 
@@ -142,10 +141,10 @@ test "the list can be sorted by a column, either way" with test_tabs {
     for customer in [copy bo, ann, bo] { _ = open_case(customer) }
     tab = agent("mika").open_tab("/desk")
     tab.click("Customer")
-    expect numbers(tab) == ["#1002", "#1001", "#1003"]
+    expect case_numbers(tab) == ["#1002", "#1001", "#1003"]
     tab.click("Case")
     tab.click("Case")
-    expect numbers(tab) == ["#1003", "#1002", "#1001"]
+    expect case_numbers(tab) == ["#1003", "#1002", "#1001"]
   })
 }
 
@@ -161,11 +160,11 @@ test "all cases can be sorted by printer or status, and searched by number" with
     tab = mika.open_tab("/desk")
     tab.click("All cases")
     tab.click("Printer")
-    expect numbers(tab) == ["#1002", "#1001", "#1003"]
+    expect case_numbers(tab) == ["#1002", "#1001", "#1003"]
     tab.click("Status")
-    expect numbers(tab) == ["#1002", "#1003", "#1001"]
+    expect case_numbers(tab) == ["#1002", "#1003", "#1001"]
     tab.type("Search by number, name or printer", "#1003")
     wait(2s)
-    expect numbers(tab) == ["#1003"]
+    expect case_numbers(tab) == ["#1003"]
   })
 }

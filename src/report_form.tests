@@ -1,53 +1,14 @@
 import calls { Edit }
-import test_tabs { BrowserTab, css, role }
+import test_tabs { css, role }
 import server/scenarios { wait }
-import ../share/report { Position, report_of }
+import ../share/report { report_of }
 import ./account { joined }
 import ./cases
 import ./helpers { file_of, open_case }
 import ./main { play }
+import ./page_helpers { enter_numbering, enter_sheet, fill_in, numbering_fields }
 
 with scenarios, test_tabs
-
-// Fills in the four positions from a text such as "8 1 7v -", as `report_of` reads it.
-pub fn enter_sheet(tab: BrowserTab, sheet: Str) {
-  for i, word in sheet.split(' ').list() {
-    label = Position.all[i].label
-    name = word.replace("v", "")
-    tab.type(label, choice_for(name))
-    if word == "-" or word == "?" { continue }
-    if choice_for(name) == "Page number" { tab.type("{label} page", name) }
-    box: Text = "{label} is upside down"
-    if tab.is_checked(box) != word.ends_with("v") { tab.click(box) }
-  }
-}
-
-const numbering_fields: List<Text> = [
-  "Unnumbered at the start",
-  "Unnumbered at the end",
-  "First number printed",
-]
-
-// Fills in a numbering such as "2/2/1".
-pub fn enter_numbering(tab: BrowserTab, numbering: Str) {
-  for i, part in numbering.split('/').list() { tab.type(numbering_fields[i], part) }
-}
-
-table choice_for(name: Str) -> Str {
-  "F"  => "Front cover"
-  "B"  => "Back cover"
-  "N"  => "No number"
-  "-"  => "Blank"
-  "?"  => "Can't tell"
-  else => "Page number"
-}
-
-pub fn fill_in(tab: BrowserTab, page_count: Str, sheet: Str) {
-  tab.type("Printer model", "Kiri L420")
-  tab.type("Pages in the document", page_count)
-  tab.click("On the right")
-  enter_sheet(tab, sheet)
-}
 
 test "the form draws the sheet as it's typed, and saves just that" {
   play(() => {
@@ -55,7 +16,7 @@ test "the form draws the sheet as it's typed, and saves just that" {
     tab = ann.open_tab("/")
     tab.click("Report a booklet")
     expect tab.is_visible("Back right page")
-    fill_in(tab, "10", "1 - 2v ?")
+    fill_in(tab, "10", "1 - 2v ?", binding: :right)
     expect tab.texts(css(".page")) == ["1", "blank", "2 upside down", "?"]
     expect tab.texts(css(".upside-down b")) == ["2"]
     tab.click("Send report")
@@ -91,7 +52,7 @@ test "a numbering is saved as it was typed" {
     ann = joined("ann")
     tab = ann.open_tab("/report")
     numbering = each("8/8/1", "2/2/1989", "3/1/5")
-    fill_in(tab, "16", "B F N N")
+    fill_in(tab, "16", "B F N N", binding: :right)
     enter_numbering(tab, numbering)
     tab.click("Send report")
     expect ann.send(Server.cases.mine()).map(it => it.report)
@@ -140,7 +101,7 @@ test "a position can be a cover or have no number, either way up" {
   play(() => {
     ann = joined("ann")
     tab = ann.open_tab("/report")
-    fill_in(tab, "16", "F Bv Nv N")
+    fill_in(tab, "16", "F Bv Nv N", binding: :right)
     expect tab.texts(css(".page"))
       == ["Front cover", "Back cover upside down", "No number upside down", "No number"]
     expect tab.texts(css(".upside-down .words")) == ["Back cover", "No number"]

@@ -6,7 +6,7 @@ import ./account { joined, sign_in_by_form }
 import ./cases
 import ./helpers { agent, correct_report, file_of, open_case }
 import ./main { play }
-import ./report_form { fill_in }
+import ./page_helpers { fill_in }
 
 with scenarios, test_tabs
 
@@ -37,7 +37,7 @@ test "a form comes back as it was left after an upside-down position is given an
   play(() => {
     (ann, form) = (joined("ann"), each(Form.report, Form.correction))
     tab = open_form(ann, form)
-    fill_in(tab, "8", "8 1 7v 2v")
+    fill_in(tab, "8", "8 1 7v 2v", binding: :right)
     tab.type("Back left", "Back cover")
     leave_and_return(tab, each(Absence.reload, Absence.link_and_back))
     expect tab.value("Printer model") == "Kiri L420" and tab.value("Pages in the document") == "8"
@@ -75,7 +75,6 @@ test "a form waits through a sign-out for its own account alone, until it's disc
     sign_in_by_form(tab, "ann", "a-password")
     untouched = entries(tab)
     fill_in(tab, "8", "8 1 7v 2v")
-    tab.click("On the left")
     typed = entries(tab)
     wait(3s)
     for (name, expected) in [("eve", copy untouched), ("ann", typed)] {

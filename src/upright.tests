@@ -1,21 +1,14 @@
 // An upside-down number is repeated upright. These need a layout, so they run in Chromium.
-import test_tabs { BoundingBox, BrowserTab, css, open_tab }
+import test_tabs { BrowserTab, css, open_tab }
 import server/scenarios { TestClient }
 import ../share/printing { Settings }
 import ./account { joined }
 import ./cases
 import ./helpers { agent, draft, engineer, escalate, hand_back, long_edge, open_case, send_draft }
-import ./long_names { columns_in_view }
 import ./main { play }
+import ./page_helpers { columns_in_view, is_inside }
 
 with scenarios, test_tabs
-
-fn is_inside(inner: BoundingBox, outer: BoundingBox) -> Bool {
-  outer.x <= inner.x
-    and inner.x + inner.width <= outer.x + outer.width
-    and outer.y <= inner.y
-    and inner.y + inner.height <= outer.y + outer.height
-}
 
 // Checks that each upside-down number under `scope` is repeated inside its page, in a size that can
 // be read and without covering the number itself. Returns those numbers.

@@ -1,9 +1,11 @@
 import test_tabs { css }
 import server/scenarios { becomes_true, wait }
+import ../share/printing
 import ../share/printing { Settings }
 import ./account { joined }
 import ./helpers { agent, correct_report, draft, file_of, open_case, proposal, send_draft }
 import ./main { play }
+import ./page_helpers { agents_view }
 
 with scenarios, test_tabs
 
@@ -34,7 +36,7 @@ test "an agent drafts and sends a diagnosis, and the customer follows it" {
 
 test "a sheet that's right gets a diagnosis with nothing to change" {
   play(() => {
-    desk = agent("mika").open_tab("/cases/{open_case(joined("ann"), sheet: "8 1 2 7")}")
+    desk = agents_view("8 1 2 7")
     desk.click("Draft this diagnosis")
     expect desk.is_visible("Your top sheet is as it should be") and desk.count(css(".changed")) == 0
     desk.click("Discard")
@@ -127,7 +129,7 @@ test "after a correction, a sent diagnosis is only in the history" {
 
 test "an agent switches between two matches, and keeps the remark" {
   play(() => {
-    desk = agent("mika").open_tab("/cases/{open_case(joined("ann"), sheet: "8 1 ? ?")}")
+    desk = agents_view("8 1 ? ?")
     desk.click(css(".match:last-child button"))
     expect desk.texts(css(".draft .changed b")) == ["Short edge"]
     desk.click("Add a remark")
