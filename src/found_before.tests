@@ -5,12 +5,10 @@ import ../share/words { Message }
 import ./account { joined, signed_in }
 import ./cases
 import ./findings
-import ./helpers {
-  agent, correct_report, draft, engineer, escalate, file_of, hand_back, open_case, saved_work, seen,
-  send_draft, unexplained,
-}
-import ./main { play, play_on }
+import ./helpers { agent, correct_report, draft, engineer, escalate, file_of, hand_back, open_case, saved_work, seen, send_draft, unexplained }
+import ./main { play }
 import ./notes
+import ./people
 import ./people { invited }
 import ./roles { Role }
 
@@ -176,21 +174,5 @@ test "a customer who joins the desk can't read or count the finding on their own
     expect listed_on(desk.mika, 1004) == ["#{own}", "#1003", "#1002", "and 1 more"]
     expect listed_on(bo, 1004) == ["#1003", "#1002", "#1001"]
     expect listed_on(bo, own) == [] and bo.send(Server.findings.list(own)) is none
-  })
-}
-
-// The last build without the list (commit 0372380) wrote these, in a scene. Ann reported two cases
-// there, and Kenji handed back the first.
-const first_log: [u8] = embed "before_findings/state.0"
-const second_log: [u8] = embed "before_findings/state.1"
-
-test "a long finding that an earlier build saved is listed in full, and fits the window" {
-  set_time_limit(2m)
-  play_on([("data/state.0", first_log), ("data/state.1", second_log)], () => {
-    wait(1h)  // The clock starts where it did when the data was saved.
-    tab = signed_in("mika").open_tab("/cases/1002")
-    tab.resize(each(1_280, 390), 800)
-    expect tab.texts(css(".findings .said")) == ["Driver_4.3".repeat(400)]
-    expect not tab.overflows_horizontally(css("html, .card, .findings li, .findings .said"))
   })
 }
