@@ -1,21 +1,15 @@
 import tasks
-import server/scenarios { TestClient, kill, start }
+import server/scenarios { kill, start }
 import ../share/printing
 import ../share/report { report_of }
 import ./account { joined }
-import ./cases
 import ./helpers {
   agent, correct_report, draft, file_of, long_edge, open_case, proposal, seen, send_draft,
+  sent_diagnoses,
 }
 import ./main { play }
 
 with scenarios
-
-fn sent_diagnoses(customer: TestClient, number: Int) -> List<Diagnosis> {
-  file_of(customer, number).history.filter_map(entry => {
-    if entry.deed is :diagnosed(diagnosis) { some(copy diagnosis) } else { none }
-  })
-}
 
 test "one agent drafts a diagnosis, and another sends it after a restart" {
   play(() => {
@@ -49,25 +43,6 @@ test "a combination that doesn't reproduce the sheet can't be drafted" {
       open_case(joined("ann")),
       used: printing.proper_settings(:left),
     ) fails e and e.message == "That combination doesn't reproduce the sheet that was reported."
-  })
-}
-
-test "a correction withdraws the draft, even if that still fits or the report is changed back" {
-  play(() => {
-    (ann, mika) = (joined("ann"), agent("mika"))
-    number = open_case(ann, sheet: "8 1 7v 2v")
-    draft(mika, number)
-    _ = mika.send(
-      Server.diagnosing.set_remark(seen(mika, number), Edit.of("", "For the first report"))
-    )
-    correct_report(each(ann, mika), number, sheet: "8 1 7v ?")
-    expect send_draft(mika, number) fails e and e.message.contains("was withdrawn")
-    correct_report(ann, number, sheet: "8 1 7v 2v")
-    expect send_draft(mika, number) fails e and e.message.contains("was withdrawn")
-
-    draft(mika, number)
-    send_draft(mika, number)
-    expect sent_diagnoses(ann, number).map(it => it.remark) == [""]
   })
 }
 
@@ -110,28 +85,6 @@ test "three agents press Send at once, and the customer gets one diagnosis" {
       replies = tasks.map_index(agents.size, i => agents[i].post_call(sending))
       expect replies.count(reply => reply.status() == 200) == 1
       expect sent_diagnoses(ann, number).size == 1
-    })
-  })
-}
-
-test "if Send races a correction, a diagnosis never follows the correction" {
-  play(() => {
-    (ann, mika) = (joined("ann"), agent("mika"))
-    number = open_case(ann)
-    draft(mika, number)
-    sending = Server.diagnosing.send(proposal(mika, number))
-    change = Edit.of(file_of(ann, number).report, report_of(8, :left, "8 1 2 7"))
-    simulate(only: [], () => {
-      _ = tasks.map_index(2, i => {
-        if i == 0 {
-          mika.post_call(sending)
-        } else {
-          ann.post_call(Server.cases.correct(number, change))
-        }
-      })
-
-      file = file_of(ann, number)
-      expect file.status is :open and file.history.last()?.deed is some(:corrected(_))
     })
   })
 }

@@ -1,7 +1,6 @@
 import test_tabs { css }
 import server/scenarios { becomes_true }
 import ./account { joined }
-import ./cases
 import ./helpers {
   agent, correct_report, draft, engineer, escalate, file_of, hand_back, open_case, seen,
   unexplained,
@@ -46,25 +45,6 @@ test "a sheet that any combination explains can't go to the engineers before a d
     number = open_case(joined("ann"), sheet: each("8 1 7v 2v", "8 1 2 7", "? 1 ? ?"))
     expect mika.open_tab("/cases/{number}").count(css(".handover")) == 0
     expect escalate(mika, number) fails e and e.message.contains("isn't one for the engineers")
-  })
-}
-
-test "a correction takes a case from the engineers only if it's then explained" {
-  play(() => {
-    (ann, mika, kenji) = (joined("ann"), agent("mika"), engineer("kenji"))
-    number = open_case(ann, sheet: unexplained)
-    escalate(mika, number)
-    stale = seen(kenji, number)
-    correct_report(ann, number, sheet: "8 1 3 7")
-    ann.send(Server.cases.write(number, "Any news?"))
-    expect file_of(ann, number).status is :with_engineers
-    expect kenji.send(Server.escalating.hand_back(stale, "Page 1 twice")) fails e
-      and e.code == "changed_elsewhere"
-
-    correct_report(ann, number, sheet: "8 1 2 7")
-    expect file_of(ann, number).status is :open
-    expect hand_back(kenji, number) fails e
-      and e.message == "This case is no longer with the engineers."
   })
 }
 

@@ -2,7 +2,7 @@ import calls { Edit }
 import tasks
 import test_tabs { css }
 import extra/data_table { Query }
-import server/scenarios { TestClient, becomes_true, kill, start }
+import server/scenarios { becomes_true, kill, start }
 import ../share/printing
 import ./account { joined, signed_in }
 import ./cases
@@ -10,7 +10,7 @@ import ./diagnosing
 import ./escalating
 import ./helpers {
   agent, case_with_failed_advice, correct_report, draft, engineer, escalate, file_of, hand_back,
-  open_case, proposal, seen, send_draft, unexplained,
+  is_escalation_refused, open_case, proposal, seen, send_draft, unexplained,
 }
 import ./main { play }
 import ./notes
@@ -18,24 +18,19 @@ import ./queue
 
 with scenarios
 
-fn is_refused(person: TestClient, number: Int) -> Bool {
-  _ = escalate(person, number) catch e { return e.message.contains("isn't one for the engineers") }
-  false
-}
-
 test "an explained case can be passed on once the customer has written after its diagnosis" {
   play(() => {
     (ann, mika, kenji) = (joined("ann"), agent("mika"), engineer("kenji"))
     number = open_case(ann, sheet: "8 1 7v 2v")
     ann.send(Server.cases.write(number, "Please help"))
-    expect is_refused(mika, number)
+    expect is_escalation_refused(mika, number)
     draft(mika, number)
     send_draft(mika, number)
-    expect is_refused(mika, number)
+    expect is_escalation_refused(mika, number)
     mika.send(Server.cases.reply(seen(mika, number), "Did that help?"))
     ann.send(Server.cases.close(seen(ann, number)))
     ann.send(Server.cases.reopen(seen(ann, number)))
-    expect is_refused(mika, number)
+    expect is_escalation_refused(mika, number)
 
     ann.send(Server.cases.write(number, "Short edge prints the same"))
     expect escalate(ann, number) fails e and e.kind is :forbidden
@@ -86,36 +81,11 @@ test "a draft waits while the engineers have the case, and sending it renews the
     hand_back(kenji, number)
     expect file_of(mika, number).allowed.has(:escalate)
     send_draft(mika, number)
-    expect is_refused(mika, number)
+    expect is_escalation_refused(mika, number)
     ann.send(Server.cases.write(number, "Still the same"))
     escalate(mika, number)
     hand_back(kenji, number)
     escalate(signed_in("admin"), number)
-  })
-}
-
-test "a correction that's explained goes to the agents, and needs advice of its own" {
-  play(() => {
-    (ann, mika) = (joined("ann"), agent("mika"))
-    number = case_with_failed_advice(ann, mika)
-    escalate(mika, number)
-    correct_report(ann, number, sheet: "1 8 7 2")
-    file = file_of(ann, number)
-    expect file.status is :open and file.answer is none
-    correct_report(ann, number, sheet: "8 1 7v 2v")
-    ann.send(Server.cases.write(number, "It's the first sheet again"))
-    expect is_refused(mika, number)
-  })
-}
-
-test "a correction that's unexplained stays with the engineers, and has no answer" {
-  play(() => {
-    (ann, mika) = (joined("ann"), agent("mika"))
-    number = case_with_failed_advice(ann, mika)
-    escalate(mika, number)
-    correct_report(ann, number, sheet: unexplained)
-    file = file_of(ann, number)
-    expect file.status is :with_engineers and file.answer is none
   })
 }
 

@@ -5,7 +5,10 @@ import ../share/words { Message }
 import ./account { joined, signed_in }
 import ./cases
 import ./findings
-import ./helpers { agent, correct_report, draft, engineer, escalate, file_of, hand_back, open_case, saved_work, seen, send_draft, unexplained }
+import ./helpers {
+  agent, correct_report, draft, engineer, escalate, file_of, hand_back, open_case, saved_work, seen,
+  send_draft, unexplained,
+}
 import ./main { play }
 import ./notes
 import ./people

@@ -9,6 +9,7 @@ import ./cases { CaseFile, Version }
 import ./diagnosing { Proposal }
 import ./escalating
 import ./people { invited }
+import ./workflow { Diagnosis }
 
 pub fn agent(name: Str) -> TestClient { invited(name, :agent).0 }
 pub fn engineer(name: Str) -> TestClient { invited(name, :engineer).0 }
@@ -71,6 +72,12 @@ pub fn send_draft(person: TestClient, number: Int) {
   person.send(Server.diagnosing.send(proposal(person, number)))
 }
 
+pub fn sent_diagnoses(customer: TestClient, number: Int) -> List<Diagnosis> {
+  file_of(customer, number).history.filter_map(entry => {
+    if entry.deed is :diagnosed(diagnosis) { some(copy diagnosis) } else { none }
+  })
+}
+
 // Opens a case whose customer has followed its diagnosis, and got the same sheet.
 pub fn case_with_failed_advice(customer: TestClient, person: TestClient) -> Int {
   number = open_case(customer)
@@ -85,6 +92,12 @@ pub const unexplained = "8 1 1 7"
 
 pub fn escalate(person: TestClient, number: Int) {
   person.send(Server.escalating.pass_on(seen(person, number), "Nothing explains this."))
+}
+
+// Tries to pass the case on, and says whether that was refused because its sheet is explained.
+pub fn is_escalation_refused(person: TestClient, number: Int) -> Bool {
+  _ = escalate(person, number) catch e { return e.message.contains("isn't one for the engineers") }
+  false
 }
 
 pub fn hand_back(

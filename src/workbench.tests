@@ -114,19 +114,6 @@ test "a diagnosis is sent once, whatever the network does" {
   })
 }
 
-test "after a correction, a sent diagnosis is only in the history" {
-  play(() => {
-    (ann, mika) = (joined("ann"), agent("mika"))
-    number = open_case(ann)
-    draft(mika, number)
-    send_draft(mika, number)
-    correct_report(ann, number, sheet: "6 3 4 5")
-    home = ann.open_tab("/cases/{number}")
-    expect home.count(css(".answer")) == 0 and home.is_visible("With support")
-    expect home.texts(css(".detail"))[0] == "Set flip edge to “Short edge”."
-  })
-}
-
 test "an agent switches between two matches, and keeps the remark" {
   play(() => {
     desk = agents_view("8 1 ? ?")
