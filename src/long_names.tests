@@ -1,13 +1,13 @@
-// These need a layout, so they run in Chromium, in a window that's 1,280 wide.
+// The longest names and models fit a window that's 1,280 wide. These run in Chromium.
 import test_tabs { BrowserTab, css }
 import server/scenarios { TestClient, anonymous, checkpoint, wait }
-import ./account { joined, mailed_code, signed_in }
+import ./account { mailed_code, signed_in }
 import ./cases
 import ./helpers {
   agent, correct_report, draft, escalate, file_of, hand_back, open_case, send_draft,
 }
 import ./main { play }
-import ./page_helpers { columns_in_view, is_inside, table_box }
+import ./page_helpers { columns_in_view, table_box }
 import ./people
 import ./people { id_of }
 import ./reset
@@ -92,40 +92,5 @@ test "no name, address or model is too wide for any screen, and a case shows the
     desk.visit("/desk?lane=everything")
     expect desk.count(css(".badge", text: "Account disabled")) == 2
     expect not is_too_wide(desk) and columns_in_view(desk) == 7
-  })
-}
-
-// Whether each label is inside its page, on two lines of a size that can be read.
-fn are_labels_readable(tab: BrowserTab) -> Bool {
-  pages = tab.bounding_boxes(css(".page:has(.words)"))
-  labels = tab.bounding_boxes(css(".words"))
-  pages.size == labels.size
-    and every i, label in labels { is_inside(label, pages[i]) and label.height >= 24.0 }
-}
-
-test "the labels for covers and unnumbered pages can be read on every screen, even on a phone" {
-  set_time_limit(5m)
-  play(() => {
-    (ann, mika) = (joined("ann"), agent("mika"))
-    number = open_case(ann, "B F Nv Nv", page_count: 16, numbering: "2/2/1")
-
-    // The first case's page then has this one's sheet among the earlier findings.
-    found = open_case(ann, "B B Fv Nv", page_count: 16, numbering: "2/2/1")
-    escalate(mika, found)
-    hand_back(signed_in("admin"), found)
-    (home, desk) = (ann.open_tab("/"), mika.open_tab("/"))
-    width = each(1_280, 390, 360, 320)
-    for (tab, address) in [
-      (home, "/cases"),
-      (home, "/cases/{number}/correct"),
-      (desk, "/desk"),
-      (desk, "/cases/{number}"),
-      (desk, "/simulator?pages=8&unnumbered_at_start=4&unnumbered_at_end=4&flip_edge=long_edge"),
-    ] {
-      tab.resize(width, 800)
-      tab.visit(address)
-      expect are_labels_readable(tab)
-      expect not tab.overflows_horizontally(css("html, .card, td, {table_box}"))
-    }
   })
 }

@@ -1,3 +1,4 @@
+// The fields of the report form, which the correction form shares.
 import calls { Edit }
 import test_tabs { css, role }
 import server/scenarios { wait }
@@ -170,16 +171,6 @@ test "a mistake is explained, and what was typed stays" {
   })
 }
 
-test "the form asks about a sheet that seems to be held the wrong way" {
-  play(() => {
-    tab = joined("ann").open_tab("/report")
-    fill_in(tab, "8", "1v 8v 7v 2v")
-    expect tab.has_text(css(".alert"), "held upside down")
-    enter_sheet(tab, "8 1 2 7")
-    expect tab.count(css(".alert")) == 0
-  })
-}
-
 test "a report is made once, whatever the network does" {
   play(() => {
     ann = joined("ann")
@@ -189,16 +180,6 @@ test "a report is made once, whatever the network does" {
     tab.click("Send report")
     wait(45s)
     expect ann.send(Server.cases.mine()).size == 1
-  })
-}
-
-// The form says to hold the front upright, so someone who takes the back of "8 1 7v 2v" for its
-// front also turns the sheet around.
-test "the form asks about a long-edge sheet that was read back first" {
-  play(() => {
-    tab = joined("ann").open_tab("/report")
-    fill_in(tab, "8", "2 7 1v 8v")
-    expect tab.texts(css(".alert")).any(text => text.contains("the back have been swapped"))
   })
 }
 

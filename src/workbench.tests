@@ -1,3 +1,4 @@
+// Drafting and sending a diagnosis on the page, and what its customer then reads.
 import test_tabs { css }
 import server/scenarios { becomes_true, wait }
 import ../share/printing
@@ -5,7 +6,7 @@ import ../share/printing { Settings }
 import ./account { joined }
 import ./helpers { agent, correct_report, draft, file_of, open_case, proposal, send_draft }
 import ./main { play }
-import ./page_helpers { agents_view }
+import ./page_helpers { agents_view, matched_settings }
 
 with scenarios, test_tabs
 
@@ -161,5 +162,80 @@ test "a customer who had every setting wrong is told to change all three" {
     expect home.texts(css(".changed b")) == ["Left binding", "Short edge", "Cover on top"]
     expect home.texts(css(".instruction"))
       == ["Change from “Right binding”", "Change from “Long edge”", "Change from “Center on top”"]
+  })
+}
+
+// ## Booklets with unnumbered pages
+
+test "a back that's upside down only needs the flip edge changed" {
+  play(() => {
+    tab = agents_view("B F Nv Nv", page_count: 16, numbering: "2/2/1")
+    tab.click("Draft this diagnosis")
+    expect tab.texts(css(".changed small")) == ["Flip edge"]
+    expect not tab.screen().contains("insert")
+  })
+}
+
+test "a sheet with its covers in place is called right" {
+  play(() => {
+    tab = agents_view("B F N N", page_count: 16, numbering: "2/2/1")
+    expect matched_settings(tab) == "Left binding, Short edge, Cover on top"
+    tab.click("Draft this diagnosis")
+    expect tab.texts(css(".headline")) == ["Your top sheet is as it should be"]
+  })
+}
+
+test "a sheet with no numbers or covers could be bound on either side, so it isn't called right" {
+  play(() => {
+    tab = agents_view("N N N N", page_count: 16, numbering: "2/2/1")
+    expect matched_settings(tab)
+      == "Left binding, Short edge, Cover on top, Right binding, Short edge, Cover on top"
+    expect tab.is_visible("To narrow it down, ask the customer about: front left, front right.")
+    (nth, headline) =
+      each((1, "Check these settings, and print again"), (2, "Change 1 setting, and print again"))
+    tab.click(css(".match:nth-of-type({nth}) button"))
+    expect tab.texts(css(".headline")) == [headline]
+  })
+}
+
+test "a diagnosis says how to bring a back cover outside, even if the sheet is right" {
+  play(() => {
+    (page_count, sheet, advice) = each(
+      (
+        10,
+        "- F N -",
+        "2 blanks will follow the back cover. To bring it to the outside, insert 2 empty pages earlier in the document.",
+      ),
+      (
+        11,
+        "- F N B",
+        "1 blank will follow the back cover. To bring it to the outside, insert 1 empty page earlier in the document.",
+      ),
+    )
+    ann = joined("ann")
+    number = open_case(ann, sheet, page_count: page_count, numbering: "2/2/1")
+    desk = agent("mika").open_tab("/cases/{number}")
+    desk.click("Draft this diagnosis")
+    expect desk.count(css(".match")) == 1 and desk.texts(css(".draft .back-cover")) == [advice]
+    desk.click("Send diagnosis")
+    home = ann.open_tab("/cases/{number}")
+    expect home.texts(css(".headline")) == ["Your top sheet is as it should be"]
+    expect home.texts(css(".answer .back-cover")) == [advice]
+
+    // The history keeps what was said of the report that it was sent for.
+    correct_report(ann, number, numbering: "2/0/1")
+    home.reload()
+    expect home.texts(css(".detail"))
+      == ["No setting has to change.", advice, "Unnumbered at the end: 2 → 0"]
+  })
+}
+
+test "it says so beside a change of settings, and only if there are unnumbered pages at the end" {
+  play(() => {
+    (numbering, is_said) = each(("2/1/1", true), ("2/0/1", false))
+    tab = agents_view("- F - Nv", page_count: 9, numbering: numbering)
+    tab.click("Draft this diagnosis")
+    expect tab.texts(css(".changed small")) == ["Flip edge"]
+    expect tab.screen().contains("insert 3 empty pages") == is_said
   })
 }
