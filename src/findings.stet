@@ -94,7 +94,7 @@ fn latest_on(db: State, user: User, number: CaseNumber, case: Case) -> Finding? 
   }
 }
 
-fn shorten(take found: List<Finding>) -> FoundBefore {
+pub fn shorten(take found: List<Finding>) -> FoundBefore {
   claim result.newest.size == min(found.size, 3) and result.newest.size + result.more == found.size
   claim every finding in result.newest { found.has(finding) }
   claim every i in 1..result.newest.size { not is_before(result.newest[i], result.newest[i - 1]) }

@@ -1,4 +1,5 @@
-// The fields of the report form, which the correction form shares.
+// The fields of the report form, which the correction form shares. unsent_forms.tests has what
+// becomes of them after a reload.
 import calls { Edit }
 import test_tabs { css, role }
 import server/scenarios { wait }
@@ -143,17 +144,6 @@ test "it's upside down again after a turn as Blank and Can't tell" {
     tab.click("Save correction")
     expect tab.texts(css(".conversation .detail"))
       == ["Back left: 7 upside down → back cover upside down"]
-  })
-}
-
-test "each choice and its way up are still there after a reload" {
-  play(() => {
-    tab = joined("ann").open_tab("/report")
-    fill_in(tab, "16", "F Bv Nv 2v")
-    wait(5s)
-    tab.reload()
-    expect tab.texts(css(".page"))
-      == ["Front cover", "Back cover upside down", "No number upside down", "2 upside down"]
   })
 }
 

@@ -1,11 +1,15 @@
-// Plays generated steps on the real server and on a plain model, which was written from the ticket.
+// The list "Found before on this printer", as the server returns it. Generated steps are played on
+// the real server, and on a plain model of the rules in NOTES.md.
 import server/scenarios { TestClient, kill, start, wait }
 import ../share/report { sheet_of }
 import ./account { joined, signed_in }
 import ./cases
+import ./findings
+import ./findings { Finding, shorten }
 import ./helpers { agent, correct_report, engineer, escalate, hand_back, open_case, seen }
 import ./main { play }
 import ./notes
+import ./state { CaseNumber }
 
 table Printer | typed: Str           | model: Int {
   plain       | "Kiri L420"          | 420

@@ -33,6 +33,17 @@ fn leave_and_return(tab: BrowserTab, absence: Absence) {
   }
 }
 
+test "each choice and its way up are still there after a reload" {
+  play(() => {
+    tab = joined("ann").open_tab("/report")
+    fill_in(tab, "16", "F Bv Nv 2v")
+    wait(5s)
+    tab.reload()
+    expect tab.texts(css(".page"))
+      == ["Front cover", "Back cover upside down", "No number upside down", "2 upside down"]
+  })
+}
+
 test "a form comes back as it was left after an upside-down position is given another choice" {
   play(() => {
     (ann, form) = (joined("ann"), each(Form.report, Form.correction))
