@@ -19,7 +19,7 @@ hgroup { min-width: 0 }
 
 .report-form { width: 100%; max-width: 50rem; margin-inline: auto }
 
-/* What `drafts.Autosave` says of a form that has come back. */
+/* The notice on a form that has come back. `drafts.Autosave` gives it this class. */
 .report-form .draft { display: flex; flex-wrap: wrap; align-items: baseline; gap: .5rem 1rem; color: var(--muted-foreground) }
 
 /* Cards that are laid out side by side, as many as fit. */
@@ -48,7 +48,7 @@ hgroup { min-width: 0 }
 
 /* Diagnoses */
 .eyebrow { font-size: .75rem; font-weight: 600; letter-spacing: .03em; text-transform: uppercase; color: var(--muted-foreground) }
-.card.draft { border: 2px dashed var(--primary); outline: 0 }
+.card.unsent-diagnosis { border: 2px dashed var(--primary); outline: 0 }
 .withdrawn { border: 2px dashed var(--warning) }
 .notes, .findings { background: light-dark(#fdf6df, #2b2512); border-color: light-dark(#ecd998, #5a4c1c) }
 .notes h2, .findings h2 { display: flex; align-items: center; gap: .4rem }

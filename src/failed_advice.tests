@@ -163,9 +163,9 @@ test "a draft that's waiting can only be discarded" with test_tabs {
     escalate(mika, number)
     desk = mika.open_tab("/cases/{number}")
     expect desk.is_visible("This waits while the engineers have the case.")
-    expect desk.texts(css(".draft button")) == ["Discard"]
+    expect desk.texts(css(".unsent-diagnosis button")) == ["Discard"]
     desk.click("Discard")
-    expect desk.count(css(".draft")) == 0 and not desk.is_visible("Draft this diagnosis")
+    expect desk.count(css(".unsent-diagnosis")) == 0 and not desk.is_visible("Draft this diagnosis")
     hand_back(engineer("kenji"), number)
     expect becomes_true(10s, () => desk.is_visible("Draft this diagnosis"))
     expect desk.is_visible("Pass it to the engineers again")

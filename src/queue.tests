@@ -47,7 +47,7 @@ test "each lane has its own cases, with the longest wait first" with test_tabs {
     expect case_numbers(tab) == ["#1001", "#1007", "#1005"]
     expect tab.texts(css(".thumbnail .page"))[..8]
       == ["8", "1", "?", "?", "8", "1", "7 upside down", "2 upside down"]
-    expect tab.texts(css(".finding")) == ["2 matches", "1 match", "No match"]
+    expect tab.texts(css(".match-count")) == ["2 matches", "1 match", "No match"]
     expect tab.texts(css(".badges .badge")) == ["Open", "Open", "Draft", "Back from engineers"]
     tab.click(css("[role=tab]", showing: "With engineers"))
     expect case_numbers(tab) == ["#1003"]

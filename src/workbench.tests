@@ -24,7 +24,7 @@ test "an agent drafts and sends a diagnosis, and the customer follows it" {
     expect not home.screen().contains("Finishing") and home.count(css(".match, .settings")) == 0
 
     desk.click("Send diagnosis")
-    expect desk.is_visible("Answered") and desk.count(css(".draft")) == 0
+    expect desk.is_visible("Answered") and desk.count(css(".unsent-diagnosis")) == 0
     expect becomes_true(10s, () => home.is_visible("Change 2 settings, and print again"))
     expect home.texts(css(".settings b")) == ["Right binding", "Short edge", "Cover on top"]
     expect home.texts(css(".instruction"))
@@ -41,7 +41,7 @@ test "a sheet that's right gets a diagnosis with nothing to change" {
     desk.click("Draft this diagnosis")
     expect desk.is_visible("Your top sheet is as it should be") and desk.count(css(".changed")) == 0
     desk.click("Discard")
-    expect desk.count(css(".draft")) == 0
+    expect desk.count(css(".unsent-diagnosis")) == 0
   })
 }
 
@@ -97,7 +97,7 @@ test "a remark that was written for an earlier report isn't saved on the new dra
     expect desk.value("Remark for the customer") == "Leave the binding side alone."
     desk.type("Remark for the customer", "It's the binding side after all.")
     desk.click("Save remark")
-    expect desk.texts(css(".draft blockquote")) == ["It's the binding side after all."]
+    expect desk.texts(css(".unsent-diagnosis blockquote")) == ["It's the binding side after all."]
   })
 }
 
@@ -119,13 +119,13 @@ test "an agent switches between two matches, and keeps the remark" {
   play(() => {
     desk = agents_view("8 1 ? ?")
     desk.click(css(".match:last-child button"))
-    expect desk.texts(css(".draft .changed b")) == ["Short edge"]
+    expect desk.texts(css(".unsent-diagnosis .changed b")) == ["Short edge"]
     desk.click("Add a remark")
     desk.type("Remark for the customer", "It's under Finishing.")
     desk.click("Save remark")
     desk.click("Draft this diagnosis")
-    expect desk.count(css(".draft .changed")) == 0
-    expect desk.texts(css(".draft blockquote")) == ["It's under Finishing."]
+    expect desk.count(css(".unsent-diagnosis .changed")) == 0
+    expect desk.texts(css(".unsent-diagnosis blockquote")) == ["It's under Finishing."]
   })
 }
 
@@ -216,7 +216,8 @@ test "a diagnosis says how to bring a back cover outside, even if the sheet is r
     number = open_case(ann, sheet, page_count: page_count, numbering: "2/2/1")
     desk = agent("mika").open_tab("/cases/{number}")
     desk.click("Draft this diagnosis")
-    expect desk.count(css(".match")) == 1 and desk.texts(css(".draft .back-cover")) == [advice]
+    expect desk.count(css(".match")) == 1
+      and desk.texts(css(".unsent-diagnosis .back-cover")) == [advice]
     desk.click("Send diagnosis")
     home = ann.open_tab("/cases/{number}")
     expect home.texts(css(".headline")) == ["Your top sheet is as it should be"]

@@ -8,7 +8,7 @@ import ../../share/report { Position, Report }
 import ./drawings { FoldedDrawing, SheetDrawing }
 import ./questions
 import ./wording
-import ./wording { choice_in }
+import ./wording { choice_label_in }
 
 pub view Explanations(report: Report, beside_match: view(Settings) = view(_settings) {}) {
   live matches = explaining.explanations(report)
@@ -71,7 +71,7 @@ pub view SettingBadges(settings: Settings, wrong: [Setting] = []) {
   <p class="setting-badges">
     for setting in Setting.all key setting {
       <span class="badge" class.warning={wrong.has(setting)} title={setting.label}>
-        {choice_in(settings, setting)}
+        {choice_label_in(settings, setting)}
       </span>
     }
   </p>

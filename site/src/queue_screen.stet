@@ -32,7 +32,7 @@ view QueueScreen(
     data_table.column("customer", "Customer", width: 150),
     data_table.column("printer", "Printer", width: 190),
     data_table.column("sheet", "Top sheet", sortable: false),
-    data_table.column("finding", "Simulation", sortable: false),
+    data_table.column("matches", "Simulation", sortable: false),
     data_table.column("status", "Status"),
     data_table.column("since", "Since"),
   ]
@@ -87,7 +87,7 @@ view Cell(row: Row, field: Str) {
     "customer" => "{row.customer}"
     "printer" => "{row.report.printer}"
     "sheet" => <SheetThumbnail sheet={row.report.sheet}/>
-    "finding" => <Finding report={row.report}/>
+    "matches" => <MatchCount report={row.report}/>
     "status" => <span class="badges">
       <StatusBadge status={row.status} is_own={false}/>
       if row.is_customer_disabled { <span class="badge danger">"Account disabled"</span> }
@@ -98,10 +98,10 @@ view Cell(row: Row, field: Str) {
   }
 }
 
-view Finding(report: Report) {
+view MatchCount(report: Report) {
   match explaining.explanations(report).size {
-    0 => <span class="finding status danger">"No match"</span>
-    count => <span class="finding status success">{count.with_noun("match", "matches")}</span>
+    0 => <span class="match-count status danger">"No match"</span>
+    count => <span class="match-count status success">{count.with_noun("match", "matches")}</span>
   }
 }
 

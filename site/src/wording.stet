@@ -32,8 +32,8 @@ pub fn describe_numbering(count: PageCount, numbering: Numbering) -> Text {
   "With {unnumbered}, {numbering.describe(count)}."
 }
 
-// What one of the settings is set to.
-pub fn choice_in(settings: Settings, setting: Setting) -> Str {
+// The words for what one of the settings is set to.
+pub fn choice_label_in(settings: Settings, setting: Setting) -> Str {
   choice_label(advising.choice_in(settings, setting))
 }
 
@@ -64,7 +64,7 @@ pub table stacking_label(stacking: Stacking) -> Str {
 pub fn advice(report: Report, used: Settings) -> Text {
   advised = advising.advised_settings(report, used)
   steps = advising.changes(report, used).map(setting => {
-    "Set {setting.label.lower_ascii()} to “{choice_in(advised, setting)}”."
+    "Set {setting.label.lower_ascii()} to “{choice_label_in(advised, setting)}”."
   })
 
   if steps.is_empty() { "No setting has to change." } else { steps.join(" ") }

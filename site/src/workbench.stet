@@ -61,7 +61,7 @@ pub view Workbench(file: CaseFile, proposal: Proposal) {
 view DraftCard(version: Version, draft: ShownDraft, is_waiting: Bool, on.send, on.discard) {
   var is_editing = false
 
-  <section id="draft" class="card stack draft" aria-label="The draft" tabindex="-1">
+  <section id="draft" class="card stack unsent-diagnosis" aria-label="The draft" tabindex="-1">
     <p class="eyebrow">"Draft by {draft.author} · The customer can't see it yet"</p>
     <DiagnosisText diagnosis={draft.diagnosis}/>
 
