@@ -14,8 +14,9 @@ import ./workflow { Case, Status }
 
 pub type Lane = agents | engineers | customers | everything
 
-// A case that's with the engineers also needs an agent while its customer is owed a reply.
-pub fn is_in(lane: Lane, case: Case) -> Bool {
+// Whether the case is waiting for this lane's people. One that's with the engineers also needs an
+// agent while its customer is owed a reply.
+pub fn is_turn_of(lane: Lane, case: Case) -> Bool {
   match lane {
     :agents => case.status is :open | :back_from_engineers or case.is_reply_owed
     :engineers => case.status is :with_engineers
@@ -24,9 +25,10 @@ pub fn is_in(lane: Lane, case: Case) -> Bool {
   }
 }
 
-// A disabled account's cases keep their places in the three lanes, but aren't listed or counted.
+// Whether the lane shows and counts the case. Of a disabled account's cases, the three lanes show
+// none, whoever's turn it is.
 fn is_listed_in(lane: Lane, case: Case, disabled: AccountIds) -> Bool {
-  is_in(lane, case) and (lane is :everything or not disabled.has(case.customer_id))
+  is_turn_of(lane, case) and (lane is :everything or not disabled.has(case.customer_id))
 }
 
 pub data Row {
@@ -64,16 +66,8 @@ export query list(user: User, db: State, chosen: Lane?, query: Query) -> Queue {
   var rows = cases
     .filter(((_, case)) => is_listed_in(lane, case, disabled))
     .map(((number, case)) => row_for(db, number, case))
-  prove every row in rows { may_be_listed(user, db, lane, row) }
-  words = query.search_words()
-  rows.retain(
-    row => words.all(
-      word => text_search.contains("#{row.number} {row.customer} {row.report.printer}", word)
-    )
-  )
-  prove every row in rows { may_be_listed(user, db, lane, row) }
+  keep_matching(edit rows, query.search_words())
   sort(edit rows, query.order(if lane is :everything { "-case" } else { "since" }))
-  prove every row in rows { may_be_listed(user, db, lane, row) }
   Queue { lane, counts, page: query.page_of(rows) }
 }
 
@@ -99,7 +93,19 @@ fn row_for(db: State, number: CaseNumber, case: Case) -> Row {
   }
 }
 
+fn keep_matching(edit rows: List<Row>, words: [Text]) {
+  claim every row in rows { (old rows).has(row) }
+
+  rows.retain(
+    row => words.all(
+      word => text_search.contains("#{row.number} {row.customer} {row.report.printer}", word)
+    )
+  )
+}
+
 fn sort(edit rows: List<Row>, order: data_table.Sort) {
+  claim every row in rows { (old rows).has(row) }
+
   match order.field {
     "case" => rows.sort_by(row => row.number)
     "customer" => rows.sort_by(row => unicode.lower(row.customer))

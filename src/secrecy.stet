@@ -70,9 +70,9 @@ pub fn customers_learn_nothing(
   proof_only(identical(before, after))
 }
 
-// Each mutation that they can make would also give the same reply or refusal, and save and mail the
-// same.
-pub fn customers_learn_nothing_by_acting(
+// Reporting, correcting, writing, closing and reopening would also give the same reply or refusal,
+// and save and mail the same.
+pub fn customers_learn_nothing_from_customer_mutations(
   edit db: State,
   tx: Tx,
   user: User,
@@ -89,8 +89,9 @@ pub fn customers_learn_nothing_by_acting(
   ends_the_same(edit db, tx, user, mutation, other_notes, other_drafts)
 }
 
-// So would any other that they try. One proof for all of them is more than the prover can search.
-pub fn customers_learn_nothing_by_trying(
+// So would the mutations that are only for the desk, if a customer tried one. One proof for both
+// kinds is more than the prover can search.
+pub fn customers_learn_nothing_from_desk_mutations(
   edit db: State,
   tx: Tx,
   user: User,
@@ -225,8 +226,8 @@ pub fn strangers_find_no_case(db: State, user: User, number: CaseNumber) -> Proo
   )
 }
 
-// Each of their mutations ends just as it would if the case weren't there.
-pub fn strangers_learn_nothing_by_acting(
+// Correcting, writing, closing and reopening end just as they would if the case weren't there.
+pub fn strangers_learn_nothing_from_customer_mutations(
   edit db: State,
   tx: Tx,
   user: User,
@@ -241,7 +242,8 @@ pub fn strangers_learn_nothing_by_acting(
   ends_as_with_no_case(edit db, tx, user, mutation)
 }
 
-pub fn strangers_learn_nothing_by_trying(
+// So do the mutations that are only for the desk.
+pub fn strangers_learn_nothing_from_desk_mutations(
   edit db: State,
   tx: Tx,
   user: User,

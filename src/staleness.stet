@@ -32,7 +32,7 @@ pub fn drafts_only_change_in_view(
 }
 
 fn needs_an_agent(db: State, number: CaseNumber) -> Bool {
-  db.cases.get(number) is some(case) and queue.is_in(:agents, case)
+  db.cases.get(number) is some(case) and queue.is_turn_of(:agents, case)
 }
 
 // So no message or correction is left unread in a case that the agents have stopped looking at.
