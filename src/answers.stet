@@ -17,7 +17,7 @@ pub fn current(db: State, number: CaseNumber, case: Case) -> Answer? {
 
   var has_written = false
   for revision in reverse 0..case.revision {
-    // Nothing that has been passed would undo an answer, and `has_written` is true of those events.
+    // None of the newer events undoes an answer, and `has_written` covers them all.
     invariant still_stands(db, number, case, revision, case.report)
     invariant has_written == any later in revision..case.revision {
       deed_at(db, number, later) is some(:customer_wrote(_))

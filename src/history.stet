@@ -60,9 +60,18 @@ pub spec fn is_history_of(db: State, number: CaseNumber, history: [Entry]) -> Bo
     }
 }
 
-// Oldest first. The caller has to have got the case from access.stet.
+// Whether these are the case's events in the order in which they happened.
+spec fn is_oldest_first(db: State, number: CaseNumber, history: [Entry]) -> Bool {
+  saved = db.events.all().under(number).to_list()
+  history.size == saved.size
+    and (every i, (_, event) in saved { shows(db, history[i], event) })
+    and every i in 1..saved.size { saved[i - 1].0.1 < saved[i].0.1 }
+}
+
+// The caller has to have got the case from access.stet.
 pub fn entries(db: State, number: CaseNumber) -> List<Entry> {
   claim is_history_of(db, number, result)
+  claim is_oldest_first(db, number, result)
 
   rows = db.events.all().under(number).to_list()
 
