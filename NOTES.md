@@ -28,15 +28,13 @@ On a case that they reported themselves, anyone is just its customer, whatever t
 ## Other rules that a user would notice
 
 ### Reports
-- A booklet has 1 to 2,000 pages, counting its covers and every other unnumbered page. Printed numbers run from 1 to 2,000.
-- A report's numbering says how many pages at the start have no number, how many at the end have none, and the first number printed. The pages between count up by one, and the unnumbered ones may be the whole document, but no more. The usual numbering, which the form starts with, is 0, 0 and 1. The form and the case's page say which numbers result.
+- A report's numbering says how many pages at the start have no number, how many at the end have none, and the first number printed. The pages between count up by one. The page count includes the covers and the other unnumbered pages, which may be the whole document, but no more. The usual numbering, which the form starts with, is 0, 0 and 1. The form and the case's page say which numbers result.
 - A page number in a report is the printed one. One that the numbering doesn't print is refused, saying which it does.
 - "Front cover" fits the document's first page and "Back cover" its last, numbered or not. "No number" fits any unnumbered page, covers included, and never the padding. It's refused if every page has a number. Each of the three can be upside down, and counts as a known position.
 - "Can't tell" fits any page, and the form says to choose it for a numbered page whose number isn't shown. At least one of the four positions has to be known.
 - "Blank" means only the padding, and has no way up. Wherever a sheet is entered, the form says so, and that if the document has empty pages of its own, every empty position should be "Can't tell".
 - A position that's upside down stays so when it's given another choice, and is so again after a turn as "Blank" or "Can't tell".
 - The report form and the correction form come back as they were left, after a reload, Back or a later visit. Each then says that it hasn't been saved, and offers to discard it. It stays on the device, for that account alone and through a sign-out, until it's sent, canceled or discarded, or for six months.
-- One account can report at most 20 booklets in any 24 hours. The limit is for an account, so someone with several can report 20 with each. Nothing is ever erased, not even spam.
 
 ### The simulation and its drawings
 - The wrong stacking order reverses the order of the sheets and leaves each one's front facing up, so the center sheet lies on top.
@@ -67,7 +65,6 @@ On a case that they reported themselves, anyone is just its customer, whatever t
 - A customer's message puts a case that was waiting for them back with the agents.
 - A customer is emailed a link when an agent writes to them or sends a diagnosis. The email has nothing else of the case.
 - A closed case has to be reopened before anything but a note is added.
-- Once a case has had 50 events in a row with no message or diagnosis from the desk, its customer can't write, correct, close or reopen until there is one. The desk isn't limited.
 
 ### The engineers
 - An agent can pass on a case whose advice has failed (rule 7), even if that advice called the sheet right, and again after each hand-back. The agent judges what the customer's message says. Agents and engineers are told that the sheet is explained, and that its advice was already sent. The customer keeps the answer, and sees only that the case has moved.
